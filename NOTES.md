@@ -1,0 +1,59 @@
+# Notes
+
+## Open questions
+The brief is silent on these. Each is followed by what the app does today.
+
+- **May a promise be entered with an earlier date?** No. Choosing the date would be a way to move it, so the server dates a promise as it's saved. Promises from before the app was used start from zero.
+- **Are an incident's minutes split between its causes?** No. Each cause contributed to the whole outage, so a fix for any of them is charged all of it.
+- **When has a cause "come back"?** When an incident with that cause began after the fix was marked done. One between the promise and the finish isn't a comeback.
+- **May a finished fix be reopened?** No. Reopening it and finishing it again would wipe out a comeback. The team promises a new fix instead.
+- **May a review lead take over a fix, and then finish it?** Yes, since owners leave. The handover stays in the fix's history.
+
+## Rules that must always hold
+
+### Who may see and do what
+- A **visitor** sees nothing of the log, and can't join without an invitation.
+- An **engineer** sees the whole log, but nobody's email address. They record incidents, and promise fixes for anyone on the team to own.
+- A **review lead** also maintains the list of causes, and invites and disables engineers.
+- An **admin** is a review lead who also gives out roles.
+
+### Causes
+- Only a review lead changes the list of causes.
+- A cause can be retired, but never deleted, and no two have the same name.
+- Nobody picks a cause that's retired or isn't on the list.
+- An open fix's cause is never retired, since that would freeze its score.
+
+### Incidents
+- An incident has at least one cause, and doesn't begin in the future.
+- Nobody records an incident in someone else's name.
+- Only whoever recorded an incident, or a review lead, corrects, withdraws or restores it.
+- An incident is never deleted.
+
+### Fixes
+- A promise is dated when it's made, and nobody can move that date.
+- A fix stays with its cause, and is never deleted.
+- Only a fix's owner can mark it done. A review lead or an admin can't do it for them.
+- A finished fix never changes again.
+- Only its owner or a review lead rewords a fix or hands it over.
+- Only a review lead drops a fix or brings it back.
+
+### The ranking
+- An incident counts once against a fix, and only if it shares the fix's cause and began after the promise.
+- Every open fix is ranked, by the minutes of the incidents that count against it.
+- A finished fix is singled out if, and only if, its cause came back.
+
+### History
+- Every change to an incident or a fix is kept in its history, with who made it and when.
+- Nobody rewrites that history.
+
+## Other rules that a user would notice
+- An incident counts by when it began, and not by when it was recorded. One that began at the very moment of the promise, or was already under way, doesn't count.
+- A withdrawn incident, such as a duplicate, stays in the log but counts for nothing. It has to be restored before it's corrected or a fix is promised from it.
+- Of two fixes with the same minutes, the older promise ranks higher.
+- Rewording a fix, handing it over, or dropping it and bringing it back leaves its date and its score as they were.
+- A fix can only be given to someone who has accepted their invitation and isn't disabled. If its owner is disabled later, it stays ranked, and says that they've left.
+- Withdrawing an incident or dropping a fix takes a reason.
+- An incident lasts from a minute to a year, and began in 2000 or later. One that's still going on can be recorded with an estimate, and corrected.
+- An incident keeps a cause that has since been retired, even through a correction.
+- Names of causes that differ only in case, or in the spaces around them, are the same name.
+- Times are entered and shown in the reader's own time zone.
