@@ -2,7 +2,7 @@
 // each function that gives rows takes a `User`, which only someone who is signed in can have.
 part of state
 
-fn is_lead(rank: Int) -> Bool { rank >= Role.staff.rank() }
+pub fn is_lead(user: User) -> Bool { user.role >= Role.lead.rank() }
 
 // ## Causes
 

@@ -21,7 +21,7 @@ fn sample_state() -> State {
 // else is an engineer.
 fn broken_by(user_id: Str, make_edit: fn(edit State)) -> Text? {
   before = sample_state()
-  role = if user_id == "lee" { Role.staff } else { Role.member }
+  role = if user_id == "lee" { Role.lead } else { Role.engineer }
   var after = copy before, tx = saved_state.fake_tx(user_id, now, role.rank())
   make_edit(edit after)
   saved_state.run_rules(before, after, edit tx)

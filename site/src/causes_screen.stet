@@ -1,20 +1,19 @@
 // The list of causes.
 import ../../src/account
 import ../../src/causes
-import ./layout { Field, Layout }
+import ./layout { Field, Shell }
 
-view CausesScreen() at "/" in Layout {
+view CausesScreen() at "/" in Shell {
   live listed = await Server.causes.list()
-  live is_staff = await Server.account.is_staff()
+  live me = await Server.account.me()
 
   <header>
     <h1>"Causes"</h1>
-    <button on.click={Server.sign_out("/")}>"Sign out"</button>
   </header>
   <ul class="list">
     for cause in @listed { <li>{cause.wording.name}</li> }
   </ul>
-  if @is_staff {
+  if @me.is_lead {
     <form
       on.submit={
         _ = await Server.causes.add(form)
