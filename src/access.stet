@@ -11,3 +11,46 @@ pub fn State.all_causes(self, _reader: User) -> List<(CauseId, Cause)> { @causes
 pub fn State.cause_named(self, _reader: User, name: Str) -> CauseId? {
   @causes.find(it => it.name, unicode.name_key(name))?.0
 }
+
+pub fn State.cause(self, _reader: User, id: CauseId) -> Cause {
+  @causes.get(id) else fail calls.not_found("There's no such cause.")
+}
+
+// `field` is where the form shows the refusal.
+pub fn State.check_may_pick(self, _reader: User, id: CauseId, field: Literal) {
+  cause = @causes.get(id) else fail calls.invalid("That cause isn't on the list.", field: field)
+  if cause.is_retired {
+    fail calls.invalid("“{cause.wording.name}” has been retired. Pick another cause.", field: field)
+  }
+}
+
+// ## Incidents
+
+pub fn State.all_incidents(self, _reader: User) -> List<(IncidentId, Incident)> {
+  @incidents.all().to_list()
+}
+
+pub fn State.incident(self, _reader: User, id: IncidentId) -> Incident {
+  @incidents.get(id) else fail calls.not_found("There's no such incident.")
+}
+
+pub fn State.history_of_incident(
+  self,
+  _reader: User,
+  id: IncidentId,
+) -> List<Entry<IncidentEvent>> {
+  @incident_history.all().under(id).values()
+}
+
+pub fn may_correct(user: User, incident: Incident) -> Bool {
+  incident.recorder_id == user.id or is_lead(user)
+}
+
+pub fn State.incident_to_correct(self, user: User, id: IncidentId) -> Incident {
+  incident = @incident(user, id)
+  if not may_correct(user, incident) {
+    fail calls.forbidden("Only whoever recorded an incident, or a review lead, can change it.")
+  }
+
+  incident
+}

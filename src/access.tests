@@ -1,7 +1,10 @@
+import calls { Edit, Seen }
 import server/access_test { Customer }
-import server/scenarios { anonymous }
+import server/scenarios { TestClient, anonymous }
 import server/two_worlds
 import ./account { joined, signed_in }
+import ./causes { add_cause }
+import ./incidents { outage, record_as }
 import ./main { play }
 import ./people { invited }
 
@@ -13,6 +16,8 @@ test "each route keeps users apart" with scenarios {
     :shared("/_calls/account/has_accounts"),
     :shared("/_calls/reset/*"),
     :shared("/_calls/causes/list"),
+    :shared("/_calls/incidents/record"),
+    :shared_input("POST /_calls/incidents/correct", "cause_ids"),
   ])
 }
 
@@ -45,6 +50,8 @@ fn set_up_users(name: Str) -> Customer {
   expect signed_out.post("/_calls/sign_out", "").status() == 204
   ((clerk, _), (leaver, leaver_id)) =
     (invited("clerk-{name}", :lead), invited("left-{name}", :lead))
+  cause_id = add_cause(clerk, "{name}'s cause")
+  use_incidents(user, name, cause_id)
   Customer {
     people: [user],
     staff: [copy admin, copy clerk],  // They may see every user's data.
@@ -52,4 +59,14 @@ fn set_up_users(name: Str) -> Customer {
     refused: [(signed_out, "/_calls/account/me"), (clerk, only_for_admins)],
     leavers: [(leaver, admin.new_call(Server.people.set_disabled(leaver_id, true)))],
   }
+}
+
+// The test can't make up these calls, since their arguments have to agree with what's saved.
+fn use_incidents(user: TestClient, name: Str, cause_id: CauseId) {
+  (first, second) =
+    (outage("{name}'s outage", 5, [cause_id]), outage("{name}'s outage", 6, [cause_id]))
+  id = record_as(user, first)
+  _ = user.send(Server.incidents.correct(id, Edit.of(first, second)))
+  user.send(Server.incidents.withdraw(id, Seen.of(second), "A duplicate"))
+  user.send(Server.incidents.restore(id, Seen.of(second)))
 }

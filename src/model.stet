@@ -13,3 +13,36 @@ pub type Guidance = Text where it.char_count() <= 300, "Keep this to 300 charact
 pub data CauseWording { name: CauseName, guidance: Guidance = "" }
 
 pub data Cause { wording: CauseWording, is_retired: Bool = false }
+
+// ## Incidents
+
+pub type IncidentId = Int
+
+pub type Title = Text
+  where not it.is_blank() and it.char_count() <= 140, "Enter a line of up to 140 characters."
+
+pub type Story = Text where it.char_count() <= 10_000, "Keep this to 10,000 characters."
+
+pub type Minutes = Int where 1 <= it <= 525_600, "Enter whole minutes, from 1 to 525,600."
+pub type CauseIds = List<CauseId> where not it.is_empty(), "Pick at least one cause."
+
+// What an engineer says about an outage.
+pub data Report {
+  title: Title,
+  began: Moment,
+  minutes: Minutes,
+  cause_ids: CauseIds,
+  story: Story = "",
+}
+
+pub data Incident { report: Report, recorder_id: Text, is_withdrawn: Bool = false }
+
+// ## History
+
+pub type Reason = Text
+  where not it.is_blank() and it.char_count() <= 500, "Give a reason, in up to 500 characters."
+
+pub data Correction { was: Report, now: Report }
+pub type IncidentEvent = recorded | corrected(Correction) | withdrawn(Reason) | restored
+
+pub data Entry<Event> { at: Moment, author_id: Text, event: Event }

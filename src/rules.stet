@@ -9,7 +9,7 @@ pub State is saved_state.Stored {
 
   fn rules(before: State, after: State, edit tx: saved_state.Tx) {
     // A new table won't compile until it's listed here.
-    State { names, causes } = after
+    State { names, causes, incidents, incident_history } = after
     by_lead = tx.role >= Role.lead.rank()
 
     only_own_name = names.all_changes(before.names, (member_id, _, _) => member_id == tx.user_id)
@@ -26,5 +26,65 @@ pub State is saved_state.Stored {
       causes.all_changes(before.causes, (_, _, cause) => cause is not none),
     )
     proved require causes_stay
+
+    recorded_as_self = tx.keeps_rule(
+      "an incident stays in the log, in the name of whoever recorded it",
+      incidents.all_changes(before.incidents, (_, was, now) => {
+        now?.recorder_id == (was?.recorder_id else tx.user_id)
+      }),
+    )
+    proved require recorded_as_self
+
+    recorders_correct = tx.keeps_rule(
+      "only its recorder or a review lead changes an incident",
+      incidents.all_old_rows(before.incidents, was => by_lead or was.recorder_id == tx.user_id),
+    )
+    proved require recorders_correct
+
+    has_begun = tx.keeps_rule(
+      "an incident doesn't begin in the future",
+      incidents.all_new_values(before.incidents, it => it.report.began, began => began <= tx.now),
+    )
+    proved require has_begun
+
+    picks_from_list = tx.keeps_rule(
+      "an incident only gains causes that are on the list",
+      incidents.all_changes(before.incidents, (_, was, now) => after.allows_causes(was, now)),
+    )
+    proved require picks_from_list
+
+    incidents_logged = tx.keeps_rule(
+      "every change to an incident is in its history",
+      incidents.all_changes(before.incidents, (id, _, _) => {
+        incident_history.count_under(id) > before.incident_history.count_under(id)
+      }),
+    )
+    proved require incidents_logged
+
+    history_is_honest = tx.keeps_rule(
+      "nobody rewrites history",
+      incident_history.all_changes(
+        before.incident_history,
+        (_, was, now) => is_fresh(was, now, tx),
+      ),
+    )
+    proved require history_is_honest
   }
+}
+
+// Whether this cause is on the list, and hasn't been retired.
+fn State.offers(self, cause_id: CauseId) -> Bool {
+  @causes.get(cause_id) is some(cause) and not cause.is_retired
+}
+
+fn State.allows_causes(self, was: Incident?, now: Incident?) -> Bool {
+  incident = now else return true
+  incident.report.cause_ids.all(id => {
+    @offers(id) or (was is some(earlier) and earlier.report.cause_ids.has(id))
+  })
+}
+
+// Whether this entry is a new one, with the time and the author of the change that adds it.
+fn is_fresh<Event>(was: Entry<Event>?, now: Entry<Event>?, tx: saved_state.Tx) -> Bool {
+  was is none and now is some(added) and added.at == tx.now and added.author_id == tx.user_id
 }

@@ -3,12 +3,13 @@
 part access
 part rules
 
+import calls
 import unicode
 import server/backend { User }
 import server/members
 import server/saved_state
 import server/store
-import ./model { Cause, CauseId }
+import ./model { Cause, CauseId, Entry, Incident, IncidentEvent, IncidentId }
 import ./roles { Role }
 
 // A form shows the message that follows each `where`.
@@ -28,6 +29,10 @@ pub type State {
   // By user id. Show these to others, and not email addresses.
   pub names: store.Table<Text, UserName> = store.Table(),
   causes: store.Table<CauseId, Cause, store.InMemory, CauseIndexes> = store.Table(),
+  incidents: store.Table<IncidentId, Incident> = store.Table(),
+
+  // The second part of a history's key puts its entries in order.
+  incident_history: store.Table<(IncidentId, Text), Entry<IncidentEvent>> = store.Table(),
 }
 
 pub State is store.Tables
@@ -52,4 +57,30 @@ pub fn State.add_cause(edit self, take cause: Cause) -> CauseId {
   id = @causes.size() + 1
   @causes.insert(id, cause)
   id
+}
+
+pub fn State.add_incident(
+  edit self,
+  edit tx: saved_state.Tx,
+  take incident: Incident,
+) -> IncidentId {
+  id = @incidents.size() + 1
+  @incidents.insert(id, incident)
+  @incident_history.insert((id, tx.new_id()), entry(tx, IncidentEvent.recorded))
+  id
+}
+
+pub fn State.save_incident(
+  edit self,
+  edit tx: saved_state.Tx,
+  id: IncidentId,
+  take incident: Incident,
+  take event: IncidentEvent,
+) {
+  @incidents.put(id, incident)
+  @incident_history.insert((id, tx.new_id()), entry(tx, event))
+}
+
+fn entry<Event>(tx: saved_state.Tx, take event: Event) -> Entry<Event> {
+  Entry { at: tx.now, author_id: tx.user_id, event }
 }

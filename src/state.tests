@@ -1,6 +1,6 @@
 // These tests break each rule in rules.stet on purpose. The mutations never do, so nothing else
 // would notice if a rule were weakened or removed.
-import ./model { CauseWording }
+import ./model { CauseWording, Report }
 
 const now = Moment.from_seconds(1_800_000_000)
 const disk = 1
@@ -10,10 +10,23 @@ fn cause_called(name: Str, is_retired: Bool = false) -> Cause {
   Cause { wording: CauseWording { name }, is_retired }
 }
 
+fn outage_by(recorder_id: Str, began: Moment = now - 1h, cause_id: CauseId = disk) -> Incident {
+  Incident {
+    report: Report { title: "Down", began, minutes: 5, cause_ids: [cause_id] },
+    recorder_id,
+  }
+}
+
+fn entry_by<Event>(author_id: Str, take event: Event, at: Moment = now) -> Entry<Event> {
+  Entry { at, author_id, event }
+}
+
 fn sample_state() -> State {
   var sample = State {}
   sample.causes.insert(disk, cause_called("Full disk"))
   sample.causes.insert(retired, cause_called("Tape drive", is_retired: true))
+  sample.incidents.insert(1, outage_by("ann"))
+  sample.incident_history.insert((1, "a"), entry_by("ann", IncidentEvent.recorded))
   sample
 }
 
@@ -45,4 +58,54 @@ test "only a review lead changes the list of causes" {
 
 test "a cause is never deleted" {
   expect broken_by("lee", db => db.causes.remove(retired)) == "a cause is never deleted"
+}
+
+// ## Incidents
+
+// Saves an incident with an entry in its history, but with none of a mutation's checks.
+fn saving_incident(user_id: Str, id: IncidentId, incident: Incident) -> Text? {
+  broken_by(user_id, db => {
+    db.incidents.put(id, incident)
+    db.incident_history.put((id, "b"), entry_by(user_id, IncidentEvent.recorded))
+  })
+}
+
+test "an incident stays in the log, in the name of whoever recorded it" {
+  rule = "an incident stays in the log, in the name of whoever recorded it"
+  expect saving_incident("bo", 2, outage_by("bo")) is none
+  expect saving_incident("lee", 2, outage_by("bo")) == rule
+  expect saving_incident("lee", 1, outage_by("lee")) == rule
+  expect broken_by("lee", db => db.incidents.remove(1)) == rule
+}
+
+test "only its recorder or a review lead changes an incident" {
+  withdrawn = Incident { ..outage_by("ann"), is_withdrawn: true }
+  expect saving_incident(each("ann", "lee"), 1, withdrawn) is none
+  expect saving_incident("bo", 1, withdrawn)
+    == "only its recorder or a review lead changes an incident"
+}
+
+test "an incident doesn't begin in the future" {
+  id = each(1, 2)
+  expect saving_incident("ann", id, outage_by("ann", began: now)) is none
+  expect saving_incident("ann", id, outage_by("ann", began: now + 1s))
+    == "an incident doesn't begin in the future"
+}
+
+test "an incident only gains causes that are on the list" {
+  expect saving_incident("ann", each(1, 2), outage_by("ann", cause_id: each(retired, 9)))
+    == "an incident only gains causes that are on the list"
+}
+
+test "every change to an incident is in its history" {
+  expect broken_by("ann", db => db.incidents.put(each(1, 2), outage_by("ann", began: now)))
+    == "every change to an incident is in its history"
+}
+
+test "nobody rewrites an incident's history" {
+  (rule, event) = ("nobody rewrites history", IncidentEvent.restored)
+  expect broken_by("lee", db => db.incident_history.remove((1, "a"))) == rule
+  expect broken_by("lee", db => db.incident_history.put((1, "a"), entry_by("lee", event))) == rule
+  forged = each(entry_by("ann", event), entry_by("lee", event, at: now - 1h))
+  expect broken_by("lee", db => db.incident_history.put((1, "b"), forged)) == rule
 }

@@ -1,0 +1,87 @@
+// Recording an incident, and putting it right afterwards.
+import calls { Edit, Seen }
+import server/backend { Tx, User }
+import ./model { CauseId, Correction, Incident, IncidentId, Reason, Report }
+import ./state { State }
+
+// An earlier date is almost surely a mistyped year.
+const start_of_2000 = Moment.from_seconds(946_684_800)
+
+export mutation record(user: User, edit db: State, edit tx: Tx, report: Report) -> IncidentId {
+  check_start(report.began, tx.now)
+  check_causes(db, user, report.cause_ids, kept: [])
+  db.add_incident(edit tx, Incident { report, recorder_id: user.id })
+}
+
+export mutation correct(
+  user: User,
+  edit db: State,
+  edit tx: Tx,
+  id: IncidentId,
+  change: Edit<Report>,
+) -> Report {
+  saved = db.incident_to_correct(user, id)
+  if saved.is_withdrawn {
+    fail calls.invalid("This incident has been withdrawn. Restore it first.")
+  }
+
+  report = change.over(saved.report)
+  if report == saved.report { return report }
+
+  check_start(report.began, tx.now)
+  check_causes(db, user, report.cause_ids, kept: saved.report.cause_ids)
+  correction = Correction { was: saved.report, now: report }
+  db.save_incident(edit tx, id, Incident { ..saved, report }, :corrected(correction))
+  report
+}
+
+export mutation withdraw(
+  user: User,
+  edit db: State,
+  edit tx: Tx,
+  id: IncidentId,
+  seen: Seen<Report>,
+  reason: Reason,
+) {
+  saved = db.incident_to_correct(user, id)
+  if saved.is_withdrawn {
+    fail calls.invalid("This incident has already been withdrawn.")
+  }
+
+  seen.check_unchanged(saved.report)
+  db.save_incident(edit tx, id, Incident { ..saved, is_withdrawn: true }, :withdrawn(reason))
+}
+
+export mutation restore(
+  user: User,
+  edit db: State,
+  edit tx: Tx,
+  id: IncidentId,
+  seen: Seen<Report>,
+) {
+  saved = db.incident_to_correct(user, id)
+  if not saved.is_withdrawn { fail calls.invalid("This incident already counts.") }
+  seen.check_unchanged(saved.report)
+  db.save_incident(edit tx, id, Incident { ..saved, is_withdrawn: false }, :restored)
+}
+
+fn check_start(began: Moment, now: Moment) {
+  if began > now {
+    fail calls.invalid("An outage can't begin in the future.", field: "began")
+  }
+
+  if began < start_of_2000 {
+    fail calls.invalid("Check the year. It's before 2000.", field: "began")
+  }
+}
+
+// The causes in `kept` are those that the incident already has, which may have been retired since.
+fn check_causes(db: State, user: User, picked: [CauseId], kept: [CauseId]) {
+  if Set.of(picked).size < picked.size {
+    fail calls.invalid("Pick each cause only once.", field: "cause_ids")
+  }
+
+  for id in picked {
+    if not kept.has(id) { db.check_may_pick(user, id, "cause_ids") }
+  }
+}
