@@ -54,3 +54,22 @@ pub fn State.incident_to_correct(self, user: User, id: IncidentId) -> Incident {
 
   incident
 }
+
+// ## Fixes
+
+pub fn State.all_fixes(self, _reader: User) -> List<(FixId, Fix)> { @fixes.all().to_list() }
+
+pub fn State.fix(self, _reader: User, id: FixId) -> Fix {
+  @fixes.get(id) else fail calls.not_found("There's no such fix.")
+}
+
+pub fn State.history_of_fix(self, _reader: User, id: FixId) -> List<Entry<FixEvent>> {
+  @fix_history.all().under(id).values()
+}
+
+pub fn State.fix_to_finish(self, user: User, id: FixId) -> Fix {
+  fix = @fix(user, id)
+  if fix.status != :open { fail calls.forbidden("This fix is already done.") }
+  if fix.work.owner_id != user.id { fail calls.forbidden("Only a fix's owner can mark it done.") }
+  fix
+}

@@ -4,6 +4,7 @@ import server/scenarios { TestClient, anonymous }
 import server/two_worlds
 import ./account { joined, signed_in }
 import ./causes { add_cause }
+import ./fixes { promise_as }
 import ./incidents { outage, record_as }
 import ./main { play }
 import ./people { invited }
@@ -17,6 +18,7 @@ test "each route keeps users apart" with scenarios {
     :shared("/_calls/reset/*"),
     :shared("/_calls/causes/list"),
     :shared("/_calls/incidents/record"),
+    :shared("/_calls/fixes/promise"),
     :shared_input("POST /_calls/incidents/correct", "cause_ids"),
   ])
 }
@@ -52,6 +54,7 @@ fn set_up_users(name: Str) -> Customer {
     (invited("clerk-{name}", :lead), invited("left-{name}", :lead))
   cause_id = add_cause(clerk, "{name}'s cause")
   use_incidents(user, name, cause_id)
+  use_fixes(user, name, cause_id)
   Customer {
     people: [user],
     staff: [copy admin, copy clerk],  // They may see every user's data.
@@ -69,4 +72,9 @@ fn use_incidents(user: TestClient, name: Str, cause_id: CauseId) {
   _ = user.send(Server.incidents.correct(id, Edit.of(first, second)))
   user.send(Server.incidents.withdraw(id, Seen.of(second), "A duplicate"))
   user.send(Server.incidents.restore(id, Seen.of(second)))
+}
+
+fn use_fixes(user: TestClient, name: Str, cause_id: CauseId) {
+  (id, work) = promise_as(user, "{name}'s fix", cause_id)
+  user.send(Server.fixes.finish(id, Seen.of(work), "Shipped"))
 }

@@ -37,6 +37,20 @@ pub data Report {
 
 pub data Incident { report: Report, recorder_id: Text, is_withdrawn: Bool = false }
 
+// ## Fixes
+
+pub type FixId = Int
+
+pub type Status = open | done(at: Moment) | dropped
+
+// The part of a fix that never changes. `incident_id` is the incident whose review it came from.
+pub data Promise { at: Moment, cause_id: CauseId, incident_id: IncidentId? = none }
+
+// The part that can change while the fix is open.
+pub data Work { title: Title, owner_id: Text }
+
+pub data Fix { promise: Promise, work: Work, status: Status = :open }
+
 // ## History
 
 pub type Reason = Text
@@ -44,5 +58,10 @@ pub type Reason = Text
 
 pub data Correction { was: Report, now: Report }
 pub type IncidentEvent = recorded | corrected(Correction) | withdrawn(Reason) | restored
+
+pub type Note = Text where it.char_count() <= 500, "Keep this to 500 characters."
+
+pub data Revision { was: Work, now: Work }
+pub type FixEvent = promised | revised(Revision) | finished(Note) | dropped(Reason) | revived
 
 pub data Entry<Event> { at: Moment, author_id: Text, event: Event }

@@ -27,6 +27,8 @@ pub fn add_first_admin() {
   )
 }
 
+pub fn is_active(member: members.Member) -> Bool { not member.invited and not member.disabled }
+
 pub data Person {
   key id: Text,
   name: Text,

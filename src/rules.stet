@@ -9,7 +9,7 @@ pub State is saved_state.Stored {
 
   fn rules(before: State, after: State, edit tx: saved_state.Tx) {
     // A new table won't compile until it's listed here.
-    State { names, causes, incidents, incident_history } = after
+    State { names, causes, incidents, fixes, incident_history, fix_history } = after
     by_lead = tx.role >= Role.lead.rank()
 
     only_own_name = names.all_changes(before.names, (member_id, _, _) => member_id == tx.user_id)
@@ -61,12 +61,55 @@ pub State is saved_state.Stored {
     )
     proved require incidents_logged
 
+    promises_stay = tx.keeps_rule(
+      "a promise is never moved or deleted",
+      fixes.all_changes(before.fixes, (_, was, now) => was is none or now?.promise == was?.promise),
+    )
+    proved require promises_stay
+
+    dated_now = tx.keeps_rule(
+      "a promise is dated when it's made, and its cause is on the list",
+      fixes.all_new_values(
+        before.fixes,
+        fix => fix.promise,
+        promise => promise.at == tx.now and after.offers(promise.cause_id),
+      ),
+    )
+    proved require dated_now
+
+    done_is_final = tx.keeps_rule(
+      "a finished fix never changes again",
+      fixes.all_old_rows(before.fixes, was => was.status is not :done(_)),
+    )
+    proved require done_is_final
+
+    owners_finish = tx.keeps_rule(
+      "only its owner marks a fix done, and they can't choose the date",
+      fixes.all_changes(before.fixes, (_, was, now) => {
+        some(:done(at)) = now?.status else return true
+        was?.work.owner_id == tx.user_id and at == tx.now
+      }),
+    )
+    proved require owners_finish
+
+    owners_revise = tx.keeps_rule(
+      "only its owner or a review lead changes a fix",
+      fixes.all_old_rows(before.fixes, was => by_lead or was.work.owner_id == tx.user_id),
+    )
+    proved require owners_revise
+
+    fixes_logged = tx.keeps_rule(
+      "every change to a fix is in its history",
+      fixes.all_changes(before.fixes, (id, _, _) => {
+        fix_history.count_under(id) > before.fix_history.count_under(id)
+      }),
+    )
+    proved require fixes_logged
+
     history_is_honest = tx.keeps_rule(
       "nobody rewrites history",
-      incident_history.all_changes(
-        before.incident_history,
-        (_, was, now) => is_fresh(was, now, tx),
-      ),
+      incident_history.all_changes(before.incident_history, (_, was, now) => is_fresh(was, now, tx))
+        and fix_history.all_changes(before.fix_history, (_, was, now) => is_fresh(was, now, tx)),
     )
     proved require history_is_honest
   }

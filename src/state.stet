@@ -9,7 +9,7 @@ import server/backend { User }
 import server/members
 import server/saved_state
 import server/store
-import ./model { Cause, CauseId, Entry, Incident, IncidentEvent, IncidentId }
+import ./model { Cause, CauseId, Entry, Fix, FixEvent, FixId, Incident, IncidentEvent, IncidentId }
 import ./roles { Role }
 
 // A form shows the message that follows each `where`.
@@ -30,9 +30,11 @@ pub type State {
   pub names: store.Table<Text, UserName> = store.Table(),
   causes: store.Table<CauseId, Cause, store.InMemory, CauseIndexes> = store.Table(),
   incidents: store.Table<IncidentId, Incident> = store.Table(),
+  fixes: store.Table<FixId, Fix> = store.Table(),
 
   // The second part of a history's key puts its entries in order.
   incident_history: store.Table<(IncidentId, Text), Entry<IncidentEvent>> = store.Table(),
+  fix_history: store.Table<(FixId, Text), Entry<FixEvent>> = store.Table(),
 }
 
 pub State is store.Tables
@@ -79,6 +81,24 @@ pub fn State.save_incident(
 ) {
   @incidents.put(id, incident)
   @incident_history.insert((id, tx.new_id()), entry(tx, event))
+}
+
+pub fn State.add_fix(edit self, edit tx: saved_state.Tx, take fix: Fix) -> FixId {
+  id = @fixes.size() + 1
+  @fixes.insert(id, fix)
+  @fix_history.insert((id, tx.new_id()), entry(tx, FixEvent.promised))
+  id
+}
+
+pub fn State.save_fix(
+  edit self,
+  edit tx: saved_state.Tx,
+  id: FixId,
+  take fix: Fix,
+  take event: FixEvent,
+) {
+  @fixes.put(id, fix)
+  @fix_history.insert((id, tx.new_id()), entry(tx, event))
 }
 
 fn entry<Event>(tx: saved_state.Tx, take event: Event) -> Entry<Event> {

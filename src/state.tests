@@ -1,10 +1,13 @@
 // These tests break each rule in rules.stet on purpose. The mutations never do, so nothing else
 // would notice if a rule were weakened or removed.
-import ./model { CauseWording, Report }
+import ./model { CauseWording, Promise, Report, Status, Work }
 
 const now = Moment.from_seconds(1_800_000_000)
 const disk = 1
 const retired = 2
+const open_fix = 1
+const done_fix = 2
+const new_fix = 9
 
 fn cause_called(name: Str, is_retired: Bool = false) -> Cause {
   Cause { wording: CauseWording { name }, is_retired }
@@ -17,6 +20,15 @@ fn outage_by(recorder_id: Str, began: Moment = now - 1h, cause_id: CauseId = dis
   }
 }
 
+fn fix_for(
+  owner_id: Str,
+  status: Status = :open,
+  at: Moment = now - 24h,
+  cause_id: CauseId = disk,
+) -> Fix {
+  Fix { promise: Promise { at, cause_id }, work: Work { title: "Add an alert", owner_id }, status }
+}
+
 fn entry_by<Event>(author_id: Str, take event: Event, at: Moment = now) -> Entry<Event> {
   Entry { at, author_id, event }
 }
@@ -27,6 +39,9 @@ fn sample_state() -> State {
   sample.causes.insert(retired, cause_called("Tape drive", is_retired: true))
   sample.incidents.insert(1, outage_by("ann"))
   sample.incident_history.insert((1, "a"), entry_by("ann", IncidentEvent.recorded))
+  sample.fixes.insert(open_fix, fix_for("ann"))
+  sample.fixes.insert(done_fix, fix_for("ann", status: :done(now - 1h)))
+  sample.fix_history.insert((open_fix, "a"), entry_by("ann", FixEvent.promised))
   sample
 }
 
@@ -108,4 +123,57 @@ test "nobody rewrites an incident's history" {
   expect broken_by("lee", db => db.incident_history.put((1, "a"), entry_by("lee", event))) == rule
   forged = each(entry_by("ann", event), entry_by("lee", event, at: now - 1h))
   expect broken_by("lee", db => db.incident_history.put((1, "b"), forged)) == rule
+}
+
+// ## Fixes
+
+// Saves a fix with an entry in its history, but with none of a mutation's checks.
+fn saving_fix(user_id: Str, id: FixId, fix: Fix) -> Text? {
+  broken_by(user_id, db => {
+    db.fixes.put(id, fix)
+    db.fix_history.put((id, "b"), entry_by(user_id, FixEvent.promised))
+  })
+}
+
+test "a promise is never moved or deleted" {
+  (rule, user_id) = ("a promise is never moved or deleted", each("ann", "lee"))
+  expect saving_fix(user_id, open_fix, fix_for("ann", at: each(now, now - 48h))) == rule
+  expect saving_fix(user_id, open_fix, fix_for("ann", cause_id: retired)) == rule
+  expect broken_by(user_id, db => db.fixes.remove(open_fix)) == rule
+}
+
+test "a promise is dated when it's made, and its cause is on the list" {
+  rule = "a promise is dated when it's made, and its cause is on the list"
+  expect saving_fix("bo", new_fix, fix_for("ann", at: now)) is none
+  expect saving_fix("lee", new_fix, fix_for("ann", at: each(now - 1s, now + 1s))) == rule
+  expect saving_fix("lee", new_fix, fix_for("ann", at: now, cause_id: each(retired, 9))) == rule
+}
+
+test "a finished fix never changes again" {
+  expect saving_fix(
+    each("ann", "lee"),
+    done_fix,
+    fix_for("ann", status: each(Status.open, Status.done(now))),
+  ) == "a finished fix never changes again"
+}
+
+test "only its owner marks a fix done, and they can't choose the date" {
+  rule = "only its owner marks a fix done, and they can't choose the date"
+  expect saving_fix("ann", open_fix, fix_for("ann", status: :done(now))) is none
+  expect saving_fix(each("bo", "lee"), open_fix, fix_for("ann", status: :done(now))) == rule
+  expect saving_fix("lee", open_fix, fix_for("lee", status: :done(now))) == rule
+  expect saving_fix("ann", open_fix, fix_for("ann", status: :done(now + 1h))) == rule
+  expect saving_fix("bo", new_fix, fix_for("ann", status: :done(now), at: now)) == rule
+}
+
+test "only its owner or a review lead changes a fix" {
+  expect saving_fix(each("ann", "lee"), open_fix, fix_for("bo")) is none
+  expect saving_fix("bo", open_fix, fix_for("bo"))
+    == "only its owner or a review lead changes a fix"
+}
+
+test "every change to a fix is in its history, which nobody rewrites" {
+  expect broken_by("ann", db => db.fixes.put(open_fix, fix_for("bo")))
+    == "every change to a fix is in its history"
+  expect broken_by("lee", db => db.fix_history.remove((open_fix, "a"))) == "nobody rewrites history"
 }

@@ -1,0 +1,49 @@
+// Promising a fix, and what can happen to it afterwards. No mutation here takes a date.
+import calls { Seen }
+import server/backend { Tx, User }
+import ./model { CauseId, Fix, FixId, IncidentId, Note, Promise, Work }
+import ./people
+import ./state { State }
+
+// `incident_id` is the incident that's being reviewed, if there is one.
+export mutation promise(
+  user: User,
+  edit db: State,
+  edit tx: Tx,
+  incident_id: IncidentId?,
+  cause_id: CauseId,
+  work: Work,
+) -> FixId {
+  db.check_may_pick(user, cause_id, "cause_id")
+  if incident_id is some(id) { check_review(db, user, id, cause_id) }
+  check_owner(tx, work.owner_id)
+  db.add_fix(edit tx, Fix { promise: Promise { at: tx.now, cause_id, incident_id }, work })
+}
+
+// `seen` keeps an owner from finishing a fix that has been reworded since they read it.
+export mutation finish(
+  user: User,
+  edit db: State,
+  edit tx: Tx,
+  id: FixId,
+  seen: Seen<Work>,
+  note: Note,
+) {
+  saved = db.fix_to_finish(user, id)
+  seen.check_unchanged(saved.work)
+  db.save_fix(edit tx, id, Fix { ..saved, status: :done(tx.now) }, :finished(note))
+}
+
+fn check_review(db: State, user: User, incident_id: IncidentId, cause_id: CauseId) {
+  incident = db.incident(user, incident_id)
+  if incident.is_withdrawn { fail calls.invalid("This incident has been withdrawn.") }
+  if not incident.report.cause_ids.has(cause_id) {
+    fail calls.invalid("That isn't one of this incident's causes.", field: "cause_id")
+  }
+}
+
+// Only its owner can finish a fix, so that has to be someone who can sign in.
+fn check_owner(tx: Tx, owner_id: Str) {
+  if tx.members.get(owner_id) is some(member) and people.is_active(member) { return }
+  fail calls.invalid("That person can't sign in. Pick another owner.", field: "owner_id")
+}

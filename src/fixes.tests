@@ -1,0 +1,68 @@
+import server/scenarios { TestClient }
+import ./account { joined, signed_in }
+import ./causes { add_cause }
+import ./incidents { outage, record_as }
+import ./main { play }
+import ./people { invited }
+
+with scenarios
+
+pub fn work_for(owner: TestClient, title: Str) -> Work {
+  Work { title, owner_id: owner.send(Server.account.me()).id }
+}
+
+// Has someone promise a fix that they'll own themselves.
+pub fn promise_as(owner: TestClient, title: Str, cause_id: CauseId) -> (FixId, Work) {
+  work = work_for(owner, title)
+  (owner.send(Server.fixes.promise(none, cause_id, work)), work)
+}
+
+test "only its owner marks a fix done, and only once" {
+  play(() => {
+    (admin, (lead, _), ann, bo) =
+      (signed_in("admin"), invited("lee", :lead), joined("ann"), joined("bo"))
+    work = work_for(ann, "Add an alert")
+    id = bo.send(Server.fixes.promise(none, add_cause(lead, "Full disk"), work))
+    finishing = Server.fixes.finish(id, Seen.of(work), "")
+    for other in [bo, lead, admin] {
+      expect other.send(finishing) fails e and e.message == "Only a fix's owner can mark it done."
+    }
+
+    ann.send(finishing)
+    expect ann.send(finishing) fails e and e.message.contains("already done")
+  })
+}
+
+test "a fix is only given to someone who can sign in" {
+  play(() => {
+    (admin, (_, leaver_id)) = (signed_in("admin"), invited("leaver"))
+    disk = add_cause(admin, "Full disk")
+    admin.send(Server.people.set_disabled(leaver_id, true))
+    admin.send(Server.people.invite("Newcomer", "new@example.com", :engineer))
+    newcomer_id = admin.send(Server.people.list())[2].id
+    for owner_id in [leaver_id, newcomer_id, "nobody"] {
+      expect admin.send(Server.fixes.promise(none, disk, Work { title: "Alert", owner_id })) fails e
+        and e.message == "That person can't sign in. Pick another owner."
+    }
+  })
+}
+
+test "a fix from a review is for one of that incident's causes" {
+  play(() => {
+    lead = signed_in("admin")
+    (disk, dns, work) =
+      (add_cause(lead, "Full disk"), add_cause(lead, "DNS"), work_for(lead, "Alert"))
+    report = outage("Down", 5, [disk])
+    id = record_as(lead, report)
+    expect lead.send(Server.fixes.promise(id, disk, work)) == 1
+    expect lead.send(Server.fixes.promise(id, dns, work)) fails e
+      and e.message == "That isn't one of this incident's causes."
+    expect lead.send(Server.fixes.promise(99, disk, work)) fails e and e.kind is :not_found
+    expect lead.send(Server.fixes.promise(none, 99, work)) fails e
+      and e.message == "That cause isn't on the list."
+
+    lead.send(Server.incidents.withdraw(id, Seen.of(report), "A duplicate"))
+    expect lead.send(Server.fixes.promise(id, disk, work)) fails e
+      and e.message == "This incident has been withdrawn."
+  })
+}
