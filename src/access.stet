@@ -16,6 +16,10 @@ pub fn State.cause(self, _reader: User, id: CauseId) -> Cause {
   @causes.get(id) else fail calls.not_found("There's no such cause.")
 }
 
+pub fn State.has_open_fixes(self, _reader: User, id: CauseId) -> Bool {
+  @fixes.count_by(it => it.open_cause, id) > 0
+}
+
 // `field` is where the form shows the refusal.
 pub fn State.check_may_pick(self, _reader: User, id: CauseId, field: Literal) {
   cause = @causes.get(id) else fail calls.invalid("That cause isn't on the list.", field: field)
@@ -67,9 +71,34 @@ pub fn State.history_of_fix(self, _reader: User, id: FixId) -> List<Entry<FixEve
   @fix_history.all().under(id).values()
 }
 
-pub fn State.fix_to_finish(self, user: User, id: FixId) -> Fix {
+pub type FixAction = finish | revise | drop | revive
+
+// Returns why `user` may not do `action` to this fix, or none if they may. The queries ask this
+// too, so the page offers only what the server would allow.
+pub fn fix_refusal(user: User, fix: Fix, action: FixAction) -> Str? {
+  // The rules would all hold if nobody could finish a fix, so this says exactly who can.
+  claim if action is :finish {
+    (result is none) == (fix.status is :open and fix.work.owner_id == user.id)
+  }
+
+  fix_table(action, fix.status, by_owner: fix.work.owner_id == user.id, by_lead: is_lead(user))
+}
+
+// The first row that matches wins.
+table fix_table(action: FixAction, status: model.Status, by_owner: Bool, by_lead: Bool) -> Str? {
+  _       | :done(_) | _     | _     => "This fix is already done, so it can't be changed."
+  :revive | _        | _     | false => "Only a review lead can bring a fix back."
+  :revive | :open    | _     | true  => "This fix is already open."
+  :revive | :dropped | _     | true  => none
+  _       | :dropped | _     | _     => "This fix has been dropped."
+  :finish | :open    | false | _     => "Only a fix's owner can mark it done."
+  :revise | :open    | false | false => "Only a fix's owner or a review lead can change it."
+  :drop   | :open    | _     | false => "Only a review lead can drop a fix."
+  _       | :open    | _     | _     => none
+}
+
+pub fn State.fix_to(self, action: FixAction, user: User, id: FixId) -> Fix {
   fix = @fix(user, id)
-  if fix.status != :open { fail calls.forbidden("This fix is already done.") }
-  if fix.work.owner_id != user.id { fail calls.forbidden("Only a fix's owner can mark it done.") }
+  if fix_refusal(user, fix, action) is some(reason) { fail calls.forbidden(reason) }
   fix
 }

@@ -4,7 +4,7 @@ import server/scenarios { TestClient, anonymous }
 import server/two_worlds
 import ./account { joined, signed_in }
 import ./causes { add_cause }
-import ./fixes { promise_as }
+import ./fixes { promise_as, work_for }
 import ./incidents { outage, record_as }
 import ./main { play }
 import ./people { invited }
@@ -19,6 +19,7 @@ test "each route keeps users apart" with scenarios {
     :shared("/_calls/causes/list"),
     :shared("/_calls/incidents/record"),
     :shared("/_calls/fixes/promise"),
+    :shared_input("POST /_calls/fixes/revise", "owner_id"),
     :shared_input("POST /_calls/incidents/correct", "cause_ids"),
   ])
 }
@@ -39,6 +40,15 @@ test "only staff can tell what a member's email address is" with scenarios {
   })
 }
 
+const only_for_leads: List<Text> = [
+  "/_calls/people/*",
+  "/_calls/causes/add",
+  "/_calls/causes/reword",
+  "/_calls/causes/set_retired",
+  "/_calls/fixes/drop",
+  "/_calls/fixes/revive",
+]
+
 // List what a lower role may use after `except`, so that a route that's added later is refused too.
 const only_for_admins = """
   /_calls/people/* except /_calls/people/list /_calls/people/invite /_calls/people/withdraw
@@ -50,31 +60,34 @@ const only_for_admins = """
 fn set_up_users(name: Str) -> Customer {
   (user, signed_out, admin) = (joined(name), joined("old-{name}"), signed_in("admin"))
   expect signed_out.post("/_calls/sign_out", "").status() == 204
-  ((clerk, _), (leaver, leaver_id)) =
-    (invited("clerk-{name}", :lead), invited("left-{name}", :lead))
-  cause_id = add_cause(clerk, "{name}'s cause")
-  use_incidents(user, name, cause_id)
-  use_fixes(user, name, cause_id)
+  ((lead, _), (leaver, leaver_id)) = (invited("lead-{name}", :lead), invited("left-{name}", :lead))
+  cause_id = add_cause(lead, "{name}'s cause")
+  use_incidents(user, name, [cause_id, add_cause(lead, "{name}'s other cause")])
+  use_fixes(user, lead, name, cause_id)
   Customer {
     people: [user],
-    staff: [copy admin, copy clerk],  // They may see every user's data.
-    staff_only: ["/_calls/people/*", "/_calls/causes/add"],
-    refused: [(signed_out, "/_calls/account/me"), (clerk, only_for_admins)],
+    staff: [copy admin, copy lead],  // They may see every user's data.
+    staff_only: only_for_leads,
+    refused: [(signed_out, "/_calls/account/me"), (lead, only_for_admins)],
     leavers: [(leaver, admin.new_call(Server.people.set_disabled(leaver_id, true)))],
   }
 }
 
 // The test can't make up these calls, since their arguments have to agree with what's saved.
-fn use_incidents(user: TestClient, name: Str, cause_id: CauseId) {
-  (first, second) =
-    (outage("{name}'s outage", 5, [cause_id]), outage("{name}'s outage", 6, [cause_id]))
+fn use_incidents(user: TestClient, name: Str, cause_ids: List<CauseId>) {
+  first = outage("{name}'s outage", 5, cause_ids)
+  second = outage("{name}'s outage", 6, cause_ids)
   id = record_as(user, first)
   _ = user.send(Server.incidents.correct(id, Edit.of(first, second)))
   user.send(Server.incidents.withdraw(id, Seen.of(second), "A duplicate"))
   user.send(Server.incidents.restore(id, Seen.of(second)))
 }
 
-fn use_fixes(user: TestClient, name: Str, cause_id: CauseId) {
-  (id, work) = promise_as(user, "{name}'s fix", cause_id)
-  user.send(Server.fixes.finish(id, Seen.of(work), "Shipped"))
+fn use_fixes(user: TestClient, lead: TestClient, name: Str, cause_id: CauseId) {
+  (id, first) = promise_as(user, "{name}'s fix", cause_id)
+  second = work_for(user, "{name}'s better fix")
+  _ = user.send(Server.fixes.revise(id, Edit.of(first, second)))
+  lead.send(Server.fixes.drop(id, Seen.of(second), "Too costly"))
+  lead.send(Server.fixes.revive(id, Seen.of(second)))
+  user.send(Server.fixes.finish(id, Seen.of(second), "Shipped"))
 }

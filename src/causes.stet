@@ -1,5 +1,5 @@
 // The list of causes, which review leads maintain.
-import calls
+import calls { Edit }
 import unicode
 import server/backend { Staff, User }
 import ./model { Cause, CauseId, CauseWording }
@@ -14,9 +14,36 @@ export query list(user: User, db: State) -> List<ListedCause> {
 }
 
 export mutation add(lead: Staff, edit db: State, wording: CauseWording) -> CauseId {
-  if db.cause_named(User.of_staff(lead), wording.name) is not none {
-    fail calls.invalid("There's already a cause with that name.", field: "name")
+  check_name(db, User.of_staff(lead), wording.name, own_id: none)
+  db.add_cause(Cause { wording })
+}
+
+export mutation reword(
+  lead: Staff,
+  edit db: State,
+  id: CauseId,
+  change: Edit<CauseWording>,
+) -> CauseWording {
+  user = User.of_staff(lead)
+  saved = db.cause(user, id)
+  wording = change.over(saved.wording)
+  check_name(db, user, wording.name, own_id: id)
+  db.save_cause(id, Cause { ..saved, wording })
+  wording
+}
+
+export mutation set_retired(lead: Staff, edit db: State, id: CauseId, is_retired: Bool) {
+  user = User.of_staff(lead)
+  saved = db.cause(user, id)
+  if is_retired and db.has_open_fixes(user, id) {
+    fail calls.invalid("This cause has open fixes. They have to be finished or dropped first.")
   }
 
-  db.add_cause(Cause { wording })
+  db.save_cause(id, Cause { ..saved, is_retired })
+}
+
+fn check_name(db: State, user: User, name: Str, own_id: CauseId?) {
+  if db.cause_named(user, name) is some(holder) and own_id != holder {
+    fail calls.invalid("There's already a cause with that name.", field: "name")
+  }
 }

@@ -1,5 +1,8 @@
+import calls { Seen }
 import server/scenarios { TestClient }
 import ./account { joined, signed_in }
+import ./fixes { promise_as }
+import ./incidents { outage, record_as }
 import ./main { play }
 
 with scenarios
@@ -23,5 +26,44 @@ test "no two causes have the same name" {
     _ = add_cause(lead, "Full disk")
     expect add_cause(lead, " FULL DISK ") fails e
       and e.message == "There's already a cause with that name."
+
+    (id, dns) = (add_cause(lead, "dns"), CauseWording { name: "dns" })
+    expect lead.send(Server.causes.reword(id, Edit.of(dns, CauseWording {
+      name: "full disk",
+    }))) fails e and e.message == "There's already a cause with that name."
+
+    expect lead.send(Server.causes.reword(id, Edit.of(dns, CauseWording { name: "DNS" }))).name
+      == "DNS"
+  })
+}
+
+test "a cause isn't retired while it has an open fix, and then gets no more" {
+  play(() => {
+    lead = signed_in("admin")
+    tape = add_cause(lead, "Tape drive")
+    (id, work) = promise_as(lead, "Replace it", tape)
+    expect lead.send(Server.causes.set_retired(tape, true)) fails e
+      and e.message.contains("has open fixes")
+    lead.send(Server.fixes.drop(id, Seen.of(work), "It's gone"))
+    lead.send(Server.causes.set_retired(tape, true))
+    expect promise_as(lead, "Oil it", tape) fails e and e.message.contains("has been retired")
+    expect lead.send(Server.fixes.revive(id, Seen.of(work))) fails e
+      and e.message.contains("has been retired")
+
+    lead.send(Server.causes.set_retired(tape, false))
+    lead.send(Server.fixes.revive(id, Seen.of(work)))
+  })
+}
+
+test "an incident keeps a retired cause through a correction, but a new one can't have it" {
+  play(() => {
+    lead = signed_in("admin")
+    tape = add_cause(lead, "Tape drive")
+    (first, longer) = (outage("Down", 5, [tape]), outage("Down", 50, [tape]))
+    id = record_as(lead, first)
+    lead.send(Server.causes.set_retired(tape, true))
+    expect lead.send(Server.incidents.correct(id, Edit.of(first, longer))) == longer
+    expect record_as(lead, first) fails e
+      and e.message == "“Tape drive” has been retired. Pick another cause."
   })
 }

@@ -1,7 +1,7 @@
 // Promising a fix, and what can happen to it afterwards. No mutation here takes a date.
-import calls { Seen }
+import calls { Edit, Seen }
 import server/backend { Tx, User }
-import ./model { CauseId, Fix, FixId, IncidentId, Note, Promise, Work }
+import ./model { CauseId, Fix, FixId, IncidentId, Note, Promise, Reason, Revision, Work }
 import ./people
 import ./state { State }
 
@@ -29,9 +29,49 @@ export mutation finish(
   seen: Seen<Work>,
   note: Note,
 ) {
-  saved = db.fix_to_finish(user, id)
+  saved = db.fix_to(:finish, user, id)
   seen.check_unchanged(saved.work)
   db.save_fix(edit tx, id, Fix { ..saved, status: :done(tx.now) }, :finished(note))
+}
+
+// Rewords a fix, hands it over, or both.
+export mutation revise(
+  user: User,
+  edit db: State,
+  edit tx: Tx,
+  id: FixId,
+  change: Edit<Work>,
+) -> Work {
+  saved = db.fix_to(:revise, user, id)
+  work = change.over(saved.work)
+  if work == saved.work { return work }
+
+  if work.owner_id != saved.work.owner_id { check_owner(tx, work.owner_id) }
+  db.save_fix(edit tx, id, Fix { ..saved, work }, :revised(Revision { was: saved.work, now: work }))
+  work
+}
+
+export mutation drop(
+  user: User,
+  edit db: State,
+  edit tx: Tx,
+  id: FixId,
+  seen: Seen<Work>,
+  reason: Reason,
+) {
+  saved = db.fix_to(:drop, user, id)
+  seen.check_unchanged(saved.work)
+  db.save_fix(edit tx, id, Fix { ..saved, status: :dropped }, :dropped(reason))
+}
+
+export mutation revive(user: User, edit db: State, edit tx: Tx, id: FixId, seen: Seen<Work>) {
+  saved = db.fix_to(:revive, user, id)
+  seen.check_unchanged(saved.work)
+  if db.cause(user, saved.promise.cause_id).is_retired {
+    fail calls.invalid("This fix's cause has been retired. Put that back on the list first.")
+  }
+
+  db.save_fix(edit tx, id, Fix { ..saved, status: :open }, :revived)
 }
 
 fn check_review(db: State, user: User, incident_id: IncidentId, cause_id: CauseId) {

@@ -66,3 +66,57 @@ test "a fix from a review is for one of that incident's causes" {
       and e.message == "This incident has been withdrawn."
   })
 }
+
+test "a fix that's handed over can only be finished by its new owner" {
+  play(() => {
+    (lead, ann, bo) = (signed_in("admin"), joined("ann"), joined("bo"))
+    disk = add_cause(lead, "Full disk")
+    for giver in [copy ann, lead] {
+      ((id, anns), bos) = (promise_as(ann, "Alert", disk), work_for(bo, "Alert"))
+      handing_over = Server.fixes.revise(id, Edit.of(anns, bos))
+      expect bo.send(handing_over) fails e
+        and e.message == "Only a fix's owner or a review lead can change it."
+      expect giver.send(Server.fixes.revise(id, Edit.of(anns, Work {
+        ..anns,
+        owner_id: "nobody",
+      }))) fails e and e.message.contains("can't sign in")
+
+      expect giver.send(handing_over) == bos
+      expect ann.send(Server.fixes.finish(id, Seen.of(anns), "")) fails e and e.kind is :forbidden
+      bo.send(Server.fixes.finish(id, Seen.of(bos), ""))
+    }
+  })
+}
+
+test "a fix that has been reworded isn't finished or dropped unread" {
+  play(() => {
+    (lead, ann) = (signed_in("admin"), joined("ann"))
+    (id, work) = promise_as(ann, "Alert", add_cause(lead, "Full disk"))
+    _ = lead.send(Server.fixes.revise(id, Edit.of(work, Work { ..work, title: "Alert and prune" })))
+    expect ann.send(Server.fixes.finish(id, Seen.of(work), "")) fails e
+      and e.code == "changed_elsewhere"
+    expect lead.send(Server.fixes.drop(id, Seen.of(work), "No")) fails e
+      and e.code == "changed_elsewhere"
+  })
+}
+
+test "only a review lead drops a fix or brings it back, and a dropped one can't be finished" {
+  play(() => {
+    (lead, ann) = (signed_in("admin"), joined("ann"))
+    (id, work) = promise_as(ann, "Alert", add_cause(lead, "Full disk"))
+    seen = Seen.of(work)
+    (dropping, reviving) =
+      (Server.fixes.drop(id, seen, "Too costly"), Server.fixes.revive(id, seen))
+    expect ann.send(dropping) fails e and e.message == "Only a review lead can drop a fix."
+    lead.send(dropping)
+    expect ann.send(Server.fixes.finish(id, seen, "")) fails e
+      and e.message == "This fix has been dropped."
+    expect ann.send(reviving) fails e and e.message == "Only a review lead can bring a fix back."
+    lead.send(reviving)
+
+    ann.send(Server.fixes.finish(id, seen, ""))
+    for call in [dropping, reviving] {
+      expect lead.send(call) fails e and e.message.contains("already done")
+    }
+  })
+}

@@ -15,6 +15,8 @@ pub State is saved_state.Stored {
     only_own_name = names.all_changes(before.names, (member_id, _, _) => member_id == tx.user_id)
     tx.guard_rule("only a review lead sets someone else's name", only_own_name or by_lead)
 
+    // ## Causes
+
     leads_keep_causes = tx.keeps_rule(
       "only a review lead changes the list of causes",
       causes.all_changes(before.causes, (_, _, _) => by_lead),
@@ -26,6 +28,22 @@ pub State is saved_state.Stored {
       causes.all_changes(before.causes, (_, _, cause) => cause is not none),
     )
     proved require causes_stay
+
+    none_frozen = tx.keeps_rule(
+      "an open fix's cause is never retired",
+      causes.all_changes(before.causes, (id, _, _) => {
+        is_retiring = before.offers(id) and not after.offers(id)
+        not is_retiring or fixes.count_by(it => it.open_cause, id) == 0
+      })
+        and fixes.all_new_values(
+          before.fixes,
+          fix => (fix.status is :open, fix.promise.cause_id),
+          ((is_open, cause_id)) => not is_open or after.offers(cause_id),
+        ),
+    )
+    proved require none_frozen
+
+    // ## Incidents
 
     recorded_as_self = tx.keeps_rule(
       "an incident stays in the log, in the name of whoever recorded it",
@@ -60,6 +78,8 @@ pub State is saved_state.Stored {
       }),
     )
     proved require incidents_logged
+
+    // ## Fixes
 
     promises_stay = tx.keeps_rule(
       "a promise is never moved or deleted",
@@ -98,6 +118,14 @@ pub State is saved_state.Stored {
     )
     proved require owners_revise
 
+    leads_drop = tx.keeps_rule(
+      "only a review lead drops a fix or brings it back",
+      fixes.all_changes(before.fixes, (_, was, now) => {
+        by_lead or (was?.status == :dropped) == (now?.status == :dropped)
+      }),
+    )
+    proved require leads_drop
+
     fixes_logged = tx.keeps_rule(
       "every change to a fix is in its history",
       fixes.all_changes(before.fixes, (id, _, _) => {
@@ -105,6 +133,8 @@ pub State is saved_state.Stored {
       }),
     )
     proved require fixes_logged
+
+    // ## History
 
     history_is_honest = tx.keeps_rule(
       "nobody rewrites history",

@@ -24,13 +24,21 @@ pub CauseIndexes is store.Indexes<CauseId, Cause> {
   }
 }
 
+pub data FixIndexes { open_cause: store.Index<CauseId> }
+
+pub FixIndexes is store.Indexes<FixId, Fix> {
+  fn add_keys(edit self, _id: FixId, fix: Fix) {
+    if fix.status is :open { @open_cause.add(fix.promise.cause_id) }
+  }
+}
+
 // The log's tables are private to this module, so an export has to ask access.stet for their rows.
 pub type State {
   // By user id. Show these to others, and not email addresses.
   pub names: store.Table<Text, UserName> = store.Table(),
   causes: store.Table<CauseId, Cause, store.InMemory, CauseIndexes> = store.Table(),
   incidents: store.Table<IncidentId, Incident> = store.Table(),
-  fixes: store.Table<FixId, Fix> = store.Table(),
+  fixes: store.Table<FixId, Fix, store.InMemory, FixIndexes> = store.Table(),
 
   // The second part of a history's key puts its entries in order.
   incident_history: store.Table<(IncidentId, Text), Entry<IncidentEvent>> = store.Table(),
@@ -60,6 +68,8 @@ pub fn State.add_cause(edit self, take cause: Cause) -> CauseId {
   @causes.insert(id, cause)
   id
 }
+
+pub fn State.save_cause(edit self, id: CauseId, take cause: Cause) { @causes.put(id, cause) }
 
 pub fn State.add_incident(
   edit self,

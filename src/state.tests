@@ -5,8 +5,10 @@ import ./model { CauseWording, Promise, Report, Status, Work }
 const now = Moment.from_seconds(1_800_000_000)
 const disk = 1
 const retired = 2
+const unused = 3
 const open_fix = 1
 const done_fix = 2
+const dropped_fix = 3
 const new_fix = 9
 
 fn cause_called(name: Str, is_retired: Bool = false) -> Cause {
@@ -37,10 +39,12 @@ fn sample_state() -> State {
   var sample = State {}
   sample.causes.insert(disk, cause_called("Full disk"))
   sample.causes.insert(retired, cause_called("Tape drive", is_retired: true))
+  sample.causes.insert(unused, cause_called("Power cut"))
   sample.incidents.insert(1, outage_by("ann"))
   sample.incident_history.insert((1, "a"), entry_by("ann", IncidentEvent.recorded))
   sample.fixes.insert(open_fix, fix_for("ann"))
   sample.fixes.insert(done_fix, fix_for("ann", status: :done(now - 1h)))
+  sample.fixes.insert(dropped_fix, fix_for("ann", status: :dropped))
   sample.fix_history.insert((open_fix, "a"), entry_by("ann", FixEvent.promised))
   sample
 }
@@ -73,6 +77,13 @@ test "only a review lead changes the list of causes" {
 
 test "a cause is never deleted" {
   expect broken_by("lee", db => db.causes.remove(retired)) == "a cause is never deleted"
+}
+
+test "an open fix's cause is never retired" {
+  (rule, ended) = ("an open fix's cause is never retired", cause_called("Old", is_retired: true))
+  expect broken_by("lee", db => db.causes.put(unused, ended)) is none
+  expect broken_by("lee", db => db.causes.put(disk, ended)) == rule
+  expect saving_fix("lee", new_fix, fix_for("ann", at: now, cause_id: each(retired, 9))) == rule
 }
 
 // ## Incidents
@@ -138,7 +149,7 @@ fn saving_fix(user_id: Str, id: FixId, fix: Fix) -> Text? {
 test "a promise is never moved or deleted" {
   (rule, user_id) = ("a promise is never moved or deleted", each("ann", "lee"))
   expect saving_fix(user_id, open_fix, fix_for("ann", at: each(now, now - 48h))) == rule
-  expect saving_fix(user_id, open_fix, fix_for("ann", cause_id: retired)) == rule
+  expect saving_fix(user_id, open_fix, fix_for("ann", cause_id: unused)) == rule
   expect broken_by(user_id, db => db.fixes.remove(open_fix)) == rule
 }
 
@@ -146,7 +157,10 @@ test "a promise is dated when it's made, and its cause is on the list" {
   rule = "a promise is dated when it's made, and its cause is on the list"
   expect saving_fix("bo", new_fix, fix_for("ann", at: now)) is none
   expect saving_fix("lee", new_fix, fix_for("ann", at: each(now - 1s, now + 1s))) == rule
-  expect saving_fix("lee", new_fix, fix_for("ann", at: now, cause_id: each(retired, 9))) == rule
+
+  // An open one would break the rule about retired causes first.
+  off_the_list = fix_for("ann", status: :dropped, at: now, cause_id: each(retired, 9))
+  expect saving_fix("lee", new_fix, off_the_list) == rule
 }
 
 test "a finished fix never changes again" {
@@ -170,6 +184,14 @@ test "only its owner or a review lead changes a fix" {
   expect saving_fix(each("ann", "lee"), open_fix, fix_for("bo")) is none
   expect saving_fix("bo", open_fix, fix_for("bo"))
     == "only its owner or a review lead changes a fix"
+}
+
+test "only a review lead drops a fix or brings it back" {
+  rule = "only a review lead drops a fix or brings it back"
+  for (id, status) in [(open_fix, Status.dropped), (dropped_fix, Status.open)] {
+    expect saving_fix("lee", id, fix_for("ann", status: status)) is none
+    expect saving_fix("ann", id, fix_for("ann", status: status)) == rule
+  }
 }
 
 test "every change to a fix is in its history, which nobody rewrites" {
