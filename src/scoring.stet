@@ -1,0 +1,131 @@
+// What each promise has cost since it was made, and which finished fixes didn't work. These are
+// pure functions, so their claims cover any log at all, whatever its order.
+import ./model { CauseId, Fix, FixId, Incident, IncidentId }
+
+pub data Toll { minutes: Int, incident_ids: List<IncidentId> }
+pub data Scored { id: FixId, fix: Fix, toll: Toll }
+
+// The brief's rule, written apart from the code that it checks.
+spec fn is_charged(incident: Incident, cause_id: CauseId, since: Moment) -> Bool {
+  not incident.is_withdrawn
+    and since < incident.report.began
+    and any picked in incident.report.cause_ids { picked == cause_id }
+}
+
+spec fn minutes_charged(log: [(IncidentId, Incident)], cause_id: CauseId, since: Moment) -> Int {
+  log
+    .filter(((_, incident)) => is_charged(incident, cause_id, since))
+    .sum(((_, incident)) => incident.report.minutes)
+}
+
+spec fn ids_charged(
+  log: [(IncidentId, Incident)],
+  cause_id: CauseId,
+  since: Moment,
+) -> [IncidentId] {
+  log.filter(((_, incident)) => is_charged(incident, cause_id, since)).map(((id, _)) => id)
+}
+
+pub fn has_cause(incident: Incident, cause_id: CauseId) -> Bool {
+  not incident.is_withdrawn and incident.report.cause_ids.has(cause_id)
+}
+
+// Adds up the incidents with this cause that began after `since`.
+pub fn toll(log: [(IncidentId, Incident)], cause_id: CauseId, since: Moment) -> Toll {
+  claim result.minutes == minutes_charged(log, cause_id, since)
+  claim result.incident_ids == ids_charged(log, cause_id, since)
+
+  var minutes = 0, incident_ids = List<IncidentId>()
+  for at, (id, incident) in log {
+    invariant incident_ids == ids_charged(log[..at], cause_id, since)
+
+    if incident.report.began > since and has_cause(incident, cause_id) {
+      minutes += incident.report.minutes
+      incident_ids.push(id)
+    }
+  }
+
+  Toll { minutes, incident_ids }
+}
+
+// The open fixes, with the most minutes since their promise first.
+pub fn ranking(fixes: [(FixId, Fix)], log: [(IncidentId, Incident)]) -> List<Scored> {
+  claim is_permutation(
+    result.map(it => (it.id, it.fix)),
+    fixes.filter(((_, fix)) => fix.status is :open),
+  )
+  claim every it in result {
+    it.toll.minutes == minutes_charged(log, it.fix.promise.cause_id, it.fix.promise.at)
+  }
+
+  claim every i in 1..result.size { may_precede(result[i - 1], result[i]) }
+
+  var open = List<Scored>()
+  for (id, fix) in fixes {
+    if fix.status is :open {
+      open.push(Scored { id, fix, toll: toll(log, fix.promise.cause_id, fix.promise.at) })
+    }
+  }
+
+  worst_first(open)
+}
+
+// What a finished fix's cause has done since, or none if the fix isn't finished or it has held.
+pub fn comeback(fix: Fix, log: [(IncidentId, Incident)]) -> Toll? {
+  claim (result is not none)
+    == (fix.status is :done(at)
+      and any (_, incident) in log { is_charged(incident, fix.promise.cause_id, at) })
+  claim if result is some(found) and fix.status is :done(at) {
+    found.minutes == minutes_charged(log, fix.promise.cause_id, at)
+  }
+
+  :done(done_at) = fix.status else return none
+  since_done = toll(log, fix.promise.cause_id, done_at)
+  if since_done.incident_ids.is_empty() { none } else { since_done }
+}
+
+// The finished fixes whose cause came back, with the most minutes since they were finished first.
+pub fn comebacks(fixes: [(FixId, Fix)], log: [(IncidentId, Incident)]) -> List<Scored> {
+  claim is_permutation(
+    result.map(it => (it.id, it.fix)),
+    fixes.filter(((_, fix)) => comeback(fix, log) is not none),
+  )
+  claim every i in 1..result.size { may_precede(result[i - 1], result[i]) }
+
+  var failed = List<Scored>()
+  for (id, fix) in fixes {
+    if comeback(fix, log) is some(since_done) { failed.push(Scored { id, fix, toll: since_done }) }
+  }
+
+  worst_first(failed)
+}
+
+spec fn may_precede(above: Scored, below: Scored) -> Bool {
+  above.toll.minutes > below.toll.minutes
+    or (above.toll.minutes == below.toll.minutes and above.fix.promise.at <= below.fix.promise.at)
+}
+
+fn worst_first(scored: [Scored]) -> List<Scored> {
+  scored.sorted_by(it => (-it.toll.minutes, it.fix.promise.at))
+}
+
+// ## What must never happen to an owner
+
+// Nobody is blamed for more downtime than there was, even if an incident lists their cause twice.
+pub proof fn never_overcharged(log: [(IncidentId, Incident)], cause_id: CauseId, since: Moment) {
+  claim 0
+    <= toll(log, cause_id, since).minutes
+    <= log.sum(((_, incident)) => incident.report.minutes)
+}
+
+// Putting work off never pays: an older promise never scores less than a newer one for its cause.
+pub proof fn waiting_never_helps(
+  log: [(IncidentId, Incident)],
+  cause_id: CauseId,
+  older: Moment,
+  newer: Moment,
+) {
+  claim if older <= newer {
+    toll(log, cause_id, older).minutes >= toll(log, cause_id, newer).minutes
+  }
+}

@@ -1,0 +1,60 @@
+import ./model { Promise, Report, Status, Work }
+
+const disk = 1
+const dns = 2
+
+fn day(number: Int) -> Moment { Moment.epoch() + 24h * number }
+
+fn outage(began: Moment, minutes: Int, cause_ids: List<CauseId>) -> Incident {
+  Incident { report: Report { title: "Down", began, minutes, cause_ids }, recorder_id: "ann" }
+}
+
+fn promised(at: Moment, cause_id: CauseId, status: Status = :open) -> Fix {
+  Fix { promise: Promise { at, cause_id }, work: Work { title: "Alert", owner_id: "ann" }, status }
+}
+
+test "an incident counts once, and only if it shares the cause and began after the promise" {
+  log = [
+    (1, outage(day(20), 1, [disk, disk])),
+    (2, outage(day(10) - 1m, 2_000, [disk])),  // It was still going on at the promise.
+    (3, outage(day(10), 4, [disk])),
+    (4, outage(day(10) + 1ms, 8, [dns, disk])),
+    (5, outage(day(30), 16, [dns])),
+    (6, Incident { ..outage(day(30), 32, [disk]), is_withdrawn: true }),
+    (7, outage(day(2_000_000), 64, [disk])),
+  ]
+  expect toll(log, disk, day(10)) == Toll { minutes: 73, incident_ids: [1, 4, 7] }
+  expect toll([], disk, day(10)) == Toll { minutes: 0, incident_ids: [] }
+}
+
+test "open fixes rank by minutes and not by incidents, and then by age" {
+  log = [
+    (1, outage(day(5), 10, [disk])),
+    (2, outage(day(6), 10, [disk])),
+    (3, outage(day(7), 30, [dns])),
+  ]
+  fixes = [
+    (1, promised(day(9), dns)),
+    (2, promised(day(2), disk)),
+    (3, promised(day(1), disk)),
+    (4, promised(day(3), dns)),
+    (5, promised(day(0), dns, status: :dropped)),
+    (6, promised(day(0), dns, status: :done(day(1)))),
+  ]
+  expect ranking(fixes, log).map(it => (it.id, it.toll.minutes))
+    == [(4, 30), (3, 20), (2, 20), (1, 0)]
+  expect ranking([], log).is_empty()
+}
+
+test "a cause has only come back if it struck after the fix was finished" {
+  log = [(1, outage(day(5), 10, [disk])), (2, outage(day(8), 20, [disk]))]
+  fixes = [
+    (1, promised(day(1), disk, status: :done(day(6)))),
+    (2, promised(day(1), disk, status: :done(day(8)))),
+    (3, promised(day(2), disk, status: :done(day(3)))),
+    (4, promised(day(1), dns, status: :done(day(2)))),
+    (5, promised(day(1), disk, status: :dropped)),
+    (6, promised(day(1), disk)),
+  ]
+  expect comebacks(fixes, log).map(it => (it.id, it.toll.minutes)) == [(3, 30), (1, 20)]
+}
