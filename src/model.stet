@@ -51,6 +51,10 @@ pub data Work { title: Title, owner_id: Text }
 
 pub data Fix { promise: Promise, work: Work, status: Status = :open }
 
+pub fn Fix.done_at(self) -> Moment? {
+  if @status is :done(at) { at } else { none }
+}
+
 // ## History
 
 pub type Reason = Text
