@@ -3,7 +3,11 @@
 /* Buttons are in ink, so that the only strong color on a screen is an outage's. */
 @palette { color: #c2410c; gray: warm; buttons: ink }
 
-:root { --radius: 0.5rem }
+:root {
+  --radius: 0.5rem;
+  --outage: light-dark(#c2410c, #fb923c);
+  --uncounted: light-dark(#c4beb9, #5f5954);
+}
 
 /* The frame */
 .logo {
@@ -27,3 +31,13 @@
 .sign-in-again[open] { display: grid; gap: 1rem }
 .sign-in-again > .row { order: -1 }
 .sign-in-again::backdrop { background: var(--background) }
+
+/* Fixes, incidents and causes, wherever they're listed */
+.title { font-weight: 600; color: inherit; text-decoration: none; overflow-wrap: anywhere }
+.title:hover, .cause:hover { text-decoration: underline }
+.cause { position: relative; max-width: 100%; text-decoration: none; white-space: normal }
+.byline {
+  display: flex; flex-wrap: wrap; gap: 0.25rem 0.5rem; align-items: center; margin-block: 0.25rem;
+  font-size: 0.8125rem; color: var(--muted-foreground);
+}
+.outage { font-weight: 600; color: var(--outage) }

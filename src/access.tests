@@ -16,6 +16,7 @@ test "each route keeps users apart" with scenarios {
   access_test.run(play, set_up_users, [
     :shared("/_calls/account/has_accounts"),
     :shared("/_calls/reset/*"),
+    :shared("/_calls/account/teammates"),
     :shared("/_calls/board/current"),
     :shared("/_calls/causes/list"),
     :shared("/_calls/incidents/record"),

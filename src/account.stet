@@ -1,6 +1,8 @@
 // Signing in, and a user's own account.
 import calls
+import unicode
 import server/backend { Password, Session, User }
+import ./people
 import ./roles { Role }
 import ./state { database, State }
 
@@ -17,6 +19,17 @@ export query me(user: User, db: State) -> Me {
     is_lead: state.is_lead(user),
     is_admin: user.role >= Role.admin.rank(),
   }
+}
+
+pub data Teammate { key id: Text, name: Text }
+
+// The people who can sign in, and so can own a fix.
+export query teammates(_user: User) -> List<Teammate> {
+  database.members()
+    .list().items
+    .filter(member => people.is_active(member))
+    .map(member => Teammate { id: member.id, name: name_of(database.state(), member.id) })
+    .sorted_by(teammate => unicode.name_key(teammate.name))
 }
 
 // Nobody can be invited until there's an admin, so a new server's sign-in form says how to add one.

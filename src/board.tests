@@ -1,6 +1,10 @@
-import server/scenarios
+import test_tabs { css }
+import server/scenarios { becomes_true }
+import ./incidents { outage, record_as }
 import ./main { play }
 import ./march { live_through_march }
+import ./people
+import ./account
 
 with scenarios
 
@@ -13,5 +17,66 @@ test "the board ranks the open fixes, and singles out the one whose cause came b
     expect shown.unanswered.map(it => (it.cause.id, it.toll.minutes)) == [(march.certificate, 55)]
     expect shown.repeats.map(it => it.id) == [4, 5, 8]
     expect shown.finished_count == 2
+  })
+}
+
+test "the front page shows each figure, list and bar" with test_tabs {
+  play(() => {
+    tab = live_through_march().ann.open_tab("/")
+    expect tab.texts(css(".stats dd")) == [
+      "165 min", "in 3 incidents", "4", "3 with a repeat", "1", "of 2 finished", "25 days",
+      "since Mar 1, 2027",
+    ]
+    expect tab.texts(css(".ranking .title")) == [
+      "Deploy to a canary first",
+      "Alert at 80% full",
+      "Rotate logs hourly",
+      "Add a second resolver",
+    ]
+    expect tab.texts(css(".toll strong")) == ["135 min", "120 min", "30 min", "0 min"]
+    expect tab.texts(css(".toll small"))
+      == ["2 incidents", "2 incidents", "1 incident", "no repeats"]
+    expect tab.texts(css(".ranking .byline > span")) == [
+      "Bo · promised Mar 1, 2027",
+      "Ann · promised Mar 1, 2027",
+      "Bo · promised Mar 8, 2027",
+      "Ann · promised Mar 21, 2027",
+    ]
+    expect tab.texts(css(".came-back .title")) == ["Renew certificates automatically"]
+    expect tab.texts(css(".came-back .byline > span")) == ["Bo · done Mar 4, 2027"]
+    expect tab.texts(css(".came-back .outage")) == ["55 min in 1 incident since then"]
+    expect tab.texts(css(".unanswered .title")) == ["Expired certificate"]
+    expect tab.texts(css(".unanswered small")) == ["55 min in 1 incident"]
+
+    // The line is 600 hours long. INC-8 began 479 hours along it, and was half as long as INC-4.
+    expect tab.count(css(".bar")) == 5
+    expect tab.attribute(css(`.bar[href="/incidents/8"]`), "style") == "left: 79.8%; height: 50%;"
+    expect tab.attribute(css(".quiet .promised"), "style") == "left: 80%;"
+  })
+}
+
+test "someone's own fixes keep their places in the ranking" with test_tabs {
+  play(() => {
+    team = live_through_march()
+    tab = team.ann.open_tab("/")
+    tab.click("Mine")
+    expect tab.texts(css(".place")) == ["2", "4"]
+    expect team.lee.open_tab(tab.address()).is_visible("You don't own any open fixes.")
+  })
+}
+
+test "an open board follows a new incident, and an owner who leaves" with test_tabs {
+  play(() => {
+    team = live_through_march()
+    tab = team.ann.open_tab("/")
+    _ = record_as(team.bo, outage("Resolver down", 1_000, [march.dns]))
+    expect becomes_true(
+      15s,
+      () => tab.texts(css(".toll strong")) == ["1,000 min", "135 min", "120 min", "30 min"],
+    )
+
+    expect tab.count(css(".badge", text: "Has left")) == 0
+    team.lee.send(Server.people.set_disabled(team.bo.send(Server.account.me()).id, true))
+    expect becomes_true(15s, () => tab.count(css(".badge", text: "Has left")) == 2)
   })
 }

@@ -3,7 +3,7 @@ import ../../src/account
 import ../../src/causes
 import ./layout { Field, Shell }
 
-view CausesScreen() at "/" in Shell {
+view CausesScreen() at "/causes" in Shell {
   live listed = await Server.causes.list()
   live me = await Server.account.me()
 

@@ -4,6 +4,7 @@ import icons { Icon }
 import router
 import widgets/menus
 import widgets/toasts
+import widgets/tooltips
 import ../../src/account
 import ./sign_in { SignInAgain }
 
@@ -35,7 +36,8 @@ pub view Shell(children: view()) in Layout {
         "It Happened Again"
       </a>
       <nav>
-        <NavLink section=""><Icon name={icons.tags}/>"Causes"</NavLink>
+        <NavLink section=""><Icon name={icons.list_ordered}/>"Ranking"</NavLink>
+        <NavLink section="causes"><Icon name={icons.tags}/>"Causes"</NavLink>
         if @me.is_lead {
           <NavLink section="people"><Icon name={icons.users}/>"People"</NavLink>
         }
@@ -45,6 +47,7 @@ pub view Shell(children: view()) in Layout {
     <main class="flow">children()</main>
   </div>
   <toasts.ToastList/>
+  <tooltips.Tooltips/>
 }
 
 view NavLink(section: Str, children: view()) {

@@ -1,0 +1,164 @@
+// The front page, which a team looks at to decide what to fix next.
+import icons { Icon }
+import locale
+import widgets/tabs
+import ../../src/account
+import ../../src/board { Board, Unanswered }
+import ../../src/listing { FixRow, IncidentRow }
+import ./layout { Shell }
+import ./parts { FixByline, Stat, incidents_text, minutes_text }
+import ./timeline { Axis, Scale, Timeline }
+
+table Whose | label: Str {
+  everyone  | "Everyone's"
+  mine      | "Mine"
+}
+
+view BoardScreen(edit whose: Whose = :everyone) at "/" in Shell {
+  live shown = await Server.board.current()
+  live me = await Server.account.me()
+
+  <title>"What to fix next"</title>
+  <header>
+    <hgroup>
+      <h1>"What to fix next"</h1>
+      <p>
+        "Open fixes, ranked by the minutes of outage that their cause has had a part in since the promise."
+      </p>
+    </hgroup>
+  </header>
+  <Totals shown={@shown}/>
+  <div class="with-aside">
+    <div>
+      <tabs.Tabs
+        id="whose"
+        aria-label="Whose fixes"
+        items={Whose.all}
+        selected={@whose}
+        on.select={@whose = value}
+      >
+        view label(choice) { {choice.label} }
+      </tabs.Tabs>
+      <tabs.Panel id="whose">
+        <Ranking shown={@shown} owner_id={if @whose is :mine { @me.id } else { none }}/>
+      </tabs.Panel>
+    </div>
+    <aside class="stack">
+      <CameBack fixes={@shown.came_back}/>
+      if not @shown.unanswered.is_empty() { <NothingPromised causes={@shown.unanswered}/> }
+    </aside>
+  </div>
+}
+
+view Totals(shown: Board) {
+  live hit_count = shown.ranked.count(fix => fix.since_promise.minutes > 0)
+  live oldest = shown.ranked.map(fix => fix.promised_at).min()
+
+  <dl class="stats">
+    <Stat
+      label="Lost while open fixes waited"
+      figure={minutes_text(shown.repeats.sum(it => it.minutes))}
+      note="in {incidents_text(shown.repeats.size)}"
+    />
+    <Stat label="Open fixes" figure="{shown.ranked.size}" note="{@hit_count} with a repeat"/>
+    <Stat
+      label="Came back anyway"
+      figure="{shown.came_back.size}"
+      note="of {shown.finished_count} finished"
+    />
+    if @oldest is some(oldest) {
+      <Stat
+        label="Oldest open promise"
+        figure={max(0, (parts.now - oldest) / 24h).with_noun("day", "days")}
+        note="since {locale.moment_date(oldest)}"
+      />
+    }
+  </dl>
+}
+
+// With an `owner_id` it has only that person's fixes, which keep their places among everyone's.
+view Ranking(shown: Board, owner_id: Text?) {
+  live scale = Scale(shown.repeats, shown.ranked, parts.now)
+
+  if not shown.ranked.any(fix => is_for(fix, owner_id)) {
+    <p class="empty">
+      if owner_id is none { "No fixes are open." } else { "You don't own any open fixes." }
+    </p>
+  } else {
+    <div class="ranked heading"><div class="history"><Axis scale={@scale}/></div></div>
+    <ol class="ranking">
+      for index, fix in shown.ranked if is_for(fix, owner_id) {
+        <RankedFix place={index + 1} fix={fix} repeats={shown.repeats} scale={@scale}/>
+      }
+    </ol>
+  }
+}
+
+fn is_for(fix: FixRow, owner_id: Text?) -> Bool {
+  owner_id is none or owner_id == fix.work.owner_id
+}
+
+view RankedFix(place: Int, fix: FixRow, repeats: [IncidentRow], scale: Scale) {
+  live counted_ids = Set.of(fix.since_promise.incident_ids)
+  live counted = repeats.filter(it => @counted_ids.has(it.id))
+
+  <li class="ranked" class.quiet={@counted.is_empty()}>
+    <span class="place">"{place}"</span>
+    <div class="about">
+      <a class="title" href="/fixes/{fix.id}">{fix.work.title}</a>
+      <FixByline fix={fix}/>
+    </div>
+    <div class="history"><Timeline scale={scale} incidents={@counted} fix={fix}/></div>
+    <p class="toll">
+      <strong>{minutes_text(fix.since_promise.minutes)}</strong>
+      <small>
+        if @counted.is_empty() { "no repeats" } else { {incidents_text(@counted.size)} }
+      </small>
+    </p>
+  </li>
+}
+
+view CameBack(fixes: [FixRow]) {
+  <section class="card stack came-back" class.alarming={not fixes.is_empty()}>
+    <h2><Icon name={icons.repeat_2}/>"Came back anyway"</h2>
+    if fixes.is_empty() {
+      <p class="muted">"No finished fix has seen its cause again."</p>
+    } else {
+      <ul class="list">
+        for fix in fixes {
+          toll = fix.comeback else continue
+          <li>
+            <div>
+              <a class="title" href="/fixes/{fix.id}">{fix.work.title}</a>
+              <FixByline fix={fix}/>
+              <p class="outage">
+                "{minutes_text(toll.minutes)} in {incidents_text(toll.incident_ids.size)} since then"
+              </p>
+            </div>
+          </li>
+        }
+      </ul>
+    }
+  </section>
+}
+
+view NothingPromised(causes: [Unanswered]) {
+  <section class="card stack unanswered">
+    <h2><Icon name={icons.circle_dashed}/>"Nothing promised"</h2>
+    <p class="muted">
+      "These causes have no open fix, and none has been finished since they struck."
+    </p>
+    <ul class="list">
+      for it in causes key it.cause.id {
+        <li>
+          <div>
+            <a class="title" href="/causes/{it.cause.id}">{it.cause.name}</a>
+            <small>
+              "{minutes_text(it.toll.minutes)} in {incidents_text(it.toll.incident_ids.size)}"
+            </small>
+          </div>
+        </li>
+      }
+    </ul>
+  </section>
+}

@@ -1,0 +1,18 @@
+.timeline {
+  position: relative; height: var(--timeline-height, 2.5rem); margin: 0 6px 6px;
+  border-bottom: 1px solid var(--border);
+}
+.timeline > * { position: absolute }
+.bar {
+  bottom: 0; width: var(--bar-width, 6px); min-height: 7px; translate: -50%;
+  border-radius: 2px 2px 0 0; background: var(--outage);
+}
+.bar:hover { background: var(--foreground) }
+.bar.uncounted:not(:hover) { background: var(--uncounted) }
+.waiting { bottom: -2px; height: 3px; background: var(--foreground) }
+.pin {
+  bottom: -6px; width: 11px; height: 11px; translate: -50%; box-sizing: border-box;
+  border: 2px solid var(--foreground); border-radius: 50%; background: var(--background);
+}
+.pin.done { border-color: var(--success); background: var(--success) }
+.axis { display: flex; justify-content: space-between; font-size: 0.75rem; color: var(--muted-foreground) }

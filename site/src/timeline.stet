@@ -1,0 +1,60 @@
+// Draws outages as bars along a line of time, over the life of a promise.
+import locale
+import ../../src/listing { FixRow, IncidentRow }
+import ./parts { minutes_text }
+
+// Timelines that share a Scale can be compared by eye. `tallest` is in minutes.
+pub data Scale { start: Moment, end: Moment, tallest: Int }
+
+// Makes the smallest scale, of a day or more, that has room for all of these.
+pub fn Scale.new(incidents: [IncidentRow], fixes: [FixRow], now: Moment) -> Scale {
+  moments = incidents.map(it => it.began) + fixes.map(it => it.promised_at)
+  Scale {
+    start: min(moments.min() else now, now - 24h),
+    end: max(moments.max() else now, now),
+    tallest: incidents.map(it => it.minutes).max() else 1,
+  }
+}
+
+// How far along the line this is, as a percentage to one decimal.
+fn Scale.along(self, at: Moment) -> F64 {
+  share = (at - @start).float_seconds() / (@end - @start).float_seconds()
+  (min(share, 1.0) * 1000.0).round() / 10.0
+}
+
+// With a `fix`, the incidents that don't count against it are gray. A screen reader skips this, so
+// give the same facts in words beside it.
+pub view Timeline(scale: Scale, incidents: [IncidentRow], fix: FixRow? = none) {
+  <div class="timeline" aria-hidden="true">
+    if fix is some(shown) { <Lifetime scale={scale} fix={shown}/> }
+    for incident in incidents {
+      <a
+        class="bar"
+        class.uncounted={
+          fix is some(shown) and not shown.since_promise.incident_ids.has(incident.id)
+        }
+        href="/incidents/{incident.id}"
+        tabindex="-1"
+        data-tip="{incident.title}: {minutes_text(incident.minutes)} on {locale.moment_date(incident.began)}"
+        style.left="{scale.along(incident.began)}%"
+        style.height="{incident.minutes * 100 / scale.tallest}%"
+      ></a>
+    }
+  </div>
+}
+
+view Lifetime(scale: Scale, fix: FixRow) {
+  live start = scale.along(fix.promised_at)
+  live end = scale.along(fix.done_at else scale.end)
+
+  <span class="waiting" style.left="{@start}%" style.width="{@end - @start}%"></span>
+  <span class="pin promised" style.left="{@start}%"></span>
+  if fix.done_at is not none { <span class="pin done" style.left="{@end}%"></span> }
+}
+
+pub view Axis(scale: Scale) {
+  <div class="axis" aria-hidden="true">
+    <span>{locale.moment_date(scale.start)}</span>
+    <span>"Today"</span>
+  </div>
+}
