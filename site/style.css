@@ -14,8 +14,11 @@
   display: inline-grid; place-items: center; width: 1.75em; height: 1.75em; border-radius: 0.45em;
   background: #c2410c; color: white;
 }
-.with-aside { display: grid; grid-template-columns: minmax(0, 1fr); gap: 2rem; align-items: start }
+.with-aside { display: grid; grid-template-columns: minmax(0, 1fr); gap: 2rem; align-items: start; padding-top: 1rem }
 @media (min-width: 64rem) { .with-aside { grid-template-columns: minmax(0, 1fr) 19rem } }
+.sections { display: grid; grid-template-columns: minmax(0, 1fr); gap: 2rem }
+.sections > section { display: grid; grid-template-columns: minmax(0, 1fr); gap: 0.75rem }
+h1 { overflow-wrap: anywhere }
 .form-page { max-width: 42rem }
 
 /* Signing in */
@@ -41,3 +44,8 @@
   font-size: 0.8125rem; color: var(--muted-foreground);
 }
 .outage { font-weight: 600; color: var(--outage) }
+.tags { display: flex; flex-wrap: wrap; gap: 0.25rem }
+.reference { color: var(--muted-foreground); white-space: nowrap }
+.struck { text-decoration: line-through; color: var(--muted-foreground) }
+.outcome { display: grid; flex: none; justify-items: end }
+.story { max-width: 70ch; white-space: pre-wrap; overflow-wrap: anywhere }

@@ -19,6 +19,7 @@ test "each route keeps users apart" with scenarios {
     :shared("/_calls/account/teammates"),
     :shared("/_calls/board/current"),
     :shared("/_calls/causes/list"),
+    :shared("/_calls/incident_queries/*"),
     :shared("/_calls/incidents/record"),
     :shared("/_calls/fixes/promise"),
     :shared_input("POST /_calls/fixes/revise", "owner_id"),

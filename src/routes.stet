@@ -6,6 +6,7 @@ import ./account_mail
 import ./board
 import ./causes
 import ./fixes
+import ./incident_queries
 import ./incidents
 import ./people
 import ./reset
@@ -24,6 +25,7 @@ pub fn add(edit router: backend.Router) {
   board.add_routes(edit router)
   causes.add_routes(edit router)
   fixes.add_routes(edit router)
+  incident_queries.add_routes(edit router)
   incidents.add_routes(edit router)
   people.add_routes(edit router)
   reset.add_routes(edit router)

@@ -37,6 +37,7 @@ pub view Shell(children: view()) in Layout {
       </a>
       <nav>
         <NavLink section=""><Icon name={icons.list_ordered}/>"Ranking"</NavLink>
+        <NavLink section="incidents"><Icon name={icons.siren}/>"Incidents"</NavLink>
         <NavLink section="causes"><Icon name={icons.tags}/>"Causes"</NavLink>
         if @me.is_lead {
           <NavLink section="people"><Icon name={icons.users}/>"People"</NavLink>

@@ -1,7 +1,7 @@
 // The small pieces that several screens share.
 import locale
 import ../../src/account
-import ../../src/listing { CauseTag, FixRow }
+import ../../src/listing { CauseTag, FixRow, Standing }
 
 // Close enough for ages and timelines.
 pub var now = Clock.now()
@@ -47,4 +47,51 @@ pub view FixByline(fix: FixRow) {
       }
     </span>
   </p>
+}
+
+pub table standing_label(standing: Standing) -> Str {
+  :open      => "Open"
+  :came_back => "Came back"
+  :holding   => "Done, holding"
+  :dropped   => "Dropped"
+}
+
+pub view StandingBadge(standing: Standing) {
+  <span
+    class="status"
+    class.warning={standing is :open}
+    class.danger={standing is :came_back}
+    class.success={standing is :holding}
+  >
+    {standing_label(standing)}
+  </span>
+}
+
+pub view FixList(fixes: [FixRow]) {
+  if fixes.is_empty() {
+    <p class="empty">"Nothing has been promised."</p>
+  } else {
+    <ul class="list">
+      for fix in fixes {
+        <li>
+          <div>
+            <a class="title" href="/fixes/{fix.id}">{fix.work.title}</a>
+            <FixByline fix={fix}/>
+          </div>
+          <p class="outcome">
+            <StandingBadge standing={fix.standing}/>
+            <small class="score muted">{score_text(fix)}</small>
+          </p>
+        </li>
+      }
+    </ul>
+  }
+}
+
+fn score_text(fix: FixRow) -> Text {
+  if fix.done_at is none {
+    return "{minutes_text(fix.since_promise.minutes)} since promised"
+  }
+
+  "{minutes_text(fix.comeback?.minutes else 0)} since done"
 }
