@@ -19,7 +19,13 @@
 .sections { display: grid; grid-template-columns: minmax(0, 1fr); gap: 2rem }
 .sections > section { display: grid; grid-template-columns: minmax(0, 1fr); gap: 0.75rem }
 h1 { overflow-wrap: anywhere }
+
+/* Forms */
 .form-page { max-width: 42rem }
+.pair { display: grid; grid-template-columns: repeat(auto-fit, minmax(12rem, 1fr)); gap: 1rem }
+.picker { display: grid; gap: 0.375rem }
+.choice { display: grid }
+textarea.tall { min-height: 8rem }
 
 /* Signing in */
 .welcome {

@@ -1,7 +1,9 @@
-import server/scenarios { TestClient }
-import ./account { joined, signed_in }
+import test_tabs { BrowserTab, css, open_blank_tab }
+import server/scenarios { TestClient, wait }
+import ./account { joined, sign_in_by_form, signed_in }
 import ./causes { add_cause }
 import ./main { play }
+import ./march { live_through_march }
 
 with scenarios
 
@@ -71,5 +73,103 @@ test "a screen that's out of date can't undo a correction or a withdrawal" {
     lead.send(Server.incidents.withdraw(id, Seen.of(longer), "A duplicate"))
     expect ann.send(Server.incidents.correct(id, Edit.of(longer, first))) fails e
       and e.message == "This incident has been withdrawn. Restore it first."
+  })
+}
+
+// ## Through the page
+
+fn fill_in(tab: BrowserTab, began: Str, minutes: Str, causes: [Str]) {
+  tab.type("What broke", "Checkout was down")
+  tab.type("When it began", began)
+  tab.type("Length in minutes", minutes)
+  for cause in causes {
+    tab.type("What caused it", cause)
+    tab.press("enter")
+  }
+}
+
+fn scores(tab: BrowserTab) -> List<Text> {
+  tab.click("Ranking")
+  tab.texts(css(".toll strong"))
+}
+
+test "an incident is recorded once, whatever the network does, and moves the ranking"
+    with test_tabs {
+  play(() => {
+    tab = live_through_march().bo.open_tab("/")
+    tab.click("Record an incident")
+    fill_in(tab, "2027-03-25T14:30", "100", ["dns", "disk"])
+    tab.set_network(each(:ok, :lost_reply(1), :repeat(5s)))
+    tab.click("Record it")
+    wait(45s)
+    expect tab.address() == "/incidents/10"
+    expect tab.texts(css("#outstanding .title"))
+      == ["Alert at 80% full", "Rotate logs hourly", "Add a second resolver"]
+    expect scores(tab) == ["220 min", "135 min", "130 min", "100 min"]
+  })
+}
+
+test "a start is read in the recorder's time zone" with test_tabs {
+  play(() => {
+    (_, tab) = (live_through_march(), open_blank_tab())
+    tab.set_time_zone("Asia/Tokyo")
+    tab.visit("/incidents/new")
+    sign_in_by_form(tab, "bo", "a-password")
+
+    // The fix for DNS was promised just after 18:00 in Tokyo.
+    (began, score) = each(("2027-03-21T17:59", "0 min"), ("2027-03-21T18:01", "7 min"))
+    fill_in(tab, began, "7", ["dns"])
+    tab.click("Record it")
+    expect tab.address() == "/incidents/10" and scores(tab)[3] == score
+  })
+}
+
+test "each mistake in a report is explained, and what was typed stays" with test_tabs {
+  play(() => {
+    _ = add_cause(signed_in("admin"), "Full disk")
+    tab = joined("ann").open_tab("/incidents/new")
+    fill_in(tab, "2027-02-01T10:00", "0", [])
+    tab.click("Record it")
+    expect tab.is_visible("Enter whole minutes, from 1 to 525,600.")
+    expect tab.is_visible("Pick at least one cause.")
+    fill_in(tab, "2027-03-02T10:00", "5", ["disk"])
+    tab.click("Record it")
+    expect tab.is_visible("An outage can't begin in the future.")
+    expect tab.value("What broke") == "Checkout was down"
+  })
+}
+
+test "a correction moves the ranking, and is kept in the history" with test_tabs {
+  play(() => {
+    team = live_through_march()
+    expect not team.bo.open_tab("/incidents/5").is_visible("Correct")
+    tab = team.lee.open_tab("/incidents/5")
+    tab.click("Correct")
+    fill_in(tab, "2027-03-05T08:00", "35", ["deploy"])
+    tab.click("Save")
+    expect tab.texts(css(".history p")) == [
+      "Ann recorded it",
+      "Lee corrected it",
+      "It was called “Search index out of space”",
+      "Began: Mar 15, 2027, 8:00 AM → Mar 5, 2027, 8:00 AM",
+      "Length: 30 → 35 min",
+      "Causes: Full disk → Full disk, Bad deploy",
+    ]
+    expect scores(tab) == ["170 min", "125 min", "0 min", "0 min"]
+  })
+}
+
+test "a withdrawn incident counts for nothing until it's restored" with test_tabs {
+  play(() => {
+    tab = live_through_march().ann.open_tab("/incidents/4")
+    tab.click("Withdraw")
+    tab.type("Why", "It was a drill.")
+    tab.click("Withdraw it")
+    expect tab.texts(css(".history p"))
+      == ["Ann recorded it", "Ann withdrew it", "“It was a drill.”"]
+    expect scores(tab) == ["45 min", "30 min", "30 min", "0 min"]
+    tab.back()
+    tab.click("Restore")
+    expect scores(tab) == ["135 min", "120 min", "30 min", "0 min"]
   })
 }

@@ -9,6 +9,7 @@ import ./causes_screen
 import ./incident_screen
 import ./incidents_screen
 import ./people_screen
+import ./report_screens
 import ./reset_screens
 import ./sign_in { Welcome }
 

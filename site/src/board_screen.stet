@@ -6,7 +6,7 @@ import ../../src/account
 import ../../src/board { Board, Unanswered }
 import ../../src/listing { FixRow, IncidentRow }
 import ./layout { Shell }
-import ./parts { FixByline, Stat, incidents_text, minutes_text }
+import ./parts { FixByline, RecordLink, Stat, incidents_text, minutes_text }
 import ./timeline { Axis, Scale, Timeline }
 
 table Whose | label: Str {
@@ -26,6 +26,7 @@ view BoardScreen(edit whose: Whose = :everyone) at "/" in Shell {
         "Open fixes, ranked by the minutes of outage that their cause has had a part in since the promise."
       </p>
     </hgroup>
+    <RecordLink/>
   </header>
   <Totals shown={@shown}/>
   <div class="with-aside">

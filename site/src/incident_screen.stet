@@ -2,6 +2,7 @@
 import locale
 import ../../src/incident_queries { Review }
 import ./history_list { HistoryList }
+import ./incident_actions { IncidentActions }
 import ./layout { Shell }
 import ./parts { CauseLink, FixList, minutes_text }
 
@@ -18,6 +19,7 @@ view IncidentScreen(id: Int) at "/incidents/{id}" in Shell {
         <span class="outage">{minutes_text(@incident.minutes)}</span>
       </p>
     </hgroup>
+    if @review.may_correct { <IncidentActions review={@review}/> }
   </header>
   <div class="tags">
     for cause in @incident.causes { <CauseLink cause={cause}/> }

@@ -36,11 +36,13 @@ pub view Shell(children: view()) in Layout {
         "It Happened Again"
       </a>
       <nav>
-        <NavLink section=""><Icon name={icons.list_ordered}/>"Ranking"</NavLink>
-        <NavLink section="incidents"><Icon name={icons.siren}/>"Incidents"</NavLink>
-        <NavLink section="causes"><Icon name={icons.tags}/>"Causes"</NavLink>
+        <NavLink section="" href="/"><Icon name={icons.list_ordered}/>"Ranking"</NavLink>
+        <NavLink section="incidents" href="/incidents">
+          <Icon name={icons.siren}/>"Incidents"
+        </NavLink>
+        <NavLink section="causes" href="/causes"><Icon name={icons.tags}/>"Causes"</NavLink>
         if @me.is_lead {
-          <NavLink section="people"><Icon name={icons.users}/>"People"</NavLink>
+          <NavLink section="people" href="/people"><Icon name={icons.users}/>"People"</NavLink>
         }
       </nav>
       <div class="row"><AccountMenu name={@me.name}/></div>
@@ -51,10 +53,10 @@ pub view Shell(children: view()) in Layout {
   <tooltips.Tooltips/>
 }
 
-view NavLink(section: Str, children: view()) {
+view NavLink(section: Str, href: Href, children: view()) {
   live is_current = (router.segments().first() else "") == section
 
-  <a href="/{section}" aria-current={if @is_current { "page" }}>
+  <a href={href} aria-current={if @is_current { "page" }}>
     children()
   </a>
 }
@@ -73,3 +75,10 @@ view AccountMenu(name: Str) {
 // An input and its label. If what's typed is refused, Stet puts the reason after the label, inside
 // the div.
 pub view Field(label: Str, ...input) {<div><label>{label} <input .../></label></div>}
+
+pub view FormButtons(accept: Str, on.cancel) {
+  <footer>
+    <button type="button" on.click={on.cancel()}>"Cancel"</button>
+    <button class="primary">{accept}</button>
+  </footer>
+}

@@ -1,4 +1,5 @@
 // The small pieces that several screens share.
+import icons { Icon }
 import locale
 import ../../src/account
 import ../../src/listing { CauseTag, FixRow, Standing }
@@ -94,4 +95,8 @@ fn score_text(fix: FixRow) -> Text {
   }
 
   "{minutes_text(fix.comeback?.minutes else 0)} since done"
+}
+
+pub view RecordLink() {
+  <a class="button primary" href="/incidents/new"><Icon name={icons.plus}/>"Record an incident"</a>
 }

@@ -1,0 +1,123 @@
+// The forms that record an incident and correct one.
+import editing { Draft }
+import locale
+import router
+import text_search
+import widgets/combobox { Option }
+import ../../src/causes { ListedCause }
+import ../../src/incident_queries
+import ../../src/incidents
+import ../../src/model { CauseIds, Report }
+import ./layout { Field, FormButtons, Shell }
+
+view RecordScreen() at "/incidents/new" in Shell {
+  live causes = await Server.causes.list()
+  var draft = Draft<Report>.blank()
+
+  <title>"Record an incident"</title>
+  <h1>"Record an incident"</h1>
+  <form
+    class="card form-page"
+    edits={edit @draft}
+    key={1}
+    on.submit={
+      id = await Server.incidents.record(form)
+      router.replace("/incidents/{id}")
+    }
+  >
+    <ReportFields report={edit @draft} causes={@causes}/>
+    <FormButtons accept="Record it" on.cancel={router.push("/incidents")}/>
+  </form>
+}
+
+view CorrectScreen(id: Int) at "/incidents/{id}/correct" in Shell {
+  live causes = await Server.causes.list()
+  live review = await Server.incident_queries.review(id)
+  var draft = Draft.of(@review.report)
+
+  <title>"Correct INC-{id}"</title>
+  <hgroup>
+    <h1>"Correct INC-{id}"</h1>
+    <p>"A correction can change the ranking, so it's kept in the incident's history."</p>
+  </hgroup>
+  <form
+    class="card form-page"
+    edits={edit @draft}
+    key={id}
+    on.submit={
+      await Server.incidents.correct(id, form)
+      router.return_to("/incidents/{id}")
+    }
+  >
+    <ReportFields report={edit @draft} causes={@causes}/>
+    <FormButtons accept="Save" on.cancel={router.push("/incidents/{id}")}/>
+  </form>
+}
+
+view ReportFields(edit report: Draft<Report>, causes: [ListedCause]) {
+  <Field
+    label="What broke"
+    value={edit @report.title}
+    placeholder="Checkout returned errors"
+    required
+  />
+  <div class="pair">
+    <div>
+      <Field label="When it began" type="datetime-local" value={edit @report.began} required/>
+      <small class="muted">"In your time zone, {locale.zone_name() else "UTC"}"</small>
+    </div>
+    <Field label="Length in minutes" inputmode="numeric" value={edit @report.minutes} required/>
+  </div>
+  <CausePicker picked={edit @report.cause_ids} causes={causes}/>
+  <div>
+    <label>
+      "What happened (optional)"
+      <textarea
+        class="tall"
+        value={edit @report.story}
+        placeholder="The impact, the timeline and how it ended"
+      ></textarea>
+    </label>
+  </div>
+}
+
+view CausePicker(edit picked: Draft<CauseIds>, causes: [ListedCause]) {
+  var search = ""
+  live picked_ids = @picked.filter_map(id => id.value())
+  live chosen =
+    @picked_ids.filter_map(id => causes.first_where(it => it.id == id).map(it => option(it)))
+  live offered = causes.filter(it => {
+    not it.is_retired and text_search.contains("{it.wording.name} {it.wording.guidance}", @search)
+  })
+
+  <div class="picker">
+    <label for="causes">"What caused it"</label>
+    <combobox.MultiSelect
+      id="causes"
+      form-part={edit @picked}
+      chosen={@chosen}
+      options={@offered.map(it => option(it))}
+      on.search={@search = value}
+      on.change={
+        @picked.clear()
+        for choice in value { @picked.add().set(choice.value.to_int() else continue) }
+      }
+    >
+      view row(choice) {
+        <span class="choice">
+          <span>{choice.label}</span>
+          <small class="muted">
+            {causes.first_where(it => option(it) == choice)?.wording.guidance else ""}
+          </small>
+        </span>
+      }
+    </combobox.MultiSelect>
+    <small class="muted">
+      "Pick each one that had a part. If one is missing, ask a review lead to add it."
+    </small>
+  </div>
+}
+
+fn option(cause: ListedCause) -> Option {
+  Option { value: "{cause.id}", label: cause.wording.name }
+}
