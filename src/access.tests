@@ -21,6 +21,7 @@ test "each route keeps users apart" with scenarios {
     :shared("/_calls/causes/list"),
     :shared("/_calls/incident_queries/*"),
     :shared("/_calls/incidents/record"),
+    :shared("/_calls/fix_queries/*"),
     :shared("/_calls/fixes/promise"),
     :shared_input("POST /_calls/fixes/revise", "owner_id"),
     :shared_input("POST /_calls/incidents/correct", "cause_ids"),

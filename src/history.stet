@@ -1,7 +1,7 @@
 // Puts the history of an incident or a fix into words.
 import ./account
 import ./listing { Listing }
-import ./model { CauseId, Correction, Entry, IncidentEvent }
+import ./model { CauseId, Correction, Entry, FixEvent, IncidentEvent, Revision }
 import ./state { State }
 
 // A moved start is left for the page to word, since only that knows the reader's time zone.
@@ -13,17 +13,31 @@ pub data Line { at: Moment, author: Text, deed: Text, details: List<Detail> }
 pub fn incident_line(db: State, rows: Listing, entry: Entry<IncidentEvent>) -> Line {
   match entry.event {
     :recorded => line(db, entry, "recorded it")
-    :corrected(correction) => line(db, entry, "corrected it", differences(rows, correction))
-    :withdrawn(reason) => line(db, entry, "withdrew it", [:text("“{reason}”")])
+    :corrected(correction) => line(db, entry, "corrected it", corrected_parts(rows, correction))
+    :withdrawn(reason) => line(db, entry, "withdrew it", quoted(reason))
     :restored => line(db, entry, "restored it")
   }
+}
+
+pub fn fix_line(db: State, entry: Entry<FixEvent>) -> Line {
+  match entry.event {
+    :promised => line(db, entry, "recorded the promise")
+    :revised(revision) => line(db, entry, "changed it", revised_parts(db, revision))
+    :finished(note) => line(db, entry, "marked it done", quoted(note))
+    :dropped(reason) => line(db, entry, "dropped it", quoted(reason))
+    :revived => line(db, entry, "brought it back")
+  }
+}
+
+fn quoted(words: Str) -> List<Detail> {
+  if words.is_blank() { [] } else { [:text("“{words.trim()}”")] }
 }
 
 fn line<Event>(db: State, entry: Entry<Event>, deed: Str, take details: List<Detail> = []) -> Line {
   Line { at: entry.at, author: account.name_of(db, entry.author_id), deed, details }
 }
 
-fn differences(rows: Listing, correction: Correction) -> List<Detail> {
+fn corrected_parts(rows: Listing, correction: Correction) -> List<Detail> {
   Correction { was, now } = correction
   var found = List<Detail>()
   if was.title != now.title { found.push(:text("It was called “{was.title}”")) }
@@ -44,4 +58,16 @@ fn differences(rows: Listing, correction: Correction) -> List<Detail> {
 
 fn cause_names(rows: Listing, ids: [CauseId]) -> Text {
   ids.map(id => rows.cause_tag(id).name).join(", ")
+}
+
+fn revised_parts(db: State, revision: Revision) -> List<Detail> {
+  Revision { was, now } = revision
+  var found = List<Detail>()
+  if was.title != now.title { found.push(:text("It was called “{was.title}”")) }
+  if was.owner_id != now.owner_id {
+    (giver, taker) = (account.name_of(db, was.owner_id), account.name_of(db, now.owner_id))
+    found.push(:text("Owner: {giver} → {taker}"))
+  }
+
+  found
 }

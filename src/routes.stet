@@ -5,6 +5,7 @@ import ./account
 import ./account_mail
 import ./board
 import ./causes
+import ./fix_queries
 import ./fixes
 import ./incident_queries
 import ./incidents
@@ -24,6 +25,7 @@ pub fn add(edit router: backend.Router) {
   account.add_routes(edit router)
   board.add_routes(edit router)
   causes.add_routes(edit router)
+  fix_queries.add_routes(edit router)
   fixes.add_routes(edit router)
   incident_queries.add_routes(edit router)
   incidents.add_routes(edit router)

@@ -6,6 +6,8 @@ import ./layout { Layout }
 import ./account_screen
 import ./board_screen
 import ./causes_screen
+import ./fix_screen
+import ./fixes_screen
 import ./incident_screen
 import ./incidents_screen
 import ./people_screen

@@ -1,9 +1,9 @@
 .ranking { margin: 0; padding: 0; list-style: none }
 .ranked {
-  display: grid; grid-template: "place about history toll" / 1.75rem minmax(0, 1fr) 13rem 6.5rem;
+  display: grid; grid-template: "place about history toll" / 1.75rem minmax(0, 1fr) 15rem 6.5rem;
   gap: 0.25rem 1rem; align-items: center; padding-block: 0.875rem; border-bottom: 1px solid var(--border);
 }
-.ranked.heading { padding-block: 0; border: 0 }
+.ranked.heading { padding-block: 0.625rem 0; border: 0 }
 .place { grid-area: place; font-size: 1.25rem; font-weight: 600; color: var(--muted-foreground) }
 .about { grid-area: about }
 .history { grid-area: history }

@@ -1,13 +1,12 @@
 // The front page, which a team looks at to decide what to fix next.
 import icons { Icon }
-import locale
 import widgets/tabs
 import ../../src/account
 import ../../src/board { Board, Unanswered }
 import ../../src/listing { FixRow, IncidentRow }
 import ./layout { Shell }
-import ./parts { FixByline, RecordLink, Stat, incidents_text, minutes_text }
-import ./timeline { Axis, Scale, Timeline }
+import ./parts { AgeStat, FixByline, RecordLink, Stat, incidents_text, minutes_text }
+import ./timeline { Axis, Legend, Scale, Timeline }
 
 table Whose | label: Str {
   everyone  | "Everyone's"
@@ -57,7 +56,7 @@ view Totals(shown: Board) {
 
   <dl class="stats">
     <Stat
-      label="Lost while open fixes waited"
+      label="Lost while waiting"
       figure={minutes_text(shown.repeats.sum(it => it.minutes))}
       note="in {incidents_text(shown.repeats.size)}"
     />
@@ -68,11 +67,7 @@ view Totals(shown: Board) {
       note="of {shown.finished_count} finished"
     />
     if @oldest is some(oldest) {
-      <Stat
-        label="Oldest open promise"
-        figure={max(0, (parts.now - oldest) / 24h).with_noun("day", "days")}
-        note="since {locale.moment_date(oldest)}"
-      />
+      <AgeStat label="Oldest open promise" since={oldest}/>
     }
   </dl>
 }
@@ -92,6 +87,7 @@ view Ranking(shown: Board, owner_id: Text?) {
         <RankedFix place={index + 1} fix={fix} repeats={shown.repeats} scale={@scale}/>
       }
     </ol>
+    <Legend/>
   }
 }
 

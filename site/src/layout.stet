@@ -40,6 +40,7 @@ pub view Shell(children: view()) in Layout {
         <NavLink section="incidents" href="/incidents">
           <Icon name={icons.siren}/>"Incidents"
         </NavLink>
+        <NavLink section="fixes" href="/fixes"><Icon name={icons.wrench}/>"Fixes"</NavLink>
         <NavLink section="causes" href="/causes"><Icon name={icons.tags}/>"Causes"</NavLink>
         if @me.is_lead {
           <NavLink section="people" href="/people"><Icon name={icons.users}/>"People"</NavLink>

@@ -3,6 +3,7 @@ import icons { Icon }
 import locale
 import ../../src/account
 import ../../src/listing { CauseTag, FixRow, Standing }
+import ../../src/scoring { Toll }
 
 // Close enough for ages and timelines.
 pub var now = Clock.now()
@@ -21,6 +22,24 @@ pub fn incidents_text(count: Int) -> Text { count.with_noun("incident", "inciden
 // One figure in a `<dl class="stats">`.
 pub view Stat(label: Str, figure: Str, note: Str) {
   <div><dt>{label}</dt><dd>{figure}</dd><dd>{note}</dd></div>
+}
+
+pub view TollStat(label: Str, toll: Toll) {
+  <Stat
+    label={label}
+    figure={minutes_text(toll.minutes)}
+    note="in {incidents_text(toll.incident_ids.size)}"
+  />
+}
+
+pub view AgeStat(label: Str, since: Moment) {
+  live days = max(0, (@now - since) / 24h)
+
+  <Stat
+    label={label}
+    figure={@days.with_noun("day", "days")}
+    note="since {locale.moment_date(since)}"
+  />
 }
 
 pub view CauseLink(cause: CauseTag) {

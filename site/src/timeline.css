@@ -16,3 +16,11 @@
 }
 .pin.done { border-color: var(--success); background: var(--success) }
 .axis { display: flex; justify-content: space-between; font-size: 0.75rem; color: var(--muted-foreground) }
+.chart { --timeline-height: 7rem; --bar-width: 10px }
+.legend {
+  display: flex; flex-wrap: wrap; gap: 0.25rem 1rem; margin-top: 0.75rem;
+  font-size: 0.75rem; color: var(--muted-foreground);
+}
+.legend span { display: flex; gap: 0.375rem; align-items: center }
+.swatch { width: 6px; height: 12px; border-radius: 2px 2px 0 0; background: var(--outage) }
+.swatch.uncounted { background: var(--uncounted) }

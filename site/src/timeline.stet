@@ -58,3 +58,31 @@ pub view Axis(scale: Scale) {
     <span>"Today"</span>
   </div>
 }
+
+pub view Legend(has_done: Bool = false, has_uncounted: Bool = false) {
+  <div class="legend" aria-hidden="true">
+    <span><i class="pin"></i>"Promised"</span>
+    if has_done { <span><i class="pin done"></i>"Done"</span> }
+    <span><i class="swatch"></i>"An outage since. Taller is longer."</span>
+    if has_uncounted {
+      <span><i class="swatch uncounted"></i>"One from before, which doesn't count"</span>
+    }
+  </div>
+}
+
+// A timeline that stands by itself.
+pub view Chart(incidents: [IncidentRow], fix: FixRow? = none) {
+  live fixes: List<FixRow> = if fix is some(shown) { [shown] } else { [] }
+  live scale = Scale(incidents, @fixes, parts.now)
+
+  <div class="chart">
+    <Timeline scale={@scale} incidents={incidents} fix={fix}/>
+    <Axis scale={@scale}/>
+    if fix is some(shown) {
+      <Legend
+        has_done={shown.done_at is not none}
+        has_uncounted={incidents.size > shown.since_promise.incident_ids.size}
+      />
+    }
+  </div>
+}

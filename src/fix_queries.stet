@@ -1,0 +1,36 @@
+// What the screens about fixes show.
+import server/backend { User }
+import ./history
+import ./listing { FixRow, IncidentRow, Listing }
+import ./model { FixId }
+import ./scoring
+import ./state { State }
+
+export query all(user: User, db: State) -> List<FixRow> {
+  rows = Listing(db, user)
+  db.all_fixes(user).map(((id, fix)) => rows.fix_row(id, fix))
+}
+
+pub data FixDetails {
+  fix: FixRow,
+  place: Int?,  // in the ranking, if it's open
+  open_count: Int,
+  origin: IncidentRow?,
+  incidents: List<IncidentRow>,  // all that have its cause, whether or not they count
+  history: List<history.Line>,
+}
+
+export query details(user: User, db: State, id: FixId) -> FixDetails {
+  (fix, rows) = (db.fix(user, id), Listing(db, user))
+  ranked = scoring.ranking(db.all_fixes(user), rows.log)
+  FixDetails {
+    fix: rows.fix_row(id, fix),
+    place: ranked.find_where(it => it.id == id).map(index => index + 1),
+    open_count: ranked.size,
+    origin: fix.promise.incident_id.map(
+      origin => rows.incident_row(origin, db.incident(user, origin))
+    ),
+    incidents: rows.incidents_where(incident => scoring.has_cause(incident, fix.promise.cause_id)),
+    history: db.history_of_fix(user, id).map(entry => history.fix_line(db, entry)),
+  }
+}
