@@ -18,7 +18,8 @@
 @media (min-width: 64rem) { .with-aside { grid-template-columns: minmax(0, 1fr) 19rem } }
 .sections { display: grid; grid-template-columns: minmax(0, 1fr); gap: 2rem }
 .sections > section { display: grid; grid-template-columns: minmax(0, 1fr); gap: 0.75rem }
-h1 { overflow-wrap: anywhere }
+.spread { justify-content: space-between }
+h1, h2 { overflow-wrap: anywhere }
 
 /* Forms */
 .form-page { max-width: 42rem }

@@ -2,15 +2,14 @@
 import calls { Edit }
 import unicode
 import server/backend { Staff, User }
+import ./listing { CauseTag }
 import ./model { Cause, CauseId, CauseWording }
 import ./state { State }
 
-pub data ListedCause { key id: CauseId, wording: CauseWording, is_retired: Bool }
-
-export query list(user: User, db: State) -> List<ListedCause> {
+export query list(user: User, db: State) -> List<CauseTag> {
   db.all_causes(user)
-    .map(((id, cause)) => ListedCause { id, wording: cause.wording, is_retired: cause.is_retired })
-    .sorted_by(cause => unicode.name_key(cause.wording.name))
+    .map(((id, cause)) => CauseTag(id, cause))
+    .sorted_by(cause => unicode.name_key(cause.name))
 }
 
 export mutation add(lead: Staff, edit db: State, wording: CauseWording) -> CauseId {

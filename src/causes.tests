@@ -16,7 +16,7 @@ test "a review lead adds causes, and an engineer can only read them" {
     (lead, ann) = (signed_in("admin"), joined("ann"))
     for name in ["Full disk", "bad deploy"] { _ = add_cause(lead, name) }
     expect add_cause(ann, "Gremlins") fails e and e.kind is :forbidden
-    expect ann.send(Server.causes.list()).map(it => it.wording.name) == ["bad deploy", "Full disk"]
+    expect ann.send(Server.causes.list()).map(it => it.name) == ["bad deploy", "Full disk"]
   })
 }
 

@@ -1,8 +1,10 @@
-import server/scenarios { TestClient }
+import test_tabs { css }
+import server/scenarios { TestClient, becomes_true, wait }
 import ./account { joined, signed_in }
 import ./causes { add_cause }
 import ./incidents { outage, record_as }
 import ./main { play }
+import ./march { live_through_march }
 import ./people { invited }
 
 with scenarios
@@ -118,5 +120,101 @@ test "only a review lead drops a fix or brings it back, and a dropped one can't 
     for call in [dropping, reviving] {
       expect lead.send(call) fails e and e.message.contains("already done")
     }
+  })
+}
+
+// ## Through the page
+
+test "a fix is promised from a review, and only once if the reply is lost" with test_tabs {
+  play(() => {
+    tab = live_through_march().bo.open_tab("/incidents/8")
+    tab.click("Promise a fix")
+    expect tab.texts(css("[name=cause_id] option")) == ["Choose a cause", "DNS", "Bad deploy"]
+    tab.type("What will be done", "Review resolver changes")
+    tab.type("The cause it fixes", "Bad deploy")
+    tab.type("Who owns it", "Lee")
+    tab.set_network(each(:ok, :lost_reply(1)))
+    tab.click("Promise it")
+    wait(45s)
+    expect tab.texts(css("#promised .title")) == ["Review resolver changes"]
+    expect tab.texts(css("#promised .byline > *")) == ["Bad deploy", "Lee · promised Mar 26, 2027"]
+    expect tab.texts(css("#promised .score")) == ["0 min since promised"]
+  })
+}
+
+test "each person is offered just what they may do to a fix" with test_tabs {
+  play(() => {
+    team = live_through_march()
+    expect buttons(team.ann, 1) == ["Reword or hand over", "Mark done"]
+    expect buttons(team.lee, 1) == ["Drop", "Reword or hand over"]
+    expect buttons(team.bo, 1) == []
+    expect buttons(team.lee, 2) == ["Promise another fix"]
+    expect buttons(team.lee, 6) == ["Bring it back"]
+    expect buttons(team.ann, 6) == [] and buttons(team.ann, 7) == []
+  })
+}
+
+fn buttons(person: TestClient, id: FixId) -> List<Text> {
+  person.open_tab("/fixes/{id}").texts(css("main > header button"))
+}
+
+test "an owner finishes a fix, and it's singled out when its cause comes back" with test_tabs {
+  play(() => {
+    team = live_through_march()
+    tab = team.ann.open_tab("/fixes/1")
+    tab.click("Mark done")
+    tab.type("What changed (optional)", "It pages the on-call.")
+    tab.click("It's done")
+    expect tab.texts(css(".status")) == ["Done, holding"]
+      and tab.is_visible("“It pages the on-call.”")
+    tab.click("Ranking")
+    expect tab.texts(css(".toll strong")) == ["135 min", "30 min", "0 min"]
+
+    wait(5m)
+    _ = record_as(team.bo, outage("Full again", 60, [march.disk]))
+    expect becomes_true(15s, () => {
+      tab.texts(css(".came-back .title"))
+        == ["Alert at 80% full", "Renew certificates automatically"]
+    })
+  })
+}
+
+test "a fix keeps its date and score through a handover, a drop and a return" with test_tabs {
+  play(() => {
+    tab = live_through_march().lee.open_tab("/fixes/1")
+    figures = tab.texts(css(".stats dd"))
+    tab.click("Reword or hand over")
+    tab.type("What will be done", "Alert at 70% full")
+    tab.type("Who owns it", "Bo")
+    tab.click("Save")
+    tab.click("Drop")
+    tab.type("Why", "We're moving to the cloud.")
+    tab.click("Drop it")
+    expect tab.texts(css(".status")) == ["Dropped"]
+    tab.click("Bring it back")
+    expect tab.texts(css(".stats dd")) == figures
+    expect tab.texts(css(".history p")) == [
+      "Lee recorded the promise",
+      "Lee changed it",
+      "It was called “Alert at 80% full”",
+      "Owner: Ann → Bo",
+      "Lee dropped it",
+      "“We're moving to the cloud.”",
+      "Lee brought it back",
+    ]
+  })
+}
+
+test "an owner whose fix is handed over while they finish it is told so" with test_tabs {
+  play(() => {
+    (lead, ann, bo) = (signed_in("admin"), joined("ann"), joined("bo"))
+    (id, work) = promise_as(ann, "Alert", add_cause(lead, "Full disk"))
+    tab = ann.open_tab("/fixes/{id}")
+    tab.click("Mark done")
+    tab.set_network(:late_request(2s))
+    tab.click("It's done")
+    _ = lead.send(Server.fixes.revise(id, Edit.of(work, work_for(bo, "Alert"))))
+    expect becomes_true(10s, () => tab.is_visible("Only a fix's owner can mark it done."))
+    expect tab.texts(css(".status")) == ["Open"]
   })
 }

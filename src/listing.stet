@@ -1,12 +1,21 @@
 // Incidents and fixes as the screens show them, with their names looked up and their scores added.
 import server/backend { User }
 import ./account
-import ./model { CauseId, Fix, FixId, Incident, IncidentId, Work }
+import ./model { Cause, CauseId, Fix, FixId, Incident, IncidentId, Work }
 import ./people
 import ./scoring { Toll }
 import ./state { FixAction, State }
 
-pub data CauseTag { key id: CauseId, name: Text, is_retired: Bool }
+pub data CauseTag { key id: CauseId, name: Text, guidance: Text, is_retired: Bool }
+
+pub fn CauseTag.new(id: CauseId, cause: Cause) -> CauseTag {
+  CauseTag {
+    id,
+    name: cause.wording.name,
+    guidance: cause.wording.guidance,
+    is_retired: cause.is_retired,
+  }
+}
 
 pub data IncidentRow {
   key id: IncidentId,
@@ -40,10 +49,7 @@ pub fn Listing.new(db: State, user: User) -> Listing {
   Listing { db, user, log: db.all_incidents(user) }
 }
 
-pub fn Listing.cause_tag(self, id: CauseId) -> CauseTag {
-  cause = @db.cause(@user, id)
-  CauseTag { id, name: cause.wording.name, is_retired: cause.is_retired }
-}
+pub fn Listing.cause_tag(self, id: CauseId) -> CauseTag { CauseTag(id, @db.cause(@user, id)) }
 
 pub fn Listing.incident_row(self, id: IncidentId, incident: Incident) -> IncidentRow {
   report = incident.report

@@ -1,7 +1,8 @@
 // The list of causes.
 import ../../src/account
 import ../../src/causes
-import ./layout { Field, Shell }
+import ./forms { Field }
+import ./layout { Shell }
 
 view CausesScreen() at "/causes" in Shell {
   live listed = await Server.causes.list()
@@ -11,7 +12,7 @@ view CausesScreen() at "/causes" in Shell {
     <h1>"Causes"</h1>
   </header>
   <ul class="list">
-    for cause in @listed { <li>{cause.wording.name}</li> }
+    for cause in @listed { <li>{cause.name}</li> }
   </ul>
   if @me.is_lead {
     <form

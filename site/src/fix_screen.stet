@@ -1,6 +1,7 @@
 // One fix, with the incidents that make up its score.
 import locale
 import ../../src/fix_queries { FixDetails }
+import ./fix_actions { FixActions }
 import ./history_list { HistoryList }
 import ./incident_table { IncidentTable }
 import ./layout { Shell }
@@ -22,6 +23,7 @@ view FixScreen(id: Int) at "/fixes/{id}" in Shell {
         " · promised {locale.date_time(@fix.promised_at)}"
       </p>
     </hgroup>
+    <FixActions fix={@fix}/>
   </header>
   <div class="row">
     <StandingBadge standing={@fix.standing}/>

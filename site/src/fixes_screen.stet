@@ -2,10 +2,12 @@
 import fields
 import locale
 import extra/data_table { DataTable, Query, column }
+import ../../src/causes
 import ../../src/fix_queries
 import ../../src/listing { FixRow }
 import ./layout { Shell }
 import ./parts { CauseLink, Owner, StandingBadge, minutes_text, standing_label }
+import ./promise_form { PromiseButton }
 
 // The table sorts, searches and filters by these fields.
 data Row { number: Text, standing: Text, fix: FixRow }
@@ -20,6 +22,7 @@ view FixesScreen(
   edit page_size: Int = 25,
 ) at "/fixes" in Shell {
   live fixes = await Server.fix_queries.all()
+  live causes = await Server.causes.list()
   live rows =
     @fixes.map(fix => Row { number: "FIX-{fix.id}", standing: standing_label(fix.standing), fix })
   live columns = [
@@ -53,6 +56,7 @@ view FixesScreen(
       <h1>"Fixes"</h1>
       <p>"Every promise, and what became of it."</p>
     </hgroup>
+    <PromiseButton causes={@causes}/>
   </header>
   <DataTable table={@table} label="Promised fixes" empty="Nothing has been promised.">
     view cell(row, field) { <Cell fix={row.fix} field={field}/> }

@@ -1,9 +1,8 @@
 // The buttons that correct, withdraw and restore an incident.
 import calls
-import widgets/dialog
 import ../../src/incident_queries { Review }
 import ../../src/incidents
-import ./layout { FormButtons }
+import ./forms { ReasonDialog }
 
 pub view IncidentActions(review: Review) {
   live id = review.incident.id
@@ -19,20 +18,12 @@ pub view IncidentActions(review: Review) {
     }
   </div>
   if @is_withdrawing {
-    <dialog.Dialog aria-label="Withdraw this incident" on.close={@is_withdrawing = false}>
-      <form
-        on.submit={
-          await Server.incidents.withdraw(@id, @decision.seen, form)
-          @is_withdrawing = false
-        }
-      >
-        <h2>"Withdraw INC-{@id}?"</h2>
-        <p>
-          "This is for a duplicate or a mistake. It stays in the log, but counts against nothing."
-        </p>
-        <div><label>"Why" <textarea name="reason" required></textarea></label></div>
-        <FormButtons accept="Withdraw it" on.cancel={@is_withdrawing = false}/>
-      </form>
-    </dialog.Dialog>
+    <ReasonDialog
+      question="Withdraw INC-{@id}?"
+      detail="This is for a duplicate or a mistake. It stays in the log, but counts against nothing."
+      accept="Withdraw it"
+      on.accept={await Server.incidents.withdraw(@id, @decision.seen, value.reason)}
+      on.close={@is_withdrawing = false}
+    />
   }
 }

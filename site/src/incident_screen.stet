@@ -5,6 +5,7 @@ import ./history_list { HistoryList }
 import ./incident_actions { IncidentActions }
 import ./layout { Shell }
 import ./parts { CauseLink, FixList, minutes_text }
+import ./promise_form { PromiseButton }
 
 view IncidentScreen(id: Int) at "/incidents/{id}" in Shell {
   live review = await Server.incident_queries.review(id)
@@ -62,8 +63,11 @@ view EarlierPromises(review: Review) {
 
 view NewPromises(review: Review) {
   <section id="promised">
-    <div class="row">
+    <div class="row spread">
       <h2>"Promised in this review"</h2>
+      if not review.incident.is_withdrawn {
+        <PromiseButton causes={review.incident.causes} incident_id={review.incident.id}/>
+      }
     </div>
     <FixList fixes={review.promised}/>
   </section>

@@ -6,7 +6,8 @@ import widgets/toasts
 import ../../src/account
 import ../../src/people { Person }
 import ../../src/roles { Role }
-import ./layout { Field, Shell }
+import ./forms { Field }
+import ./layout { Shell }
 
 table role_label(role: Role) -> Str {
   :engineer => "Engineer"

@@ -4,11 +4,13 @@ import locale
 import router
 import text_search
 import widgets/combobox { Option }
-import ../../src/causes { ListedCause }
+import ../../src/causes
 import ../../src/incident_queries
 import ../../src/incidents
+import ../../src/listing { CauseTag }
 import ../../src/model { CauseIds, Report }
-import ./layout { Field, FormButtons, Shell }
+import ./forms { Field, FormButtons }
+import ./layout { Shell }
 
 view RecordScreen() at "/incidents/new" in Shell {
   live causes = await Server.causes.list()
@@ -54,7 +56,7 @@ view CorrectScreen(id: Int) at "/incidents/{id}/correct" in Shell {
   </form>
 }
 
-view ReportFields(edit report: Draft<Report>, causes: [ListedCause]) {
+view ReportFields(edit report: Draft<Report>, causes: [CauseTag]) {
   <Field
     label="What broke"
     value={edit @report.title}
@@ -81,13 +83,13 @@ view ReportFields(edit report: Draft<Report>, causes: [ListedCause]) {
   </div>
 }
 
-view CausePicker(edit picked: Draft<CauseIds>, causes: [ListedCause]) {
+view CausePicker(edit picked: Draft<CauseIds>, causes: [CauseTag]) {
   var search = ""
   live picked_ids = @picked.filter_map(id => id.value())
   live chosen =
     @picked_ids.filter_map(id => causes.first_where(it => it.id == id).map(it => option(it)))
   live offered = causes.filter(it => {
-    not it.is_retired and text_search.contains("{it.wording.name} {it.wording.guidance}", @search)
+    not it.is_retired and text_search.contains("{it.name} {it.guidance}", @search)
   })
 
   <div class="picker">
@@ -107,7 +109,7 @@ view CausePicker(edit picked: Draft<CauseIds>, causes: [ListedCause]) {
         <span class="choice">
           <span>{choice.label}</span>
           <small class="muted">
-            {causes.first_where(it => option(it) == choice)?.wording.guidance else ""}
+            {causes.first_where(it => option(it) == choice)?.guidance else ""}
           </small>
         </span>
       }
@@ -118,6 +120,4 @@ view CausePicker(edit picked: Draft<CauseIds>, causes: [ListedCause]) {
   </div>
 }
 
-fn option(cause: ListedCause) -> Option {
-  Option { value: "{cause.id}", label: cause.wording.name }
-}
+fn option(cause: CauseTag) -> Option { Option { value: "{cause.id}", label: cause.name } }
