@@ -16,8 +16,8 @@ pub fn State.cause(self, _reader: User, id: CauseId) -> Cause {
   @causes.get(id) else fail calls.not_found("There's no such cause.")
 }
 
-pub fn State.has_open_fixes(self, _reader: User, id: CauseId) -> Bool {
-  @fixes.count_by(it => it.open_cause, id) > 0
+pub fn State.count_open_fixes(self, _reader: User, id: CauseId) -> Int {
+  @fixes.count_by(it => it.open_cause, id)
 }
 
 // `field` is where the form shows the refusal.

@@ -18,6 +18,7 @@ test "each route keeps users apart" with scenarios {
     :shared("/_calls/reset/*"),
     :shared("/_calls/account/teammates"),
     :shared("/_calls/board/current"),
+    :shared("/_calls/cause_queries/*"),
     :shared("/_calls/causes/list"),
     :shared("/_calls/incident_queries/*"),
     :shared("/_calls/incidents/record"),

@@ -34,7 +34,7 @@ export mutation reword(
 export mutation set_retired(lead: Staff, edit db: State, id: CauseId, is_retired: Bool) {
   user = User.of_staff(lead)
   saved = db.cause(user, id)
-  if is_retired and db.has_open_fixes(user, id) {
+  if is_retired and db.count_open_fixes(user, id) > 0 {
     fail calls.invalid("This cause has open fixes. They have to be finished or dropped first.")
   }
 

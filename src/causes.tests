@@ -1,4 +1,5 @@
 import calls { Seen }
+import test_tabs { css }
 import server/scenarios { TestClient }
 import ./account { joined, signed_in }
 import ./fixes { promise_as }
@@ -65,5 +66,32 @@ test "an incident keeps a retired cause through a correction, but a new one can'
     expect lead.send(Server.incidents.correct(id, Edit.of(first, longer))) == longer
     expect record_as(lead, first) fails e
       and e.message == "“Tape drive” has been retired. Pick another cause."
+  })
+}
+
+test "a review lead adds, rewords and retires a cause, which is then no longer offered"
+    with test_tabs {
+  play(() => {
+    lead = signed_in("admin")
+    _ = add_cause(lead, "DNS")
+    tab = lead.open_tab("/causes")
+    tab.click("Add a cause")
+    tab.type("Name", "dns")
+    tab.click("Add it")
+    expect tab.is_visible("There's already a cause with that name.")
+    tab.type("Name", "Tape")
+    tab.click("Add it")
+
+    tab.click("Tape")
+    tab.click("Reword")
+    tab.type("Name", "Tape drive")
+    tab.click("Save")
+    tab.click("Retire")
+    expect tab.texts(css("h1")) == ["Tape drive"]
+    expect tab.texts(css("main > header button")) == ["Put it back on the list", "Reword"]
+
+    tab.visit("/incidents/new")
+    tab.type("What caused it", "d")
+    expect tab.texts(css("[role=option]")) == ["DNS"]
   })
 }

@@ -4,6 +4,7 @@ import server/http
 import ./account
 import ./account_mail
 import ./board
+import ./cause_queries
 import ./causes
 import ./fix_queries
 import ./fixes
@@ -24,6 +25,7 @@ pub fn config() -> http.Config {
 pub fn add(edit router: backend.Router) {
   account.add_routes(edit router)
   board.add_routes(edit router)
+  cause_queries.add_routes(edit router)
   causes.add_routes(edit router)
   fix_queries.add_routes(edit router)
   fixes.add_routes(edit router)

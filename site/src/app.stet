@@ -5,6 +5,7 @@ import site
 import ./layout { Layout }
 import ./account_screen
 import ./board_screen
+import ./cause_screen
 import ./causes_screen
 import ./fix_screen
 import ./fixes_screen

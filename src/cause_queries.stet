@@ -1,0 +1,45 @@
+// What the screens about causes show.
+import fields
+import server/backend { User }
+import ./listing { CauseTag, FixRow, IncidentRow, Listing }
+import ./model { CauseId }
+import ./scoring
+import ./state { State }
+
+pub data CauseTotals {
+  cause: CauseTag,
+  incident_count: Int,
+  minutes: Int,
+  last_began: Moment?,
+  open_fixes: Int,
+}
+
+pub CauseTotals is fields.Fields
+
+export query all(user: User, db: State) -> List<CauseTotals> {
+  rows = Listing(db, user)
+  db.all_causes(user).map(((id, _)) => totals_of(db, user, rows, id))
+}
+
+pub data CauseDetails { totals: CauseTotals, incidents: List<IncidentRow>, fixes: List<FixRow> }
+
+export query details(user: User, db: State, id: CauseId) -> CauseDetails {
+  rows = Listing(db, user)
+  its_fixes = db.all_fixes(user).filter(((_, fix)) => fix.promise.cause_id == id)
+  CauseDetails {
+    totals: totals_of(db, user, rows, id),
+    incidents: rows.incidents_where(incident => scoring.has_cause(incident, id)),
+    fixes: its_fixes.reversed().map(((fix_id, fix)) => rows.fix_row(fix_id, fix)),
+  }
+}
+
+fn totals_of(db: State, user: User, rows: Listing, id: CauseId) -> CauseTotals {
+  incidents = rows.incidents_where(incident => scoring.has_cause(incident, id))
+  CauseTotals {
+    cause: rows.cause_tag(id),
+    incident_count: incidents.size,
+    minutes: incidents.sum(it => it.minutes),
+    last_began: incidents.first()?.began,
+    open_fixes: db.count_open_fixes(user, id),
+  }
+}
