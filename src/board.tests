@@ -4,7 +4,7 @@ import ./incidents { outage, record_as }
 import ./main { play }
 import ./march { live_through_march }
 import ./people
-import ./account
+import ./account { joined, signed_in }
 
 with scenarios
 
@@ -78,5 +78,22 @@ test "an open board follows a new incident, and an owner who leaves" with test_t
     expect tab.count(css(".badge", text: "Has left")) == 0
     team.lee.send(Server.people.set_disabled(team.bo.send(Server.account.me()).id, true))
     expect becomes_true(15s, () => tab.count(css(".badge", text: "Has left")) == 2)
+  })
+}
+
+test "a new team is told where to start, and every empty list says so" with test_tabs {
+  play(() => {
+    expect signed_in("admin").open_tab("/").is_visible("Add causes")
+    tab = joined("ann").open_tab("/")
+    expect tab.is_visible("There are none yet, so ask a review lead.")
+    for (link, words) in [
+      ("Record an incident", "There are no causes to pick yet."),
+      ("Incidents", "No incidents have been recorded."),
+      ("Fixes", "Nothing has been promised."),
+      ("Causes", "No causes have been added."),
+    ] {
+      tab.click(link)
+      expect tab.has_text(css("main"), words)
+    }
   })
 }

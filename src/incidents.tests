@@ -143,6 +143,7 @@ test "a correction moves the ranking, and is kept in the history" with test_tabs
   play(() => {
     team = live_through_march()
     expect not team.bo.open_tab("/incidents/5").is_visible("Correct")
+    expect not team.bo.open_tab("/incidents/5/correct").is_visible("Save")
     tab = team.lee.open_tab("/incidents/5")
     tab.click("Correct")
     fill_in(tab, "2027-03-05T08:00", "35", ["deploy"])

@@ -4,6 +4,7 @@ import widgets/tabs
 import ../../src/account
 import ../../src/board { Board, Unanswered }
 import ../../src/listing { FixRow, IncidentRow }
+import ./getting_started { GettingStarted }
 import ./layout { Shell }
 import ./parts { AgeStat, FixByline, RecordLink, Stat, incidents_text, minutes_text }
 import ./timeline { Axis, Legend, Scale, Timeline }
@@ -16,6 +17,8 @@ table Whose | label: Str {
 view BoardScreen(edit whose: Whose = :everyone) at "/" in Shell {
   live shown = await Server.board.current()
   live me = await Server.account.me()
+  live is_blank =
+    @shown.ranked.is_empty() and @shown.unanswered.is_empty() and @shown.finished_count == 0
 
   <title>"What to fix next"</title>
   <header>
@@ -27,7 +30,15 @@ view BoardScreen(edit whose: Whose = :everyone) at "/" in Shell {
     </hgroup>
     <RecordLink/>
   </header>
-  <Totals shown={@shown}/>
+  if @is_blank {
+    <GettingStarted is_lead={@me.is_lead}/>
+  } else {
+    <Standings shown={@shown} my_id={@me.id} whose={edit @whose}/>
+  }
+}
+
+view Standings(shown: Board, my_id: Text, edit whose: Whose) {
+  <Totals shown={shown}/>
   <div class="with-aside">
     <div>
       <tabs.Tabs
@@ -40,12 +51,12 @@ view BoardScreen(edit whose: Whose = :everyone) at "/" in Shell {
         view label(choice) { {choice.label} }
       </tabs.Tabs>
       <tabs.Panel id="whose">
-        <Ranking shown={@shown} owner_id={if @whose is :mine { @me.id } else { none }}/>
+        <Ranking shown={shown} owner_id={if @whose is :mine { my_id } else { none }}/>
       </tabs.Panel>
     </div>
     <aside class="stack">
-      <CameBack fixes={@shown.came_back}/>
-      if not @shown.unanswered.is_empty() { <NothingPromised causes={@shown.unanswered}/> }
+      <CameBack fixes={shown.came_back}/>
+      if not shown.unanswered.is_empty() { <NothingPromised causes={shown.unanswered}/> }
     </aside>
   </div>
 }

@@ -18,6 +18,11 @@ view RecordScreen() at "/incidents/new" in Shell {
 
   <title>"Record an incident"</title>
   <h1>"Record an incident"</h1>
+  if @causes.all(cause => cause.is_retired) {
+    <p class="alert warning form-page">
+      "There are no causes to pick yet. A review lead has to add one first."
+    </p>
+  }
   <form
     class="card form-page"
     edits={edit @draft}
@@ -42,6 +47,12 @@ view CorrectScreen(id: Int) at "/incidents/{id}/correct" in Shell {
     <h1>"Correct INC-{id}"</h1>
     <p>"A correction can change the ranking, so it's kept in the incident's history."</p>
   </hgroup>
+  if not @review.may_correct {
+    <p class="alert form-page">
+      "Only whoever recorded an incident, or a review lead, can correct it."
+    </p>
+    return
+  }
   <form
     class="card form-page"
     edits={edit @draft}
@@ -96,6 +107,7 @@ view CausePicker(edit picked: Draft<CauseIds>, causes: [CauseTag]) {
     <label for="causes">"What caused it"</label>
     <combobox.MultiSelect
       id="causes"
+      placeholder="Search the causes"
       form-part={edit @picked}
       chosen={@chosen}
       options={@offered.map(it => option(it))}
