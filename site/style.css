@@ -26,6 +26,7 @@ h1, h2 { overflow-wrap: anywhere }
 .pair { display: grid; grid-template-columns: repeat(auto-fit, minmax(12rem, 1fr)); gap: 1rem }
 .picker { display: grid; gap: 0.375rem }
 .choice { display: grid }
+.wide-dialog { width: 44rem }
 textarea.tall { min-height: 8rem }
 
 /* Signing in */

@@ -5,7 +5,10 @@ import ./model { CauseId, Correction, Entry, FixEvent, IncidentEvent, Revision }
 import ./state { State }
 
 // A moved start is left for the page to word, since only that knows the reader's time zone.
-pub type Detail = text(Text) | moved_start(was: Moment, now: Moment)
+pub type Detail =
+  | text(Text)
+  | moved_start(was: Moment, now: Moment)
+  | rewritten(was: Text, now: Text)
 
 // This reads as a sentence, as in "Ann recorded it".
 pub data Line { at: Moment, author: Text, deed: Text, details: List<Detail> }
@@ -52,7 +55,7 @@ fn corrected_parts(rows: Listing, correction: Correction) -> List<Detail> {
     )
   }
 
-  if was.story != now.story { found.push(:text("The write-up was edited")) }
+  if was.story != now.story { found.push(:rewritten(was.story, now.story)) }
   found
 }
 

@@ -174,3 +174,24 @@ test "a withdrawn incident counts for nothing until it's restored" with test_tab
     expect scores(tab) == ["135 min", "120 min", "30 min", "0 min"]
   })
 }
+
+test "a report lasts through a reload, and an edit to its write-up can be read later"
+    with test_tabs {
+  play(() => {
+    _ = add_cause(signed_in("admin"), "Full disk")
+    tab = joined("ann").open_tab("/incidents/new")
+    fill_in(tab, "2027-02-01T10:00", "5", ["disk"])
+    tab.type("What happened (optional)", "The alert was ignored for an hour.")
+    wait(2s)
+    tab.reload()
+    tab.click("Record it")
+    expect tab.texts(css(".story")) == ["The alert was ignored for an hour."]
+    expect tab.texts(css(".cause")) == ["Full disk"]
+
+    tab.click("Correct")
+    tab.type("What happened (optional)", "The alert was missed for an hour.")
+    tab.click("Save")
+    tab.click("See how the write-up changed")
+    expect tab.has_text(css("dialog del"), "ignored") and tab.has_text(css("dialog ins"), "missed")
+  })
+}

@@ -8,7 +8,15 @@ pub view Field(label: Str, ...input) {<div><label>{label} <input .../></label></
 
 pub view FormButtons(accept: Str, on.cancel) {
   <footer>
-    <button type="button" on.click={on.cancel()}>"Cancel"</button>
+    <button
+      type="button"
+      on.click={
+        form.reset()
+        on.cancel()
+      }
+    >
+      "Cancel"
+    </button>
     <button class="primary">{accept}</button>
   </footer>
 }

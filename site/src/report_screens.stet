@@ -1,4 +1,5 @@
 // The forms that record an incident and correct one.
+import drafts
 import editing { Draft }
 import locale
 import router
@@ -33,6 +34,7 @@ view RecordScreen() at "/incidents/new" in Shell {
     }
   >
     <ReportFields report={edit @draft} causes={@causes}/>
+    <drafts.Autosave name="report"/>
     <FormButtons accept="Record it" on.cancel={router.push("/incidents")}/>
   </form>
 }
@@ -63,6 +65,7 @@ view CorrectScreen(id: Int) at "/incidents/{id}/correct" in Shell {
     }
   >
     <ReportFields report={edit @draft} causes={@causes}/>
+    <drafts.Autosave name="correction"/>
     <FormButtons accept="Save" on.cancel={router.push("/incidents/{id}")}/>
   </form>
 }
