@@ -57,3 +57,4 @@ The brief is silent on these. Each is followed by what the app does today.
 - An incident keeps a cause that has since been retired, even through a correction.
 - Names of causes that differ only in case, or in the spaces around them, are the same name.
 - Times are entered and shown in the reader's own time zone.
+- People can change their own name, but not to one that someone else has.

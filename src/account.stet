@@ -1,5 +1,5 @@
 // Signing in, and a user's own account.
-import calls
+import calls { Edit }
 import unicode
 import server/backend { Password, Session, User }
 import ./people
@@ -35,6 +35,18 @@ export query teammates(_user: User) -> List<Teammate> {
 // Nobody can be invited until there's an admin, so a new server's sign-in form says how to add one.
 export query has_accounts(_visitor: User?) -> Bool by anyone {
   not database.members().list(limit: 1).items.is_empty()
+}
+
+// The log knows people by their names, so nobody may take a teammate's.
+export mutation rename(user: User, edit db: State, change: Edit<UserName>) -> UserName {
+  name = change.over(db.names.get(user.id) else fail calls.not_found())
+  (wanted, own) = (unicode.name_key(name), unicode.name_key(name_of(db, user.id)))
+  if wanted != own and db.names.all().values().any(other => unicode.name_key(other) == wanted) {
+    fail calls.invalid("Someone else goes by that name.")
+  }
+
+  db.names.put(user.id, name)
+  name
 }
 
 export mutation sign_in(edit session: Session, email: Text, password: Password) by anyone {
