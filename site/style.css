@@ -11,13 +11,18 @@
 
 /* The frame */
 .logo {
-  display: inline-grid; place-items: center; width: 1.75em; height: 1.75em; border-radius: 0.45em;
+  display: inline-grid; flex: none; place-items: center; width: 1.75em; height: 1.75em; border-radius: 0.45em;
   background: #c2410c; color: white;
 }
+.brand { white-space: nowrap }
+@media (max-width: 60rem) { .own-name { display: none } }
+main > header > hgroup { flex: 1 1 20rem }
 .with-aside { display: grid; grid-template-columns: minmax(0, 1fr); gap: 2rem; align-items: start; padding-top: 1rem }
 @media (min-width: 64rem) { .with-aside { grid-template-columns: minmax(0, 1fr) 19rem } }
 .sections { display: grid; grid-template-columns: minmax(0, 1fr); gap: 2rem }
-.sections > section { display: grid; grid-template-columns: minmax(0, 1fr); gap: 0.75rem }
+.sections > section { display: grid; grid-template-columns: minmax(0, 1fr); gap: 0.5rem }
+.sections > section > :not(dialog) { margin-block: 0 }
+hgroup > div { margin-top: 0.625rem }
 .spread { justify-content: space-between }
 h1, h2 { overflow-wrap: anywhere }
 
@@ -57,3 +62,9 @@ textarea.tall { min-height: 8rem }
 .struck { text-decoration: line-through; color: var(--muted-foreground) }
 .outcome { display: grid; flex: none; justify-items: end }
 .story { max-width: 70ch; white-space: pre-wrap; overflow-wrap: anywhere }
+.alarming {
+  border-color: color-mix(in oklab, var(--outage) 40%, var(--background));
+  background: color-mix(in oklab, var(--outage) 5%, var(--background));
+}
+.alarming h2 { color: var(--outage) }
+.card > .list > li:last-child { padding-bottom: 0 }

@@ -1,5 +1,8 @@
+import calls { Seen }
 import test_tabs { css }
-import server/scenarios { becomes_true }
+import server/scenarios { becomes_true, wait }
+import ./causes { add_cause }
+import ./fixes { promise_as }
 import ./incidents { outage, record_as }
 import ./main { play }
 import ./march { live_through_march }
@@ -95,5 +98,23 @@ test "a new team is told where to start, and every empty list says so" with test
       tab.click(link)
       expect tab.has_text(css("main"), words)
     }
+  })
+}
+
+test "a long list of comebacks is folded until it's asked for" with test_tabs {
+  play(() => {
+    lead = signed_in("admin")
+    disk = add_cause(lead, "Full disk")
+    for attempt in 1..=6 {
+      (id, work) = promise_as(lead, "Attempt {attempt}", disk)
+      lead.send(Server.fixes.finish(id, Seen.of(work), ""))
+    }
+
+    wait(5m)
+    _ = record_as(lead, outage("Full again", 10, [disk]))
+    tab = lead.open_tab("/")
+    expect tab.count(css(".came-back li")) == 5 and tab.is_visible("No fixes are open.")
+    tab.click("Show all 6")
+    expect tab.count(css(".came-back li")) == 6
   })
 }

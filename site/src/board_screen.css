@@ -1,6 +1,6 @@
 .ranking { margin: 0; padding: 0; list-style: none }
 .ranked {
-  display: grid; grid-template: "place about history toll" / 1.75rem minmax(0, 1fr) 15rem 6.5rem;
+  display: grid; grid-template: "place about history toll" / 1.75rem minmax(0, 5fr) minmax(0, 3fr) 6.5rem;
   gap: 0.25rem 1rem; align-items: center; padding-block: 0.875rem; border-bottom: 1px solid var(--border);
 }
 .ranked.heading { padding-block: 0.625rem 0; border: 0 }
@@ -17,8 +17,3 @@
 
 aside h2 { display: flex; gap: 0.5rem; align-items: center; font-size: 1rem }
 aside section { --gap: 0.375rem }
-.alarming {
-  border-color: color-mix(in oklab, var(--outage) 40%, var(--background));
-  background: color-mix(in oklab, var(--outage) 5%, var(--background));
-}
-.alarming h2 { color: var(--outage) }

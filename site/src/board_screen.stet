@@ -127,13 +127,15 @@ view RankedFix(place: Int, fix: FixRow, repeats: [IncidentRow], scale: Scale) {
 }
 
 view CameBack(fixes: [FixRow]) {
+  var limit = 5
+
   <section class="card stack came-back" class.alarming={not fixes.is_empty()}>
     <h2><Icon name={icons.repeat_2}/>"Came back anyway"</h2>
     if fixes.is_empty() {
       <p class="muted">"No finished fix has seen its cause again."</p>
     } else {
       <ul class="list">
-        for fix in fixes {
+        for fix in fixes[..min(@limit, fixes.size)] {
           toll = fix.comeback else continue
           <li>
             <div>
@@ -146,6 +148,9 @@ view CameBack(fixes: [FixRow]) {
           </li>
         }
       </ul>
+      if fixes.size > @limit {
+        <button on.click={@limit = fixes.size}>"Show all {fixes.size}"</button>
+      }
     }
   </section>
 }

@@ -16,6 +16,9 @@ pub view FixActions(fix: FixRow) {
   var asking: FixAction? = none
 
   <div class="row">
+    if fix.standing is :open and not fix.allowed.has(:finish) {
+      <small class="muted">"Only {fix.owner_name} can mark this done."</small>
+    }
     if fix.allowed.has(:drop) {
       <button class="ghost" on.click={@asking = :drop}>"Drop"</button>
     }

@@ -22,22 +22,22 @@ view FixScreen(id: Int) at "/fixes/{id}" in Shell {
         <Owner fix={@fix}/>
         " · promised {locale.date_time(@fix.promised_at)}"
       </p>
+      <div class="row">
+        <StandingBadge standing={@fix.standing}/>
+        <CauseLink cause={@fix.cause}/>
+        if @details.origin is some(origin) {
+          <span class="muted">
+            "From the review of " <a href="/incidents/{origin.id}">{origin.title}</a>
+          </span>
+        }
+      </div>
     </hgroup>
     <FixActions fix={@fix}/>
   </header>
-  <div class="row">
-    <StandingBadge standing={@fix.standing}/>
-    <CauseLink cause={@fix.cause}/>
-    if @details.origin is some(origin) {
-      <span class="muted">
-        "From the review of " <a href="/incidents/{origin.id}">{origin.title}</a>
-      </span>
-    }
-  </div>
   <div class="with-aside">
     <div class="sections">
       <Figures details={@details}/>
-      <Chart incidents={@details.incidents} fix={@fix}/>
+      if not @details.incidents.is_empty() { <Chart incidents={@details.incidents} fix={@fix}/> }
       <section>
         <h2>"Incidents since the promise"</h2>
         <IncidentTable incidents={@counted} empty="Its cause hasn't struck since."/>

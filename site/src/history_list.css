@@ -6,3 +6,4 @@ li::before {
   content: ""; position: absolute; inset: 0.35rem auto auto -5px; width: 9px; height: 9px;
   border-radius: 50%; background: var(--uncounted);
 }
+li, li > :not(dialog) { margin-block: 0 }

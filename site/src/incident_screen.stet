@@ -19,12 +19,12 @@ view IncidentScreen(id: Int) at "/incidents/{id}" in Shell {
         "INC-{id} · began {locale.date_time(@incident.began)} · "
         <span class="outage">{minutes_text(@incident.minutes)}</span>
       </p>
+      <div class="tags">
+        for cause in @incident.causes { <CauseLink cause={cause}/> }
+      </div>
     </hgroup>
     if @review.may_correct { <IncidentActions review={@review}/> }
   </header>
-  <div class="tags">
-    for cause in @incident.causes { <CauseLink cause={cause}/> }
-  </div>
   if @incident.is_withdrawn {
     <p class="alert">"This incident has been withdrawn, so it counts against nothing."</p>
   }
@@ -42,7 +42,7 @@ view IncidentScreen(id: Int) at "/incidents/{id}" in Shell {
 
 view EarlierPromises(review: Review) {
   if not review.outstanding.is_empty() {
-    <section id="outstanding">
+    <section id="outstanding" class="card alarming">
       <hgroup>
         <h2>"It happened again"</h2>
         <p>"These fixes had been promised, but not finished, when it began."</p>
@@ -51,7 +51,7 @@ view EarlierPromises(review: Review) {
     </section>
   }
   if not review.defeated.is_empty() {
-    <section id="defeated">
+    <section id="defeated" class="card alarming">
       <hgroup>
         <h2>"It came back anyway"</h2>
         <p>"These fixes had been finished when it began."</p>

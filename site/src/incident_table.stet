@@ -41,8 +41,8 @@ view Cell(incident: IncidentRow, field: Str) {
   match field {
     "incident.title" => {
       <a class="title row-link" href="/incidents/{incident.id}">{incident.title}</a>
-      " " <small class="reference">"INC-{incident.id}"</small>
       if incident.is_withdrawn { " " <span class="badge">"Withdrawn"</span> }
+      <small class="reference">"INC-{incident.id}"</small>
     }
     "cause_names" => <span class="tags">
       for cause in incident.causes { <CauseLink cause={cause}/> }

@@ -24,7 +24,7 @@ fn Scale.along(self, at: Moment) -> F64 {
 
 // With a `fix`, the incidents that don't count against it are gray. A screen reader skips this, so
 // give the same facts in words beside it.
-pub view Timeline(scale: Scale, incidents: [IncidentRow], fix: FixRow? = none) {
+pub view Timeline(scale: Scale, incidents: [IncidentRow], fix: read FixRow? = none) {
   <div class="timeline" aria-hidden="true">
     if fix is some(shown) { <Lifetime scale={scale} fix={shown}/> }
     for incident in incidents {
@@ -34,6 +34,7 @@ pub view Timeline(scale: Scale, incidents: [IncidentRow], fix: FixRow? = none) {
           fix is some(shown) and not shown.since_promise.incident_ids.has(incident.id)
         }
         href="/incidents/{incident.id}"
+        aria-label={incident.title}
         tabindex="-1"
         data-tip="{incident.title}: {minutes_text(incident.minutes)} on {locale.moment_date(incident.began)}"
         style.left="{scale.along(incident.began)}%"
@@ -71,11 +72,14 @@ pub view Legend(has_done: Bool = false, has_uncounted: Bool = false) {
 }
 
 // A timeline that stands by itself.
-pub view Chart(incidents: [IncidentRow], fix: FixRow? = none) {
+pub view Chart(incidents: [IncidentRow], fix: read FixRow? = none) {
   live fixes: List<FixRow> = if fix is some(shown) { [shown] } else { [] }
   live scale = Scale(incidents, @fixes, parts.now)
 
   <div class="chart">
+    if not incidents.is_empty() {
+      <div class="ceiling" aria-hidden="true">{minutes_text(@scale.tallest)}</div>
+    }
     <Timeline scale={@scale} incidents={incidents} fix={fix}/>
     <Axis scale={@scale}/>
     if fix is some(shown) {
