@@ -30,9 +30,8 @@ test "each route keeps users apart" with scenarios {
 }
 
 // The test above lets a `:shared` route send anything. This one plays a scene twice, changing only
-// a secret, and fails if any route then sends an outsider something different. Copy it for each
-// thing that your app hides, such as a private title or a bid.
-test "only staff can tell what a member's email address is" with scenarios {
+// a secret, and fails if any route then sends an outsider something different.
+test "only a review lead can tell what someone's email address is" with scenarios {
   set_time_limit(5m)
   two_worlds.run(play, worlds => {
     (admin, (bo, _)) = (signed_in("admin"), invited("bo"))
@@ -41,6 +40,20 @@ test "only staff can tell what a member's email address is" with scenarios {
       outsiders: [bo, anonymous()],
       () => admin.post_call(Server.people.invite("Ann", "ann@example.com", :engineer)),
       () => admin.post_call(Server.people.invite("Ann", "amy@example.com", :engineer)),
+    )
+  })
+}
+
+test "a visitor, or someone who has left, can't tell that there was an incident" with scenarios {
+  set_time_limit(5m)
+  two_worlds.run(play, worlds => {
+    (admin, (leaver, leaver_id)) = (signed_in("admin"), invited("leaver"))
+    admin.send(Server.people.set_disabled(leaver_id, true))
+    report = outage("Breach", 5, [add_cause(admin, "Leaked key")])
+    _ = worlds.secretly(
+      owner: admin,
+      outsiders: [leaver, anonymous()],
+      () => admin.post_call(Server.incidents.record(report)),
     )
   })
 }

@@ -1,8 +1,19 @@
-// Scenes run the real main on a simulated network, disk and clock.
-import server/scenarios
-import ./march { live_through_march }  // so that stet eval has it
+// Scenes run the real main on a simulated network, disk and clock. These are about what goes on
+// between people, and between runs of the server.
+import calls { Edit, Seen }
+import tasks
+import test_tabs
+import server/scenarios { kill, start }
+import ./account { joined, signed_in }
+import ./board
+import ./cause_queries
+import ./causes { add_cause }
+import ./fix_queries
+import ./fixes { promise_as, work_for }
+import ./incidents { outage, record_as }
+import ./march { live_through_march }
 
-// Starts the server and runs a scene. Put any settings that the server needs here, as in "LIMIT=5".
+// Starts the server and runs a scene.
 pub fn play(scene: fn()) {
   settings: [Str] = [
     "ADMIN_EMAIL=admin@example.com",
@@ -13,4 +24,88 @@ pub fn play(scene: fn()) {
   ]
 
   scenarios.run(main, settings: settings, scene)
+}
+
+test "when a fix is finished and handed over at once, just one of those happens" with scenarios {
+  play(() => {
+    (lead, ann, bo) = (signed_in("admin"), joined("ann"), joined("bo"))
+    (id, anns) = promise_as(ann, "Alert", add_cause(lead, "Full disk"))
+    handing_over = Server.fixes.revise(id, Edit.of(anns, work_for(bo, "Alert")))
+    simulate(only: [], () => {
+      replies = tasks.map_index(2, turn => match turn {
+        0 => ann.post_call(Server.fixes.finish(id, Seen.of(anns), ""))
+        else => lead.post_call(handing_over)
+      })
+
+      fix = bo.send(Server.fix_queries.details(id)).fix
+      outcome = (replies[0].status(), replies[1].status(), fix.standing, fix.owner_name[..])
+      expect outcome is (200, 403, :holding, "ann") | (403, 200, :open, "bo")
+    })
+  })
+}
+
+test "when a cause is retired as a fix is promised for it, just one of those happens"
+    with scenarios {
+  play(() => {
+    (lead, ann) = (signed_in("admin"), joined("ann"))
+    (tape, work) = (add_cause(lead, "Tape drive"), work_for(ann, "Replace it"))
+    simulate(only: [], () => {
+      replies = tasks.map_index(2, turn => match turn {
+        0 => ann.post_call(Server.fixes.promise(none, tape, work))
+        else => lead.post_call(Server.causes.set_retired(tape, true))
+      })
+
+      totals = ann.send(Server.cause_queries.details(tape)).totals
+      outcome =
+        (replies[0].status(), replies[1].status(), totals.open_fixes, totals.cause.is_retired)
+      expect outcome is (200, 400, 1, false) | (400, 200, 0, true)
+    })
+  })
+}
+
+test "incidents that are recorded at once each get a number, and each count" with scenarios {
+  play(() => {
+    team = [signed_in("admin"), joined("ann"), joined("bo")]
+    disk = add_cause(team[0], "Full disk")
+    _ = promise_as(team[0], "Alert", disk)
+    scenarios.wait(5m)
+    simulate(only: [], () => {
+      ids = tasks.map_index(3, turn => record_as(team[turn], outage("Down", 10.pow(turn), [disk])))
+      expect ids.sorted() == [1, 2, 3]
+      expect team[0].send(Server.board.current()).ranked[0].since_promise.minutes == 111
+    })
+  })
+}
+
+test "an incident counts once, even if the server crashes or its disk fails" with scenarios {
+  play(() => {
+    lead = signed_in("admin")
+    disk = add_cause(lead, "Full disk")
+    _ = promise_as(lead, "Alert", disk)
+    scenarios.wait(5m)
+    (same_call, report) = (lead.with_header("idempotency-key", "first"), outage("Down", 40, [disk]))
+    _ = simulate(() => same_call.post_call(Server.incidents.record(report)))
+    expect record_as(same_call, report) == 1
+    expect lead.send(Server.board.current()).ranked[0].since_promise.minutes == 40
+  })
+}
+
+test "the log is the same after a restart, and its numbers go on from there" with scenarios {
+  play(() => {
+    ann = live_through_march().ann
+    (shown, details) = (ann.send(Server.board.current()), ann.send(Server.fix_queries.details(2)))
+    kill()
+    start([])
+    expect ann.send(Server.board.current()) == shown
+    expect ann.send(Server.fix_queries.details(2)) == details
+    expect promise_as(ann, "Buy disks", march.disk).0 == 8
+  })
+}
+
+test "clicking and typing at random never breaks the page" with scenarios, test_tabs {
+  set_time_limit(5m)
+  play(() => {
+    address = each("/", "/incidents/4", "/incidents/new", "/fixes/1", "/causes/3")
+    live_through_march().lee.open_tab(address).run_random_steps(40)
+  })
 }
