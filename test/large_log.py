@@ -1,0 +1,104 @@
+#!/usr/bin/env python3
+"""Fills the built server with years' worth of a busy team's log, and checks the board against sums
+that are worked out here."""
+import http.client
+import json
+import os
+import random
+import subprocess
+import time
+import uuid
+from datetime import datetime, timezone
+
+CAUSES, INCIDENTS, INCIDENTS_PER_FIX = 30, 3000, 3
+
+
+class Client:
+    def __init__(self):
+        self.connection = http.client.HTTPConnection("127.0.0.1", int(os.environ["PORT"]), timeout=30)
+        self.cookie = ""
+
+    def call(self, export, **arguments):
+        headers = {
+            "content-type": "application/json",
+            "cookie": self.cookie,
+            "idempotency-key": str(uuid.uuid4()),
+        }
+        self.connection.request("POST", f"/_calls/{export}", json.dumps(arguments), headers)
+        reply = self.connection.getresponse()
+        body = reply.read()
+        assert reply.status == 200, (export, reply.status, body)
+        self.cookie = reply.getheader("set-cookie", self.cookie).split(";")[0]
+        return json.loads(body)
+
+
+def sign_in():
+    for _ in range(300):
+        try:
+            client = Client()
+            client.call("account/sign_in", email="admin@example.com", password="a-password")
+            return client
+        except ConnectionRefusedError:
+            time.sleep(0.1)
+    raise TimeoutError("the server didn't start")
+
+
+def distinct_moment():
+    """The server's clock is in milliseconds, so this keeps clear of the calls on either side."""
+    time.sleep(0.002)
+    moment = datetime.now(timezone.utc).isoformat()
+    time.sleep(0.002)
+    return moment
+
+
+def fill(client):
+    """Returns the minutes of each open fix since its promise, and of each done one since then."""
+    dice = random.Random(1)
+    causes = [client.call("causes/add", wording={"name": f"Cause {n}"}) for n in range(CAUSES)]
+    work = {"title": "Mend it", "owner_id": client.call("account/me")["id"]}
+    cause_of, still_open, done = {}, {}, {}
+    for number in range(INCIDENTS):
+        picked, minutes = dice.sample(causes, dice.randint(1, 3)), dice.randint(1, 300)
+        report = {"title": "Down", "began": distinct_moment(), "minutes": minutes, "cause_ids": picked}
+        client.call("incidents/record", report={**report, "story": "It broke. " * 1000})
+        for scores in (still_open, done):
+            for fix in scores:
+                scores[fix] += minutes if cause_of[fix] in picked else 0
+
+        if number % INCIDENTS_PER_FIX == 0:
+            fix = client.call("fixes/promise", incident_id=None, cause_id=picked[0], work=work)
+            cause_of[fix], still_open[fix] = picked[0], 0
+            if dice.random() < 0.85:
+                fix = dice.choice(list(still_open))
+                client.call("fixes/finish", id=fix, seen=work, note="")
+                del still_open[fix]
+                done[fix] = 0
+    return still_open, done
+
+
+def worst_first(scores):
+    return sorted(scores.items(), key=lambda score: (-score[1], score[0]))
+
+
+def check(client):
+    still_open, done = fill(client)
+    started = time.monotonic()
+    board = client.call("board/current")
+    print(f"The board took {time.monotonic() - started:.3f} s, and {len(json.dumps(board)):,} bytes.")
+
+    ranked = [(fix["id"], fix["since_promise"]["minutes"]) for fix in board["ranked"]]
+    assert ranked == worst_first(still_open)
+    came_back = [(fix["id"], fix["comeback"]["minutes"]) for fix in board["came_back"]]
+    assert came_back == [(fix, minutes) for fix, minutes in worst_first(done) if minutes > 0]
+    assert len(client.call("incident_queries/all")) == INCIDENTS
+    assert len(client.call("fix_queries/all")) == len(still_open) + len(done)
+
+
+settings = {"ADMIN_EMAIL": "admin@example.com", "ADMIN_PASSWORD": "a-password"}
+with open("server.log", "w") as log:
+    server = subprocess.Popen([os.environ["PROGRAM"]], env={**os.environ, **settings}, stderr=log)
+try:
+    check(sign_in())
+finally:
+    server.terminate()
+    server.wait()
