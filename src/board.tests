@@ -23,6 +23,25 @@ test "the board ranks the open fixes, and singles out the one whose cause came b
   })
 }
 
+test "unanswered causes go by what they've cost since their last fix, unless they're retired" {
+  play(() => {
+    lee = live_through_march().lee
+    power = add_cause(lee, "Power cut")
+    _ = record_as(lee, outage("Dark", 60, [power]))
+    expect unanswered_minutes(lee) == [(power, 60), (march.certificate, 55)]
+
+    (id, work) = promise_as(lee, "Renew the sign-in certificate too", march.certificate)
+    expect unanswered_minutes(lee) == [(power, 60)]
+    lee.send(Server.fixes.finish(id, Seen.of(work), ""))
+    lee.send(Server.causes.set_retired(power, true))
+    expect unanswered_minutes(lee) == []
+  })
+}
+
+fn unanswered_minutes(reader: scenarios.TestClient) -> List<(CauseId, Int)> {
+  reader.send(Server.board.current()).unanswered.map(it => (it.cause.id, it.toll.minutes))
+}
+
 test "the front page shows each figure, list and bar" with test_tabs {
   play(() => {
     tab = live_through_march().ann.open_tab("/")
@@ -55,6 +74,8 @@ test "the front page shows each figure, list and bar" with test_tabs {
     expect tab.count(css(".bar")) == 5
     expect tab.attribute(css(`.bar[href="/incidents/8"]`), "style") == "left: 79.8%; height: 50%;"
     expect tab.attribute(css(".quiet .promised"), "style") == "left: 80%;"
+    expect tab.attribute(css(".quiet .waiting"), "style") == "left: 80%; width: 20%;"
+    expect tab.texts(css(".axis span")) == ["Mar 1, 2027", "Today"]
   })
 }
 

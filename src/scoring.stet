@@ -90,6 +90,11 @@ pub fn comebacks(fixes: [(FixId, Fix)], log: [(IncidentId, Incident)]) -> List<S
     result.map(it => (it.id, it.fix)),
     fixes.filter(((_, fix)) => comeback(fix, log) is not none),
   )
+  claim every it in result {
+    it.fix.status is :done(at)
+      and it.toll.minutes == minutes_charged(log, it.fix.promise.cause_id, at)
+  }
+
   claim every i in 1..result.size { may_precede(result[i - 1], result[i]) }
 
   var failed = List<Scored>()
