@@ -9,7 +9,7 @@ import ./incidents { outage, record_as }
 import ./main { play }
 import ./people { invited }
 
-// This fails if a user can see or change what's another's, or use what's only for staff. It finds
+// This fails if a user can see or change what's another's, or use what's only for leads. It finds
 // each export by itself. What the whole team is meant to share is listed here.
 test "each route keeps users apart" with scenarios {
   set_time_limit(5m)

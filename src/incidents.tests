@@ -142,10 +142,10 @@ test "each mistake in a report is explained, and what was typed stays" with test
 test "a correction moves the ranking, and is kept in the history" with test_tabs {
   play(() => {
     team = live_through_march()
-    expect not team.bo.open_tab("/incidents/5").is_visible("Correct")
+    expect not team.bo.open_tab("/incidents/5").is_visible("Make a correction")
     expect not team.bo.open_tab("/incidents/5/correct").is_visible("Save")
     tab = team.lee.open_tab("/incidents/5")
-    tab.click("Correct")
+    tab.click("Make a correction")
     fill_in(tab, "2027-03-05T08:00", "35", ["deploy"])
     tab.click("Save")
     expect tab.texts(css(".history p")) == [
@@ -188,7 +188,7 @@ test "a report lasts through a reload, and an edit to its write-up can be read l
     expect tab.texts(css(".story")) == ["The alert was ignored for an hour."]
     expect tab.texts(css(".cause")) == ["Full disk"]
 
-    tab.click("Correct")
+    tab.click("Make a correction")
     tab.type("What happened (optional)", "The alert was missed for an hour.")
     tab.click("Save")
     tab.click("See how the write-up changed")

@@ -1,5 +1,6 @@
 // The rules that every change has to follow, whichever mutation makes it. If one is broken, nothing
-// is saved. Each `proved require` has `stet prove` show that no mutation can break that rule.
+// is saved. Each `proved require` has `stet prove` show that no mutation can break that rule. That
+// only works inside `rules` itself, which is why they're all in one function.
 part of state
 
 pub State is saved_state.Stored {

@@ -13,7 +13,7 @@ pub view IncidentActions(review: Review) {
     if review.incident.is_withdrawn {
       <button on.click={await Server.incidents.restore(@id, @decision.seen)}>"Restore"</button>
     } else {
-      <a class="button" href="/incidents/{@id}/correct">"Correct"</a>
+      <a class="button" href="/incidents/{@id}/correct">"Make a correction"</a>
       <button class="ghost" on.click={@is_withdrawing = true}>"Withdraw"</button>
     }
   </div>
