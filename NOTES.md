@@ -56,5 +56,5 @@ The brief is silent on these. Each is followed by what the app does today.
 - An incident lasts from a minute to a year, and began in 2000 or later. One that's still going on can be recorded with an estimate, and corrected.
 - An incident keeps a cause that has since been retired, even through a correction.
 - Names of causes that differ only in case, or in the spaces around them, are the same name.
-- Times are entered and shown in the reader's own time zone.
+- Times are entered and shown in the reader's own time zone. What's in the future goes by the server's clock.
 - People can change their own name, but not to one that someone else has.

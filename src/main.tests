@@ -84,7 +84,10 @@ test "an incident counts once, even if the server crashes or its disk fails" wit
     _ = promise_as(lead, "Alert", disk)
     scenarios.wait(5m)
     (same_call, report) = (lead.with_header("idempotency-key", "first"), outage("Down", 40, [disk]))
-    _ = simulate(() => same_call.post_call(Server.incidents.record(report)))
+
+    // A server whose clock is set back can't know it, and rightly takes this outage for a future
+    // one.
+    _ = simulate(except: [:clock_jump], () => same_call.post_call(Server.incidents.record(report)))
     expect record_as(same_call, report) == 1
     expect lead.send(Server.board.current()).ranked[0].since_promise.minutes == 40
   })
