@@ -17,6 +17,10 @@ The brief is silent on these. Each is followed by what the app does today.
 - A **review lead** also maintains the list of causes, and invites and disables engineers.
 - An **admin** is a review lead who also gives out roles.
 
+### Names
+- Nobody gets a name that someone else has, since owners are picked and shown by name alone.
+- Only a review lead sets someone else's name.
+
 ### Causes
 - Only a review lead changes the list of causes.
 - A cause can be retired, but never deleted, and no two have the same name.
@@ -55,6 +59,8 @@ The brief is silent on these. Each is followed by what the app does today.
 - Withdrawing an incident or dropping a fix takes a reason.
 - An incident lasts from a minute to a year, and began in 2000 or later. One that's still going on can be recorded with an estimate, and corrected.
 - An incident keeps a cause that has since been retired, even through a correction.
-- Names of causes that differ only in case, or in the spaces around them, are the same name.
+- Names of causes or of people that differ only in case, or in the spaces around them, are the same name.
 - Times are entered and shown in the reader's own time zone. What's in the future goes by the server's clock.
-- People can change their own name, but not to one that someone else has.
+- People can change their own name. A name stays taken while its holder is invited or disabled, and withdrawing an invitation frees it.
+- An admin who is added by the settings is called "Admin", or "Admin 2" and so on if that's taken.
+- Two people who got the same name before that was refused keep it until one of them changes theirs.

@@ -37,15 +37,9 @@ export query has_accounts(_visitor: User?) -> Bool by anyone {
   not database.members().list(limit: 1).items.is_empty()
 }
 
-// The log knows people by their names, so nobody may take a teammate's.
 export mutation rename(user: User, edit db: State, change: Edit<UserName>) -> UserName {
   name = change.over(db.names.get(user.id) else fail calls.not_found())
-  (wanted, own) = (unicode.name_key(name), unicode.name_key(name_of(db, user.id)))
-  if wanted != own and db.names.all().values().any(other => unicode.name_key(other) == wanted) {
-    fail calls.invalid("Someone else goes by that name.")
-  }
-
-  db.names.put(user.id, name)
+  db.save_name(user.id, name)
   name
 }
 

@@ -63,6 +63,21 @@ test "when a cause is retired as a fix is promised for it, just one of those hap
   })
 }
 
+test "when one name is taken and given out at once, just one person gets it" with scenarios {
+  play(() => {
+    (lead, ann) = (signed_in("admin"), joined("ann"))
+    simulate(only: [], () => {
+      replies = tasks.map_index(2, turn => match turn {
+        0 => ann.post_call(Server.account.rename(Edit.of("ann", "Sam")))
+        else => lead.post_call(Server.people.invite("Sam", "sam@example.com", :engineer))
+      })
+
+      expect (replies[0].status(), replies[1].status()) is (200, 400) | (400, 200)
+      expect lead.send(Server.people.list()).count(it => it.name == "Sam") == 1
+    })
+  })
+}
+
 test "incidents that are recorded at once each get a number, and each count" with scenarios {
   play(() => {
     team = [signed_in("admin"), joined("ann"), joined("bo")]

@@ -23,8 +23,21 @@ pub fn add_first_admin() {
     "ADMIN_PASSWORD",
     database,
     Role.admin.rank(),
-    (draft, admin) => { draft.state.names.insert(admin.id, "Admin") },
+    (draft, admin) => {
+      draft.state.names.insert(admin.id, free_admin_name(draft.state))
+    },
   )
+}
+
+// A taken name mustn't be refused here, or anyone could keep a new admin out by taking "Admin".
+fn free_admin_name(db: State) -> UserName {
+  var name = "Admin", number = 1
+  while db.is_name_taken(name) {
+    number += 1
+    name = "Admin {number}"
+  }
+
+  name
 }
 
 pub fn is_active(member: members.Member) -> Bool { not member.invited and not member.disabled }
@@ -69,7 +82,7 @@ Invitation is backend.Change {
     if @role is not :engineer { roles.check_at_least(staff.role, :admin) }
     member = password_reset.invite(edit tx, @email, members.as_staff(staff), database)
     members.set_role(edit tx, member.id, @role.rank(), members.as_staff(staff), database)
-    db.names.put(member.id, @name)
+    db.save_name(member.id, @name)
   }
 }
 

@@ -61,3 +61,53 @@ test "an admin can disable another, even the first, but not themselves" with sce
     expect ann.send(Server.people.set_disabled(ann_id, true)) fails e and e.kind is :forbidden
   })
 }
+
+test "nobody is invited under a name that someone else has, even if they've left or not yet joined"
+    with scenarios {
+  play(() => {
+    (admin, _, (_, leaver_id)) = (signed_in("admin"), invited("Ann"), invited("Bo"))
+    admin.send(Server.people.set_disabled(leaver_id, true))
+    admin.send(Server.people.invite("Zoë", "zoe@example.com", :engineer))
+    for name in ["Ann", " aNN ", "Bo", "ZOË", "Zoe\u{308}"] {
+      expect admin.send(Server.people.invite(name, "other@example.com", :engineer)) fails e
+        and e.message == "Someone else goes by that name."
+    }
+
+    expect names_listed(admin) == ["Admin", "Ann", "Bo", "Zoë"]
+  })
+}
+
+fn names_listed(staff: TestClient) -> List<Text> {
+  staff.send(Server.people.list()).map(it => it.name).sorted()
+}
+
+test "an invitation can be sent again under its name, and withdrawing it frees that name"
+    with scenarios, test_tabs {
+  play(() => {
+    admin = signed_in("admin")
+    for name in ["ann", "Ann"] {
+      admin.send(Server.people.invite(name, "typo@example.com", :engineer))
+    }
+
+    office = admin.open_tab("/people")
+    office.type("Their name", "Ann")
+    office.type("Their email", "ann@example.com")
+    office.click("Invite")
+    expect office.is_visible("Someone else goes by that name.")
+
+    admin.send(Server.people.withdraw(id_of(admin, "typo")))
+    office.click("Invite")
+    expect office.is_visible("ann@example.com") and names_listed(admin) == ["Admin", "Ann"]
+  })
+}
+
+test "each admin that the settings add gets a name of their own" with scenarios {
+  play(() => {
+    for login in ["second", "third"] {
+      scenarios.kill()
+      scenarios.start(["ADMIN_EMAIL={login}@example.com"])
+    }
+
+    expect names_listed(signed_in("third")) == ["Admin", "Admin 2", "Admin 3"]
+  })
+}

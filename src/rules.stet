@@ -14,7 +14,19 @@ pub State is saved_state.Stored {
     by_lead = tx.role >= Role.lead.rank()
 
     only_own_name = names.all_changes(before.names, (member_id, _, _) => member_id == tx.user_id)
-    tx.guard_rule("only a review lead sets someone else's name", only_own_name or by_lead)
+    leads_name_others =
+      tx.keeps_rule("only a review lead sets someone else's name", only_own_name or by_lead)
+    proved require leads_name_others
+
+    names_differ = tx.keeps_rule(
+      "nobody gets a name that someone else has",
+      names.all_new_values(
+        before.names,
+        name => unicode.name_key(name),
+        key => names.count_by(it => it.name, key) <= 1,
+      ),
+    )
+    proved require names_differ
 
     // ## Causes
 

@@ -16,6 +16,14 @@ import ./roles { Role }
 pub type UserName = Text
   where not it.is_blank() and it.char_count() <= 100, "Enter a name of up to 100 characters."
 
+// This isn't unique, since a log that already has two people with one name couldn't be opened then.
+// A rule keeps any more from being added.
+pub data NameIndexes { name: store.Index<Text> }
+
+pub NameIndexes is store.Indexes<Text, UserName> {
+  fn add_keys(edit self, _id: Text, name: UserName) { @name.add(unicode.name_key(name)) }
+}
+
 pub data CauseIndexes { name: store.Index<Text> }
 
 pub CauseIndexes is store.Indexes<CauseId, Cause> {
@@ -35,7 +43,7 @@ pub FixIndexes is store.Indexes<FixId, Fix> {
 // The log's tables are private to this module, so an export has to ask access.stet for their rows.
 pub type State {
   // By user id. Show these to others, and not email addresses.
-  pub names: store.Table<Text, UserName> = store.Table(),
+  pub names: store.Table<Text, UserName, store.InMemory, NameIndexes> = store.Table(),
   causes: store.Table<CauseId, Cause, store.InMemory, CauseIndexes> = store.Table(),
   incidents: store.Table<IncidentId, Incident> = store.Table(),
   fixes: store.Table<FixId, Fix, store.InMemory, FixIndexes> = store.Table(),
@@ -58,6 +66,20 @@ pub const store_options: saved_state.Options = saved_state.Options {
     // the rest, so say that in your README.
     top_role: Role.admin.rank(),
   },
+}
+
+// ## Names
+
+pub fn State.is_name_taken(self, name: Str) -> Bool {
+  @names.count_by(it => it.name, unicode.name_key(name)) > 0
+}
+
+// The log knows people by their names, so nobody may take a teammate's.
+pub fn State.save_name(edit self, member_id: Text, name: UserName) {
+  is_own = @names.get(member_id) is some(own) and unicode.name_key(own) == unicode.name_key(name)
+  if not is_own and @is_name_taken(name) { fail calls.invalid("Someone else goes by that name.") }
+
+  @names.put(member_id, name)
 }
 
 // ## Saving rows

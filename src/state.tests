@@ -37,6 +37,7 @@ fn entry_by<Event>(author_id: Str, take event: Event, at: Moment = now) -> Entry
 
 fn sample_state() -> State {
   var sample = State {}
+  for id in ["sam", "other-sam"] { sample.names.insert(id, "Sam") }  // from before that was refused
   sample.causes.insert(disk, cause_called("Full disk"))
   sample.causes.insert(retired, cause_called("Tape drive", is_retired: true))
   sample.causes.insert(unused, cause_called("Power cut"))
@@ -64,6 +65,18 @@ test "only a review lead sets someone else's name" {
   expect broken_by(each("ann", "lee"), db => db.names.put("ann", "Ann")) is none
   expect broken_by("bo", db => db.names.put("ann", "Ann"))
     == "only a review lead sets someone else's name"
+}
+
+test "nobody gets a name that someone else has" {
+  expect broken_by(each("ann", "lee"), db => db.names.put("ann", each("Sam", " SAM ")))
+    == "nobody gets a name that someone else has"
+}
+
+test "two people who already share a name can keep it or change it" {
+  name: UserName = each("SAM", "Sam B")
+  var db = sample_state()
+  expect db.save_name("sam", name) succeeds
+  expect broken_by("sam", it => it.names.put("sam", name)) is none
 }
 
 // ## Causes
