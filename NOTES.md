@@ -31,15 +31,16 @@ The brief is silent on these. Each is followed by what the app does today.
 - An incident has at least one cause, and doesn't begin in the future.
 - Nobody records an incident in someone else's name.
 - Only whoever recorded an incident, or a review lead, corrects, withdraws or restores it.
-- An incident is never deleted.
+- An incident is never deleted, and one that's withdrawn is restored just as it was.
 
 ### Fixes
 - A promise is dated when it's made, and nobody can move that date.
 - A fix stays with its cause, and is never deleted.
 - Only a fix's owner can mark it done. A review lead or an admin can't do it for them.
+- Only an open fix is finished, and that changes neither its owner nor its wording.
 - A finished fix never changes again.
 - Only its owner or a review lead rewords a fix or hands it over.
-- Only a review lead drops a fix or brings it back.
+- Only a review lead drops a fix or brings it back, and it comes back just as it was.
 
 ### The ranking
 - An incident counts once against a fix, and only if it shares the fix's cause and began after the promise.

@@ -84,6 +84,14 @@ pub State is saved_state.Stored {
     )
     proved require picks_from_list
 
+    withdrawn_as_is = tx.keeps_rule(
+      "an incident is withdrawn and restored just as it was",
+      incidents.all_changes(before.incidents, (_, was, now) => {
+        (was?.is_withdrawn != true and now?.is_withdrawn != true) or was?.report == now?.report
+      }),
+    )
+    proved require withdrawn_as_is
+
     incidents_logged = tx.keeps_rule(
       "every change to an incident is in its history",
       incidents.all_changes(before.incidents, (id, _, _) => {
@@ -125,6 +133,14 @@ pub State is saved_state.Stored {
     )
     proved require owners_finish
 
+    finished_as_is = tx.keeps_rule(
+      "only an open fix is finished, and that changes nothing else about it",
+      fixes.all_changes(before.fixes, (_, was, now) => {
+        now?.status is not some(:done(_)) or (was?.status == :open and was?.work == now?.work)
+      }),
+    )
+    proved require finished_as_is
+
     owners_revise = tx.keeps_rule(
       "only its owner or a review lead changes a fix",
       fixes.all_old_rows(before.fixes, was => by_lead or was.work.owner_id == tx.user_id),
@@ -138,6 +154,14 @@ pub State is saved_state.Stored {
       }),
     )
     proved require leads_drop
+
+    dropped_as_is = tx.keeps_rule(
+      "a fix is dropped and brought back just as it was",
+      fixes.all_changes(before.fixes, (_, was, now) => {
+        (was?.status != :dropped and now?.status != :dropped) or was?.work == now?.work
+      }),
+    )
+    proved require dropped_as_is
 
     fixes_logged = tx.keeps_rule(
       "every change to a fix is in its history",

@@ -6,9 +6,11 @@ const now = Moment.from_seconds(1_800_000_000)
 const disk = 1
 const retired = 2
 const unused = 3
+const withdrawn_incident = 3
 const open_fix = 1
 const done_fix = 2
 const dropped_fix = 3
+const leads_dropped_fix = 4
 const new_fix = 9
 
 fn cause_called(name: Str, is_retired: Bool = false) -> Cause {
@@ -42,10 +44,12 @@ fn sample_state() -> State {
   sample.causes.insert(retired, cause_called("Tape drive", is_retired: true))
   sample.causes.insert(unused, cause_called("Power cut"))
   sample.incidents.insert(1, outage_by("ann"))
+  sample.incidents.insert(withdrawn_incident, Incident { ..outage_by("ann"), is_withdrawn: true })
   sample.incident_history.insert((1, "a"), entry_by("ann", IncidentEvent.recorded))
   sample.fixes.insert(open_fix, fix_for("ann"))
   sample.fixes.insert(done_fix, fix_for("ann", status: :done(now - 1h)))
   sample.fixes.insert(dropped_fix, fix_for("ann", status: :dropped))
+  sample.fixes.insert(leads_dropped_fix, fix_for("lee", status: :dropped))
   sample.fix_history.insert((open_fix, "a"), entry_by("ann", FixEvent.promised))
   sample
 }
@@ -136,6 +140,16 @@ test "an incident only gains causes that are on the list" {
     == "an incident only gains causes that are on the list"
 }
 
+test "an incident is withdrawn and restored just as it was" {
+  rule = "an incident is withdrawn and restored just as it was"
+  moved = outage_by("ann", began: now)
+  for id in [1, 2, withdrawn_incident] {
+    expect saving_incident("ann", id, Incident { ..moved, is_withdrawn: true }) == rule
+  }
+
+  expect saving_incident("ann", withdrawn_incident, moved) == rule
+}
+
 test "every change to an incident is in its history" {
   expect broken_by("ann", db => db.incidents.put(each(1, 2), outage_by("ann", began: now)))
     == "every change to an incident is in its history"
@@ -193,6 +207,19 @@ test "only its owner marks a fix done, and they can't choose the date" {
   expect saving_fix("bo", new_fix, fix_for("ann", status: :done(now), at: now)) == rule
 }
 
+test "only an open fix is finished, and that changes nothing else about it" {
+  rule = "only an open fix is finished, and that changes nothing else about it"
+  done = fix_for("ann", status: :done(now))
+  for work in [
+    Work { ..done.work, owner_id: "bo" },
+    Work { ..done.work, title: "Think about it" },
+  ] {
+    expect saving_fix("ann", open_fix, Fix { ..done, work }) == rule
+  }
+
+  expect saving_fix("lee", leads_dropped_fix, fix_for("lee", status: :done(now))) == rule
+}
+
 test "only its owner or a review lead changes a fix" {
   expect saving_fix(each("ann", "lee"), open_fix, fix_for("bo")) is none
   expect saving_fix("bo", open_fix, fix_for("bo"))
@@ -205,6 +232,13 @@ test "only a review lead drops a fix or brings it back" {
     expect saving_fix("lee", id, fix_for("ann", status: status)) is none
     expect saving_fix("ann", id, fix_for("ann", status: status)) == rule
   }
+}
+
+test "a fix is dropped and brought back just as it was" {
+  rule = "a fix is dropped and brought back just as it was"
+  expect saving_fix("lee", each(open_fix, dropped_fix), fix_for("bo", status: :dropped)) == rule
+  expect saving_fix("lee", dropped_fix, fix_for("bo")) == rule
+  expect saving_fix("lee", new_fix, fix_for("ann", status: :dropped, at: now)) == rule
 }
 
 test "every change to a fix is in its history, which nobody rewrites" {
