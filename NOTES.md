@@ -48,7 +48,8 @@ The brief is silent on these. Each is followed by what the app does today.
 - A finished fix is singled out if, and only if, its cause came back.
 
 ### History
-- Every change to an incident or a fix is kept in its history, with who made it and when.
+- Every change to an incident or a fix is kept in its history, once and in order, with who made it and when.
+- An entry says just what was done, with the true before and after. There's none for something that didn't happen.
 - Nobody rewrites that history.
 
 ## Other rules that a user would notice

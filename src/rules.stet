@@ -93,9 +93,9 @@ pub State is saved_state.Stored {
     proved require withdrawn_as_is
 
     incidents_logged = tx.keeps_rule(
-      "every change to an incident is in its history",
+      "every change to an incident is in its history once",
       incidents.all_changes(before.incidents, (id, _, _) => {
-        incident_history.count_under(id) > before.incident_history.count_under(id)
+        incident_history.count_under(id) == before.incident_history.count_under(id) + 1
       }),
     )
     proved require incidents_logged
@@ -164,9 +164,9 @@ pub State is saved_state.Stored {
     proved require dropped_as_is
 
     fixes_logged = tx.keeps_rule(
-      "every change to a fix is in its history",
+      "every change to a fix is in its history once",
       fixes.all_changes(before.fixes, (id, _, _) => {
-        fix_history.count_under(id) > before.fix_history.count_under(id)
+        fix_history.count_under(id) == before.fix_history.count_under(id) + 1
       }),
     )
     proved require fixes_logged
@@ -179,6 +179,32 @@ pub State is saved_state.Stored {
         and fix_history.all_changes(before.fix_history, (_, was, now) => is_fresh(was, now, tx)),
     )
     proved require history_is_honest
+
+    incident_entries_are_true = tx.keeps_rule(
+      "an incident's history says just what was done to it",
+      incident_history.all_changes(before.incident_history, ((id, _), _, now) => {
+        now is some(added)
+          and tells_of_incident(added.event, before.incidents.get(id), incidents.get(id))
+      }),
+    )
+    proved require incident_entries_are_true
+
+    fix_entries_are_true = tx.keeps_rule(
+      "a fix's history says just what was done to it",
+      fix_history.all_changes(before.fix_history, ((id, _), _, now) => {
+        now is some(added) and tells_of_fix(added.event, before.fixes.get(id), fixes.get(id))
+      }),
+    )
+    proved require fix_entries_are_true
+
+    // This one isn't proved, since a proof doesn't know that `tx.new_id` counts upward.
+    tx.guard_rule(
+      "a new entry goes at the end of its history",
+      incident_history.all_changes(
+        before.incident_history,
+        (key, _, _) => is_last(incident_history, key),
+      ) and fix_history.all_changes(before.fix_history, (key, _, _) => is_last(fix_history, key)),
+    )
   }
 }
 
@@ -197,4 +223,37 @@ fn State.allows_causes(self, was: Incident?, now: Incident?) -> Bool {
 // Whether this entry is a new one, with the time and the author of the change that adds it.
 fn is_fresh<Event>(was: Entry<Event>?, now: Entry<Event>?, tx: saved_state.Tx) -> Bool {
   was is none and now is some(added) and added.at == tx.now and added.author_id == tx.user_id
+}
+
+fn is_last<Event: Copy + Owned>(
+  history: store.Table<(Int, Text), Entry<Event>>,
+  key: (Int, Text),
+) -> Bool {
+  history.all().under(key.0).after(key).count() == 0
+}
+
+// Whether `event` is what took an incident from `was` to `now`, with nothing left unsaid.
+fn tells_of_incident(event: IncidentEvent, was: Incident?, now: Incident?) -> Bool {
+  later = now else return false
+  earlier = was else return event is :recorded and not later.is_withdrawn
+  earlier != later and match event {
+    :recorded => false
+    :corrected(change) => change.was == earlier.report
+      and later == Incident { ..earlier, report: change.now }
+    :withdrawn(_) => later == Incident { ..earlier, is_withdrawn: true }
+    :restored => later == Incident { ..earlier, is_withdrawn: false }
+  }
+}
+
+// Whether `event` is what took a fix from `was` to `now`, with nothing left unsaid.
+fn tells_of_fix(event: FixEvent, was: Fix?, now: Fix?) -> Bool {
+  later = now else return false
+  earlier = was else return event is :promised and later.status is :open
+  earlier != later and match event {
+    :promised => false
+    :revised(change) => change.was == earlier.work and later == Fix { ..earlier, work: change.now }
+    :finished(_) => later.status is :done(at) and later == Fix { ..earlier, status: :done(at) }
+    :dropped(_) => later == Fix { ..earlier, status: :dropped }
+    :revived => later == Fix { ..earlier, status: :open }
+  }
 }

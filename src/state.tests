@@ -1,6 +1,6 @@
 // These tests break each rule in rules.stet on purpose. The mutations never do, so nothing else
 // would notice if a rule were weakened or removed.
-import ./model { CauseWording, Promise, Report, Status, Work }
+import ./model { CauseWording, Correction, Promise, Report, Revision, Status, Work }
 
 const now = Moment.from_seconds(1_800_000_000)
 const disk = 1
@@ -106,10 +106,15 @@ test "an open fix's cause is never retired" {
 // ## Incidents
 
 // Saves an incident with an entry in its history, but with none of a mutation's checks.
-fn saving_incident(user_id: Str, id: IncidentId, incident: Incident) -> Text? {
+fn saving_incident(
+  user_id: Str,
+  id: IncidentId,
+  incident: Incident,
+  event: IncidentEvent = :recorded,
+) -> Text? {
   broken_by(user_id, db => {
     db.incidents.put(id, incident)
-    db.incident_history.put((id, "b"), entry_by(user_id, IncidentEvent.recorded))
+    db.incident_history.put((id, "b"), entry_by(user_id, event))
   })
 }
 
@@ -123,14 +128,14 @@ test "an incident stays in the log, in the name of whoever recorded it" {
 
 test "only its recorder or a review lead changes an incident" {
   withdrawn = Incident { ..outage_by("ann"), is_withdrawn: true }
-  expect saving_incident(each("ann", "lee"), 1, withdrawn) is none
+  expect saving_incident(each("ann", "lee"), 1, withdrawn, event: :withdrawn("A drill")) is none
   expect saving_incident("bo", 1, withdrawn)
     == "only its recorder or a review lead changes an incident"
 }
 
 test "an incident doesn't begin in the future" {
-  id = each(1, 2)
-  expect saving_incident("ann", id, outage_by("ann", began: now)) is none
+  (id, event) = each((1, moved_start(now - 1h, now)), (2, IncidentEvent.recorded))
+  expect saving_incident("ann", id, outage_by("ann", began: now), event: event) is none
   expect saving_incident("ann", id, outage_by("ann", began: now + 1s))
     == "an incident doesn't begin in the future"
 }
@@ -152,7 +157,7 @@ test "an incident is withdrawn and restored just as it was" {
 
 test "every change to an incident is in its history" {
   expect broken_by("ann", db => db.incidents.put(each(1, 2), outage_by("ann", began: now)))
-    == "every change to an incident is in its history"
+    == "every change to an incident is in its history once"
 }
 
 test "nobody rewrites an incident's history" {
@@ -166,11 +171,15 @@ test "nobody rewrites an incident's history" {
 // ## Fixes
 
 // Saves a fix with an entry in its history, but with none of a mutation's checks.
-fn saving_fix(user_id: Str, id: FixId, fix: Fix) -> Text? {
+fn saving_fix(user_id: Str, id: FixId, fix: Fix, event: FixEvent = :promised) -> Text? {
   broken_by(user_id, db => {
     db.fixes.put(id, fix)
-    db.fix_history.put((id, "b"), entry_by(user_id, FixEvent.promised))
+    db.fix_history.put((id, "b"), entry_by(user_id, event))
   })
+}
+
+fn handover(giver_id: Str, taker_id: Str) -> FixEvent {
+  :revised(Revision { was: fix_for(giver_id).work, now: fix_for(taker_id).work })
 }
 
 test "a promise is never moved or deleted" {
@@ -200,7 +209,8 @@ test "a finished fix never changes again" {
 
 test "only its owner marks a fix done, and they can't choose the date" {
   rule = "only its owner marks a fix done, and they can't choose the date"
-  expect saving_fix("ann", open_fix, fix_for("ann", status: :done(now))) is none
+  expect saving_fix("ann", open_fix, fix_for("ann", status: :done(now)), event: :finished(""))
+    is none
   expect saving_fix(each("bo", "lee"), open_fix, fix_for("ann", status: :done(now))) == rule
   expect saving_fix("lee", open_fix, fix_for("lee", status: :done(now))) == rule
   expect saving_fix("ann", open_fix, fix_for("ann", status: :done(now + 1h))) == rule
@@ -221,16 +231,20 @@ test "only an open fix is finished, and that changes nothing else about it" {
 }
 
 test "only its owner or a review lead changes a fix" {
-  expect saving_fix(each("ann", "lee"), open_fix, fix_for("bo")) is none
+  expect saving_fix(each("ann", "lee"), open_fix, fix_for("bo"), event: handover("ann", "bo"))
+    is none
   expect saving_fix("bo", open_fix, fix_for("bo"))
     == "only its owner or a review lead changes a fix"
 }
 
 test "only a review lead drops a fix or brings it back" {
   rule = "only a review lead drops a fix or brings it back"
-  for (id, status) in [(open_fix, Status.dropped), (dropped_fix, Status.open)] {
-    expect saving_fix("lee", id, fix_for("ann", status: status)) is none
-    expect saving_fix("ann", id, fix_for("ann", status: status)) == rule
+  for (id, status, event) in [
+    (open_fix, Status.dropped, FixEvent.dropped("Too costly")),
+    (dropped_fix, Status.open, FixEvent.revived),
+  ] {
+    expect saving_fix("lee", id, fix_for("ann", status: status), event: event) is none
+    expect saving_fix("ann", id, fix_for("ann", status: status), event: event) == rule
   }
 }
 
@@ -243,6 +257,95 @@ test "a fix is dropped and brought back just as it was" {
 
 test "every change to a fix is in its history, which nobody rewrites" {
   expect broken_by("ann", db => db.fixes.put(open_fix, fix_for("bo")))
-    == "every change to a fix is in its history"
+    == "every change to a fix is in its history once"
   expect broken_by("lee", db => db.fix_history.remove((open_fix, "a"))) == "nobody rewrites history"
+}
+
+// ## What the history says
+
+const untrue_of_incident = "an incident's history says just what was done to it"
+const untrue_of_fix = "a fix's history says just what was done to it"
+
+fn moved_start(from: Moment, to: Moment) -> IncidentEvent {
+  :corrected(Correction {
+    was: outage_by("ann", began: from).report,
+    now: outage_by("ann", began: to).report,
+  })
+}
+
+test "each change to an incident passes with its own entry, and with no other" {
+  deeds: List<(IncidentId, Incident, IncidentEvent)> = [
+    (2, outage_by("ann"), :recorded),
+    (1, outage_by("ann", began: now), moved_start(now - 1h, now)),
+    (1, Incident { ..outage_by("ann"), is_withdrawn: true }, :withdrawn("A drill")),
+    (withdrawn_incident, outage_by("ann"), :restored),
+  ]
+  near_misses = [
+    moved_start(now - 2h, now),
+    moved_start(now - 1h, now - 2h),
+    moved_start(now, now - 1h),
+  ]
+  for (id, incident, true_event) in deeds {
+    for event in deeds.map(deed => deed.2) + near_misses {
+      broken = saving_incident("ann", id, incident, event: event)
+      expect if event == true_event { broken is none } else { broken == untrue_of_incident }
+    }
+  }
+}
+
+test "each change to a fix passes with its own entry, and with no other" {
+  deeds: List<(Text, FixId, Fix, FixEvent)> = [
+    ("bo", new_fix, fix_for("ann", at: now), :promised),
+    ("ann", open_fix, fix_for("bo"), handover("ann", "bo")),
+    ("ann", open_fix, fix_for("ann", status: :done(now)), :finished("")),
+    ("lee", open_fix, fix_for("ann", status: :dropped), :dropped("Too costly")),
+    ("lee", dropped_fix, fix_for("ann"), :revived),
+  ]
+  near_misses = [handover("lee", "bo"), handover("ann", "lee"), handover("bo", "ann")]
+  for (user_id, id, fix, true_event) in deeds {
+    for event in deeds.map(deed => deed.3) + near_misses {
+      broken = saving_fix(user_id, id, fix, event: event)
+      expect if event == true_event { broken is none } else { broken == untrue_of_fix }
+    }
+  }
+}
+
+test "nothing goes in the history that didn't happen" {
+  for event in [IncidentEvent.recorded, :restored, moved_start(now - 1h, now - 1h)] {
+    expect saving_incident("ann", 1, outage_by("ann"), event: event) == untrue_of_incident
+    expect broken_by("ann", db => db.incident_history.put((2, "b"), entry_by("ann", event)))
+      == untrue_of_incident
+  }
+
+  for event in [FixEvent.promised, :revived, :finished(""), handover("ann", "ann")] {
+    expect saving_fix("ann", open_fix, fix_for("ann"), event: event) == untrue_of_fix
+    expect broken_by("ann", db => db.fix_history.put((new_fix, "b"), entry_by("ann", event)))
+      == untrue_of_fix
+  }
+}
+
+test "a change isn't entered twice, or before an earlier one" {
+  // The sample's entries are at "a".
+  expect entering_withdrawal(["b", "c"]) == "every change to an incident is in its history once"
+  expect entering_handover(["b", "c"]) == "every change to a fix is in its history once"
+  expect entering_withdrawal(["0"]) == "a new entry goes at the end of its history"
+  expect entering_handover(["0"]) == "a new entry goes at the end of its history"
+}
+
+fn entering_withdrawal(places: [Str]) -> Text? {
+  broken_by("ann", db => {
+    db.incidents.put(1, Incident { ..outage_by("ann"), is_withdrawn: true })
+    for place in places {
+      db.incident_history.put((1, place), entry_by("ann", IncidentEvent.withdrawn("A drill")))
+    }
+  })
+}
+
+fn entering_handover(places: [Str]) -> Text? {
+  broken_by("ann", db => {
+    db.fixes.put(open_fix, fix_for("bo"))
+    for place in places {
+      db.fix_history.put((open_fix, place), entry_by("ann", handover("ann", "bo")))
+    }
+  })
 }
