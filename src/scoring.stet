@@ -26,14 +26,29 @@ spec fn ids_charged(
   log.filter(((_, incident)) => is_charged(incident, cause_id, since)).map(((id, _)) => id)
 }
 
+// Whether `toll` has just the incidents that count, each once, and the sum of their minutes.
+pub spec fn is_toll(
+  toll: Toll,
+  log: [(IncidentId, Incident)],
+  cause_id: CauseId,
+  since: Moment,
+) -> Bool {
+  toll.minutes == minutes_charged(log, cause_id, since)
+    and toll.incident_ids == ids_charged(log, cause_id, since)
+}
+
+pub spec fn has_come_back(fix: Fix, log: [(IncidentId, Incident)]) -> Bool {
+  fix.status is :done(at)
+    and any (_, incident) in log { is_charged(incident, fix.promise.cause_id, at) }
+}
+
 pub fn has_cause(incident: Incident, cause_id: CauseId) -> Bool {
   not incident.is_withdrawn and incident.report.cause_ids.has(cause_id)
 }
 
 // Adds up the incidents with this cause that began after `since`.
 pub fn toll(log: [(IncidentId, Incident)], cause_id: CauseId, since: Moment) -> Toll {
-  claim result.minutes == minutes_charged(log, cause_id, since)
-  claim result.incident_ids == ids_charged(log, cause_id, since)
+  claim is_toll(result, log, cause_id, since)
 
   var minutes = 0, incident_ids = List<IncidentId>()
   for at, (id, incident) in log {
@@ -55,7 +70,7 @@ pub fn ranking(fixes: [(FixId, Fix)], log: [(IncidentId, Incident)]) -> List<Sco
     fixes.filter(((_, fix)) => fix.status is :open),
   )
   claim every it in result {
-    it.toll.minutes == minutes_charged(log, it.fix.promise.cause_id, it.fix.promise.at)
+    is_toll(it.toll, log, it.fix.promise.cause_id, it.fix.promise.at)
   }
 
   claim every i in 1..result.size { may_precede(result[i - 1], result[i]) }
@@ -72,11 +87,9 @@ pub fn ranking(fixes: [(FixId, Fix)], log: [(IncidentId, Incident)]) -> List<Sco
 
 // What a finished fix's cause has done since, or none if the fix isn't finished or it has held.
 pub fn comeback(fix: Fix, log: [(IncidentId, Incident)]) -> Toll? {
-  claim (result is not none)
-    == (fix.status is :done(at)
-      and any (_, incident) in log { is_charged(incident, fix.promise.cause_id, at) })
+  claim (result is not none) == has_come_back(fix, log)
   claim if result is some(found) and fix.status is :done(at) {
-    found.minutes == minutes_charged(log, fix.promise.cause_id, at)
+    is_toll(found, log, fix.promise.cause_id, at)
   }
 
   :done(done_at) = fix.status else return none
@@ -88,11 +101,10 @@ pub fn comeback(fix: Fix, log: [(IncidentId, Incident)]) -> Toll? {
 pub fn comebacks(fixes: [(FixId, Fix)], log: [(IncidentId, Incident)]) -> List<Scored> {
   claim is_permutation(
     result.map(it => (it.id, it.fix)),
-    fixes.filter(((_, fix)) => comeback(fix, log) is not none),
+    fixes.filter(((_, fix)) => has_come_back(fix, log)),
   )
   claim every it in result {
-    it.fix.status is :done(at)
-      and it.toll.minutes == minutes_charged(log, it.fix.promise.cause_id, at)
+    it.fix.status is :done(at) and is_toll(it.toll, log, it.fix.promise.cause_id, at)
   }
 
   claim every i in 1..result.size { may_precede(result[i - 1], result[i]) }

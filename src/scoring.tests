@@ -43,6 +43,7 @@ test "open fixes rank by minutes and not by incidents, and then by age" {
   ]
   expect ranking(fixes, log).map(it => (it.id, it.toll.minutes))
     == [(4, 30), (3, 20), (2, 20), (1, 0)]
+  expect ranking(fixes, log).map(it => it.toll.incident_ids) == [[3], [1, 2], [1, 2], []]
   expect ranking([], log).is_empty()
 }
 
@@ -57,4 +58,5 @@ test "a cause has only come back if it struck after the fix was finished" {
     (6, promised(day(1), disk)),
   ]
   expect comebacks(fixes, log).map(it => (it.id, it.toll.minutes)) == [(3, 30), (1, 20)]
+  expect comebacks(fixes, log).map(it => it.toll.incident_ids) == [[1, 2], [2]]
 }
