@@ -3,7 +3,7 @@
 import server/backend { User }
 import ./listing { CauseTag, FixRow, IncidentRow, Listing }
 import ./model { CauseId, Fix, FixId, Incident, IncidentId }
-import ./scoring { Scored, Toll }
+import ./scoring { Toll }
 import ./state { State }
 
 // A cause with no open fix, and what it has done since its last fix was finished, if it had one.
@@ -20,25 +20,156 @@ pub data Board {
 }
 
 export query current(user: User, db: State) -> Board {
+  claim if succeeds { is_the_ranking(result.ranked, db) }
+  claim if succeeds { are_the_comebacks(result.came_back, db) }
+  claim if succeeds { are_the_repeats(result.repeats, db) }
+
   (rows, fixes) = (Listing(db, user), db.all_fixes(user))
-  ranked = scoring.ranking(fixes, rows.log)
+  ranked = ranked_rows(rows, fixes)
   Board {
-    ranked: ranked.map(it => rows.fix_row(it.id, it.fix)),
-    came_back: scoring.comebacks(fixes, rows.log).map(it => rows.fix_row(it.id, it.fix)),
+    repeats: repeats(rows, ranked),
+    ranked,
+    came_back: comeback_rows(rows, fixes),
     unanswered: db.all_causes(user)
       .filter_map(((id, _)) => unanswered(rows, fixes, id))
       .sorted_by(it => -it.toll.minutes),
     finished_count: fixes.count(((_, fix)) => fix.status is :done(_)),
-    repeats: repeats(rows, ranked),
   }
 }
 
-fn repeats(rows: Listing, ranked: [Scored]) -> List<IncidentRow> {
-  counted = Set.of(ranked.flat_map(it => it.toll.incident_ids))
-  rows.log
-    .filter(((id, _)) => counted.has(id))
-    .map(((id, incident)) => rows.incident_row(id, incident))
+// ## The ranking
+
+// Each open fix is there once, with its true score, and the worst comes first.
+spec fn is_the_ranking(shown: [FixRow], db: State) -> Bool {
+  open = db.saved_fixes().filter(((_, fix)) => fix.status is :open)
+  is_permutation(shown.map(row => row.id), open.map(((id, _)) => id))
+    and every row in shown { row.is_true_to(db) }
+    and is_worst_first(shown, row => row.since_promise.minutes)
 }
+
+spec fn is_worst_first(shown: [FixRow], minutes: fn(FixRow) -> Int) -> Bool {
+  every i in 1..shown.size {
+    (above, below) = (shown[i - 1], shown[i])
+    minutes(above) > minutes(below)
+      or (minutes(above) == minutes(below) and above.promised_at <= below.promised_at)
+  }
+}
+
+fn ranked_rows(rows: Listing, fixes: [(FixId, Fix)]) -> List<FixRow> {
+  proved require identical(fixes, rows.db.saved_fixes())
+  claim if succeeds { is_the_ranking(result, rows.db) }
+
+  scored = scoring.ranking(fixes, rows.log)
+  shown = scored.map(it => rows.fix_row(it.id, it.fix))
+  spec pairs = scored.map(it => (it.id, it.fix))
+  spec open = fixes.filter(((_, fix)) => fix.status is :open)
+  proof permutation_map(pairs, open, ((id, _)) => id)
+  proof permutation_all(pairs, open, ((id, fix)) => identical(rows.db.saved_fix(id), some(fix)))
+  prove identical(shown.map(row => row.id), pairs.map(((id, _)) => id))
+  prove every i in 0..scored.size {
+    identical(rows.db.saved_fix(pairs[i].0), some(pairs[i].1)) and shown[i].is_true_to(rows.db)
+  }
+
+  shown
+}
+
+// ## The comebacks
+
+// A finished fix is there, once, if and only if its cause came back.
+spec fn are_the_comebacks(shown: [FixRow], db: State) -> Bool {
+  failed = db.saved_fixes().filter(((_, fix)) => scoring.has_come_back(fix, db.saved_incidents()))
+  is_permutation(shown.map(row => row.id), failed.map(((id, _)) => id))
+    and every row in shown { row.is_true_to(db) }
+    and is_worst_first(shown, row => row.comeback?.minutes else 0)
+}
+
+fn comeback_rows(rows: Listing, fixes: [(FixId, Fix)]) -> List<FixRow> {
+  proved require identical(fixes, rows.db.saved_fixes())
+  claim if succeeds { are_the_comebacks(result, rows.db) }
+
+  scored = scoring.comebacks(fixes, rows.log)
+  shown = scored.map(it => rows.fix_row(it.id, it.fix))
+  spec pairs = scored.map(it => (it.id, it.fix))
+  spec failed = fixes.filter(((_, fix)) => scoring.has_come_back(fix, rows.log))
+  proof permutation_map(pairs, failed, ((id, _)) => id)
+  proof permutation_all(pairs, failed, ((id, fix)) => identical(rows.db.saved_fix(id), some(fix)))
+  prove identical(shown.map(row => row.id), pairs.map(((id, _)) => id))
+  prove every i in 0..scored.size {
+    identical(rows.db.saved_fix(pairs[i].0), some(pairs[i].1)) and shown[i].is_true_to(rows.db)
+  }
+
+  prove every i in 0..scored.size {
+    (shown[i].comeback?.minutes else 0) == scored[i].toll.minutes
+  }
+
+  shown
+}
+
+// ## The repeats
+
+// "Lost while waiting" adds these up, so none may be missing or there twice.
+spec fn are_the_repeats(shown: [IncidentRow], db: State) -> Bool {
+  counted = db.saved_incidents().filter(((_, incident)) => is_repeat(incident, db))
+  shown.map(row => row.id) == counted.map(((id, _)) => id)
+    and every row in shown { row.is_true_to(db) }
+}
+
+spec fn is_repeat(incident: Incident, db: State) -> Bool {
+  any (_, fix) in db.saved_fixes() {
+    fix.status is :open and scoring.is_charged(incident, fix.promise.cause_id, fix.promise.at)
+  }
+}
+
+fn repeats(rows: Listing, ranked: [FixRow]) -> List<IncidentRow> {
+  proved require is_the_ranking(ranked, rows.db)
+  claim if succeeds { are_the_repeats(result, rows.db) }
+
+  counted = Set.of(ranked.flat_map(row => row.since_promise.incident_ids))
+  prove every (id, incident) in rows.log { counted.has(id) == is_repeat(incident, rows.db) } by {
+    ranking_names_the_repeats(ranked, rows.db, id, incident)
+  }
+
+  proof filter_same(
+    rows.log,
+    ((id, _)) => counted.has(id),
+    ((_, incident)) => is_repeat(incident, rows.db),
+  )
+  rows.incident_rows(rows.log.filter(((id, _)) => counted.has(id)))
+}
+
+proof fn ranking_names_the_repeats(
+  ranked: [FixRow],
+  db: State,
+  id: IncidentId,
+  incident: Incident,
+) {
+  require is_the_ranking(ranked, db) and identical(db.saved_incident(id), some(incident))
+  claim is_repeat(incident, db) == any row in ranked { row.since_promise.incident_ids.has(id) }
+
+  prove every row in ranked {
+    row.since_promise.incident_ids.has(id)
+      == scoring.is_charged(incident, row.cause.id, row.promised_at)
+  } by {
+    listing.toll_names_the_charged(
+      row.since_promise, db, row.cause.id, row.promised_at, id, incident,
+    )
+  }
+
+  open_ids = db.saved_fixes().filter(((_, fix)) => fix.status is :open).map(((fix_id, _)) => fix_id)
+  ranked_ids = ranked.map(row => row.id)
+  permutation_has_same_items(ranked_ids, open_ids)
+  prove every row in ranked {
+    ranked_ids.has(row.id) and open_ids.has(row.id) and db.saved_fix(row.id)?.status == :open
+  }
+
+  prove every (fix_id, fix) in db.saved_fixes() {
+    if fix.status is :open {
+      open_ids.has(fix_id) and ranked_ids.has(fix_id) and any row in ranked { row.id == fix_id }
+    }
+  }
+}
+
+// ## The causes with nothing promised
 
 fn unanswered(rows: Listing, fixes: [(FixId, Fix)], cause_id: CauseId) -> Unanswered? {
   cause = rows.cause_tag(cause_id)

@@ -26,6 +26,13 @@ pub data IncidentRow {
   is_withdrawn: Bool,
 }
 
+pub spec fn IncidentRow.is_true_to(self, db: State) -> Bool {
+  db.saved_incident(@id) is some(incident)
+    and @began == incident.report.began
+    and @minutes == incident.report.minutes
+    and @is_withdrawn == incident.is_withdrawn
+}
+
 pub type Standing = open | came_back | holding | dropped
 
 // `comeback` is what the cause has done since the fix was finished, if it has done anything.
@@ -42,8 +49,35 @@ pub data FixRow {
   allowed: List<FixAction>,
 }
 
+// Whether this row's owner, dates, standing and scores are those of the saved fix with its id.
+pub spec fn FixRow.is_true_to(self, db: State) -> Bool {
+  db.saved_fix(@id) is some(fix) and @shows(fix, db.saved_incidents())
+}
+
+spec fn FixRow.shows(self, fix: Fix, log: [(IncidentId, Incident)]) -> Bool {
+  @work == fix.work
+    and @cause.id == fix.promise.cause_id
+    and @promised_at == fix.promise.at
+    and scoring.is_toll(@since_promise, log, fix.promise.cause_id, fix.promise.at)
+    and (@comeback is not none) == scoring.has_come_back(fix, log)
+    and match fix.status {
+      :open => @standing is :open and @done_at is none
+      :dropped => @standing is :dropped and @done_at is none
+      :done(at) => @done_at == at and match @comeback {
+        some(toll) =>
+          @standing is :came_back and scoring.is_toll(toll, log, fix.promise.cause_id, at)
+        none => @standing is :holding
+      }
+    }
+}
+
 // One user's look at the log. It reads the incidents once, since every score needs them all.
-pub type Listing { db: read State, user: read User, pub readonly log: List<(IncidentId, Incident)> }
+pub type Listing {
+  pub readonly db: read State,
+  user: read User,
+  pub readonly log: List<(IncidentId, Incident)>,
+}
+  claim identical(@log, @db.saved_incidents())
 
 pub fn Listing.new(db: State, user: User) -> Listing {
   Listing { db, user, log: db.all_incidents(user) }
@@ -63,6 +97,19 @@ pub fn Listing.incident_row(self, id: IncidentId, incident: Incident) -> Inciden
   }
 }
 
+pub fn Listing.incident_rows(self, incidents: [(IncidentId, Incident)]) -> List<IncidentRow> {
+  proved require every (id, incident) in incidents {
+    identical(@db.saved_incident(id), some(incident))
+  }
+
+  claim if succeeds { result.map(row => row.id) == incidents.map(((id, _)) => id) }
+  claim if succeeds {
+    every row in result { row.is_true_to(@db) }
+  }
+
+  incidents.map(((id, incident)) => @incident_row(id, incident))
+}
+
 // The latest to begin comes first.
 pub fn Listing.incidents_where(self, is_wanted: fn(Incident) -> Bool) -> List<IncidentRow> {
   var rows = List<IncidentRow>()
@@ -75,6 +122,8 @@ pub fn Listing.incidents_where(self, is_wanted: fn(Incident) -> Bool) -> List<In
 }
 
 pub fn Listing.fix_row(self, id: FixId, fix: Fix) -> FixRow {
+  claim if succeeds { result.id == id and result.shows(fix, @db.saved_incidents()) }
+
   comeback = scoring.comeback(fix, @log)
   FixRow {
     id,
@@ -95,4 +144,18 @@ table standing_of(status: model.Status, came_back: Bool) -> Standing {
   :done(_) | true  => :came_back
   :done(_) | false => :holding
   :dropped | _     => :dropped
+}
+
+// No two saved incidents have the same id, so a toll has one's id only if that very one counts.
+pub proof fn toll_names_the_charged(
+  toll: Toll,
+  db: State,
+  cause_id: CauseId,
+  since: Moment,
+  id: IncidentId,
+  incident: Incident,
+) {
+  require scoring.is_toll(toll, db.saved_incidents(), cause_id, since)
+  require identical(db.saved_incident(id), some(incident))
+  claim toll.incident_ids.has(id) == scoring.is_charged(incident, cause_id, since)
 }

@@ -6,7 +6,7 @@ pub data Toll { minutes: Int, incident_ids: List<IncidentId> }
 pub data Scored { id: FixId, fix: Fix, toll: Toll }
 
 // The brief's rule, written apart from the code that it checks.
-spec fn is_charged(incident: Incident, cause_id: CauseId, since: Moment) -> Bool {
+pub spec fn is_charged(incident: Incident, cause_id: CauseId, since: Moment) -> Bool {
   not incident.is_withdrawn
     and since < incident.report.began
     and any picked in incident.report.cause_ids { picked == cause_id }

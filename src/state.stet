@@ -68,6 +68,14 @@ pub const store_options: saved_state.Options = saved_state.Options {
   },
 }
 
+// ## What's saved, for the claims of other modules
+// No code can call these, so they give it no way around access.stet.
+
+pub spec fn State.saved_incidents(self) -> List<(IncidentId, Incident)> { @incidents.entries() }
+pub spec fn State.saved_fixes(self) -> List<(FixId, Fix)> { @fixes.entries() }
+pub spec fn State.saved_incident(self, id: IncidentId) -> Incident? { @incidents.row(id) }
+pub spec fn State.saved_fix(self, id: FixId) -> Fix? { @fixes.row(id) }
+
 // ## Names
 
 pub fn State.is_name_taken(self, name: Str) -> Bool {
