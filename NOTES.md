@@ -46,6 +46,7 @@ The brief is silent on these. Each is followed by what the app does today.
 - An incident counts once against a fix, and only if it shares the fix's cause and began after the promise.
 - Every open fix is ranked, by the minutes of the incidents that count against it.
 - A finished fix is singled out if, and only if, its cause came back.
+- A cause is under "Nothing promised" if, and only if, it isn't retired, has no open fix, and has had an incident since its last fix was finished, if it had one. A dropped fix answers nothing.
 
 ### History
 - Every change to an incident or a fix is kept in its history, once and in order, with who made it and when.

@@ -2,7 +2,7 @@
 // on.
 import server/backend { User }
 import ./listing { CauseTag, FixRow, IncidentRow, Listing }
-import ./model { CauseId, Fix, FixId, Incident, IncidentId }
+import ./model { Cause, CauseId, Fix, FixId, Incident, IncidentId }
 import ./scoring { Toll }
 import ./state { State }
 
@@ -23,6 +23,7 @@ export query current(user: User, db: State) -> Board {
   claim if succeeds { is_the_ranking(result.ranked, db) }
   claim if succeeds { are_the_comebacks(result.came_back, db) }
   claim if succeeds { are_the_repeats(result.repeats, db) }
+  claim if succeeds { are_the_unanswered(result.unanswered, db) }
 
   (rows, fixes) = (Listing(db, user), db.all_fixes(user))
   ranked = ranked_rows(rows, fixes)
@@ -30,9 +31,7 @@ export query current(user: User, db: State) -> Board {
     repeats: repeats(rows, ranked),
     ranked,
     came_back: comeback_rows(rows, fixes),
-    unanswered: db.all_causes(user)
-      .filter_map(((id, _)) => unanswered(rows, fixes, id))
-      .sorted_by(it => -it.toll.minutes),
+    unanswered: unanswered(rows, db.all_causes(user), fixes),
     finished_count: fixes.count(((_, fix)) => fix.status is :done(_)),
   }
 }
@@ -171,12 +170,48 @@ proof fn ranking_names_the_repeats(
 
 // ## The causes with nothing promised
 
-fn unanswered(rows: Listing, fixes: [(FixId, Fix)], cause_id: CauseId) -> Unanswered? {
-  cause = rows.cause_tag(cause_id)
-  its_fixes = fixes.filter(((_, fix)) => fix.promise.cause_id == cause_id)
-  if cause.is_retired or its_fixes.any(((_, fix)) => fix.status is :open) { return none }
+// Each cause on the list that has an unanswered incident is there once, and the worst comes first.
+spec fn are_the_unanswered(shown: [Unanswered], db: State) -> Bool {
+  neglected = db.saved_causes().filter(((id, cause)) => is_neglected(id, cause, db))
+  is_permutation(shown.map(it => it.cause.id), neglected.map(((id, _)) => id))
+    and every it in shown {
+      scoring.is_unanswered_toll(it.toll, it.cause.id, db.saved_fixes(), db.saved_incidents())
+    }
+    and every i in 1..shown.size { shown[i - 1].toll.minutes >= shown[i].toll.minutes }
+}
 
-  last_finished = its_fixes.filter_map(((_, fix)) => fix.done_at()).max()
-  toll = scoring.toll(rows.log, cause_id, last_finished else Moment.epoch())
-  if toll.incident_ids.is_empty() { none } else { Unanswered { cause, toll } }
+spec fn is_neglected(id: CauseId, cause: Cause, db: State) -> Bool {
+  not cause.is_retired and any (_, incident) in db.saved_incidents() {
+    scoring.goes_unanswered(incident, id, db.saved_fixes())
+  }
+}
+
+fn unanswered(
+  rows: Listing,
+  causes: [(CauseId, Cause)],
+  fixes: [(FixId, Fix)],
+) -> List<Unanswered> {
+  proved require identical(causes, rows.db.saved_causes())
+  proved require identical(fixes, rows.db.saved_fixes())
+  claim are_the_unanswered(result, rows.db)
+
+  var found = List<Unanswered>()
+  for at, (id, cause) in causes {
+    invariant identical(
+      found.map(it => it.cause.id),
+      causes[..at].filter(((key, row)) => is_neglected(key, row, rows.db)).map(((key, _)) => key),
+    )
+    invariant every it in found {
+      scoring.is_unanswered_toll(it.toll, it.cause.id, fixes, rows.log)
+    }
+
+    if not cause.is_retired and scoring.unanswered(id, fixes, rows.log) is some(toll) {
+      found.push(Unanswered { cause: CauseTag(id, cause), toll })
+    }
+  }
+
+  spec unsorted = found
+  shown = found.sorted_by(it => -it.toll.minutes)
+  proof permutation_map(shown, unsorted, it => it.cause.id)
+  shown
 }

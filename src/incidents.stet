@@ -4,9 +4,6 @@ import server/backend { Tx, User }
 import ./model { CauseId, Correction, Incident, IncidentId, Reason, Report }
 import ./state { State }
 
-// An earlier date is almost surely a mistyped year.
-const start_of_2000 = Moment.from_seconds(946_684_800)
-
 export mutation record(user: User, edit db: State, edit tx: Tx, report: Report) -> IncidentId {
   check_start(report.began, tx.now)
   check_causes(db, user, report.cause_ids, kept: [])
@@ -70,7 +67,7 @@ fn check_start(began: Moment, now: Moment) {
     fail calls.invalid("An outage can't begin in the future.", field: "began")
   }
 
-  if began < start_of_2000 {
+  if began < model.start_of_2000 {
     fail calls.invalid("Check the year. It's before 2000.", field: "began")
   }
 }

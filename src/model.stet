@@ -26,6 +26,9 @@ pub type Story = Text where it.char_count() <= 10_000, "Keep this to 10,000 char
 pub type Minutes = Int where 1 <= it <= 525_600, "Enter whole minutes, from 1 to 525,600."
 pub type CauseIds = List<CauseId> where not it.is_empty(), "Pick at least one cause."
 
+// An earlier date is almost surely a mistyped year.
+pub const start_of_2000 = Moment.from_seconds(946_684_800)
+
 // What an engineer says about an outage.
 pub data Report {
   title: Title,

@@ -78,6 +78,16 @@ pub State is saved_state.Stored {
     )
     proved require has_begun
 
+    is_this_century = tx.keeps_rule(
+      "an incident began in 2000 or later",
+      incidents.all_new_values(
+        before.incidents,
+        it => it.report.began,
+        began => began >= model.start_of_2000,
+      ),
+    )
+    proved require is_this_century
+
     picks_from_list = tx.keeps_rule(
       "an incident only gains causes that are on the list",
       incidents.all_changes(before.incidents, (_, was, now) => after.allows_causes(was, now)),

@@ -126,6 +126,64 @@ fn worst_first(scored: [Scored]) -> List<Scored> {
   scored.sorted_by(it => (-it.toll.minutes, it.fix.promise.at))
 }
 
+// ## Causes with nothing promised
+
+// Whether this incident has the cause, and no fix for that is open or has been finished since. No
+// saved incident is as old as the epoch.
+pub spec fn goes_unanswered(incident: Incident, cause_id: CauseId, fixes: [(FixId, Fix)]) -> Bool {
+  is_charged(incident, cause_id, Moment.epoch()) and every (_, fix) in fixes {
+    fix.promise.cause_id != cause_id
+      or fix.status is :dropped
+      or (fix.status is :done(at) and at < incident.report.began)
+  }
+}
+
+pub spec fn is_unanswered_toll(
+  toll: Toll,
+  cause_id: CauseId,
+  fixes: [(FixId, Fix)],
+  log: [(IncidentId, Incident)],
+) -> Bool {
+  counted = log.filter(((_, incident)) => goes_unanswered(incident, cause_id, fixes))
+  toll.minutes == counted.sum(((_, incident)) => incident.report.minutes)
+    and toll.incident_ids == counted.map(((id, _)) => id)
+}
+
+// What a cause has done since its last fix was finished, if it had one. It's none if that's
+// nothing, or if the cause has an open fix.
+pub fn unanswered(
+  cause_id: CauseId,
+  fixes: [(FixId, Fix)],
+  log: [(IncidentId, Incident)],
+) -> Toll? {
+  claim (result is not none)
+    == any (_, incident) in log { goes_unanswered(incident, cause_id, fixes) }
+  claim if result is some(found) { is_unanswered_toll(found, cause_id, fixes, log) }
+
+  var last_finished = Moment.epoch()
+  for at, (_, fix) in fixes {
+    invariant every (_, incident) in log {
+      goes_unanswered(incident, cause_id, fixes[..at])
+        == is_charged(incident, cause_id, last_finished)
+    }
+
+    if fix.promise.cause_id != cause_id { continue }
+    match fix.status {
+      :open => return none
+      :done(done_at) => last_finished = max(last_finished, done_at)
+      :dropped => {}
+    }
+  }
+
+  proof filter_same(
+    log,
+    ((_, incident)) => goes_unanswered(incident, cause_id, fixes),
+    ((_, incident)) => is_charged(incident, cause_id, last_finished),
+  )
+  since_then = toll(log, cause_id, last_finished)
+  if since_then.incident_ids.is_empty() { none } else { since_then }
+}
+
 // ## What must never happen to an owner
 
 // Nobody is blamed for more downtime than there was, even if an incident lists their cause twice.

@@ -71,6 +71,7 @@ pub const store_options: saved_state.Options = saved_state.Options {
 // ## What's saved, for the claims of other modules
 // No code can call these, so they give it no way around access.stet.
 
+pub spec fn State.saved_causes(self) -> List<(CauseId, Cause)> { @causes.entries() }
 pub spec fn State.saved_incidents(self) -> List<(IncidentId, Incident)> { @incidents.entries() }
 pub spec fn State.saved_fixes(self) -> List<(FixId, Fix)> { @fixes.entries() }
 pub spec fn State.saved_incident(self, id: IncidentId) -> Incident? { @incidents.row(id) }

@@ -1,5 +1,6 @@
 // These tests break each rule in rules.stet on purpose. The mutations never do, so nothing else
 // would notice if a rule were weakened or removed.
+import time
 import ./model { CauseWording, Correction, Promise, Report, Revision, Status, Work }
 
 const now = Moment.from_seconds(1_800_000_000)
@@ -138,6 +139,13 @@ test "an incident doesn't begin in the future" {
   expect saving_incident("ann", id, outage_by("ann", began: now), event: event) is none
   expect saving_incident("ann", id, outage_by("ann", began: now + 1s))
     == "an incident doesn't begin in the future"
+}
+
+test "an incident began in 2000 or later" {
+  new_year = time.parse("2000-01-01T00:00:00Z") else panic("that's a time")
+  expect saving_incident("ann", 2, outage_by("ann", began: new_year)) is none
+  expect saving_incident("ann", each(1, 2), outage_by("ann", began: new_year - 1ms))
+    == "an incident began in 2000 or later"
 }
 
 test "an incident only gains causes that are on the list" {
