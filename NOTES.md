@@ -7,6 +7,7 @@ The brief is silent on these. Each is followed by what the app does today.
 - **Are an incident's minutes split between its causes?** No. Each cause contributed to the whole outage, so a fix for any of them is charged all of it.
 - **When has a cause "come back"?** When an incident with that cause began after the fix was marked done. One between the promise and the finish isn't a comeback.
 - **May a finished fix be reopened?** No. Reopening it and finishing it again would wipe out a comeback. The team promises a new fix instead.
+- **Does a review list a dropped fix under "It happened again"?** Yes, marked as dropped, even if it was dropped before the incident. It was promised and never finished, and the team may want it back.
 - **May a review lead take over a fix, and then finish it?** Yes, since owners leave. The handover stays in the fix's history.
 
 ## Rules that must always hold
@@ -46,6 +47,7 @@ The brief is silent on these. Each is followed by what the app does today.
 - An incident counts once against a fix, and only if it shares the fix's cause and began after the promise.
 - Every open fix is ranked, by the minutes of the incidents that count against it.
 - A finished fix is singled out if, and only if, its cause came back.
+- An incident's review lists each fix that it counts against once: as defeated if it was finished before the incident began, and otherwise as outstanding.
 - A cause is under "Nothing promised" if, and only if, it isn't retired, has no open fix, and has had an incident since its last fix was finished, if it had one. A dropped fix answers nothing.
 
 ### History

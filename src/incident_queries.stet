@@ -3,7 +3,8 @@ import server/backend { User }
 import ./account
 import ./history
 import ./listing { FixRow, IncidentRow, Listing }
-import ./model { IncidentId, Report }
+import ./model { Fix, Incident, IncidentId, Report }
+import ./scoring
 import ./state { State }
 
 export query all(user: User, db: State) -> List<IncidentRow> {
@@ -15,34 +16,63 @@ pub data Review {
   report: Report,
   may_correct: Bool,
   history: List<history.Line>,
-  promised: List<FixRow> = [],     // in this incident's review
-  outstanding: List<FixRow> = [],  // promised but not finished when it began
-  defeated: List<FixRow> = [],     // finished before it began
+  promised: List<FixRow>,     // in this incident's review
+  outstanding: List<FixRow>,  // promised but not finished when it began
+  defeated: List<FixRow>,     // finished before it began
 }
 
 export query review(user: User, db: State, id: IncidentId) -> Review {
-  (incident, rows) = (db.incident(user, id), Listing(db, user))
-  var found = Review {
+  claim if succeeds {
+    listing.are_rows_of(
+      result.promised,
+      db.saved_fixes().filter(((_, fix)) => fix.promise.incident_id == id),
+      db,
+    )
+  }
+
+  claim if succeeds {
+    db.saved_incident(id) is some(saved)
+      and listing.are_rows_of(
+        result.outstanding,
+        db.saved_fixes().filter(((_, fix)) => was_outstanding(fix, saved)),
+        db,
+      )
+      and listing.are_rows_of(
+        result.defeated,
+        db.saved_fixes().filter(((_, fix)) => was_defeated(fix, saved)),
+        db,
+      )
+  }
+
+  (incident, rows, fixes) = (db.incident(user, id), Listing(db, user), db.all_fixes(user))
+  Review {
     incident: rows.incident_row(id, incident),
     report: incident.report,
     may_correct: state.may_correct(user, incident),
     history: db.history_of_incident(user, id).map(entry => history.incident_line(db, rows, entry)),
+    promised: rows.fix_rows(fixes.filter(((_, fix)) => fix.promise.incident_id == id)),
+    outstanding: rows.fix_rows(fixes.filter(((_, fix)) => bearing(fix, incident) is :outstanding)),
+    defeated: rows.fix_rows(fixes.filter(((_, fix)) => bearing(fix, incident) is :defeated)),
   }
-
-  for (fix_id, fix) in db.all_fixes(user) {
-    if fix.promise.incident_id == id { found.promised.push(rows.fix_row(fix_id, fix)) }
-    if incident.report.cause_ids.has(fix.promise.cause_id) {
-      found.add_if_charged(rows.fix_row(fix_id, fix))
-    }
-  }
-
-  found
 }
 
-fn Review.add_if_charged(edit self, take fix: FixRow) {
-  if fix.comeback is some(toll) and toll.incident_ids.has(@incident.id) {
-    @defeated.push(fix)
-  } else if fix.since_promise.incident_ids.has(@incident.id) {
-    @outstanding.push(fix)
-  }
+spec fn was_outstanding(fix: Fix, incident: Incident) -> Bool {
+  scoring.is_charged(incident, fix.promise.cause_id, fix.promise.at)
+    and if fix.status is :done(at) { incident.report.began <= at }
+}
+
+spec fn was_defeated(fix: Fix, incident: Incident) -> Bool {
+  fix.status is :done(at) and scoring.is_charged(incident, fix.promise.cause_id, at)
+}
+
+// What a fix has to do with an incident.
+type Bearing = unrelated | outstanding | defeated
+
+fn bearing(fix: Fix, incident: Incident) -> Bearing {
+  claim (result is :outstanding) == was_outstanding(fix, incident)
+  claim (result is :defeated) == was_defeated(fix, incident)
+
+  if not scoring.has_cause(incident, fix.promise.cause_id) { return :unrelated }
+  if fix.done_at() is some(done_at) and incident.report.began > done_at { return :defeated }
+  if incident.report.began > fix.promise.at { :outstanding } else { :unrelated }
 }

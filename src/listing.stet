@@ -139,6 +139,19 @@ pub fn Listing.fix_row(self, id: FixId, fix: Fix) -> FixRow {
   }
 }
 
+// Whether `shown` has a true row for each of these fixes, in their order, and for no other.
+pub spec fn are_rows_of(shown: [FixRow], fixes: [(FixId, Fix)], db: State) -> Bool {
+  shown.map(row => row.id) == fixes.map(((id, _)) => id)
+    and every row in shown { row.is_true_to(db) }
+}
+
+pub fn Listing.fix_rows(self, fixes: [(FixId, Fix)]) -> List<FixRow> {
+  proved require every (id, fix) in fixes { identical(@db.saved_fix(id), some(fix)) }
+  claim if succeeds { are_rows_of(result, fixes, @db) }
+
+  fixes.map(((id, fix)) => @fix_row(id, fix))
+}
+
 table standing_of(status: model.Status, came_back: Bool) -> Standing {
   :open    | _     => :open
   :done(_) | true  => :came_back
