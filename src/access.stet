@@ -76,9 +76,13 @@ pub type FixAction = finish | revise | drop | revive
 // Returns why `user` may not do `action` to this fix, or none if they may. The queries ask this
 // too, so the page offers only what the server would allow.
 pub fn fix_refusal(user: User, fix: Fix, action: FixAction) -> Str? {
-  // The rules would all hold if nobody could finish a fix, so this says exactly who can.
-  claim if action is :finish {
-    (result is none) == (fix.status is :open and fix.work.owner_id == user.id)
+  // The rules would all hold if nobody could do anything, so this says exactly who can.
+  claim (result is none) == match action {
+    :finish => fix.status is :open and fix.work.owner_id == user.id
+    :revise =>
+      fix.status is :open and (fix.work.owner_id == user.id or user.role >= Role.lead.rank())
+    :drop => fix.status is :open and user.role >= Role.lead.rank()
+    :revive => fix.status is :dropped and user.role >= Role.lead.rank()
   }
 
   fix_table(action, fix.status, by_owner: fix.work.owner_id == user.id, by_lead: is_lead(user))
