@@ -24,12 +24,20 @@ export query all(user: User, db: State) -> List<CauseTotals> {
 pub data CauseDetails { totals: CauseTotals, incidents: List<IncidentRow>, fixes: List<FixRow> }
 
 export query details(user: User, db: State, id: CauseId) -> CauseDetails {
+  claim if succeeds {
+    listing.are_rows_of(
+      result.fixes,
+      db.saved_fixes().filter(((_, fix)) => fix.promise.cause_id == id).reversed(),
+      db,
+    )
+  }
+
   rows = Listing(db, user)
   its_fixes = db.all_fixes(user).filter(((_, fix)) => fix.promise.cause_id == id)
   CauseDetails {
     totals: totals_of(db, user, rows, id),
     incidents: rows.incidents_where(incident => scoring.has_cause(incident, id)),
-    fixes: its_fixes.reversed().map(((fix_id, fix)) => rows.fix_row(fix_id, fix)),
+    fixes: rows.fix_rows(its_fixes.reversed()),
   }
 }
 

@@ -7,8 +7,9 @@ import ./scoring
 import ./state { State }
 
 export query all(user: User, db: State) -> List<FixRow> {
-  rows = Listing(db, user)
-  db.all_fixes(user).map(((id, fix)) => rows.fix_row(id, fix))
+  claim if succeeds { listing.are_rows_of(result, db.saved_fixes(), db) }
+
+  Listing(db, user).fix_rows(db.all_fixes(user))
 }
 
 pub data FixDetails {
@@ -21,6 +22,8 @@ pub data FixDetails {
 }
 
 export query details(user: User, db: State, id: FixId) -> FixDetails {
+  claim if succeeds { result.fix.id == id and result.fix.is_true_to(db) }
+
   (fix, rows) = (db.fix(user, id), Listing(db, user))
   ranked = scoring.ranking(db.all_fixes(user), rows.log)
   FixDetails {
