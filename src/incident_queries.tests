@@ -1,7 +1,13 @@
+import calls { Seen }
 import test_tabs { css }
 import server/scenarios { wait }
+import ./account { signed_in }
+import ./causes { add_cause }
+import ./fixes { promise_as }
+import ./incidents { outage, record_as }
 import ./main { play }
 import ./march { live_through_march }
+import ./fix_queries
 
 with scenarios, test_tabs
 
@@ -45,5 +51,28 @@ test "a review tells earlier promises, finished fixes and its own promises apart
 
     tab.visit("/incidents/99")
     expect tab.is_visible("There's no such incident.")
+  })
+}
+
+test "an incident at the very moment of a promise or a finish isn't after it" {
+  play(() => {
+    lead = signed_in("admin")
+    disk = add_cause(lead, "Full disk")
+    (fix_id, work) = promise_as(lead, "Alert", disk)
+    wait(1h)
+    lead.send(Server.fixes.finish(fix_id, Seen.of(work), ""))
+    wait(1h)
+    fix = lead.send(Server.fix_queries.details(fix_id)).fix
+    done_at = fix.done_at else panic("it was finished")
+    for (began, outstanding, defeated) in [
+      (fix.promised_at, 0, 0),
+      (fix.promised_at + 1ms, 1, 0),
+      (done_at, 1, 0),
+      (done_at + 1ms, 0, 1),
+    ] {
+      id = record_as(lead, Report { ..outage("Down", 5, [disk]), began })
+      shown = lead.send(Server.incident_queries.review(id))
+      expect shown.outstanding.size == outstanding and shown.defeated.size == defeated
+    }
   })
 }

@@ -1,0 +1,310 @@
+// Runs generated steps on the server and on a plain log that's written from NOTES.md. The proofs
+// would pass a server that refused a fair request, or saved something other than what was asked.
+import calls { Edit, Seen }
+import server/scenarios { TestClient, wait }
+import ./causes { add_cause }
+import ./incidents { outage }
+import ./main { play }
+import ./model { Report, Work }
+import ./people { invited }
+import ./fixes
+import ./board
+import ./fix_queries
+import ./incident_queries
+import ./cause_queries
+
+type Person = lee | ann | bo      // Lee is the review lead.
+type Id = Int where 1 <= it <= 3  // With only three, steps often meet on one row.
+type StepsAgo = Int where 0 <= it <= 8
+data Outage { causes: (Id, Id), minutes: model.Minutes, steps_ago: StepsAgo }
+
+type Action =
+  | record(Outage)
+  | correct(Id, Outage)
+  | withdraw(Id)
+  | restore(Id)
+  | promise(cause: Id, owner: Person)
+  | hand_over(fix: Id, owner: Person)
+  | finish(Id)
+  | drop(Id)
+  | revive(Id)
+  | set_retired(Id, Bool)
+
+type Steps = List<(Person, Action)> where it.size <= 40
+
+// A time is a step's number. An outage begins half a step before the one that `began` names.
+data PlainIncident {
+  report: Report,
+  began: Int,
+  recorder: Person,
+  counts: Bool,
+  history: List<Text>,
+}
+
+type PlainStatus = open | done(Int) | dropped
+data PlainFix { cause: Id, owner: Person, promised: Int, status: PlainStatus, history: List<Text> }
+
+data PlainLog {
+  team: List<(TestClient, Text)>,
+  now: Int = 0,
+  retired: List<Bool> = [false, false, false],
+  incidents: List<PlainIncident> = [],
+  fixes: List<PlainFix> = [],
+}
+
+const opening: List<(Person, Action)> = [
+  (:bo, :promise(1, :ann)),
+  (:bo, :promise(2, :lee)),
+  (:ann, :record(Outage { causes: (1, 2), minutes: 10, steps_ago: 0 })),
+  (:bo, :record(Outage { causes: (2, 3), minutes: 25, steps_ago: 2 })),
+]
+
+test "the server agrees with a plain log" (steps: Steps) with scenarios {
+  set_time_limit(5m)
+  compare(steps)
+}
+
+test "it does so when everyone tries everything in turn" with scenarios {
+  again = Outage { causes: (1, 3), minutes: 7, steps_ago: 0 }
+  actions: List<Action> = [
+    :set_retired(2, true),
+    :drop(2),
+    :finish(2),
+    :hand_over(2, :ann),
+    :set_retired(2, true),
+    :revive(2),
+    :promise(2, :bo),
+    :correct(2, Outage { ..again, causes: (2, 2) }),
+    :set_retired(2, false),
+    :revive(2),
+    :hand_over(1, :bo),
+    :finish(1),
+    :drop(1),
+    :record(again),
+    :withdraw(1),
+    :correct(1, again),
+    :restore(1),
+    :correct(1, again),
+    :promise(1, :ann),
+  ]
+  var steps = List<(Person, Action)>()
+  for action in actions {
+    for person in Person.all.reversed() { steps.push((person, action)) }
+  }
+
+  compare(steps)
+}
+
+fn compare(steps: [(Person, Action)]) {
+  play(() => {
+    var log = PlainLog { team: [invited("lee", :lead), invited("ann"), invited("bo")] }
+    for id in 1..=3 { _ = add_cause(log.team[0].0, "Cause {id}") }
+    for (person, action) in opening + steps {
+      wait(1h)
+      log.now += 1
+      log.take_step(person, action)
+      log.check_board()
+    }
+
+    log.check_other_screens()
+  })
+}
+
+// ## The steps
+
+// Expects the call to be accepted if it's fair, and otherwise refused, and returns which.
+fn is_accepted(reply: scenarios.Reply, may: Bool, is_valid: Bool = true) -> Bool {
+  expect reply.status() == if not may { 403 } else if is_valid { 200 } else { 400 }
+  may and is_valid
+}
+
+fn PlainLog.report(self, told: Outage) -> Report {
+  (first, second) = told.causes
+  causes: List<Int> = if first == second { [first] } else { [first, second] }
+  outage("Step {@now}", told.minutes, causes, ago: 1h * told.steps_ago + 30m)
+}
+
+fn PlainLog.work(self, owner: Person) -> Work {
+  Work { title: "Mend it", owner_id: @team[Int(owner)].1 }
+}
+
+fn PlainLog.take_step(edit self, person: Person, action: Action) {
+  client = copy @team[Int(person)].0
+  match action {
+    :record(told) => {
+      report = @report(told)
+      reply = client.post_call(Server.incidents.record(report))
+      if is_accepted(reply, true, is_valid: report.cause_ids.all(id => not @retired[id - 1])) {
+        (began, entry) = (@now - told.steps_ago, "{person.name} recorded it")
+        @incidents.push(PlainIncident {
+          report,
+          began,
+          recorder: person,
+          counts: true,
+          history: [entry],
+        })
+      }
+    }
+    :promise(cause, owner) => {
+      reply = client.post_call(Server.fixes.promise(none, cause, @work(owner)))
+      if is_accepted(reply, true, is_valid: not @retired[cause - 1]) {
+        entry = "{person.name} recorded the promise"
+        @fixes.push(PlainFix { cause, owner, promised: @now, status: :open, history: [entry] })
+      }
+    }
+    :set_retired(cause, is_retired) => {
+      reply = client.post_call(Server.causes.set_retired(cause, is_retired))
+      is_in_use = @fixes.any(fix => fix.cause == cause and fix.status is :open)
+      if is_accepted(reply, person is :lee, is_valid: not (is_retired and is_in_use)) {
+        @retired[cause - 1] = is_retired
+      }
+    }
+    :correct(id, _) | :withdraw(id) | :restore(id) =>
+      @change_incident(client, person, min(id, @incidents.size), action)
+    :hand_over(id, _) | :finish(id) | :drop(id) | :revive(id) =>
+      @change_fix(client, person, min(id, @fixes.size), action)
+  }
+}
+
+fn PlainLog.change_incident(
+  edit self,
+  client: TestClient,
+  person: Person,
+  id: Int,
+  action: Action,
+) {
+  was = copy @incidents[id - 1]
+  var now = copy was
+  (reply, is_valid, deed) = match action {
+    :correct(_, told) => {
+      (now.report, now.began) = (@report(told), @now - told.steps_ago)
+      may_pick =
+        now.report.cause_ids.all(it => was.report.cause_ids.has(it) or not @retired[it - 1])
+      call = Server.incidents.correct(id, Edit.of(was.report, now.report))
+      (client.post_call(call), was.counts and may_pick, "corrected it")
+    }
+    :withdraw(_) => {
+      now.counts = false
+      call = Server.incidents.withdraw(id, Seen.of(was.report), "A drill")
+      (client.post_call(call), was.counts, "withdrew it")
+    }
+    else => {
+      now.counts = true
+      call = Server.incidents.restore(id, Seen.of(was.report))
+      (client.post_call(call), not was.counts, "restored it")
+    }
+  }
+
+  now.history.push("{person.name} {deed}")
+  if is_accepted(reply, person is :lee or person == was.recorder, is_valid: is_valid) {
+    @incidents[id - 1] = now
+  }
+}
+
+fn PlainLog.change_fix(edit self, client: TestClient, person: Person, id: Int, action: Action) {
+  var fix = copy @fixes[id - 1]
+  (seen, is_open, is_own) = (Seen.of(@work(fix.owner)), fix.status is :open, person == fix.owner)
+  match action {
+    :hand_over(_, owner) => {
+      reply = client.post_call(Server.fixes.revise(id, Edit.of(@work(fix.owner), @work(owner))))
+      if not is_accepted(reply, is_open and (is_own or person is :lee)) or owner == fix.owner {
+        return
+      }
+
+      fix.owner = owner
+      fix.history.push("{person.name} changed it")
+    }
+    :finish(_) => {
+      reply = client.post_call(Server.fixes.finish(id, seen, ""))
+      if not is_accepted(reply, is_open and is_own) { return }
+      fix.status = :done(@now)
+      fix.history.push("{person.name} marked it done")
+    }
+    :drop(_) => {
+      reply = client.post_call(Server.fixes.drop(id, seen, "Too costly"))
+      if not is_accepted(reply, is_open and person is :lee) { return }
+      fix.status = :dropped
+      fix.history.push("{person.name} dropped it")
+    }
+    else => {
+      reply = client.post_call(Server.fixes.revive(id, seen))
+      may = fix.status is :dropped and person is :lee
+      if not is_accepted(reply, may, is_valid: not @retired[fix.cause - 1]) { return }
+      fix.status = :open
+      fix.history.push("{person.name} brought it back")
+    }
+  }
+
+  @fixes[id - 1] = fix
+}
+
+// ## What the screens are sent
+
+fn PlainIncident.strikes(self, cause: Int, since: Int) -> Bool {
+  @counts and @began > since and @report.cause_ids.has(cause)
+}
+
+fn PlainLog.minutes(self, cause: Int, since: Int) -> Int {
+  @incidents.filter(it => it.strikes(cause, since)).sum(it => it.report.minutes)
+}
+
+const long_ago = -100
+
+fn PlainLog.check_board(self) {
+  var ranked = List<(Int, Int)>(), came_back = List<(Int, Int)>(), unanswered = List<(Int, Int)>()
+  var answered = [long_ago; 3]
+  for index, fix in @fixes {
+    if fix.status is :open {
+      ranked.push((index + 1, @minutes(fix.cause, fix.promised)))
+      answered[fix.cause - 1] = @now
+    } else if fix.status is :done(at) {
+      came_back.push((index + 1, @minutes(fix.cause, at)))
+      answered[fix.cause - 1] = max(answered[fix.cause - 1], at)
+    }
+  }
+
+  for cause in 1..=3 {
+    if not @retired[cause - 1] {
+      unanswered.push((cause, @minutes(cause, answered[cause - 1])))
+    }
+  }
+
+  reader = @team[2].0
+  shown = reader.send(Server.board.current())
+  expect shown.ranked.map(it => (it.id, it.since_promise.minutes)) == ranked.sorted_by(it => -it.1)
+  expect shown.finished_count == came_back.size
+  expect shown.came_back.map(it => (it.id, it.comeback?.minutes else 0)) == costly(came_back)
+  expect shown.unanswered.map(it => (it.cause.id, it.toll.minutes)) == costly(unanswered)
+}
+
+fn costly(scores: [(Int, Int)]) -> List<(Int, Int)> {
+  scores.filter(it => it.1 > 0).sorted_by(it => -it.1)
+}
+
+fn PlainLog.check_other_screens(self) {
+  reader = @team[2].0
+  ranked_ids = reader.send(Server.board.current()).ranked.map(it => it.id)
+  for index, fix in @fixes {
+    details = reader.send(Server.fix_queries.details(index + 1))
+    expect details.fix.owner_name == fix.owner.name
+    expect details.place == ranked_ids.find(index + 1).map(at => at + 1)
+    expect details.history.map(it => "{it.author} {it.deed}") == fix.history
+  }
+
+  for index, incident in @incidents {
+    review = reader.send(Server.incident_queries.review(index + 1))
+    expect review.report == incident.report
+    expect review.history.map(it => "{it.author} {it.deed}") == incident.history
+    expect review.outstanding.size + review.defeated.size
+      == @fixes.count(fix => incident.strikes(fix.cause, fix.promised))
+    expect review.defeated.size
+      == @fixes.count(fix => fix.status is :done(at) and incident.strikes(fix.cause, at))
+  }
+
+  for cause in 1..=3 {
+    totals = reader.send(Server.cause_queries.details(cause)).totals
+    expect totals.minutes == @minutes(cause, long_ago)
+    expect totals.incident_count == @incidents.count(it => it.strikes(cause, long_ago))
+    expect totals.open_fixes == @fixes.count(fix => fix.cause == cause and fix.status is :open)
+  }
+}
