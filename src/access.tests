@@ -2,12 +2,13 @@ import calls { Edit, Seen }
 import server/access_test { Customer }
 import server/scenarios { TestClient, anonymous }
 import server/two_worlds
-import ./account { joined, signed_in }
+import ./account { joined, mailed_code, signed_in }
 import ./causes { add_cause }
 import ./fixes { promise_as, work_for }
 import ./incidents { outage, record_as }
 import ./main { play }
 import ./people { invited }
+import ./reset
 
 // This fails if a user can see or change what's another's, or use what's only for leads. It finds
 // each export by itself. What the whole team is meant to share is listed here.
@@ -42,6 +43,38 @@ test "only a review lead can tell what someone's email address is" with scenario
       () => admin.post_call(Server.people.invite("Ann", "amy@example.com", :engineer)),
     )
   })
+}
+
+test "an engineer can't tell an email address from that person's work, or from a refusal"
+    with scenarios {
+  set_time_limit(5m)
+
+  // Bo would be given Sam's own sign-in to repeat, password and all. The test above covers that
+  // route.
+  two_worlds.run(play, worlds => work_beside_sam(edit worlds), except: [
+    "POST /_calls/account/sign_in",
+  ])
+}
+
+fn work_beside_sam(edit worlds: two_worlds.Worlds) {
+  (admin, bo, since) = (signed_in("admin"), joined("bo"), scenarios.checkpoint())
+  _ = worlds.secretly_either(
+    owner: admin,
+    outsiders: [copy bo],
+    () => admin.post_call(Server.people.invite("Sam", "ann@example.com", :engineer)),
+    () => admin.post_call(Server.people.invite("Sam", "amy@example.com", :engineer)),
+  )
+  listed = admin.send(Server.people.list()).filter(it => it.name == "Sam")
+  login = listed[0].email.cut('@').0
+  anonymous().send(Server.reset.set_password(mailed_code(login, since), "a-password"))
+  (sam, cause_id) = (signed_in(login), add_cause(admin, "Full disk"))
+  (_, sams_work) = promise_as(sam, "Alert", cause_id)
+  _ = record_as(sam, outage("Down", 5, [cause_id]))
+  for has_left in [true, false] {
+    admin.send(Server.people.set_disabled(sams_work.owner_id, has_left))
+    reply = bo.post_call(Server.fixes.promise(none, cause_id, sams_work))
+    expect reply.status() == if has_left { 400 } else { 200 }
+  }
 }
 
 test "a visitor, or someone who has left, can't tell that there was an incident" with scenarios {
