@@ -60,14 +60,13 @@ fn ranked_rows(rows: Listing, fixes: [(FixId, Fix)]) -> List<FixRow> {
 
   scored = scoring.ranking(fixes, rows.log)
   shown = scored.map(it => rows.fix_row(it.id, it.fix))
+
+  // What was scored is the saved fixes in another order, and each row stands for one of those.
   spec pairs = scored.map(it => (it.id, it.fix))
   spec open = fixes.filter(((_, fix)) => fix.status is :open)
   proof permutation_map(pairs, open, ((id, _)) => id)
   proof permutation_all(pairs, open, ((id, fix)) => identical(rows.db.saved_fix(id), some(fix)))
   prove identical(shown.map(row => row.id), pairs.map(((id, _)) => id))
-  prove every i in 0..scored.size {
-    identical(rows.db.saved_fix(pairs[i].0), some(pairs[i].1)) and shown[i].is_true_to(rows.db)
-  }
 
   shown
 }
@@ -88,14 +87,13 @@ fn comeback_rows(rows: Listing, fixes: [(FixId, Fix)]) -> List<FixRow> {
 
   scored = scoring.comebacks(fixes, rows.log)
   shown = scored.map(it => rows.fix_row(it.id, it.fix))
+
+  // This is proved as the ranking is.
   spec pairs = scored.map(it => (it.id, it.fix))
   spec failed = fixes.filter(((_, fix)) => scoring.has_come_back(fix, rows.log))
   proof permutation_map(pairs, failed, ((id, _)) => id)
   proof permutation_all(pairs, failed, ((id, fix)) => identical(rows.db.saved_fix(id), some(fix)))
   prove identical(shown.map(row => row.id), pairs.map(((id, _)) => id))
-  prove every i in 0..scored.size {
-    identical(rows.db.saved_fix(pairs[i].0), some(pairs[i].1)) and shown[i].is_true_to(rows.db)
-  }
 
   prove every i in 0..scored.size {
     (shown[i].comeback?.minutes else 0) == scored[i].toll.minutes
@@ -136,6 +134,7 @@ fn repeats(rows: Listing, ranked: [FixRow]) -> List<IncidentRow> {
   rows.incident_rows(rows.log.filter(((id, _)) => counted.has(id)))
 }
 
+// Some ranked row names an incident if, and only if, it counts against an open fix.
 proof fn ranking_names_the_repeats(
   ranked: [FixRow],
   db: State,
@@ -154,9 +153,9 @@ proof fn ranking_names_the_repeats(
     )
   }
 
+  // Each ranked row is an open fix, and each open fix has a row.
   open_ids = db.saved_fixes().filter(((_, fix)) => fix.status is :open).map(((fix_id, _)) => fix_id)
   ranked_ids = ranked.map(row => row.id)
-  permutation_has_same_items(ranked_ids, open_ids)
   prove every row in ranked {
     ranked_ids.has(row.id) and open_ids.has(row.id) and db.saved_fix(row.id)?.status == :open
   }

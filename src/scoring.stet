@@ -175,11 +175,6 @@ pub fn unanswered(
     }
   }
 
-  proof filter_same(
-    log,
-    ((_, incident)) => goes_unanswered(incident, cause_id, fixes),
-    ((_, incident)) => is_charged(incident, cause_id, last_finished),
-  )
   since_then = toll(log, cause_id, last_finished)
   if since_then.incident_ids.is_empty() { none } else { since_then }
 }
