@@ -23,7 +23,7 @@ pub State is saved_state.Stored {
       names.all_new_values(
         before.names,
         name => unicode.name_key(name),
-        key => names.count_by(it => it.name, key) <= 1,
+        key => names.count_by(it => it.name, key) == 1,
       ),
     )
     proved require names_differ
