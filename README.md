@@ -9,24 +9,42 @@ Then open http://127.0.0.1:8080, sign in, add some causes and invite the team. N
 NOTES.md has the rules, and the questions that the brief left open.
 
 ## What's proved
-`stet prove` shows that no mutation can break these rules, taking Stet's store on trust. They're in src/rules.stet, and are also checked on every change.
-- A promise is dated when it's made. Its date and its cause never change, and it's never deleted.
-- Only a fix's owner marks it done, they can't choose the date, and a finished fix never changes again.
-- Only its owner or a review lead changes a fix, and only a review lead drops one or brings it back.
-- Only a review lead changes the causes. None is deleted, none is retired while it has an open fix, and only one that's on the list can be newly picked.
-- An incident doesn't begin in the future, and stays in the log under whoever recorded it. Only they or a review lead change it.
-- Every change to an incident or a fix adds an entry to its history, with the true author and time, and no entry is ever altered. What an entry says was changed is only tested.
+`stet prove` shows all of this, taking Stet's store and its sign-in on trust.
 
-These are proved of the functions in src/scoring.stet, for any list of incidents and fixes. Fetching those lists, and getting the answers onto the screen, is only tested.
-- A fix's score is the minutes of exactly those incidents that share its cause, began after its promise and aren't withdrawn, each counted once.
+### What's saved
+No mutation can break these rules. They're in src/rules.stet, and are also checked on every change. They say nothing of rows that an earlier release saved.
+- A promise is dated when it's made. Its date and its cause never change, and it's never deleted.
+- Only a fix's owner marks it done, and only while it's open. They can't choose the date, or change its owner or wording as they do it. A finished fix never changes again.
+- Only its owner or a review lead changes a fix. Only a review lead drops one or brings it back, and it comes back as it was.
+- Only a review lead changes the causes. None is deleted, only one that's on the list can be newly picked, and none is retired while the store counts an open fix for it. The index that counts them is only tested.
+- An incident began in 2000 or later, and not in the future, and stays in the log under whoever recorded it. Only they or a review lead change it, and one that's withdrawn is restored as it was.
+- Every change to an incident or a fix adds one entry to its history, with the true author, time and deed, and for an edit, the true before and after. No other entry is added, and none is ever altered.
+- Nobody gets a name that someone else has, and only a review lead sets another person's.
+
+### What the screens are sent
+These are proved of the queries' own replies, for any saved log, whenever they reply. That they do reply is only tested, and so is all that the page does with a reply.
+- A fix's score is exactly those incidents that share its cause, began after its promise and aren't withdrawn, each once, and the sum of their minutes. Its comeback is the same, counted from when it was done.
+- Each fix on the board, in the list of fixes, or on a fix's, an incident's or a cause's page has its true score, comeback, dates and standing.
 - The ranking has each open fix once and no other, with the highest score first, and the older promise first in a tie.
-- The comebacks are exactly the finished fixes that have had such an incident since they were done, each with the minutes since then.
+- "Came back anyway" has exactly the finished fixes with a comeback, the worst first.
+- "Nothing promised" has exactly the causes that aren't retired, have no open fix, and have struck since any fix for them was last finished. Each has those incidents and their minutes, and the worst is first.
+- The incidents behind "Lost while waiting" and the board's timelines are exactly those that count against an open fix, each once, with its true start and length.
+- An incident's review has exactly the fixes that were promised in it. Of those for its causes, it has exactly the ones that were promised but unfinished when it began, and apart from them, the ones that were already finished. A withdrawn incident has neither.
+
+### Other claims
 - No fix is charged more downtime than there was, and an older promise never scores less than a newer one for the same cause.
+- The check of who may finish, reword, drop or bring back a fix lets through everyone who should be, and nobody else.
+
+## What's checked on every change, but not proved
+- That a new entry goes at the end of its history.
+- That no two causes have the same name.
 
 ## What's only tested
-- That visitors and people who have left see nothing of the log, and that engineers see no email addresses.
-- Signing in, invitations, roles, that causes have different names, and that a fix is only given to someone who can sign in.
-- The screens, with their totals, timelines and the "Nothing promised" list. The tests compare them with a month that's worked out by hand in src/march.tests.
+- That a fair request is accepted and saves what was asked. src/plain_log.tests compares the server with a plain model on generated steps.
+- That visitors and people who have left see nothing of the log, and that no reply or refusal tells an engineer an email address.
+- Signing in, invitations, roles and their ranks, and that a fix is only given to someone who can sign in.
+- The rest of each reply: people's and causes' names, the count of finished fixes, the rank on a fix's own page, a cause's totals, the other lists of incidents, and the wording of a history.
+- The screens, with their totals and timelines. The tests compare them with a month that's worked out by hand in src/march.tests.
 - People acting at once, screens that are out of date, lost replies, crashes and restarts.
 - The built server's board for 3,000 incidents and 1,000 fixes. Scores are worked out afresh for each request and lists are sent whole, so a log many times that size would need paging on the server.
 
