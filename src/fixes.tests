@@ -2,6 +2,7 @@ import test_tabs { css }
 import server/scenarios { TestClient, becomes_true, wait }
 import ./account { joined, signed_in }
 import ./causes { add_cause }
+import ./fix_queries
 import ./incidents { outage, record_as }
 import ./main { play }
 import ./march { live_through_march }
@@ -216,5 +217,22 @@ test "an owner whose fix is handed over while they finish it is told so" with te
     _ = lead.send(Server.fixes.revise(id, Edit.of(work, work_for(bo, "Alert"))))
     expect becomes_true(10s, () => tab.is_visible("Only a fix's owner can mark it done."))
     expect tab.texts(css(".status")) == ["Open"]
+  })
+}
+
+test "a promise doesn't go to another cause when its review is corrected meanwhile" with test_tabs {
+  play(() => {
+    lead = signed_in("admin")
+    (disk, dns) = (add_cause(lead, "Full disk"), add_cause(lead, "DNS"))
+    (first, second) = (outage("Down", 5, [disk]), outage("Down", 5, [dns]))
+    tab = lead.open_tab("/incidents/{record_as(lead, first)}")
+    tab.click("Promise a fix")
+    tab.type("What will be done", "Buy disks")
+    tab.type("Who owns it", "Admin")
+    _ = lead.send(Server.incidents.correct(1, Edit.of(first, second)))
+    wait(15s)
+    tab.click("Promise it")
+    expect lead.send(Server.fix_queries.all()).map(it => it.cause.name) == []
+    expect tab.value("What will be done") == "Buy disks"
   })
 }
