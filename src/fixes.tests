@@ -236,3 +236,30 @@ test "a promise doesn't go to another cause when its review is corrected meanwhi
     expect tab.value("What will be done") == "Buy disks"
   })
 }
+
+const lists_of_causes: List<List<CauseId>> = [[1], [2], [1, 2], [2, 1], [2, 3]]
+
+test "however the choices change, a promise is for the cause that it had, or else it waits"
+    with test_tabs {
+  set_time_limit(2m)
+  (at_first, later) = (lists_of_causes[each(0, 2, 3)], lists_of_causes[each(0..5)])
+  play(() => {
+    lead = signed_in("admin")
+    for id in 1..=3 { _ = add_cause(lead, "Cause {id}") }
+    (first, second) = (outage("Down", 5, at_first), outage("Down", 6, later))
+    tab = lead.open_tab("/incidents/{record_as(lead, first)}")
+    tab.click("Promise a fix")
+    tab.type("What will be done", "Mend it")
+    if at_first.size > 1 { tab.type("The cause it fixes", "Cause 1") }
+    tab.type("Who owns it", "Admin")
+    _ = lead.send(Server.incidents.correct(1, Edit.of(first, second)))
+    wait(15s)
+    tab.click("Promise it")
+    expect lead.send(Server.fix_queries.all()).map(it => it.cause.id) == later.filter(id => id == 1)
+    if later.has(1) { return }
+
+    tab.type("The cause it fixes", "Cause 2")
+    tab.click("Promise it")
+    expect lead.send(Server.fix_queries.all()).map(it => it.cause.id) == [2]
+  })
+}
