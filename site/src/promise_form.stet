@@ -23,6 +23,9 @@ pub view PromiseButton(causes: [CauseTag], incident_id: Int? = none, label: Str 
 view PromiseDialog(causes: [CauseTag], incident_id: Int?, on.close) {
   live team = Server.account.teammates()
 
+  // This is a var, so that a cause that arrives while they're typing isn't picked for them.
+  var default_cause = if causes is [only] { "{only.id}" } else { "" }
+
   <dialog.Dialog aria-label="New promise" on.close={on.close()}>
     <form
       on.submit={
@@ -36,8 +39,8 @@ view PromiseDialog(causes: [CauseTag], incident_id: Int?, on.close) {
       <div>
         <label>
           "The cause it fixes"
-          <select name="cause_id" required>
-            if causes.size > 1 { <option value="">"Choose a cause"</option> }
+          <select name="cause_id" value={@default_cause} required>
+            <option value="">"Choose a cause"</option>
             for cause in causes { <option value="{cause.id}">{cause.name}</option> }
           </select>
         </label>
