@@ -1,8 +1,8 @@
-import calls { Seen }
+import calls { Edit, Seen }
 import test_tabs { css }
 import server/scenarios { becomes_true, wait }
 import ./causes { add_cause }
-import ./fixes { promise_as }
+import ./fixes { promise_as, work_for }
 import ./incidents { outage, record_as }
 import ./main { play }
 import ./march { live_through_march }
@@ -137,5 +137,23 @@ test "a long list of comebacks is folded until it's asked for" with test_tabs {
     expect tab.count(css(".came-back li")) == 5 and tab.is_visible("No fixes are open.")
     tab.click("Show all 6")
     expect tab.count(css(".came-back li")) == 6
+  })
+}
+
+// ## What isn't a repeat
+
+test "an incident isn't corrected into a repeat of itself" {
+  play(() => {
+    lead = signed_in("admin")
+    disk = add_cause(lead, "Full disk")
+    (report, work) = (outage("Down", 50, [disk]), work_for(lead, "Alert"))
+    id = record_as(lead, report)
+    fix_id = lead.send(Server.fixes.promise(id, disk, work))
+    lead.send(Server.fixes.finish(fix_id, Seen.of(work), ""))
+    wait(24h)
+    moving = Server.incidents.correct(id, Edit.of(report, outage("Down", 50, [disk])))
+    reply = lead.post_call(moving)
+    expect lead.send(Server.board.current()).came_back.map(it => it.id) == []
+    expect reply.status() == 400 and reply.contains("FIX-1 was promised in this incident's review")
   })
 }
