@@ -128,6 +128,18 @@ pub State is saved_state.Stored {
     )
     proved require dated_now
 
+    follows_its_incident = tx.keeps_rule(
+      "an incident began no later than the promises that were made in its review",
+      fixes.all_new_values(before.fixes, fix => fix.promise, promise => after.is_in_order(promise))
+        and incidents.all_changes(before.incidents, (id, was, now) => {
+          (some(earlier), some(later)) = (was?.report.began, now?.report.began) else return true
+          later <= earlier or fixes.all()
+            .to_list()
+            .all(((_, fix)) => { fix.promise.incident_id != id or later <= fix.promise.at })
+        }),
+    )
+    proved require follows_its_incident
+
     done_is_final = tx.keeps_rule(
       "a finished fix never changes again",
       fixes.all_old_rows(before.fixes, was => was.status is not :done(_)),
@@ -228,6 +240,12 @@ fn State.allows_causes(self, was: Incident?, now: Incident?) -> Bool {
   incident.report.cause_ids.all(id => {
     @offers(id) or (was is some(earlier) and earlier.report.cause_ids.has(id))
   })
+}
+
+// Whether the incident that this promise came from, if any, is in the log and had begun by then.
+fn State.is_in_order(self, promise: model.Promise) -> Bool {
+  id = promise.incident_id else return true
+  @incidents.get(id) is some(incident) and incident.report.began <= promise.at
 }
 
 // Whether this entry is a new one, with the time and the author of the change that adds it.

@@ -8,10 +8,13 @@ const disk = 1
 const retired = 2
 const unused = 3
 const withdrawn_incident = 3
+const reviewed_incident = 4
+const future_incident = 5  // from before the server's clock was set back
 const open_fix = 1
 const done_fix = 2
 const dropped_fix = 3
 const leads_dropped_fix = 4
+const fix_from_review = 5
 const new_fix = 9
 
 fn cause_called(name: Str, is_retired: Bool = false) -> Cause {
@@ -34,6 +37,10 @@ fn fix_for(
   Fix { promise: Promise { at, cause_id }, work: Work { title: "Add an alert", owner_id }, status }
 }
 
+fn promised_in(incident_id: IncidentId, at: Moment) -> Fix {
+  Fix { ..fix_for("ann"), promise: Promise { at, cause_id: disk, incident_id } }
+}
+
 fn entry_by<Event>(author_id: Str, take event: Event, at: Moment = now) -> Entry<Event> {
   Entry { at, author_id, event }
 }
@@ -46,11 +53,14 @@ fn sample_state() -> State {
   sample.causes.insert(unused, cause_called("Power cut"))
   sample.incidents.insert(1, outage_by("ann"))
   sample.incidents.insert(withdrawn_incident, Incident { ..outage_by("ann"), is_withdrawn: true })
+  sample.incidents.insert(reviewed_incident, outage_by("ann"))
+  sample.incidents.insert(future_incident, outage_by("ann", began: now + 1ms))
   sample.incident_history.insert((1, "a"), entry_by("ann", IncidentEvent.recorded))
   sample.fixes.insert(open_fix, fix_for("ann"))
   sample.fixes.insert(done_fix, fix_for("ann", status: :done(now - 1h)))
   sample.fixes.insert(dropped_fix, fix_for("ann", status: :dropped))
   sample.fixes.insert(leads_dropped_fix, fix_for("lee", status: :dropped))
+  sample.fixes.insert(fix_from_review, promised_in(reviewed_incident, now - 30m))
   sample.fix_history.insert((open_fix, "a"), entry_by("ann", FixEvent.promised))
   sample
 }
@@ -205,6 +215,18 @@ test "a promise is dated when it's made, and its cause is on the list" {
   // An open one would break the rule about retired causes first.
   off_the_list = fix_for("ann", status: :dropped, at: now, cause_id: each(retired, 9))
   expect saving_fix("lee", new_fix, off_the_list) == rule
+}
+
+test "an incident began no later than the promises that were made in its review" {
+  rule = "an incident began no later than the promises that were made in its review"
+  for (began, is_allowed) in [(now - 2h, true), (now - 30m, true), (now - 30m + 1ms, false)] {
+    (moved, event) = (outage_by("ann", began: began), moved_start(now - 1h, began))
+    broken = saving_incident("ann", reviewed_incident, moved, event: event)
+    expect if is_allowed { broken is none } else { broken == rule }
+  }
+
+  expect saving_fix("bo", new_fix, promised_in(1, now)) is none
+  expect saving_fix("bo", new_fix, promised_in(each(future_incident, 9), now)) == rule
 }
 
 test "a finished fix never changes again" {
