@@ -30,6 +30,7 @@ The brief is silent on these. Each is followed by what the app does today.
 
 ### Incidents
 - An incident has at least one cause, and doesn't begin in the future.
+- An incident began no later than the promises that were made in its review, so it never counts as its own repeat.
 - Nobody records an incident in someone else's name.
 - Only whoever recorded an incident, or a review lead, corrects, withdraws or restores it.
 - An incident is never deleted, and one that's withdrawn is restored just as it was.

@@ -18,6 +18,7 @@ No mutation can break these rules. They're in src/rules.stet, and are also check
 - Only its owner or a review lead changes a fix. Only a review lead drops one or brings it back, and it comes back as it was.
 - Only a review lead changes the causes. None is deleted, only one that's on the list can be newly picked, and none is retired while the store counts an open fix for it. The index that counts them is only tested.
 - An incident began in 2000 or later, and not in the future, and stays in the log under whoever recorded it. Only they or a review lead change it, and one that's withdrawn is restored as it was.
+- An incident began no later than any promise that was made in its review, however it's corrected.
 - Every change to an incident or a fix adds one entry to its history, with the true author, time and deed, and for an edit, the true before and after. No other entry is added, and none is ever altered.
 - Nobody gets a name that someone else has, and only a review lead sets another person's.
 

@@ -157,3 +157,17 @@ test "an incident isn't corrected into a repeat of itself" {
     expect reply.status() == 400 and reply.contains("FIX-1 was promised in this incident's review")
   })
 }
+
+test "a promise isn't dated before its own incident, even if the clock is set back" {
+  play(() => {
+    lead = signed_in("admin")
+    disk = add_cause(lead, "Full disk")
+    id = record_as(lead, outage("Down", 50, [disk]))
+    promising = Server.fixes.promise(id, disk, work_for(lead, "Alert"))
+    scenarios.move_clock(-1h)
+    expect lead.send(promising) fails e
+      and e.message == "By the server's clock, this incident hasn't begun yet."
+    wait(1h)
+    expect lead.send(promising) == 1
+  })
+}

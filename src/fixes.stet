@@ -15,7 +15,7 @@ export mutation promise(
   work: Work,
 ) -> FixId {
   db.check_may_pick(user, cause_id, "cause_id")
-  if incident_id is some(id) { check_review(db, user, id, cause_id) }
+  if incident_id is some(id) { check_review(db, user, id, cause_id, tx.now) }
   check_owner(tx, work.owner_id)
   db.add_fix(edit tx, Fix { promise: Promise { at: tx.now, cause_id, incident_id }, work })
 }
@@ -74,11 +74,16 @@ export mutation revive(user: User, edit db: State, edit tx: Tx, id: FixId, seen:
   db.save_fix(edit tx, id, Fix { ..saved, status: :open }, :revived)
 }
 
-fn check_review(db: State, user: User, incident_id: IncidentId, cause_id: CauseId) {
+fn check_review(db: State, user: User, incident_id: IncidentId, cause_id: CauseId, now: Moment) {
   incident = db.incident(user, incident_id)
   if incident.is_withdrawn { fail calls.invalid("This incident has been withdrawn.") }
   if not incident.report.cause_ids.has(cause_id) {
     fail calls.invalid("That isn't one of this incident's causes.", field: "cause_id")
+  }
+
+  // This only happens if the clock has been set back since the incident was recorded.
+  if incident.report.began > now {
+    fail calls.invalid("By the server's clock, this incident hasn't begun yet.")
   }
 }
 

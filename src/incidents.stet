@@ -26,6 +26,7 @@ export mutation correct(
   if report == saved.report { return report }
 
   check_start(report.began, tx.now)
+  if report.began > saved.report.began { check_precedes_review(db, user, id, report.began) }
   check_causes(db, user, report.cause_ids, kept: saved.report.cause_ids)
   correction = Correction { was: saved.report, now: report }
   db.save_incident(edit tx, id, Incident { ..saved, report }, :corrected(correction))
@@ -69,6 +70,18 @@ fn check_start(began: Moment, now: Moment) {
 
   if began < model.start_of_2000 {
     fail calls.invalid("Check the year. It's before 2000.", field: "began")
+  }
+}
+
+// Otherwise the outage that led to a promise would count as its own repeat.
+fn check_precedes_review(db: State, user: User, id: IncidentId, began: Moment) {
+  for (fix_id, fix) in db.all_fixes(user) {
+    if fix.promise.incident_id == id and fix.promise.at < began {
+      fail calls.invalid(
+        "FIX-{fix_id} was promised in this incident's review, so the outage began before that.",
+        field: "began",
+      )
+    }
   }
 }
 
