@@ -29,6 +29,7 @@ view PromiseDialog(causes: [CauseTag], incident_id: Int?, on.close) {
   <dialog.Dialog aria-label="New promise" on.close={on.close()}>
     <form
       on.submit={
+        // allow(unchecked-edit): This form only adds a fix, so it replaces nothing.
         id = await Server.fixes.promise(incident_id, form)
         toasts.show("FIX-{id} is promised. Its clock starts now.", kind: :success)
         on.close()
