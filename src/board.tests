@@ -171,3 +171,17 @@ test "a promise isn't dated before its own incident, even if the clock is set ba
     expect lead.send(promising) == 1
   })
 }
+
+test "an outage from before the promise isn't a comeback, even if the clock is set back" {
+  play(() => {
+    lead = signed_in("admin")
+    disk = add_cause(lead, "Full disk")
+    _ = record_as(lead, outage("Down", 50, [disk], ago: 10m))
+    (id, work) = promise_as(lead, "Alert", disk)
+    scenarios.move_clock(-1h)
+    lead.send(Server.fixes.finish(id, Seen.of(work), ""))
+    shown = lead.send(Server.board.current())
+    expect shown.came_back.map(it => it.id) == []
+    expect shown.finished_count == 1 and shown.unanswered.is_empty()
+  })
+}
