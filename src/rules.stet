@@ -155,6 +155,16 @@ pub State is saved_state.Stored {
     )
     proved require owners_finish
 
+    finished_after_promise = tx.keeps_rule(
+      "a fix isn't finished before it was promised",
+      fixes.all_changes(before.fixes, (_, _, now) => {
+        fix = now else return true
+        :done(at) = fix.status else return true
+        fix.promise.at <= at
+      }),
+    )
+    proved require finished_after_promise
+
     finished_as_is = tx.keeps_rule(
       "only an open fix is finished, and that changes nothing else about it",
       fixes.all_changes(before.fixes, (_, was, now) => {

@@ -199,3 +199,10 @@ pub proof fn waiting_never_helps(
     toll(log, cause_id, older).minutes >= toll(log, cause_id, newer).minutes
   }
 }
+
+// A comeback is never more than has struck since the promise. rules.stet keeps the dates in order.
+pub proof fn comeback_follows_promise(fix: Fix, log: [(IncidentId, Incident)]) {
+  claim if fix.status is :done(at) and fix.promise.at <= at and comeback(fix, log) is some(found) {
+    found.minutes <= toll(log, fix.promise.cause_id, fix.promise.at).minutes
+  }
+}

@@ -15,6 +15,7 @@ const done_fix = 2
 const dropped_fix = 3
 const leads_dropped_fix = 4
 const fix_from_review = 5
+const future_fix = 6  // from then too
 const new_fix = 9
 
 fn cause_called(name: Str, is_retired: Bool = false) -> Cause {
@@ -61,6 +62,7 @@ fn sample_state() -> State {
   sample.fixes.insert(dropped_fix, fix_for("ann", status: :dropped))
   sample.fixes.insert(leads_dropped_fix, fix_for("lee", status: :dropped))
   sample.fixes.insert(fix_from_review, promised_in(reviewed_incident, now - 30m))
+  sample.fixes.insert(future_fix, fix_for("ann", at: now + 1ms))
   sample.fix_history.insert((open_fix, "a"), entry_by("ann", FixEvent.promised))
   sample
 }
@@ -245,6 +247,11 @@ test "only its owner marks a fix done, and they can't choose the date" {
   expect saving_fix("lee", open_fix, fix_for("lee", status: :done(now))) == rule
   expect saving_fix("ann", open_fix, fix_for("ann", status: :done(now + 1h))) == rule
   expect saving_fix("bo", new_fix, fix_for("ann", status: :done(now), at: now)) == rule
+}
+
+test "a fix isn't finished before it was promised" {
+  expect saving_fix("ann", future_fix, fix_for("ann", status: :done(now), at: now + 1ms))
+    == "a fix isn't finished before it was promised"
 }
 
 test "only an open fix is finished, and that changes nothing else about it" {
