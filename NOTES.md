@@ -40,6 +40,7 @@ The brief is silent on these. Each is followed by what the app does today.
 - A fix stays with its cause, and is never deleted.
 - Only a fix's owner can mark it done. A review lead or an admin can't do it for them.
 - Only an open fix is finished, and that changes neither its owner nor its wording.
+- A fix isn't finished before it was promised. If the server's clock is behind the promise, the finish gets the promise's date.
 - A finished fix never changes again.
 - Only its owner or a review lead rewords a fix or hands it over.
 - Only a review lead drops a fix or brings it back, and it comes back just as it was.

@@ -14,7 +14,7 @@ NOTES.md has the rules, and the questions that the brief left open.
 ### What's saved
 No mutation can break these rules. They're in src/rules.stet, and are also checked on every change. They say nothing of rows that an earlier release saved.
 - A promise is dated when it's made. Its date and its cause never change, and it's never deleted.
-- Only a fix's owner marks it done, and only while it's open. They can't choose the date, or change its owner or wording as they do it. A finished fix never changes again.
+- Only a fix's owner marks it done, and only while it's open. They can't choose the date, which is never before the promise, or change its owner or wording as they do it. A finished fix never changes again.
 - Only its owner or a review lead changes a fix. Only a review lead drops one or brings it back, and it comes back as it was.
 - Only a review lead changes the causes. None is deleted, only one that's on the list can be newly picked, and none is retired while the store counts an open fix for it. The index that counts them is only tested.
 - An incident began in 2000 or later, and not in the future, and stays in the log under whoever recorded it. Only they or a review lead change it, and one that's withdrawn is restored as it was.

@@ -31,7 +31,8 @@ export mutation finish(
 ) {
   saved = db.fix_to(:finish, user, id)
   seen.check_unchanged(saved.work)
-  db.save_fix(edit tx, id, Fix { ..saved, status: :done(tx.now) }, :finished(note))
+  done_at = max(tx.now, saved.promise.at)  // The clock may have been set back since the promise.
+  db.save_fix(edit tx, id, Fix { ..saved, status: :done(done_at) }, :finished(note))
 }
 
 // Rewords a fix, hands it over, or both.

@@ -146,15 +146,6 @@ pub State is saved_state.Stored {
     )
     proved require done_is_final
 
-    owners_finish = tx.keeps_rule(
-      "only its owner marks a fix done, and they can't choose the date",
-      fixes.all_changes(before.fixes, (_, was, now) => {
-        some(:done(at)) = now?.status else return true
-        was?.work.owner_id == tx.user_id and at == tx.now
-      }),
-    )
-    proved require owners_finish
-
     finished_after_promise = tx.keeps_rule(
       "a fix isn't finished before it was promised",
       fixes.all_changes(before.fixes, (_, _, now) => {
@@ -164,6 +155,15 @@ pub State is saved_state.Stored {
       }),
     )
     proved require finished_after_promise
+
+    owners_finish = tx.keeps_rule(
+      "only its owner marks a fix done, and they can't choose the date",
+      fixes.all_changes(before.fixes, (_, was, now) => {
+        some(:done(at)) = now?.status else return true
+        was is some(fix) and fix.work.owner_id == tx.user_id and at == max(tx.now, fix.promise.at)
+      }),
+    )
+    proved require owners_finish
 
     finished_as_is = tx.keeps_rule(
       "only an open fix is finished, and that changes nothing else about it",

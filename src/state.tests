@@ -250,8 +250,15 @@ test "only its owner marks a fix done, and they can't choose the date" {
 }
 
 test "a fix isn't finished before it was promised" {
-  expect saving_fix("ann", future_fix, fix_for("ann", status: :done(now), at: now + 1ms))
-    == "a fix isn't finished before it was promised"
+  expect finishing_future_fix(now) == "a fix isn't finished before it was promised"
+  expect finishing_future_fix(now + 1ms) is none
+  expect finishing_future_fix(now + 2ms)
+    == "only its owner marks a fix done, and they can't choose the date"
+}
+
+fn finishing_future_fix(done_at: Moment) -> Text? {
+  done = fix_for("ann", status: :done(done_at), at: now + 1ms)
+  saving_fix("ann", future_fix, done, event: :finished(""))
 }
 
 test "only an open fix is finished, and that changes nothing else about it" {
