@@ -1,3 +1,4 @@
+import calls { Edit }
 import test_tabs { css, open_tab }
 import server/scenarios { TestClient, anonymous, checkpoint }
 import ./account { mailed_code, signed_in }
@@ -109,5 +110,14 @@ test "each admin that the settings add gets a name of their own" with scenarios 
     }
 
     expect names_listed(signed_in("third")) == ["Admin", "Admin 2", "Admin 3"]
+  })
+}
+
+test "nobody takes a teammate's name by doubling a space" with scenarios {
+  play(() => {
+    (admin, (bo, _)) = (signed_in("admin"), invited("Bo"))
+    admin.send(Server.people.invite("Ann Lee", "ann@example.com", :engineer))
+    expect bo.send(Server.account.rename(Edit.of("Bo", "Ann  Lee"))) fails e
+      and e.message == "Someone else goes by that name."
   })
 }
