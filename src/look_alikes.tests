@@ -1,0 +1,72 @@
+// The rules on names use the same key as the code, so only these tests say what that key should be.
+import calls { Edit }
+import server/scenarios
+import ./account { signed_in }
+import ./causes { add_cause }
+import ./main { play }
+import ./model { CauseWording }
+import ./people
+
+with scenarios
+
+table Gap  | text: Str {
+  space    | " "
+  tab      | "\t"
+  line     | "\n"
+  no_break | "\u{a0}"
+  thin     | "\u{2009}"
+}
+
+table Unseen    | text: Str {
+  zero_width    | "\u{200b}"
+  soft_hyphen   | "\u{ad}"
+  left_to_right | "\u{200e}"
+  variation     | "\u{fe0f}"
+  byte_order    | "\u{feff}"
+  null          | "\u{0}"
+}
+
+type Place = Int where 0 <= it <= 6
+type Disguise = gap(Gap) | unseen(Unseen, Place)
+type Disguises = List<Disguise> where it.size <= 20
+
+// Returns a text that reads "Zoë Lee".
+fn disguised(gap: Gap, disguises: [Disguise]) -> Text {
+  var parts: List<Text> = ["", "Zo", "e", "\u{308}", Text(gap.text), "L", "ee"]
+  for disguise in disguises {
+    match disguise {
+      :gap(more) => parts[4].add(more.text)
+      :unseen(mark, place) => parts[place].add(mark.text)
+    }
+  }
+
+  parts.join("")
+}
+
+// With "Zoë Lee" taken, this tries `name` in each way that a person or a cause can get one.
+fn expect_each_way(name: Text, status: Int) {
+  play(() => {
+    lead = signed_in("admin")
+    lead.send(Server.people.invite("Zoë Lee", "zoe@example.com", :engineer))
+    (_, dns) = (add_cause(lead, "Zoë Lee"), add_cause(lead, "DNS"))
+    (was, now) = (CauseWording { name: "DNS" }, CauseWording { name })
+    (for_person, for_cause) = if each(true, false) {
+      inviting = Server.people.invite(name, "other@example.com", :engineer)
+      (lead.post_call(inviting), lead.post_call(Server.causes.add(now)))
+    } else {
+      renaming = Server.account.rename(Edit.of("Admin", name))
+      (lead.post_call(renaming), lead.post_call(Server.causes.reword(dns, Edit.of(was, now))))
+    }
+
+    expect (for_person.status(), for_cause.status()) == (status, status)
+  })
+}
+
+test "a name that reads like a taken one is refused" (gap: Gap, disguises: Disguises) {
+  set_time_limit(5m)
+  expect_each_way(disguised(gap, disguises), 400)
+}
+
+test "a name that reads differently is free" {
+  expect_each_way(each("Zoe Lee", "ZoëLee", "Zoë-Lee", "Zoë Lee 2", "李 佐伊"), 200)
+}
