@@ -24,7 +24,7 @@ The brief is silent on these. Each is followed by what the app does today.
 
 ### Causes
 - Only a review lead changes the list of causes.
-- A cause can be retired, but never deleted, and no two have the same name.
+- A cause can be retired, but never deleted, and none gets a name that another has.
 - Nobody picks a cause that's retired or isn't on the list.
 - An open fix's cause is never retired, since that would freeze its score.
 
@@ -66,8 +66,8 @@ The brief is silent on these. Each is followed by what the app does today.
 - Withdrawing an incident or dropping a fix takes a reason.
 - An incident lasts from a minute to a year, and began in 2000 or later. One that's still going on can be recorded with an estimate, and corrected.
 - An incident keeps a cause that has since been retired, even through a correction.
-- Names of causes or of people that differ only in case, or in the spaces around them, are the same name.
+- Names of causes or of people that differ only in case, in spacing or in invisible characters are the same name.
 - Times are entered and shown in the reader's own time zone. What's in the future goes by the server's clock.
 - People can change their own name. A name stays taken while its holder is invited or disabled, and withdrawing an invitation frees it.
 - An admin who is added by the settings is called "Admin", or "Admin 2" and so on if that's taken.
-- Two people who got the same name before that was refused keep it until one of them changes theirs.
+- Two people or causes that got the same name before that was refused keep it until one is renamed.

@@ -20,7 +20,7 @@ No mutation can break these rules. They're in src/rules.stet, and are also check
 - An incident began in 2000 or later, and not in the future, and stays in the log under whoever recorded it. Only they or a review lead change it, and one that's withdrawn is restored as it was.
 - An incident began no later than any promise that was made in its review, however it's corrected.
 - Every change to an incident or a fix adds one entry to its history, with the true author, time and deed, and for an edit, the true before and after. No other entry is added, and none is ever altered.
-- Nobody gets a name that someone else has, and only a review lead sets another person's.
+- No person or cause gets a name that another has, and only a review lead sets another person's. Which spellings count as the same name is only tested.
 
 ### What the screens are sent
 These are proved of the queries' own replies, for any saved log, whenever they reply. That they do reply is only tested, and so is all that the page does with a reply.
@@ -38,7 +38,6 @@ These are proved of the queries' own replies, for any saved log, whenever they r
 
 ## What's checked on every change, but not proved
 - That a new entry goes at the end of its history.
-- That no two causes have the same name.
 
 ## What's only tested
 - That a fair request is accepted and saves what was asked. src/plain_log.tests compares the server with a plain model on generated steps.

@@ -8,8 +8,8 @@ pub fn is_lead(user: User) -> Bool { user.role >= Role.lead.rank() }
 
 pub fn State.all_causes(self, _reader: User) -> List<(CauseId, Cause)> { @causes.all().to_list() }
 
-pub fn State.cause_named(self, _reader: User, name: Str) -> CauseId? {
-  @causes.find(it => it.name, unicode.name_key(name))?.0
+pub fn State.count_causes_named(self, _reader: User, name: Str) -> Int {
+  @causes.count_by(it => it.name, name_key(name))
 }
 
 pub fn State.cause(self, _reader: User, id: CauseId) -> Cause {

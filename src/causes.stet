@@ -13,7 +13,7 @@ export query list(user: User, db: State) -> List<CauseTag> {
 }
 
 export mutation add(lead: Staff, edit db: State, wording: CauseWording) -> CauseId {
-  check_name(db, User.of_staff(lead), wording.name, own_id: none)
+  check_name(db, User.of_staff(lead), wording.name, own_name: none)
   db.add_cause(Cause { wording })
 }
 
@@ -26,7 +26,10 @@ export mutation reword(
   user = User.of_staff(lead)
   saved = db.cause(user, id)
   wording = change.over(saved.wording)
-  check_name(db, user, wording.name, own_id: id)
+  if wording.name != saved.wording.name {
+    check_name(db, user, wording.name, own_name: saved.wording.name)
+  }
+
   db.save_cause(id, Cause { ..saved, wording })
   wording
 }
@@ -41,8 +44,9 @@ export mutation set_retired(lead: Staff, edit db: State, id: CauseId, is_retired
   db.save_cause(id, Cause { ..saved, is_retired })
 }
 
-fn check_name(db: State, user: User, name: Str, own_id: CauseId?) {
-  if db.cause_named(user, name) is some(holder) and own_id != holder {
+fn check_name(db: State, user: User, name: Str, own_name: Str?) {
+  is_own = own_name is some(own) and state.name_key(own) == state.name_key(name)
+  if db.count_causes_named(user, name) > (if is_own { 1 } else { 0 }) {
     fail calls.invalid("There's already a cause with that name.", field: "name")
   }
 }

@@ -22,7 +22,7 @@ pub State is saved_state.Stored {
       "nobody gets a name that someone else has",
       names.all_new_values(
         before.names,
-        name => unicode.name_key(name),
+        name => name_key(name),
         key => names.count_by(it => it.name, key) == 1,
       ),
     )
@@ -41,6 +41,16 @@ pub State is saved_state.Stored {
       causes.all_changes(before.causes, (_, _, cause) => cause is not none),
     )
     proved require causes_stay
+
+    cause_names_differ = tx.keeps_rule(
+      "no cause gets a name that another has",
+      causes.all_new_values(
+        before.causes,
+        cause => cause.wording.name,
+        name => causes.count_by(it => it.name, name_key(name)) == 1,
+      ),
+    )
+    proved require cause_names_differ
 
     none_frozen = tx.keeps_rule(
       "an open fix's cause is never retired",

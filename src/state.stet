@@ -16,20 +16,18 @@ import ./roles { Role }
 pub type UserName = Text
   where not it.is_blank() and it.char_count() <= 100, "Enter a name of up to 100 characters."
 
-// This isn't unique, since a log that already has two people with one name couldn't be opened then.
-// A rule keeps any more from being added.
+// The indexes of names aren't unique, since a log that already has two people or two causes with
+// one name couldn't be opened then. Rules keep any more from being added.
 pub data NameIndexes { name: store.Index<Text> }
 
 pub NameIndexes is store.Indexes<Text, UserName> {
-  fn add_keys(edit self, _id: Text, name: UserName) { @name.add(unicode.name_key(name)) }
+  fn add_keys(edit self, _id: Text, name: UserName) { @name.add(name_key(name)) }
 }
 
 pub data CauseIndexes { name: store.Index<Text> }
 
 pub CauseIndexes is store.Indexes<CauseId, Cause> {
-  fn add_keys(edit self, _id: CauseId, cause: Cause) {
-    @name.add_unique(unicode.name_key(cause.wording.name))
-  }
+  fn add_keys(edit self, _id: CauseId, cause: Cause) { @name.add(name_key(cause.wording.name)) }
 }
 
 pub data FixIndexes { open_cause: store.Index<CauseId> }
@@ -79,13 +77,23 @@ pub spec fn State.saved_fix(self, id: FixId) -> Fix? { @fixes.row(id) }
 
 // ## Names
 
+// Names have the same key if they differ only in case, in spacing or in what can't be seen.
+pub fn name_key(name: Str) -> Text {
+  visible = unicode.split_where(name, is_invisible).join("")
+  unicode.name_key(unicode.words(visible).join(" "))
+}
+
+fn is_invisible(char: Char) -> Bool {
+  unicode.is_default_ignorable(char) or (unicode.category(char) is :control and not char.is_space())
+}
+
 pub fn State.is_name_taken(self, name: Str) -> Bool {
-  @names.count_by(it => it.name, unicode.name_key(name)) > 0
+  @names.count_by(it => it.name, name_key(name)) > 0
 }
 
 // The log knows people by their names, so nobody may take a teammate's.
 pub fn State.save_name(edit self, member_id: Text, name: UserName) {
-  is_own = @names.get(member_id) is some(own) and unicode.name_key(own) == unicode.name_key(name)
+  is_own = @names.get(member_id) is some(own) and name_key(own) == name_key(name)
   if not is_own and @is_name_taken(name) { fail calls.invalid("Someone else goes by that name.") }
 
   @names.put(member_id, name)

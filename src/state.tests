@@ -7,6 +7,7 @@ const now = Moment.from_seconds(1_800_000_000)
 const disk = 1
 const retired = 2
 const unused = 3
+const twin = 4  // of the retired cause, from before that was refused
 const withdrawn_incident = 3
 const reviewed_incident = 4
 const future_incident = 5  // from before the server's clock was set back
@@ -52,6 +53,7 @@ fn sample_state() -> State {
   sample.causes.insert(disk, cause_called("Full disk"))
   sample.causes.insert(retired, cause_called("Tape drive", is_retired: true))
   sample.causes.insert(unused, cause_called("Power cut"))
+  sample.causes.insert(twin, cause_called("Tape  drive"))
   sample.incidents.insert(1, outage_by("ann"))
   sample.incidents.insert(withdrawn_incident, Incident { ..outage_by("ann"), is_withdrawn: true })
   sample.incidents.insert(reviewed_incident, outage_by("ann"))
@@ -103,6 +105,16 @@ test "only a review lead changes the list of causes" {
   expect broken_by("lee", db => db.causes.put(id, cause_called("DNS"))) is none
   expect broken_by("ann", db => db.causes.put(id, cause_called("DNS")))
     == "only a review lead changes the list of causes"
+}
+
+test "no cause gets a name that another has, but one that already has it can keep it" {
+  for id in [unused, twin, 9] {
+    expect broken_by("lee", db => db.causes.put(id, cause_called("tape drive")))
+      == "no cause gets a name that another has"
+  }
+
+  kept = cause_called("Tape  drive", is_retired: true)
+  expect broken_by("lee", db => db.causes.put(twin, kept)) is none
 }
 
 test "a cause is never deleted" {
