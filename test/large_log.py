@@ -11,6 +11,7 @@ import uuid
 from datetime import datetime, timezone
 
 CAUSES, INCIDENTS, INCIDENTS_PER_FIX = 30, 3000, 3
+WIDE_CAUSES, WIDE_INCIDENTS = 300, 1000
 
 
 class Client:
@@ -30,6 +31,13 @@ class Client:
         assert reply.status == 200, (export, reply.status, body)
         self.cookie = reply.getheader("set-cookie", self.cookie).split(";")[0]
         return json.loads(body)
+
+    def call_promptly(self, export, **arguments):
+        started = time.monotonic()
+        reply = self.call(export, **arguments)
+        seconds = time.monotonic() - started
+        assert seconds < 10, f"{export} took {seconds:.1f} s"
+        return reply
 
 
 def sign_in():
@@ -94,11 +102,25 @@ def check(client):
     assert len(client.call("fix_queries/all")) == len(still_open) + len(done)
 
 
+def check_wide_incidents(client):
+    """Any engineer can pick every cause, and that mustn't take a screen away from the team."""
+    causes = [client.call("causes/add", wording={"name": f"Wide {n}"}) for n in range(WIDE_CAUSES)]
+    report = {"title": "All down", "began": distinct_moment(), "minutes": 7, "cause_ids": causes}
+    for _ in range(WIDE_INCIDENTS):
+        client.call("incidents/record", report=report)
+
+    listed = client.call_promptly("cause_queries/all")
+    totals = {it["cause"]["id"]: it["minutes"] for it in listed}
+    assert all(totals[cause] == 7 * WIDE_INCIDENTS for cause in causes)
+
+
 settings = {"ADMIN_EMAIL": "admin@example.com", "ADMIN_PASSWORD": "a-password"}
 with open("server.log", "w") as log:
     server = subprocess.Popen([os.environ["PROGRAM"]], env={**os.environ, **settings}, stderr=log)
 try:
-    check(sign_in())
+    admin = sign_in()
+    check(admin)
+    check_wide_incidents(admin)
 finally:
     server.terminate()
     server.wait()
