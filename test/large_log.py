@@ -1,6 +1,6 @@
 #!/usr/bin/env python3
 """Fills the built server with years' worth of a busy team's log, and checks the board against sums
-that are worked out here."""
+that are worked out here. Then checks that every screen still gets a prompt reply."""
 import http.client
 import json
 import os
@@ -105,10 +105,17 @@ def check(client):
 def check_wide_incidents(client):
     """Any engineer can pick every cause, and that mustn't take a screen away from the team."""
     causes = [client.call("causes/add", wording={"name": f"Wide {n}"}) for n in range(WIDE_CAUSES)]
+    work = {"title": "Mend it all", "owner_id": client.call("account/me")["id"]}
+    fix = client.call("fixes/promise", incident_id=None, cause_id=causes[0], work=work)
     report = {"title": "All down", "began": distinct_moment(), "minutes": 7, "cause_ids": causes}
     for _ in range(WIDE_INCIDENTS):
-        client.call("incidents/record", report=report)
+        incident = client.call("incidents/record", report=report)
 
+    for export in ["board/current", "causes/list", "fix_queries/all", "incident_queries/all"]:
+        client.call_promptly(export)
+    client.call_promptly("cause_queries/details", id=causes[0])
+    client.call_promptly("fix_queries/details", id=fix)
+    client.call_promptly("incident_queries/review", id=incident)
     listed = client.call_promptly("cause_queries/all")
     totals = {it["cause"]["id"]: it["minutes"] for it in listed}
     assert all(totals[cause] == 7 * WIDE_INCIDENTS for cause in causes)
