@@ -46,7 +46,7 @@ These are proved of the queries' own replies, for any saved log, whenever they r
 - The rest of each reply: people's and causes' names, the count of finished fixes, the rank on a fix's own page, a cause's totals, the other lists of incidents, and the wording of a history.
 - The screens, with their totals and timelines. The tests compare them with a month that's worked out by hand in src/march.tests.
 - People acting at once, screens that are out of date, lost replies, crashes and restarts.
-- The built server's board for 3,000 incidents and 1,000 fixes. Scores are worked out afresh for each request and lists are sent whole, so a log many times that size would need paging on the server.
+- The built server's board for 3,000 incidents and 1,000 fixes, and that each screen of the log still gets its reply once 1,000 more have 300 causes each. Scores are worked out afresh for each request and lists are sent whole, so a log many times that size would need paging on the server.
 
 `stet test --thorough --scripts` runs all of that. It needs Node 22.15 or later, Chromium and Python 3.
 

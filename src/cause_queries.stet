@@ -42,12 +42,21 @@ export query details(user: User, db: State, id: CauseId) -> CauseDetails {
 }
 
 fn totals_of(db: State, user: User, rows: Listing, id: CauseId) -> CauseTotals {
-  incidents = rows.incidents_where(incident => scoring.has_cause(incident, id))
+  var incident_count = 0, minutes = 0
+  var last_began: Moment? = none
+  for (_, incident) in rows.log {
+    if not scoring.has_cause(incident, id) { continue }
+    report = incident.report
+    incident_count += 1
+    minutes += report.minutes
+    last_began = max(last_began else report.began, report.began)
+  }
+
   CauseTotals {
     cause: rows.cause_tag(id),
-    incident_count: incidents.size,
-    minutes: incidents.sum(it => it.minutes),
-    last_began: incidents.first()?.began,
+    incident_count,
+    minutes,
+    last_began,
     open_fixes: db.count_open_fixes(user, id),
   }
 }
