@@ -1,5 +1,8 @@
 import test_tabs { css }
 import server/scenarios
+import ./account { signed_in }
+import ./causes { add_cause }
+import ./incidents { outage, record_as }
 import ./main { play }
 import ./march { live_through_march }
 
@@ -28,4 +31,24 @@ test "a cause shows its own incidents and fixes" {
     expect tab.texts(css(".reference")) == ["INC-8", "INC-4"] and tab.count(css(".bar")) == 2
     expect tab.texts(css("main > header button")) == ["Promise a fix"]
   })
+}
+
+// Checks what a cause shows under "Quiet for" after these outages. Each is given as how many
+// hours ago it began, and how many it lasted.
+fn expect_quiet(outages: [(Int, Int)], figure: Str, note: Str? = none) {
+  play(() => {
+    lead = signed_in("admin")
+    disk = add_cause(lead, "Full disk")
+    for (hours_ago, hours) in outages {
+      _ = record_as(lead, outage("Down", 60 * hours, [disk], ago: 1h * hours_ago))
+    }
+
+    shown = lead.open_tab("/causes/{disk}").texts(css(".stats dd"))
+    expect shown[4] == figure
+    if note is some(words) { expect shown[5] == words }
+  })
+}
+
+test "a cause isn't quiet during its own outage" {
+  expect_quiet([(240, 216)], "1 day", note: "since Feb 28, 2027")
 }
