@@ -35,7 +35,7 @@ test "a cause shows its own incidents and fixes" {
 
 // Checks what a cause shows under "Quiet for" after these outages. Each is given as how many
 // hours ago it began, and how many it lasted.
-fn expect_quiet(outages: [(Int, Int)], figure: Str, note: Str? = none) {
+fn expect_quiet(outages: Outages, figure: Str, note: Str? = none) {
   play(() => {
     lead = signed_in("admin")
     disk = add_cause(lead, "Full disk")
@@ -51,4 +51,15 @@ fn expect_quiet(outages: [(Int, Int)], figure: Str, note: Str? = none) {
 
 test "a cause isn't quiet during its own outage" {
   expect_quiet([(240, 216)], "1 day", note: "since Feb 28, 2027")
+}
+
+type Hours = Int where 1 <= it <= 500
+type Outages = List<(Hours, Hours)> where 1 <= it.size <= 4
+
+test "a cause is quiet for just the latest whole days with no outage" (outages: Outages) {
+  set_time_limit(5m)
+  var days = 0
+  while outages.all(((hours_ago, hours)) => hours_ago - hours >= 24 * (days + 1)) { days += 1 }
+
+  expect_quiet(outages, days.with_noun("day", "days"))
 }
