@@ -65,6 +65,7 @@ The brief is silent on these. Each is followed by what the app does today.
 - A fix can only be given to someone who has accepted their invitation and isn't disabled. If its owner is disabled later, it stays ranked, and says that they've left.
 - Withdrawing an incident or dropping a fix takes a reason.
 - An incident lasts from a minute to a year, and began in 2000 or later. One that's still going on can be recorded with an estimate, and corrected.
+- A cause is quiet from when the last of its outages ended.
 - An incident keeps a cause that has since been retired, even through a correction.
 - Names of causes or of people that differ only in case, in spacing or in invisible characters are the same name.
 - Times are entered and shown in the reader's own time zone. What's in the future goes by the server's clock.

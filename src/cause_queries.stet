@@ -11,6 +11,7 @@ pub data CauseTotals {
   incident_count: Int,
   minutes: Int,
   last_began: Moment?,
+  last_ended: Moment?,  // in the future, if an outage is still going on
   open_fixes: Int,
 }
 
@@ -43,13 +44,15 @@ export query details(user: User, db: State, id: CauseId) -> CauseDetails {
 
 fn totals_of(db: State, user: User, rows: Listing, id: CauseId) -> CauseTotals {
   var incident_count = 0, minutes = 0
-  var last_began: Moment? = none
+  var last_began: Moment? = none, last_ended: Moment? = none
   for (_, incident) in rows.log {
     if not scoring.has_cause(incident, id) { continue }
     report = incident.report
     incident_count += 1
     minutes += report.minutes
     last_began = max(last_began else report.began, report.began)
+    ended = report.began + 1m * report.minutes
+    last_ended = max(last_ended else ended, ended)
   }
 
   CauseTotals {
@@ -57,6 +60,7 @@ fn totals_of(db: State, user: User, rows: Listing, id: CauseId) -> CauseTotals {
     incident_count,
     minutes,
     last_began,
+    last_ended,
     open_fixes: db.count_open_fixes(user, id),
   }
 }

@@ -51,6 +51,7 @@ fn expect_quiet(outages: Outages, figure: Str, note: Str? = none) {
 
 test "a cause isn't quiet during its own outage" {
   expect_quiet([(240, 216)], "1 day", note: "since Feb 28, 2027")
+  expect_quiet([(240, 300), (48, 1)], "0 days", note: "an outage is still going on")
 }
 
 type Hours = Int where 1 <= it <= 500

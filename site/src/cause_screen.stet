@@ -46,6 +46,12 @@ view Figures(totals: CauseTotals, fix_count: Int) {
       note="in {incidents_text(totals.incident_count)}"
     />
     <Stat label="Open fixes" figure="{totals.open_fixes}" note="of {fix_count} promised"/>
-    if totals.last_began is some(began) { <AgeStat label="Quiet for" since={began}/> }
+    if totals.last_ended is some(ended) {
+      if ended > parts.now {
+        <Stat label="Quiet for" figure="0 days" note="an outage is still going on"/>
+      } else {
+        <AgeStat label="Quiet for" since={ended}/>
+      }
+    }
   </dl>
 }
