@@ -30,6 +30,7 @@ These are proved of the queries' own replies, for any saved log, whenever they r
 - "Came back anyway" has exactly the finished fixes with a comeback, the worst first.
 - "Nothing promised" has exactly the causes that aren't retired, have no open fix, and have struck since any fix for them was last finished. Each has those incidents and their minutes, and the worst is first.
 - The incidents behind "Lost while waiting" and the board's timelines are exactly those that count against an open fix, each once, with its true start and length.
+- The Causes screen has each cause once. There and on its own page, a cause's count and minutes are exactly those of its incidents that aren't withdrawn.
 - An incident's review has exactly the fixes that were promised in it. Of those for its causes, it has exactly the ones that were promised but unfinished when it began, and apart from them, the ones that were already finished. A withdrawn incident has neither.
 
 ### Other claims
@@ -43,7 +44,7 @@ These are proved of the queries' own replies, for any saved log, whenever they r
 - That a fair request is accepted and saves what was asked. src/plain_log.tests compares the server with a plain model on generated steps.
 - That visitors and people who have left see nothing of the log, and that no reply or refusal tells an engineer an email address.
 - Signing in, invitations, roles and their ranks, and that a fix is only given to someone who can sign in.
-- The rest of each reply: people's and causes' names, the count of finished fixes, the rank on a fix's own page, a cause's totals, the other lists of incidents, and the wording of a history.
+- The rest of each reply: people's and causes' names, the count of finished fixes, the rank on a fix's own page, a cause's dates and its count of open fixes, which buttons are offered, the other lists of incidents, and the wording of a history.
 - The screens, with their totals and timelines. The tests compare them with a month that's worked out by hand in src/march.tests.
 - People acting at once, screens that are out of date, lost replies, crashes and restarts.
 - The built server's board for 3,000 incidents and 1,000 fixes, and that each screen of the log still gets its reply once 1,000 more have 300 causes each. Scores are worked out afresh for each request and lists are sent whole, so a log many times that size would need paging on the server.

@@ -17,14 +17,36 @@ pub data CauseTotals {
 
 pub CauseTotals is fields.Fields
 
+// Whether these are the number and the minutes of the cause's incidents that aren't withdrawn.
+spec fn CauseTotals.is_true_to(self, db: State) -> Bool {
+  struck = db.saved_incidents().filter(((_, incident)) => {
+    not incident.is_withdrawn and incident.report.cause_ids.has(@cause.id)
+  })
+
+  @incident_count == struck.size
+    and @minutes == struck.sum(((_, incident)) => incident.report.minutes)
+}
+
 export query all(user: User, db: State) -> List<CauseTotals> {
+  claim if succeeds {
+    result.map(it => it.cause.id) == db.saved_causes().map(((id, _)) => id)
+  }
+
+  claim if succeeds {
+    every totals in result { totals.is_true_to(db) }
+  }
+
   rows = Listing(db, user)
-  db.all_causes(user).map(((id, _)) => totals_of(db, user, rows, id))
+  db.all_causes(user).map(((id, _)) => totals_of(user, rows, id))
 }
 
 pub data CauseDetails { totals: CauseTotals, incidents: List<IncidentRow>, fixes: List<FixRow> }
 
 export query details(user: User, db: State, id: CauseId) -> CauseDetails {
+  claim if succeeds {
+    result.totals.cause.id == id and result.totals.is_true_to(db)
+  }
+
   claim if succeeds {
     listing.are_rows_of(
       result.fixes,
@@ -36,13 +58,15 @@ export query details(user: User, db: State, id: CauseId) -> CauseDetails {
   rows = Listing(db, user)
   its_fixes = db.all_fixes(user).filter(((_, fix)) => fix.promise.cause_id == id)
   CauseDetails {
-    totals: totals_of(db, user, rows, id),
+    totals: totals_of(user, rows, id),
     incidents: rows.incidents_where(incident => scoring.has_cause(incident, id)),
     fixes: rows.fix_rows(its_fixes.reversed()),
   }
 }
 
-fn totals_of(db: State, user: User, rows: Listing, id: CauseId) -> CauseTotals {
+fn totals_of(user: User, rows: Listing, id: CauseId) -> CauseTotals {
+  claim if succeeds { result.cause.id == id and result.is_true_to(rows.db) }
+
   var incident_count = 0, minutes = 0
   var last_began: Moment? = none, last_ended: Moment? = none
   for (_, incident) in rows.log {
@@ -61,6 +85,6 @@ fn totals_of(db: State, user: User, rows: Listing, id: CauseId) -> CauseTotals {
     minutes,
     last_began,
     last_ended,
-    open_fixes: db.count_open_fixes(user, id),
+    open_fixes: rows.db.count_open_fixes(user, id),
   }
 }
