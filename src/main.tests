@@ -2,7 +2,7 @@
 // between people, and between runs of the server.
 import calls { Edit, Seen }
 import tasks
-import test_tabs
+import test_tabs { css }
 import server/scenarios { kill, start }
 import ./account { joined, signed_in }
 import ./board
@@ -125,5 +125,30 @@ test "clicking and typing at random never breaks the page" with scenarios, test_
   play(() => {
     address = each("/", "/incidents/4", "/incidents/new", "/fixes/1", "/causes/3")
     live_through_march().lee.open_tab(address).run_random_steps(40)
+  })
+}
+
+test "a click beside a dialog doesn't lose what was typed in it" with scenarios, test_tabs {
+  set_time_limit(5m)
+  (address, button, field) = each(
+    ("/fixes/8", "Mark done", "What changed (optional)"),
+    ("/fixes/8", "Reword or hand over", "What will be done"),
+    ("/fixes/8", "Drop", "Why"),
+    ("/incidents/4", "Promise a fix", "What will be done"),
+    ("/causes", "Add a cause", "When to pick it (optional)"),
+    ("/causes/1", "Reword", "When to pick it (optional)"),
+  )
+  play(() => {
+    lee = live_through_march().lee
+    _ = promise_as(lee, "Buy disks", march.disk)
+    tab = lee.open_tab(address)
+    tab.click(button)
+    tab.type(field, "Some careful words")
+    tab.point_at(css("dialog"), -20.0, -20.0)
+    tab.pointer_down()
+    tab.pointer_up()
+    expect tab.count(css("dialog")) == 1 and tab.value(field) == "Some careful words"
+    tab.press("escape")
+    expect tab.count(css("dialog")) == 0
   })
 }
