@@ -9,7 +9,7 @@ import ./forms { Field, FormButtons }
 pub view AddCauseDialog(on.close) {
   var draft = Draft<CauseWording>.blank()
 
-  <dialog.Dialog aria-label="New cause" on.close={on.close()}>
+  <dialog.AlertDialog aria-label="New cause" on.close={on.close()}>
     <form
       edits={edit @draft}
       key={1}
@@ -22,7 +22,7 @@ pub view AddCauseDialog(on.close) {
       <WordingFields wording={edit @draft}/>
       <FormButtons accept="Add it" on.cancel={on.close()}/>
     </form>
-  </dialog.Dialog>
+  </dialog.AlertDialog>
 }
 
 pub view CauseActions(cause: CauseTag) {
@@ -46,7 +46,7 @@ pub view CauseActions(cause: CauseTag) {
 view RewordDialog(cause: CauseTag, on.close) {
   var draft = Draft.of(CauseWording { name: cause.name, guidance: cause.guidance })
 
-  <dialog.Dialog aria-label="Reword this cause" on.close={on.close()}>
+  <dialog.AlertDialog aria-label="Reword this cause" on.close={on.close()}>
     <form
       edits={edit @draft}
       key={cause.id}
@@ -62,7 +62,7 @@ view RewordDialog(cause: CauseTag, on.close) {
       </small>
       <FormButtons accept="Save" on.cancel={on.close()}/>
     </form>
-  </dialog.Dialog>
+  </dialog.AlertDialog>
 }
 
 view WordingFields(edit wording: Draft<CauseWording>) {

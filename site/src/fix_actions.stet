@@ -58,7 +58,7 @@ pub view FixActions(fix: FixRow) {
 data Finishing { note: Note }
 
 view FinishDialog(title: Str, on.accept: Finishing, on.close) {
-  <dialog.Dialog aria-label="Finish this fix" on.close={on.close()}>
+  <dialog.AlertDialog aria-label="Finish this fix" on.close={on.close()}>
     <form
       on.submit={
         await on.accept(form)
@@ -70,14 +70,14 @@ view FinishDialog(title: Str, on.accept: Finishing, on.close) {
       <div><label>"What changed (optional)" <textarea name="note"></textarea></label></div>
       <FormButtons accept="It's done" on.cancel={on.close()}/>
     </form>
-  </dialog.Dialog>
+  </dialog.AlertDialog>
 }
 
 view ReviseDialog(fix: FixRow, on.close) {
   live team = Server.account.teammates()
   var draft = Draft.of(fix.work)
 
-  <dialog.Dialog aria-label="Change this fix" on.close={on.close()}>
+  <dialog.AlertDialog aria-label="Change this fix" on.close={on.close()}>
     <form
       edits={edit @draft}
       key={fix.id}
@@ -103,5 +103,5 @@ view ReviseDialog(fix: FixRow, on.close) {
       <small class="muted">"Its cause and the date of its promise stay as they are."</small>
       <FormButtons accept="Save" on.cancel={on.close()}/>
     </form>
-  </dialog.Dialog>
+  </dialog.AlertDialog>
 }

@@ -25,7 +25,7 @@ pub data Explanation { reason: Reason }
 
 // Asks why, and closes once `on.accept` has succeeded.
 pub view ReasonDialog(question: Str, detail: Str, accept: Str, on.accept: Explanation, on.close) {
-  <dialog.Dialog aria-label={question} on.close={on.close()}>
+  <dialog.AlertDialog aria-label={question} on.close={on.close()}>
     <form
       on.submit={
         await on.accept(form)
@@ -37,5 +37,5 @@ pub view ReasonDialog(question: Str, detail: Str, accept: Str, on.accept: Explan
       <div><label>"Why" <textarea name="reason" required></textarea></label></div>
       <FormButtons accept={accept} on.cancel={on.close()}/>
     </form>
-  </dialog.Dialog>
+  </dialog.AlertDialog>
 }

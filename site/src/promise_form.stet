@@ -26,7 +26,7 @@ view PromiseDialog(causes: [CauseTag], incident_id: Int?, on.close) {
   // This is a var, so that a cause that arrives while they're typing isn't picked for them.
   var default_cause = if causes is [only] { "{only.id}" } else { "" }
 
-  <dialog.Dialog aria-label="New promise" on.close={on.close()}>
+  <dialog.AlertDialog aria-label="New promise" on.close={on.close()}>
     <form
       on.submit={
         // allow(unchecked-edit): This form only adds a fix, so it replaces nothing.
@@ -60,5 +60,5 @@ view PromiseDialog(causes: [CauseTag], incident_id: Int?, on.close) {
       </small>
       <FormButtons accept="Promise it" on.cancel={on.close()}/>
     </form>
-  </dialog.Dialog>
+  </dialog.AlertDialog>
 }
