@@ -12,6 +12,7 @@ import ./fix_queries
 import ./fixes { promise_as, work_for }
 import ./incidents { outage, record_as }
 import ./march { live_through_march }
+import ./model { CauseWording, Report }
 
 // Starts the server and runs a scene.
 pub fn play(scene: fn()) {
@@ -150,5 +151,31 @@ test "a click beside a dialog doesn't lose what was typed in it" with scenarios,
     expect tab.count(css("dialog")) == 1 and tab.value(field) == "Some careful words"
     tab.press("escape")
     expect tab.count(css("dialog")) == 0
+  })
+}
+
+test "the longest words that are accepted don't make a screen wider than a phone"
+    with scenarios, test_tabs {
+  set_time_limit(5m)
+  play(() => {
+    lead = signed_in("admin")
+    _ = lead.send(Server.account.rename(Edit.of("Admin", "W".repeat(100))))
+    wording = CauseWording { name: "W".repeat(60), guidance: "W".repeat(300) }
+    cause_id = lead.send(Server.causes.add(wording))
+    report = Report { ..outage("W".repeat(140), 5, [cause_id]), story: "W".repeat(10_000) }
+    work = work_for(lead, "W".repeat(140))
+    _ = lead.send(Server.fixes.promise(record_as(lead, report), cause_id, work))
+    tab = lead.open_tab("/account")
+    tab.resize(390, 800)
+    var too_wide = List<Text>()
+    for address in [
+      "/", "/incidents", "/incidents/1", "/incidents/1/correct", "/fixes", "/fixes/1", "/causes",
+      "/causes/1", "/people",
+    ] {
+      tab.visit(address)
+      if tab.overflows_horizontally(css("html")) { too_wide.push(address) }
+    }
+
+    expect too_wide == []
   })
 }
