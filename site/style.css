@@ -24,7 +24,7 @@ main > header > hgroup { flex: 1 1 20rem }
 .sections > section > :not(dialog) { margin-block: 0 }
 hgroup > div { margin-top: 0.625rem }
 .spread { justify-content: space-between }
-h1, h2 { overflow-wrap: anywhere }
+h1, h2, main > header, .byline { overflow-wrap: anywhere }
 
 /* Forms */
 .form-page { max-width: 42rem }
