@@ -11,6 +11,9 @@ pub table Role.rank(self) -> Int {
   :admin    => 5
 }
 
+// The rules and the code share these ranks, so no rule would notice an engineer with a lead's.
+claim Role.engineer.rank() == 0 and 0 < Role.lead.rank() < Role.admin.rank()
+
 pub fn with_rank(rank: Int) -> Role {
   Role.all.filter(role => role.rank() <= rank).max_by(role => role.rank()) else :engineer
 }
