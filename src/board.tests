@@ -6,6 +6,8 @@ import ./fixes { promise_as, work_for }
 import ./incidents { outage, record_as }
 import ./main { play }
 import ./march { live_through_march }
+import ./incident_queries
+import ./model { Report }
 import ./people
 import ./account { joined, signed_in }
 
@@ -155,6 +157,22 @@ test "an incident isn't corrected into a repeat of itself" {
     reply = lead.post_call(moving)
     expect lead.send(Server.board.current()).came_back.map(it => it.id) == []
     expect reply.status() == 400 and reply.contains("FIX-1 was promised in this incident's review")
+  })
+}
+
+test "a start can move up to its own review's promise, and past any other" {
+  play(() => {
+    ann = live_through_march().ann
+    promised_at = ann.send(Server.incident_queries.review(4)).promised[0].promised_at
+    for (id, began, status) in [
+      (4, promised_at + 1ms, 400),
+      (4, promised_at, 200),
+      (9, promised_at + 1ms, 200),
+    ] {
+      report = ann.send(Server.incident_queries.review(id)).report
+      moving = Server.incidents.correct(id, Edit.of(report, Report { ..report, began }))
+      expect ann.post_call(moving).status() == status
+    }
   })
 }
 
