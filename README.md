@@ -34,8 +34,9 @@ These are proved of the queries' own replies, for any saved log, whenever they r
 - An incident's review has exactly the fixes that were promised in it. Of those for its causes, it has exactly the ones that were promised but unfinished when it began, and apart from them, the ones that were already finished. A withdrawn incident has neither.
 
 ### Other claims
-- No fix is charged more downtime than there was, and an older promise never scores less than a newer one for the same cause.
-- The check of who may finish, reword, drop or bring back a fix lets through everyone who should be, and nobody else.
+- No fix is charged more than the sum of the log's minutes, in which outages that overlap each count in full. An older promise never scores less than a newer one for the same cause.
+- A comeback is never more than has struck since the promise, if the fix wasn't finished before that.
+- The check of who may finish, reword, drop or bring back a fix lets through everyone who should be, and nobody else. An engineer ranks below a review lead, and a lead below an admin.
 
 ## What's checked on every change, but not proved
 - That a new entry goes at the end of its history.
@@ -46,8 +47,8 @@ These are proved of the queries' own replies, for any saved log, whenever they r
 - Signing in, invitations, roles and their ranks, and that a fix is only given to someone who can sign in.
 - The rest of each reply: people's and causes' names, the count of finished fixes, the rank on a fix's own page, a cause's dates and its count of open fixes, which buttons are offered, the other lists of incidents, and the wording of a history.
 - The screens, with their totals and timelines. The tests compare them with a month that's worked out by hand in src/march.tests.
-- People acting at once, screens that are out of date, lost replies, crashes and restarts.
-- The built server's board for 3,000 incidents and 1,000 fixes, and that each screen of the log still gets its reply once 1,000 more have 300 causes each. Scores are worked out afresh for each request and lists are sent whole, so a log many times that size would need paging on the server.
+- People acting at once, screens that are out of date, lost replies, crashes, restarts and a clock that's set back.
+- The built server's board for 3,000 incidents and 1,000 fixes, and that each screen of the log still gets its reply once 1,000 more have 300 causes each. Scores are worked out afresh for each request and lists are sent whole, so a log a few times that size may need paging on the server. NOTES.md has one that fails.
 
 `stet test --thorough --scripts` runs all of that. It needs Node 22.15 or later, Chromium and Python 3.
 
