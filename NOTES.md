@@ -1,26 +1,10 @@
 # Notes
 
 ## Open questions
-The brief is silent on these. Each is followed by what the app does today.
+The ticket on answers is silent on these. Each is followed by what the app does today.
 
-### To settle before a release
-The rules permit each of these harms.
-
-- **May a review lead take over a fix, and then finish it?** Yes, since owners leave, and the handover stays in the fix's history. But it works on an owner who is still here too, so a lead can finish anyone's fix in two steps. It could be allowed only once the owner has left.
-- **May someone withdraw or correct an incident that counts against their own fix?** Yes, if they recorded it. That lowers their score or erases their comeback, and shows only in the incident's history. It could take a review lead.
-- **May the same work be promised afresh?** Yes. An owner can mark a fix done, or a lead can drop it, and the new promise starts from zero, much as if its date had moved. The board could show what earlier promises for that cause had cost.
-- **May a cause be retired while a finished fix is being watched?** Yes. Nobody can then record that it came back, so the fix goes on "holding". The fix could say that it's no longer watched.
-- **Do minutes count if they overlap, or haven't passed yet?** Yes. Two reports of the same hour count as 120 minutes until one is withdrawn, and an estimate counts in full at once. Overlaps could be merged, and a length could be refused until it has passed.
-- **Is there a limit on what one person may add?** No, and nothing is deleted. With 5,000 fixes and then 3,000 incidents for one cause, which a script can add in seconds, the board fails for everyone. 1,000 rewrites of a long write-up make its review 80 MB. There could be a daily quota, which would also limit an import.
-
-### Others
-- **May a promise be entered with an earlier date?** No. Choosing the date would be a way to move it, so the server dates a promise as it's saved. Promises from before the app was used start from zero.
-- **Are an incident's minutes split between its causes?** No. Each cause contributed to the whole outage, so a fix for any of them is charged all of it.
-- **When has a cause "come back"?** When an incident with that cause began after the fix was marked done. One between the promise and the finish isn't a comeback.
-- **May a finished fix be reopened?** No. Reopening it and finishing it again would wipe out a comeback. The team promises a new fix instead.
-- **Does a review list a dropped fix under "It happened again"?** Yes, marked as dropped, even if it was dropped before the incident. It was promised and never finished, and the team may want it back. The alternative is to list only those that were open when it began.
-- **Should a late press be refused if others have acted and put things back?** It's accepted. If a fix is brought back and dropped again while someone's "Bring it back" is on its way, that still brings it back. Both are in the history.
-- **Should a name be refused for using another alphabet's look-alike letters, or only invisible marks?** It's accepted, so "Ann" with a Cyrillic A is another name.
+- **Does an incident keep its answer if its start, title or write-up is corrected?** Yes, since only a greater length is said to undo one. That holds even if its start moves to after its own follow-up was finished, and that fix then reads "Came back, answered". A moved start could need a new answer.
+- **Does a promise that's made outside the answer's form answer anything?** No, not even one from the comeback's own review, or from "Promise another fix". Someone has to pick it as a follow-up.
 
 ## Rules that must always hold
 
@@ -48,21 +32,32 @@ The rules permit each of these harms.
 - An incident is never deleted, and one that's withdrawn is restored just as it was.
 
 ### Fixes
-- A promise is dated when it's made, and nobody can move that date.
+- A promise is dated when it's made, and nobody can choose or move that date. One from before the app was used starts from zero.
 - A fix stays with its cause, and is never deleted.
 - Only a fix's owner can mark it done. A review lead or an admin would have to take it over first.
 - Only an open fix is finished, and that changes neither its owner nor its wording.
 - A fix isn't finished before it was promised. If the server's clock is behind the promise, the finish gets the promise's date.
-- A finished fix never changes again.
+- A finished fix never changes again, so it can't be reopened. The team promises a new one instead.
 - Only its owner or a review lead rewords a fix or hands it over.
 - Only a review lead drops a fix or brings it back, and it comes back just as it was.
 
 ### The ranking
 - An incident counts once against a fix, and only if it shares the fix's cause and began after the promise.
 - Every open fix is ranked, by the minutes of the incidents that count against it.
-- A finished fix is singled out if, and only if, its cause came back.
+- A finished fix reads "Done, holding" unless its cause has struck since. It then reads "Came back, answered" if all those incidents are answered, and otherwise "Came back".
 - An incident's review lists each fix that it counts against once: as defeated if it was finished before the incident began, and otherwise as outstanding.
-- A cause is under "Nothing promised" if, and only if, it isn't retired, has no open fix, and has had an incident since its last fix was finished, if it had one. A dropped fix answers nothing.
+- A cause is under "Nothing promised" if, and only if, it isn't retired, has no open fix, and has had an incident since its last fix was finished, if it had one. That leaves out dropped fixes, and incidents that a standing acceptance covers for that cause.
+
+### Comebacks and answers
+- A cause's comebacks are its incidents, not withdrawn, that began after any fix for it was finished. One between the promise and the finish isn't that fix's comeback.
+- A comeback is under "Came back anyway" if, and only if, no standing answer covers it for that cause. One that stands is enough.
+- An answer is a follow-up, which names a fix for that cause that's open at the time, or an acceptance, which gives a reason.
+- An answer names exactly the comebacks of one cause that were unanswered, with their lengths, and at least one.
+- No answer covers an outage, or minutes, that its author wasn't shown. If the list or a length has changed since the form opened, nothing is saved, not even a new promise.
+- While an incident is longer than when it was answered, that answer covers none of it.
+- An answer stands unless it has been taken back, or is a follow-up whose fix is dropped.
+- Only a review lead accepts a comeback or takes an answer back. Taking one back is for good.
+- An answer changes no existing fix, score or date, and is never deleted or rewritten. The same goes for taking one back.
 
 ### History
 - Every change to an incident or a fix is kept in its history, once and in order, with who made it and when.
@@ -75,7 +70,7 @@ The rules permit each of these harms.
 - Of two fixes with the same minutes, the older promise ranks higher.
 - Rewording a fix, handing it over, or dropping it and bringing it back leaves its date and its score as they were.
 - A fix can only be given to someone who has accepted their invitation and isn't disabled. If its owner is disabled later, it stays ranked, and says that they've left.
-- Withdrawing an incident or dropping a fix takes a reason.
+- Withdrawing an incident, dropping a fix, accepting a comeback or taking an answer back takes a reason, of up to 500 characters.
 - An incident lasts from a minute to a year, and began in 2000 or later. One that's still going on can be recorded with an estimate, and corrected.
 - A cause is quiet from when the last of its outages ended.
 - An incident keeps a cause that has since been retired, even through a correction.
@@ -84,3 +79,24 @@ The rules permit each of these harms.
 - People can change their own name. A name stays taken while its holder is invited or disabled, and withdrawing an invitation frees it.
 - An admin who is added by the settings is called "Admin", or "Admin 2" and so on if that's taken.
 - Two people or causes that got the same name before that was refused keep it until one is renamed.
+- A review lead can take over any open fix and then finish it, even if its owner is still here. The handover stays in its history.
+- Whoever recorded an incident can withdraw or correct it, even if it counts against their own fix. That shows in the incident's history.
+- Work that was finished or dropped can be promised afresh, and the new promise starts from zero.
+- A cause with a finished fix can be retired. Nobody can then record that it came back, so the fix goes on "holding".
+- Minutes count in full even if they overlap or haven't passed yet. Two reports of the same hour are 120 minutes until one is withdrawn.
+- An incident's minutes aren't split between its causes. A fix for any of them is charged all of it.
+- A review lists a dropped fix under "It happened again", marked as dropped, even if it was dropped before the incident.
+- A late press is accepted if others have changed things and put them back meanwhile. That goes for "Bring it back", and for an answer whose list is the same again.
+- A name may use another alphabet's look-alike letters, or only invisible marks. So "Ann" with a Cyrillic A is another name.
+- There's no limit on what one person may add, and nothing is deleted. With 5,000 fixes and then 3,000 incidents for one cause, the board fails for everyone, and 1,000 rewrites of a long write-up make its review 80 MB.
+
+### Answers
+- Anyone on the team can give a follow-up, from the front page or the cause's page. A fix that's promised there follows the usual rules, and belongs to no incident's review.
+- A retired cause keeps its row under "Came back anyway". It can have no open fix, so only an acceptance answers it.
+- The form keeps the list that it opened with. If that's out of date when it's saved, it says so, shows the new list and keeps what was typed.
+- A comeback that's recorded late needs its own answer. One that's withdrawn and restored, or loses the cause and regains it, keeps its answer.
+- "Came back anyway" has one row for each cause with unanswered comebacks, with their minutes and their count. The most minutes come first, and ties go alphabetically, whatever the case or accents.
+- A row names the fixes that were finished before any one of those comebacks began, the latest finished first, or in a tie the higher number. The figure at the top counts those fixes.
+- With no rows, the panel says that every comeback is answered, or that there have been none.
+- A cause's page lists all its answers, newest first. An incident's review and a follow-up's page list those that name them, even once the incident is withdrawn or has lost that cause.
+- An answer goes on standing after its author leaves or stops being a review lead.
