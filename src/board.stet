@@ -7,12 +7,12 @@ import ./scoring { Toll }
 import ./state { State }
 
 // A cause with no open fix, and what it has done since its last fix was finished, if it had one.
-pub data Unanswered { cause: CauseTag, toll: Toll }
+pub data Unpromised { cause: CauseTag, toll: Toll }
 
 pub data Board {
   ranked: List<FixRow>,
   came_back: List<FixRow>,
-  unanswered: List<Unanswered>,
+  unpromised: List<Unpromised>,
   finished_count: Int,
 
   // Each incident that counts against an open fix is here once, however many it counts against.
@@ -23,7 +23,7 @@ export query current(user: User, db: State) -> Board {
   claim if succeeds { is_the_ranking(result.ranked, db) }
   claim if succeeds { are_the_comebacks(result.came_back, db) }
   claim if succeeds { are_the_repeats(result.repeats, db) }
-  claim if succeeds { are_the_unanswered(result.unanswered, db) }
+  claim if succeeds { are_the_unpromised(result.unpromised, db) }
 
   (rows, fixes) = (Listing(db, user), db.all_fixes(user))
   ranked = ranked_rows(rows, fixes)
@@ -31,7 +31,7 @@ export query current(user: User, db: State) -> Board {
     repeats: repeats(rows, ranked),
     ranked,
     came_back: comeback_rows(rows, fixes),
-    unanswered: unanswered(rows, db.all_causes(user), fixes),
+    unpromised: unpromised(rows, db.all_causes(user), fixes),
     finished_count: fixes.count(((_, fix)) => fix.status is :done(_)),
   }
 }
@@ -169,43 +169,43 @@ proof fn ranking_names_the_repeats(
 
 // ## The causes with nothing promised
 
-// Each cause on the list that has an unanswered incident is there once, and the worst comes first.
-spec fn are_the_unanswered(shown: [Unanswered], db: State) -> Bool {
+// Each cause on the list that has an unpromised incident is there once, and the worst comes first.
+spec fn are_the_unpromised(shown: [Unpromised], db: State) -> Bool {
   neglected = db.saved_causes().filter(((id, cause)) => is_neglected(id, cause, db))
   is_permutation(shown.map(it => it.cause.id), neglected.map(((id, _)) => id))
     and every it in shown {
-      scoring.is_unanswered_toll(it.toll, it.cause.id, db.saved_fixes(), db.saved_incidents())
+      scoring.is_unpromised_toll(it.toll, it.cause.id, db.saved_fixes(), db.saved_incidents())
     }
     and every i in 1..shown.size { shown[i - 1].toll.minutes >= shown[i].toll.minutes }
 }
 
 spec fn is_neglected(id: CauseId, cause: Cause, db: State) -> Bool {
   not cause.is_retired and any (_, incident) in db.saved_incidents() {
-    scoring.goes_unanswered(incident, id, db.saved_fixes())
+    scoring.goes_unpromised(incident, id, db.saved_fixes())
   }
 }
 
-fn unanswered(
+fn unpromised(
   rows: Listing,
   causes: [(CauseId, Cause)],
   fixes: [(FixId, Fix)],
-) -> List<Unanswered> {
+) -> List<Unpromised> {
   proved require identical(causes, rows.db.saved_causes())
   proved require identical(fixes, rows.db.saved_fixes())
-  claim are_the_unanswered(result, rows.db)
+  claim are_the_unpromised(result, rows.db)
 
-  var found = List<Unanswered>()
+  var found = List<Unpromised>()
   for at, (id, cause) in causes {
     invariant identical(
       found.map(it => it.cause.id),
       causes[..at].filter(((key, row)) => is_neglected(key, row, rows.db)).map(((key, _)) => key),
     )
     invariant every it in found {
-      scoring.is_unanswered_toll(it.toll, it.cause.id, fixes, rows.log)
+      scoring.is_unpromised_toll(it.toll, it.cause.id, fixes, rows.log)
     }
 
-    if not cause.is_retired and scoring.unanswered(id, fixes, rows.log) is some(toll) {
-      found.push(Unanswered { cause: CauseTag(id, cause), toll })
+    if not cause.is_retired and scoring.unpromised(id, fixes, rows.log) is some(toll) {
+      found.push(Unpromised { cause: CauseTag(id, cause), toll })
     }
   }
 

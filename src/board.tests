@@ -19,29 +19,29 @@ test "the board ranks the open fixes, and singles out the one whose cause came b
     expect shown.ranked.map(it => (it.id, it.since_promise.minutes))
       == [(3, 135), (1, 120), (4, 30), (5, 0)]
     expect shown.came_back.map(it => (it.id, it.comeback?.minutes)) == [(2, some(55))]
-    expect shown.unanswered.map(it => (it.cause.id, it.toll.minutes)) == [(march.certificate, 55)]
+    expect shown.unpromised.map(it => (it.cause.id, it.toll.minutes)) == [(march.certificate, 55)]
     expect shown.repeats.map(it => it.id) == [4, 5, 8]
     expect shown.finished_count == 2
   })
 }
 
-test "unanswered causes go by what they've cost since their last fix, unless they're retired" {
+test "unpromised causes go by what they've cost since their last fix, unless they're retired" {
   play(() => {
     lee = live_through_march().lee
     power = add_cause(lee, "Power cut")
     _ = record_as(lee, outage("Dark", 60, [power]))
-    expect unanswered_minutes(lee) == [(power, 60), (march.certificate, 55)]
+    expect unpromised_minutes(lee) == [(power, 60), (march.certificate, 55)]
 
     (id, work) = promise_as(lee, "Renew the sign-in certificate too", march.certificate)
-    expect unanswered_minutes(lee) == [(power, 60)]
+    expect unpromised_minutes(lee) == [(power, 60)]
     lee.send(Server.fixes.finish(id, Seen.of(work), ""))
     lee.send(Server.causes.set_retired(power, true))
-    expect unanswered_minutes(lee) == []
+    expect unpromised_minutes(lee) == []
   })
 }
 
-fn unanswered_minutes(reader: scenarios.TestClient) -> List<(CauseId, Int)> {
-  reader.send(Server.board.current()).unanswered.map(it => (it.cause.id, it.toll.minutes))
+fn unpromised_minutes(reader: scenarios.TestClient) -> List<(CauseId, Int)> {
+  reader.send(Server.board.current()).unpromised.map(it => (it.cause.id, it.toll.minutes))
 }
 
 test "the front page shows each figure, list and bar" with test_tabs {
@@ -69,8 +69,8 @@ test "the front page shows each figure, list and bar" with test_tabs {
     expect tab.texts(css(".came-back .title")) == ["Renew certificates automatically"]
     expect tab.texts(css(".came-back .byline > span")) == ["Bo · done Mar 4, 2027"]
     expect tab.texts(css(".came-back .outage")) == ["55 min in 1 incident since then"]
-    expect tab.texts(css(".unanswered .title")) == ["Expired certificate"]
-    expect tab.texts(css(".unanswered small")) == ["55 min in 1 incident"]
+    expect tab.texts(css(".unpromised .title")) == ["Expired certificate"]
+    expect tab.texts(css(".unpromised small")) == ["55 min in 1 incident"]
 
     // The line is 600 hours long. INC-8 began 479 hours along it, and was half as long as INC-4.
     expect tab.count(css(".bar")) == 5
@@ -200,6 +200,6 @@ test "an outage from before the promise isn't a comeback, even if the clock is s
     lead.send(Server.fixes.finish(id, Seen.of(work), ""))
     shown = lead.send(Server.board.current())
     expect shown.came_back.map(it => it.id) == []
-    expect shown.finished_count == 1 and shown.unanswered.is_empty()
+    expect shown.finished_count == 1 and shown.unpromised.is_empty()
   })
 }

@@ -251,21 +251,21 @@ fn PlainLog.minutes(self, cause: Int, since: Int) -> Int {
 const long_ago = -100
 
 fn PlainLog.check_board(self) {
-  var ranked = List<(Int, Int)>(), came_back = List<(Int, Int)>(), unanswered = List<(Int, Int)>()
-  var answered = [long_ago; 3]
+  var ranked = List<(Int, Int)>(), came_back = List<(Int, Int)>(), unpromised = List<(Int, Int)>()
+  var promised_until = [long_ago; 3]
   for index, fix in @fixes {
     if fix.status is :open {
       ranked.push((index + 1, @minutes(fix.cause, fix.promised)))
-      answered[fix.cause - 1] = @now
+      promised_until[fix.cause - 1] = @now
     } else if fix.status is :done(at) {
       came_back.push((index + 1, @minutes(fix.cause, at)))
-      answered[fix.cause - 1] = max(answered[fix.cause - 1], at)
+      promised_until[fix.cause - 1] = max(promised_until[fix.cause - 1], at)
     }
   }
 
   for cause in 1..=3 {
     if not @retired[cause - 1] {
-      unanswered.push((cause, @minutes(cause, answered[cause - 1])))
+      unpromised.push((cause, @minutes(cause, promised_until[cause - 1])))
     }
   }
 
@@ -274,7 +274,7 @@ fn PlainLog.check_board(self) {
   expect shown.ranked.map(it => (it.id, it.since_promise.minutes)) == ranked.sorted_by(it => -it.1)
   expect shown.finished_count == came_back.size
   expect shown.came_back.map(it => (it.id, it.comeback?.minutes else 0)) == costly(came_back)
-  expect shown.unanswered.map(it => (it.cause.id, it.toll.minutes)) == costly(unanswered)
+  expect shown.unpromised.map(it => (it.cause.id, it.toll.minutes)) == costly(unpromised)
 }
 
 fn costly(scores: [(Int, Int)]) -> List<(Int, Int)> {

@@ -130,7 +130,7 @@ fn worst_first(scored: [Scored]) -> List<Scored> {
 
 // Whether this incident has the cause, and no fix for that is open or has been finished since. No
 // saved incident is as old as the epoch.
-pub spec fn goes_unanswered(incident: Incident, cause_id: CauseId, fixes: [(FixId, Fix)]) -> Bool {
+pub spec fn goes_unpromised(incident: Incident, cause_id: CauseId, fixes: [(FixId, Fix)]) -> Bool {
   is_charged(incident, cause_id, Moment.epoch()) and every (_, fix) in fixes {
     fix.promise.cause_id != cause_id
       or fix.status is :dropped
@@ -138,32 +138,32 @@ pub spec fn goes_unanswered(incident: Incident, cause_id: CauseId, fixes: [(FixI
   }
 }
 
-pub spec fn is_unanswered_toll(
+pub spec fn is_unpromised_toll(
   toll: Toll,
   cause_id: CauseId,
   fixes: [(FixId, Fix)],
   log: [(IncidentId, Incident)],
 ) -> Bool {
-  counted = log.filter(((_, incident)) => goes_unanswered(incident, cause_id, fixes))
+  counted = log.filter(((_, incident)) => goes_unpromised(incident, cause_id, fixes))
   toll.minutes == counted.sum(((_, incident)) => incident.report.minutes)
     and toll.incident_ids == counted.map(((id, _)) => id)
 }
 
 // What a cause has done since its last fix was finished, if it had one. It's none if that's
 // nothing, or if the cause has an open fix.
-pub fn unanswered(
+pub fn unpromised(
   cause_id: CauseId,
   fixes: [(FixId, Fix)],
   log: [(IncidentId, Incident)],
 ) -> Toll? {
   claim (result is not none)
-    == any (_, incident) in log { goes_unanswered(incident, cause_id, fixes) }
-  claim if result is some(found) { is_unanswered_toll(found, cause_id, fixes, log) }
+    == any (_, incident) in log { goes_unpromised(incident, cause_id, fixes) }
+  claim if result is some(found) { is_unpromised_toll(found, cause_id, fixes, log) }
 
   var last_finished = Moment.epoch()
   for at, (_, fix) in fixes {
     invariant every (_, incident) in log {
-      goes_unanswered(incident, cause_id, fixes[..at])
+      goes_unpromised(incident, cause_id, fixes[..at])
         == is_charged(incident, cause_id, last_finished)
     }
 

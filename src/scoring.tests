@@ -61,7 +61,7 @@ test "a cause has only come back if it struck after the fix was finished" {
   expect comebacks(fixes, log).map(it => it.toll.incident_ids) == [[1, 2], [2]]
 }
 
-test "a cause is unanswered from its latest finish, in whatever order the fixes come" {
+test "a cause is unpromised from its latest finish, in whatever order the fixes come" {
   log = [(1, outage(day(8), 20, [disk])), (2, outage(day(5), 10, [disk]))]
   fixes = [
     (1, promised(day(1), dns)),
@@ -70,7 +70,7 @@ test "a cause is unanswered from its latest finish, in whatever order the fixes 
     (4, promised(day(2), disk, status: :done(day(3)))),
     (5, promised(day(9), disk, status: each(Status.open, Status.done(day(9))))),
   ]
-  expect unanswered(disk, fixes[..2], log) == Toll { minutes: 30, incident_ids: [1, 2] }
-  expect unanswered(disk, fixes[..4], log) == Toll { minutes: 20, incident_ids: [1] }
-  expect unanswered(disk, fixes, log) is none and unanswered(dns, [], log) is none
+  expect unpromised(disk, fixes[..2], log) == Toll { minutes: 30, incident_ids: [1, 2] }
+  expect unpromised(disk, fixes[..4], log) == Toll { minutes: 20, incident_ids: [1] }
+  expect unpromised(disk, fixes, log) is none and unpromised(dns, [], log) is none
 }

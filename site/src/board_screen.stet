@@ -2,7 +2,7 @@
 import icons { Icon }
 import widgets/tabs
 import ../../src/account
-import ../../src/board { Board, Unanswered }
+import ../../src/board { Board, Unpromised }
 import ../../src/listing { FixRow, IncidentRow }
 import ./getting_started { GettingStarted }
 import ./layout { Shell }
@@ -18,7 +18,7 @@ view BoardScreen(edit whose: Whose = :everyone) at "/" in Shell {
   live shown = await Server.board.current()
   live me = await Server.account.me()
   live is_blank =
-    @shown.ranked.is_empty() and @shown.unanswered.is_empty() and @shown.finished_count == 0
+    @shown.ranked.is_empty() and @shown.unpromised.is_empty() and @shown.finished_count == 0
 
   <title>"What to fix next"</title>
   <header>
@@ -56,7 +56,7 @@ view Standings(shown: Board, my_id: Text, edit whose: Whose) {
     </div>
     <aside class="stack">
       <CameBack fixes={shown.came_back}/>
-      if not shown.unanswered.is_empty() { <NothingPromised causes={shown.unanswered}/> }
+      if not shown.unpromised.is_empty() { <NothingPromised causes={shown.unpromised}/> }
     </aside>
   </div>
 }
@@ -155,8 +155,8 @@ view CameBack(fixes: [FixRow]) {
   </section>
 }
 
-view NothingPromised(causes: [Unanswered]) {
-  <section class="card stack unanswered">
+view NothingPromised(causes: [Unpromised]) {
+  <section class="card stack unpromised">
     <h2><Icon name={icons.circle_dashed}/>"Nothing promised"</h2>
     <p class="muted">
       "These causes have no open fix, and none has been finished since they struck."
