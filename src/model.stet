@@ -72,3 +72,22 @@ pub data Revision { was: Work, now: Work }
 pub type FixEvent = promised | revised(Revision) | finished(Note) | dropped(Reason) | revived
 
 pub data Entry<Event> { at: Moment, author_id: Text, event: Event }
+
+// ## Answers
+
+pub type AnswerId = Int
+
+// An incident that an answer names, with the length that its author was shown.
+pub data Comeback { key incident_id: IncidentId, minutes: Minutes }
+
+pub type Decision = follow_up(FixId) | acceptance(Reason)
+
+// What the team decided about a cause's comebacks. It never changes, so taking it back is saved
+// apart from it.
+pub data Answer {
+  at: Moment,
+  author_id: Text,
+  cause_id: CauseId,
+  comebacks: List<Comeback>,
+  decision: Decision,
+}

@@ -10,7 +10,8 @@ pub State is saved_state.Stored {
 
   fn rules(before: State, after: State, edit tx: saved_state.Tx) {
     // A new table won't compile until it's listed here.
-    State { names, causes, incidents, fixes, incident_history, fix_history } = after
+    State { names, causes, incidents, fixes, incident_history, fix_history, answers, take_backs } =
+      after
     by_lead = tx.role >= Role.lead.rank()
 
     only_own_name = names.all_changes(before.names, (member_id, _, _) => member_id == tx.user_id)
@@ -213,6 +214,67 @@ pub State is saved_state.Stored {
     )
     proved require fixes_logged
 
+    // ## Answers
+
+    answers_stay = tx.keeps_rule(
+      "an answer has its true author and date, and is never deleted or rewritten",
+      answers.all_changes(before.answers, (_, was, now) => {
+        was is none and now is some(added) and added.at == tx.now and added.author_id == tx.user_id
+      }),
+    )
+    proved require answers_stay
+
+    leads_accept = tx.keeps_rule(
+      "only a review lead accepts a comeback",
+      answers.all_changes(before.answers, (_, _, now) => {
+        by_lead or now?.decision is not some(:acceptance(_))
+      }),
+    )
+    proved require leads_accept
+
+    follows_up_in_earnest = tx.keeps_rule(
+      "a follow-up names an open fix for its cause",
+      answers.all_changes(before.answers, (_, _, now) => {
+        some(:follow_up(id)) = now?.decision else return true
+        fixes.get(id) is some(fix) and fix.status is :open and fix.promise.cause_id == now?.cause_id
+      }),
+    )
+    proved require follows_up_in_earnest
+
+    lengths_are_true = tx.keeps_rule(
+      "an answer names outages of its cause, with their true lengths",
+      answers.all_changes(before.answers, (_, _, now) => {
+        added = now else return true
+        not added.comebacks.is_empty()
+          and added.comebacks.all(named => after.has_outage(added.cause_id, named))
+      }),
+    )
+    proved require lengths_are_true
+
+    leads_take_back = tx.keeps_rule(
+      "only a review lead takes an answer back",
+      take_backs.all_changes(before.take_backs, (_, _, _) => by_lead),
+    )
+    proved require leads_take_back
+
+    taken_back_for_good = tx.keeps_rule(
+      "a saved answer is taken back for good, with the true author and date",
+      take_backs.all_changes(before.take_backs, (id, was, now) => {
+        before.answers.has(id) and is_fresh(was, now, tx)
+      }),
+    )
+    proved require taken_back_for_good
+
+    leaves_answers = answers.all_changes(before.answers, (_, _, _) => false)
+      and take_backs.all_changes(before.take_backs, (_, _, _) => false)
+    leaves_scores = fixes.all_old_rows(before.fixes, _ => false)
+      and incidents.all_changes(before.incidents, (_, _, _) => false)
+    answers_change_nothing = tx.keeps_rule(
+      "an answer changes no existing fix and no incident",
+      leaves_answers or leaves_scores,
+    )
+    proved require answers_change_nothing
+
     // ## History
 
     history_is_honest = tx.keeps_rule(
@@ -266,6 +328,13 @@ fn State.allows_causes(self, was: Incident?, now: Incident?) -> Bool {
 fn State.is_in_order(self, promise: model.Promise) -> Bool {
   id = promise.incident_id else return true
   @incidents.get(id) is some(incident) and incident.report.began <= promise.at
+}
+
+fn State.has_outage(self, cause_id: CauseId, named: model.Comeback) -> Bool {
+  @incidents.get(named.incident_id) is some(incident)
+    and not incident.is_withdrawn
+    and incident.report.cause_ids.has(cause_id)
+    and incident.report.minutes == named.minutes
 }
 
 // Whether this entry is a new one, with the time and the author of the change that adds it.

@@ -9,7 +9,10 @@ import server/backend { User }
 import server/members
 import server/saved_state
 import server/store
-import ./model { Cause, CauseId, Entry, Fix, FixEvent, FixId, Incident, IncidentEvent, IncidentId }
+import ./model {
+  Answer, AnswerId, Cause, CauseId, Entry, Fix, FixEvent, FixId, Incident, IncidentEvent,
+  IncidentId, Reason,
+}
 import ./roles { Role }
 
 // A form shows the message that follows each `where`.
@@ -49,6 +52,9 @@ pub type State {
   // The second part of a history's key puts its entries in order.
   incident_history: store.Table<(IncidentId, Text), Entry<IncidentEvent>> = store.Table(),
   fix_history: store.Table<(FixId, Text), Entry<FixEvent>> = store.Table(),
+
+  answers: store.Table<AnswerId, Answer> = store.Table(),
+  take_backs: store.Table<AnswerId, Entry<Reason>> = store.Table(),
 }
 
 pub State is store.Tables

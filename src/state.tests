@@ -1,7 +1,9 @@
 // These tests break each rule in rules.stet on purpose. The mutations never do, so nothing else
 // would notice if a rule were weakened or removed.
 import time
-import ./model { CauseWording, Correction, Promise, Report, Revision, Status, Work }
+import ./model {
+  CauseWording, Comeback, Correction, Decision, Promise, Report, Revision, Status, Work,
+}
 
 const now = Moment.from_seconds(1_800_000_000)
 const disk = 1
@@ -18,6 +20,9 @@ const leads_dropped_fix = 4
 const fix_from_review = 5
 const future_fix = 6  // from then too
 const new_fix = 9
+const standing_answer = 1
+const taken_back_answer = 2
+const new_answer = 3
 
 fn cause_called(name: Str, is_retired: Bool = false) -> Cause {
   Cause { wording: CauseWording { name }, is_retired }
@@ -47,6 +52,11 @@ fn entry_by<Event>(author_id: Str, take event: Event, at: Moment = now) -> Entry
   Entry { at, author_id, event }
 }
 
+fn answer_by(author_id: Str, take decision: Decision = :follow_up(open_fix)) -> Answer {
+  comebacks: List<Comeback> = [Comeback { incident_id: 1, minutes: 5 }]
+  Answer { at: now, author_id, cause_id: disk, comebacks, decision }
+}
+
 fn sample_state() -> State {
   var sample = State {}
   for id in ["sam", "other-sam"] { sample.names.insert(id, "Sam") }  // from before that was refused
@@ -66,6 +76,8 @@ fn sample_state() -> State {
   sample.fixes.insert(fix_from_review, promised_in(reviewed_incident, now - 30m))
   sample.fixes.insert(future_fix, fix_for("ann", at: now + 1ms))
   sample.fix_history.insert((open_fix, "a"), entry_by("ann", FixEvent.promised))
+  for id in [standing_answer, taken_back_answer] { sample.answers.insert(id, answer_by("ann")) }
+  sample.take_backs.insert(taken_back_answer, take_back_by("lee", reason: "Too slow"))
   sample
 }
 
@@ -315,6 +327,99 @@ test "every change to a fix is in its history, which nobody rewrites" {
   expect broken_by("ann", db => db.fixes.put(open_fix, fix_for("bo")))
     == "every change to a fix is in its history once"
   expect broken_by("lee", db => db.fix_history.remove((open_fix, "a"))) == "nobody rewrites history"
+}
+
+// ## Answers
+
+fn adding_answer(answer: Answer) -> Text? {
+  broken_by(answer.author_id, db => db.answers.put(new_answer, answer))
+}
+
+fn take_back_by(
+  author_id: Str,
+  take reason: Reason = "A mistake",
+  at: Moment = now,
+) -> Entry<Reason> {
+  entry_by(author_id, reason, at: at)
+}
+
+test "an answer has its true author and date, and is never deleted or rewritten" {
+  rule = "an answer has its true author and date, and is never deleted or rewritten"
+  expect adding_answer(answer_by("bo")) is none
+  expect adding_answer(Answer { ..answer_by("bo"), at: now - 1ms }) == rule
+  expect broken_by("lee", db => db.answers.put(new_answer, answer_by("bo"))) == rule
+  expect broken_by("lee", db => db.answers.put(standing_answer, answer_by("lee"))) == rule
+  expect broken_by("lee", db => db.answers.remove(standing_answer)) == rule
+}
+
+test "only a review lead accepts a comeback" {
+  expect adding_answer(answer_by("lee", decision: :acceptance("Rare"))) is none
+  expect adding_answer(answer_by("ann", decision: :acceptance("Rare")))
+    == "only a review lead accepts a comeback"
+}
+
+test "a follow-up names an open fix for its cause" {
+  rule = "a follow-up names an open fix for its cause"
+  expect adding_answer(answer_by("bo", decision: :follow_up(each(done_fix, dropped_fix, new_fix))))
+    == rule
+  expect adding_answer(Answer { ..answer_by("bo"), cause_id: unused }) == rule
+}
+
+test "an answer names outages of its cause, with their true lengths" {
+  rule = "an answer names outages of its cause, with their true lengths"
+  fair = answer_by("lee", decision: :acceptance("Rare"))
+  for (incident_id, minutes) in [
+    (reviewed_incident, 4),
+    (reviewed_incident, 6),
+    (withdrawn_incident, 5),
+    (9, 5),
+  ] {
+    comebacks = fair.comebacks + [Comeback { incident_id, minutes }]
+    expect adding_answer(Answer { ..fair, comebacks }) == rule
+  }
+
+  expect adding_answer(Answer { ..fair, comebacks: [] }) == rule
+  expect adding_answer(Answer { ..fair, cause_id: unused }) == rule
+}
+
+test "only a review lead takes an answer back" {
+  expect broken_by("lee", db => db.take_backs.put(standing_answer, take_back_by("lee"))) is none
+  expect broken_by("ann", db => db.take_backs.put(standing_answer, take_back_by("ann")))
+    == "only a review lead takes an answer back"
+}
+
+test "a saved answer is taken back for good, with the true author and date" {
+  rule = "a saved answer is taken back for good, with the true author and date"
+  expect broken_by("lee", db => db.take_backs.remove(taken_back_answer)) == rule
+  for (id, forged) in [
+    (taken_back_answer, take_back_by("lee")),
+    (new_answer, take_back_by("lee")),
+    (standing_answer, take_back_by("ann")),
+    (standing_answer, take_back_by("lee", at: now - 1ms)),
+  ] {
+    expect broken_by("lee", db => db.take_backs.put(id, forged)) == rule
+  }
+}
+
+test "an answer changes no existing fix and no incident" {
+  (is_taking_back, is_changing_fix) = (each(false, true), each(false, true))
+  broken = broken_by("lee", db => {
+    if is_taking_back {
+      db.take_backs.put(standing_answer, take_back_by("lee"))
+    } else {
+      db.answers.put(new_answer, answer_by("lee"))
+    }
+
+    if is_changing_fix {
+      db.fixes.put(open_fix, fix_for("bo"))
+      db.fix_history.put((open_fix, "b"), entry_by("lee", handover("ann", "bo")))
+    } else {
+      db.incidents.put(1, outage_by("ann", began: now))
+      db.incident_history.put((1, "b"), entry_by("lee", moved_start(now - 1h, now)))
+    }
+  })
+
+  expect broken == "an answer changes no existing fix and no incident"
 }
 
 // ## What the history says
