@@ -1,6 +1,7 @@
 // What each promise has cost since it was made, and which finished fixes didn't work. These are
 // pure functions, so their claims cover any log at all, whatever its order.
-import ./model { CauseId, Fix, FixId, Incident, IncidentId }
+import ./cover { Cover, is_covered }
+import ./model { Answer, AnswerId, CauseId, Fix, FixId, Incident, IncidentId }
 
 pub data Toll { minutes: Int, incident_ids: List<IncidentId> }
 pub data Scored { id: FixId, fix: Fix, toll: Toll }
@@ -124,6 +125,90 @@ spec fn may_precede(above: Scored, below: Scored) -> Bool {
 
 fn worst_first(scored: [Scored]) -> List<Scored> {
   scored.sorted_by(it => (-it.toll.minutes, it.fix.promise.at))
+}
+
+// ## Comebacks with no answer
+
+// Whether this incident began after some fix for the cause was finished, and none of the `standing`
+// answers covers it.
+pub spec fn is_unanswered(
+  id: IncidentId,
+  incident: Incident,
+  cause_id: CauseId,
+  fixes: [(FixId, Fix)],
+  standing: [(AnswerId, Answer)],
+) -> Bool {
+  not is_covered(standing, cause_id, id, incident.report.minutes) and any (_, fix) in fixes {
+    fix.promise.cause_id == cause_id
+      and fix.status is :done(at)
+      and is_charged(incident, cause_id, at)
+  }
+}
+
+// Whether `toll` has just these incidents, and the sum of their minutes.
+pub spec fn Toll.adds_up(self, counted: [(IncidentId, Incident)]) -> Bool {
+  @minutes == counted.sum(((_, incident)) => incident.report.minutes)
+    and @incident_ids == counted.map(((id, _)) => id)
+}
+
+// A cause's comebacks that still need an answer.
+pub fn unanswered(
+  cause_id: CauseId,
+  fixes: [(FixId, Fix)],
+  log: [(IncidentId, Incident)],
+  standing: Cover,
+) -> Toll {
+  claim result.adds_up(
+    log.filter(((id, incident)) => is_unanswered(id, incident, cause_id, fixes, standing.answers))
+  )
+
+  first_finished = first_finish(cause_id, fixes) else return Toll { minutes: 0, incident_ids: [] }
+  uncovered_toll(log, cause_id, first_finished, standing)
+}
+
+fn first_finish(cause_id: CauseId, fixes: [(FixId, Fix)]) -> Moment? {
+  var first: Moment? = none
+  for (_, fix) in fixes {
+    if fix.promise.cause_id == cause_id and fix.status is :done(done_at) {
+      first = min(first else done_at, done_at)
+    }
+  }
+
+  first
+}
+
+// This is `toll`, without the incidents that `covered` has.
+pub fn uncovered_toll(
+  log: [(IncidentId, Incident)],
+  cause_id: CauseId,
+  since: Moment,
+  covered: Cover,
+) -> Toll {
+  claim result.adds_up(uncovered(log, cause_id, since, covered.answers))
+
+  var minutes = 0, incident_ids = List<IncidentId>()
+  for (id, incident) in log {
+    if incident.report.began > since
+        and has_cause(incident, cause_id)
+        and not covered.has(cause_id, id, incident.report.minutes) {
+      minutes += incident.report.minutes
+      incident_ids.push(id)
+    }
+  }
+
+  Toll { minutes, incident_ids }
+}
+
+spec fn uncovered(
+  log: [(IncidentId, Incident)],
+  cause_id: CauseId,
+  since: Moment,
+  answers: [(AnswerId, Answer)],
+) -> [(IncidentId, Incident)] {
+  log.filter(((id, incident)) => {
+    is_charged(incident, cause_id, since)
+      and not is_covered(answers, cause_id, id, incident.report.minutes)
+  })
 }
 
 // ## Causes with nothing promised

@@ -1,4 +1,4 @@
-import ./model { Promise, Report, Status, Work }
+import ./model { Comeback, Promise, Report, Status, Work }
 
 const disk = 1
 const dns = 2
@@ -59,6 +59,45 @@ test "a cause has only come back if it struck after the fix was finished" {
   ]
   expect comebacks(fixes, log).map(it => (it.id, it.toll.minutes)) == [(3, 30), (1, 20)]
   expect comebacks(fixes, log).map(it => it.toll.incident_ids) == [[1, 2], [2]]
+}
+
+// Has one answer for each of these, which are given as a cause, an incident and its length.
+fn covering(named: [(CauseId, IncidentId, Int)]) -> Cover {
+  Cover(named.map(((cause_id, incident_id, minutes)) => {
+    comebacks: List<Comeback> = [Comeback { incident_id, minutes }]
+    (1, Answer { at: day(9), author_id: "lee", cause_id, comebacks, decision: :acceptance("Rare") })
+  }))
+}
+
+test "a cause's comebacks are counted once, from its earliest finish" {
+  log = [
+    (1, outage(day(8), 1, [disk, dns])),
+    (2, outage(day(3), 2, [disk])),
+    (3, outage(day(3) + 1ms, 4, [disk])),
+    (4, Incident { ..outage(day(8), 8, [disk]), is_withdrawn: true }),
+  ]
+  fixes = [
+    (1, promised(day(1), dns, status: each(Status.open, Status.dropped))),
+    (2, promised(day(1), disk, status: :done(day(5)))),
+    (3, promised(day(2), disk, status: :done(day(3)))),
+    (4, promised(day(2), disk, status: :done(day(9)))),
+  ]
+  expect unanswered(disk, fixes, log, covering([])) == Toll { minutes: 5, incident_ids: [1, 3] }
+  expect unanswered(dns, fixes, log, covering([])).incident_ids == []
+}
+
+test "an answer covers an incident for its own cause, and only up to the length that it named" {
+  (log, fixes) =
+    ([(1, outage(day(8), 55, [disk, dns]))], [(1, promised(day(1), disk, status: :done(day(2))))])
+  expect unanswered(disk, fixes, log, covering([(disk, 1, each(55, 56))])).minutes == 0
+  expect unanswered(disk, fixes, log, covering([
+    (disk, 1, 54),
+    (dns, 1, 55),
+    (disk, 2, 55),
+  ])).minutes == 55
+  expect unanswered(disk, fixes, log, covering([(disk, 1, 30), (disk, 1, 30)])).minutes == 55
+  expect unanswered(disk, fixes, log, covering([(disk, 1, 5), (disk, 1, 55), (disk, 1, 5)])).minutes
+    == 0
 }
 
 test "a cause is unpromised from its latest finish, in whatever order the fixes come" {
