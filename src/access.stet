@@ -106,3 +106,25 @@ pub fn State.fix_to(self, action: FixAction, user: User, id: FixId) -> Fix {
   if fix_refusal(user, fix, action) is some(reason) { fail calls.forbidden(reason) }
   fix
 }
+
+// ## Answers
+
+pub fn State.answer(self, _reader: User, id: AnswerId) -> Answer {
+  @answers.get(id) else fail calls.not_found("There's no such answer.")
+}
+
+pub fn State.take_back_of(self, _reader: User, id: AnswerId) -> Entry<Reason>? {
+  @take_backs.get(id)
+}
+
+pub fn State.standing_answers(self, _reader: User) -> List<(AnswerId, Answer)> {
+  claim identical(result, @saved_standing_answers())
+
+  @answers.all().to_list().filter(((id, answer)) => @stands(id, answer))
+}
+
+fn State.stands(self, id: AnswerId, answer: Answer) -> Bool {
+  if @take_backs.has(id) { return false }
+  :follow_up(fix_id) = answer.decision else return true
+  @fixes.get(fix_id) is some(fix) and fix.status is not :dropped
+}

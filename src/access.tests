@@ -3,6 +3,7 @@ import server/access_test { Customer }
 import server/scenarios { TestClient, anonymous }
 import server/two_worlds
 import ./account { joined, mailed_code, signed_in }
+import ./answers { accept_as, seen_by }
 import ./causes { add_cause }
 import ./fixes { promise_as, work_for }
 import ./incidents { outage, record_as }
@@ -18,6 +19,9 @@ test "each route keeps users apart" with scenarios {
     :shared("/_calls/account/has_accounts"),
     :shared("/_calls/reset/*"),
     :shared("/_calls/account/teammates"),
+    :shared("/_calls/answer_queries/question"),
+    :shared("/_calls/answers/follow_up"),
+    :shared("/_calls/answers/promise"),
     :shared("/_calls/board/current"),
     :shared("/_calls/cause_queries/*"),
     :shared("/_calls/causes/list"),
@@ -93,6 +97,8 @@ test "a visitor, or someone who has left, can't tell that there was an incident"
 
 const only_for_leads: List<Text> = [
   "/_calls/people/*",
+  "/_calls/answers/accept",
+  "/_calls/answers/take_back",
   "/_calls/causes/add",
   "/_calls/causes/reword",
   "/_calls/causes/set_retired",
@@ -115,6 +121,7 @@ fn set_up_users(name: Str) -> Customer {
   cause_id = add_cause(lead, "{name}'s cause")
   use_incidents(user, name, [cause_id, add_cause(lead, "{name}'s other cause")])
   use_fixes(user, lead, name, cause_id)
+  use_answers(user, lead, name, cause_id)
   Customer {
     people: [user],
     staff: [copy admin, copy lead],  // They may see every user's data.
@@ -141,4 +148,17 @@ fn use_fixes(user: TestClient, lead: TestClient, name: Str, cause_id: CauseId) {
   lead.send(Server.fixes.drop(id, Seen.of(second), "Too costly"))
   lead.send(Server.fixes.revive(id, Seen.of(second)))
   user.send(Server.fixes.finish(id, Seen.of(second), "Shipped"))
+}
+
+// The cause has a finished fix by now, so each outage here is a comeback.
+fn use_answers(user: TestClient, lead: TestClient, name: Str, cause_id: CauseId) {
+  scenarios.wait(2m)
+  (report, work) =
+    (outage("{name}'s comeback", 5, [cause_id]), work_for(user, "{name}'s follow-up"))
+  _ = record_as(user, report)
+  fix_id = user.send(Server.answers.promise(cause_id, seen_by(user, cause_id), work))
+  _ = record_as(user, report)
+  user.send(Server.answers.follow_up(cause_id, seen_by(user, cause_id), fix_id))
+  _ = record_as(user, report)
+  accept_as(lead, cause_id)
 }

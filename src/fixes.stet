@@ -14,6 +14,17 @@ export mutation promise(
   cause_id: CauseId,
   work: Work,
 ) -> FixId {
+  make_promise(user, edit db, edit tx, incident_id, cause_id, work)
+}
+
+pub fn make_promise(
+  user: User,
+  edit db: State,
+  edit tx: Tx,
+  incident_id: IncidentId?,
+  cause_id: CauseId,
+  work: Work,
+) -> FixId {
   db.check_may_pick(user, cause_id, "cause_id")
   if incident_id is some(id) { check_review(db, user, id, cause_id, tx.now) }
   check_owner(tx, work.owner_id)

@@ -1,6 +1,7 @@
 // Incidents and fixes as the screens show them, with their names looked up and their scores added.
 import server/backend { User }
 import ./account
+import ./cover { Cover }
 import ./model { Cause, CauseId, Fix, FixId, Incident, IncidentId, Work }
 import ./people
 import ./scoring { Toll }
@@ -71,16 +72,19 @@ spec fn FixRow.shows(self, fix: Fix, log: [(IncidentId, Incident)]) -> Bool {
     }
 }
 
-// One user's look at the log. It reads the incidents once, since every score needs them all.
+// One user's look at the log. It reads the incidents and the standing answers once, since every
+// fix's row needs them all.
 pub type Listing {
   pub readonly db: read State,
   user: read User,
   pub readonly log: List<(IncidentId, Incident)>,
+  pub readonly answered: Cover,
 }
   claim identical(@log, @db.saved_incidents())
+  claim identical(@answered.answers, @db.saved_standing_answers())
 
 pub fn Listing.new(db: State, user: User) -> Listing {
-  Listing { db, user, log: db.all_incidents(user) }
+  Listing { db, user, log: db.all_incidents(user), answered: Cover(db.standing_answers(user)) }
 }
 
 pub fn Listing.cause_tag(self, id: CauseId) -> CauseTag { CauseTag(id, @db.cause(@user, id)) }
@@ -119,6 +123,20 @@ pub fn Listing.incidents_where(self, is_wanted: fn(Incident) -> Bool) -> List<In
 
   rows.sort_by(row => row.began)
   rows.reversed()
+}
+
+pub spec fn unanswered_in(db: State, cause_id: CauseId) -> [(IncidentId, Incident)] {
+  db.saved_incidents().filter(((id, incident)) => {
+    scoring.is_unanswered(id, incident, cause_id, db.saved_fixes(), db.saved_standing_answers())
+  })
+}
+
+// A cause's comebacks that still need an answer, by number.
+pub fn Listing.unanswered(self, cause_id: CauseId) -> List<(IncidentId, Incident)> {
+  claim identical(result, unanswered_in(@db, cause_id))
+
+  ids = Set.of(scoring.unanswered(cause_id, @db.all_fixes(@user), @log, @answered).incident_ids)
+  @log.filter(((id, _)) => ids.has(id))
 }
 
 pub fn Listing.fix_row(self, id: FixId, fix: Fix) -> FixRow {

@@ -3,6 +3,8 @@ import server/backend
 import server/http
 import ./account
 import ./account_mail
+import ./answer_queries
+import ./answers
 import ./board
 import ./cause_queries
 import ./causes
@@ -24,6 +26,8 @@ pub fn config() -> http.Config {
 // A file's add_routes serves its queries and mutations.
 pub fn add(edit router: backend.Router) {
   account.add_routes(edit router)
+  answer_queries.add_routes(edit router)
+  answers.add_routes(edit router)
   board.add_routes(edit router)
   cause_queries.add_routes(edit router)
   causes.add_routes(edit router)

@@ -81,6 +81,15 @@ pub spec fn State.saved_fixes(self) -> List<(FixId, Fix)> { @fixes.entries() }
 pub spec fn State.saved_incident(self, id: IncidentId) -> Incident? { @incidents.row(id) }
 pub spec fn State.saved_fix(self, id: FixId) -> Fix? { @fixes.row(id) }
 
+pub spec fn State.saved_standing_answers(self) -> [(AnswerId, Answer)] {
+  @answers.entries().filter(((id, answer)) => {
+    @take_backs.row(id) is none
+      and if answer.decision is :follow_up(fix_id) {
+        @fixes.row(fix_id)?.status is some(:open | :done(_))
+      }
+  })
+}
+
 // ## Names
 
 // Names have the same key if they differ only in case, in spacing or in what can't be seen.
@@ -154,6 +163,21 @@ pub fn State.save_fix(
 ) {
   @fixes.put(id, fix)
   @fix_history.insert((id, tx.new_id()), entry(tx, event))
+}
+
+pub fn State.add_answer(
+  edit self,
+  tx: saved_state.Tx,
+  cause_id: CauseId,
+  take comebacks: List<model.Comeback>,
+  take decision: model.Decision,
+) {
+  answer = Answer { at: tx.now, author_id: tx.user_id, cause_id, comebacks, decision }
+  @answers.insert(@answers.size() + 1, answer)
+}
+
+pub fn State.take_back(edit self, tx: saved_state.Tx, id: AnswerId, take reason: Reason) {
+  @take_backs.insert(id, entry(tx, reason))
 }
 
 fn entry<Event>(tx: saved_state.Tx, take event: Event) -> Entry<Event> {

@@ -1,0 +1,83 @@
+// Answering a cause's comebacks, and taking an answer back. In each answer, `seen` is the list that
+// its author was shown.
+import calls { Seen }
+import server/backend { Staff, Tx, User }
+import ./fixes
+import ./listing { Listing }
+import ./model { Answer, AnswerId, CauseId, Comeback, Decision, FixId, Reason, Work }
+import ./state { State }
+
+export mutation follow_up(
+  user: User,
+  edit db: State,
+  edit tx: Tx,
+  cause_id: CauseId,
+  seen: Seen<List<Comeback>>,
+  fix_id: FixId,
+) {
+  check_seen(db, user, cause_id, seen)
+  fix = db.fix(user, fix_id)
+  if fix.promise.cause_id != cause_id {
+    fail calls.invalid("FIX-{fix_id} is for another cause.", field: "fix_id")
+  }
+
+  if fix.status is not :open {
+    fail calls.invalid("FIX-{fix_id} is no longer open.", field: "fix_id")
+  }
+
+  db.add_answer(tx, cause_id, seen.value, :follow_up(fix_id))
+}
+
+// Promises a new fix as the follow-up.
+export mutation promise(
+  user: User,
+  edit db: State,
+  edit tx: Tx,
+  cause_id: CauseId,
+  seen: Seen<List<Comeback>>,
+  work: Work,
+) -> FixId {
+  check_seen(db, user, cause_id, seen)
+  fix_id = fixes.make_promise(user, edit db, edit tx, none, cause_id, work)
+  db.add_answer(tx, cause_id, seen.value, :follow_up(fix_id))
+  fix_id
+}
+
+export mutation accept(
+  lead: Staff,
+  edit db: State,
+  edit tx: Tx,
+  cause_id: CauseId,
+  seen: Seen<List<Comeback>>,
+  reason: Reason,
+) {
+  check_seen(db, User.of_staff(lead), cause_id, seen)
+  db.add_answer(tx, cause_id, seen.value, :acceptance(reason))
+}
+
+// An answer never changes, so its id says all that the lead saw.
+export mutation take_back(lead: Staff, edit db: State, edit tx: Tx, id: AnswerId, reason: Reason) {
+  user = User.of_staff(lead)
+  _ = db.answer(user, id)
+  if db.take_back_of(user, id) is not none {
+    fail calls.invalid("This answer has already been taken back.")
+  }
+
+  db.take_back(tx, id, reason)
+}
+
+fn check_seen(db: State, user: User, cause_id: CauseId, seen: Seen<List<Comeback>>) {
+  _ = db.cause(user, cause_id)
+  waiting = Listing(db, user)
+    .unanswered(cause_id)
+    .map(((incident_id, incident)) => Comeback { incident_id, minutes: incident.report.minutes })
+  if waiting.is_empty() {
+    fail calls.invalid("This cause has no comebacks left to answer, so nothing was saved.")
+      .with_code("changed_elsewhere")
+  }
+
+  seen.check_unchanged(
+    waiting,
+    message: "The comebacks have changed, so nothing was saved. Check the new list, and save again.",
+  )
+}
