@@ -27,7 +27,11 @@ export query question(user: User, db: State, cause_id: CauseId) -> Question {
     }),
     open_fixes: db.all_fixes(user)
       .filter(((_, fix)) => fix.promise.cause_id == cause_id and fix.status is :open)
-      .map(((id, fix)) => OpenFix { id, title: fix.work.title, owner_name: account.name_of(db, fix.work.owner_id) }),
+      .map(((id, fix)) => OpenFix {
+        id,
+        title: fix.work.title,
+        owner_name: account.name_of(db, fix.work.owner_id),
+      }),
     may_accept: state.is_lead(user),
   }
 }

@@ -1,5 +1,7 @@
 import test_tabs { css }
 import server/scenarios
+import ./answers { accept_as, promise_alert }
+import ./incidents { outage, record_as }
 import ./main { play }
 import ./march { live_through_march }
 
@@ -45,5 +47,33 @@ test "a finished fix shows whether it has held" {
     tab.visit("/fixes/7")
     expect tab.texts(css(".stats dd"))
       == ["0 min", "in 0 incidents", "5 days", "since Mar 21, 2027"]
+  })
+}
+
+test "a fix whose comebacks are answered says so, but keeps its minutes and is still defeated" {
+  play(() => {
+    team = live_through_march()
+    _ = promise_alert(team)
+    tab = team.bo.open_tab("/fixes/2")
+    expect tab.texts(css("header .status")) == ["Came back, answered"]
+    expect tab.texts(css(".stats dd")) == ["70 min", "in 2 incidents", "55 min", "in 1 incident"]
+    expect tab.texts(css("main > header button")) == ["Promise another fix"]
+    tab.visit("/incidents/7")
+    expect tab.texts(css("#defeated .outcome > *")) == ["Came back, answered", "55 min since done"]
+  })
+}
+
+test "the list's filter tells answered comebacks from the others, even after a reload" {
+  (status, listed) = each(("Came back, answered", "FIX-2"), ("Came back", "FIX-7"))
+  play(() => {
+    lee = live_through_march().lee
+    accept_as(lee, march.certificate)
+    _ = record_as(lee, outage("Down", 5, [march.deploy]))
+    tab = lee.open_tab("/fixes")
+    tab.click("Filter by Status")
+    tab.click(status)
+    expect tab.texts(css(".reference")) == [listed]
+    tab.reload()
+    expect tab.texts(css(".reference")) == [listed]
   })
 }

@@ -2,7 +2,7 @@
 import server/backend { User }
 import ./account
 import ./cover { Cover }
-import ./model { Cause, CauseId, Fix, FixId, Incident, IncidentId, Work }
+import ./model { Answer, AnswerId, Cause, CauseId, Fix, FixId, Incident, IncidentId, Work }
 import ./people
 import ./scoring { Toll }
 import ./state { FixAction, State }
@@ -34,7 +34,7 @@ pub spec fn IncidentRow.is_true_to(self, db: State) -> Bool {
     and @is_withdrawn == incident.is_withdrawn
 }
 
-pub type Standing = open | came_back | holding | dropped
+pub type Standing = open | came_back | answered | holding | dropped
 
 // `comeback` is what the cause has done since the fix was finished, if it has done anything.
 pub data FixRow {
@@ -52,10 +52,15 @@ pub data FixRow {
 
 // Whether this row's owner, dates, standing and scores are those of the saved fix with its id.
 pub spec fn FixRow.is_true_to(self, db: State) -> Bool {
-  db.saved_fix(@id) is some(fix) and @shows(fix, db.saved_incidents())
+  db.saved_fix(@id) is some(fix) and @shows(fix, db.saved_incidents(), db.saved_standing_answers())
 }
 
-spec fn FixRow.shows(self, fix: Fix, log: [(IncidentId, Incident)]) -> Bool {
+spec fn FixRow.shows(
+  self,
+  fix: Fix,
+  log: [(IncidentId, Incident)],
+  answers: [(AnswerId, Answer)],
+) -> Bool {
   @work == fix.work
     and @cause.id == fix.promise.cause_id
     and @promised_at == fix.promise.at
@@ -65,8 +70,12 @@ spec fn FixRow.shows(self, fix: Fix, log: [(IncidentId, Incident)]) -> Bool {
       :open => @standing is :open and @done_at is none
       :dropped => @standing is :dropped and @done_at is none
       :done(at) => @done_at == at and match @comeback {
-        some(toll) =>
-          @standing is :came_back and scoring.is_toll(toll, log, fix.promise.cause_id, at)
+        some(toll) => scoring.is_toll(toll, log, fix.promise.cause_id, at)
+          and if scoring.awaits_answer(fix, log, answers) {
+            @standing is :came_back
+          } else {
+            @standing is :answered
+          }
         none => @standing is :holding
       }
     }
@@ -140,7 +149,9 @@ pub fn Listing.unanswered(self, cause_id: CauseId) -> List<(IncidentId, Incident
 }
 
 pub fn Listing.fix_row(self, id: FixId, fix: Fix) -> FixRow {
-  claim if succeeds { result.id == id and result.shows(fix, @db.saved_incidents()) }
+  claim if succeeds {
+    result.id == id and result.shows(fix, @db.saved_incidents(), @db.saved_standing_answers())
+  }
 
   comeback = scoring.comeback(fix, @log)
   FixRow {
@@ -150,7 +161,11 @@ pub fn Listing.fix_row(self, id: FixId, fix: Fix) -> FixRow {
     cause: @cause_tag(fix.promise.cause_id),
     promised_at: fix.promise.at,
     done_at: fix.done_at(),
-    standing: standing_of(fix.status, came_back: comeback is not none),
+    standing: standing_of(
+      fix.status,
+      came_back: comeback is not none,
+      needs_answer: scoring.needs_answer(fix, @log, @answered),
+    ),
     since_promise: scoring.toll(@log, fix.promise.cause_id, fix.promise.at),
     comeback,
     allowed: FixAction.all.filter(action => state.fix_refusal(@user, fix, action) is none),
@@ -170,11 +185,12 @@ pub fn Listing.fix_rows(self, fixes: [(FixId, Fix)]) -> List<FixRow> {
   fixes.map(((id, fix)) => @fix_row(id, fix))
 }
 
-table standing_of(status: model.Status, came_back: Bool) -> Standing {
-  :open    | _     => :open
-  :done(_) | true  => :came_back
-  :done(_) | false => :holding
-  :dropped | _     => :dropped
+table standing_of(status: model.Status, came_back: Bool, needs_answer: Bool) -> Standing {
+  :open    | _     | _     => :open
+  :done(_) | true  | true  => :came_back
+  :done(_) | true  | false => :answered
+  :done(_) | false | _     => :holding
+  :dropped | _     | _     => :dropped
 }
 
 // No two saved incidents have the same id, so a toll has one's id only if that very one counts.

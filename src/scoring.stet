@@ -177,8 +177,39 @@ fn first_finish(cause_id: CauseId, fixes: [(FixId, Fix)]) -> Moment? {
   first
 }
 
+// Whether this fix is finished, and some incident of its cause since then has no standing answer.
+pub spec fn awaits_answer(
+  fix: Fix,
+  log: [(IncidentId, Incident)],
+  standing: [(AnswerId, Answer)],
+) -> Bool {
+  fix.status is :done(at) and any (id, incident) in log {
+    is_charged(incident, fix.promise.cause_id, at)
+      and not is_covered(standing, fix.promise.cause_id, id, incident.report.minutes)
+  }
+}
+
+pub fn needs_answer(fix: Fix, log: [(IncidentId, Incident)], standing: Cover) -> Bool {
+  claim result == awaits_answer(fix, log, standing.answers)
+
+  :done(done_at) = fix.status else return false
+  log.any(((id, incident)) => is_uncovered(id, incident, fix.promise.cause_id, done_at, standing))
+}
+
+fn is_uncovered(
+  id: IncidentId,
+  incident: Incident,
+  cause_id: CauseId,
+  since: Moment,
+  covered: Cover,
+) -> Bool {
+  incident.report.began > since
+    and has_cause(incident, cause_id)
+    and not covered.has(cause_id, id, incident.report.minutes)
+}
+
 // This is `toll`, without the incidents that `covered` has.
-pub fn uncovered_toll(
+fn uncovered_toll(
   log: [(IncidentId, Incident)],
   cause_id: CauseId,
   since: Moment,
@@ -188,9 +219,7 @@ pub fn uncovered_toll(
 
   var minutes = 0, incident_ids = List<IncidentId>()
   for (id, incident) in log {
-    if incident.report.began > since
-        and has_cause(incident, cause_id)
-        and not covered.has(cause_id, id, incident.report.minutes) {
+    if is_uncovered(id, incident, cause_id, since, covered) {
       minutes += incident.report.minutes
       incident_ids.push(id)
     }

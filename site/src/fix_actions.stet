@@ -33,7 +33,7 @@ pub view FixActions(fix: FixRow) {
     if fix.allowed.has(:revive) {
       <button on.click={await Server.fixes.revive(fix.id, @decision.seen)}>"Bring it back"</button>
     }
-    if fix.standing is :came_back {
+    if fix.standing is :came_back | :answered {
       <PromiseButton causes={[fix.cause]} label="Promise another fix"/>
     }
   </div>

@@ -72,6 +72,7 @@ pub view FixByline(fix: FixRow) {
 pub table standing_label(standing: Standing) -> Str {
   :open      => "Open"
   :came_back => "Came back"
+  :answered  => "Came back, answered"
   :holding   => "Done, holding"
   :dropped   => "Dropped"
 }
