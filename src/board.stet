@@ -1,5 +1,6 @@
-// The front page: the ranking, the fixes that didn't work, and the causes that nobody is working
-// on.
+// The front page: the ranking, the comebacks that need an answer, and the causes that nobody is
+// working on.
+import text_search
 import server/backend { User }
 import ./listing { CauseTag, FixRow, IncidentRow, Listing }
 import ./model { Cause, CauseId, Fix, FixId, Incident, IncidentId }
@@ -9,11 +10,15 @@ import ./state { State }
 // A cause with no open fix, and what it has done since its last fix was finished, if it had one.
 pub data Unpromised { cause: CauseTag, toll: Toll }
 
+// A cause's unanswered comebacks, and the fixes that were finished before any one of them began.
+pub data CameBack { cause: CauseTag, toll: Toll, fixes: List<FixRow> }
+
 pub data Board {
   ranked: List<FixRow>,
-  came_back: List<FixRow>,
+  came_back: List<CameBack>,
   unpromised: List<Unpromised>,
   finished_count: Int,
+  has_comebacks: Bool,  // answered or not
 
   // Each incident that counts against an open fix is here once, however many it counts against.
   repeats: List<IncidentRow>,
@@ -24,15 +29,20 @@ export query current(user: User, db: State) -> Board {
   claim if succeeds { are_the_comebacks(result.came_back, db) }
   claim if succeeds { are_the_repeats(result.repeats, db) }
   claim if succeeds { are_the_unpromised(result.unpromised, db) }
+  claim if succeeds {
+    result.has_comebacks
+      == any (_, fix) in db.saved_fixes() { scoring.has_come_back(fix, db.saved_incidents()) }
+  }
 
-  (rows, fixes) = (Listing(db, user), db.all_fixes(user))
+  (rows, causes, fixes) = (Listing(db, user), db.all_causes(user), db.all_fixes(user))
   ranked = ranked_rows(rows, fixes)
   Board {
     repeats: repeats(rows, ranked),
     ranked,
-    came_back: comeback_rows(rows, fixes),
-    unpromised: unpromised(rows, db.all_causes(user), fixes),
+    came_back: comeback_rows(rows, causes, fixes),
+    unpromised: unpromised(rows, causes, fixes),
     finished_count: fixes.count(((_, fix)) => fix.status is :done(_)),
+    has_comebacks: fixes.any(((_, fix)) => scoring.comeback(fix, rows.log) is not none),
   }
 }
 
@@ -73,34 +83,73 @@ fn ranked_rows(rows: Listing, fixes: [(FixId, Fix)]) -> List<FixRow> {
 
 // ## The comebacks
 
-// A finished fix is there, once, if and only if its cause came back.
-spec fn are_the_comebacks(shown: [FixRow], db: State) -> Bool {
-  failed = db.saved_fixes().filter(((_, fix)) => scoring.has_come_back(fix, db.saved_incidents()))
-  is_permutation(shown.map(row => row.id), failed.map(((id, _)) => id))
-    and every row in shown { row.is_true_to(db) }
-    and is_worst_first(shown, row => row.comeback?.minutes else 0)
+// A cause is there, once, if and only if it has a comeback that no standing answer covers.
+spec fn are_the_comebacks(shown: [CameBack], db: State) -> Bool {
+  waiting = db.saved_causes().filter(((id, _)) => listing.unanswered_in(db, id).size > 0)
+  is_permutation(shown.map(it => it.cause.id), waiting.map(((id, _)) => id))
+    and every it in shown { it.is_true_to(db) }
+    and every i in 1..shown.size {
+      (above, below) = (shown[i - 1], shown[i])
+      above.toll.minutes > below.toll.minutes
+        or (above.toll.minutes == below.toll.minutes
+          and alphabetical(above.cause) <= alphabetical(below.cause))
+    }
 }
 
-fn comeback_rows(rows: Listing, fixes: [(FixId, Fix)]) -> List<FixRow> {
+spec fn CameBack.is_true_to(self, db: State) -> Bool {
+  @toll.adds_up(listing.unanswered_in(db, @cause.id)) and are_the_defeated(@fixes, @cause.id, db)
+}
+
+spec fn are_the_defeated(shown: [FixRow], cause_id: CauseId, db: State) -> Bool {
+  defeated = db.saved_fixes().filter(((_, fix)) => {
+    fix.promise.cause_id == cause_id
+      and scoring.awaits_answer(fix, db.saved_incidents(), db.saved_standing_answers())
+  })
+
+  is_permutation(shown.map(row => row.id), defeated.map(((id, _)) => id))
+    and every row in shown { row.is_true_to(db) }
+    and every i in 1..shown.size { finish_of(shown[i - 1]) >= finish_of(shown[i]) }
+}
+
+fn comeback_rows(
+  rows: Listing,
+  causes: [(CauseId, Cause)],
+  fixes: [(FixId, Fix)],
+) -> List<CameBack> {
+  proved require identical(causes, rows.db.saved_causes())
   proved require identical(fixes, rows.db.saved_fixes())
   claim if succeeds { are_the_comebacks(result, rows.db) }
 
-  scored = scoring.comebacks(fixes, rows.log)
-  shown = scored.map(it => rows.fix_row(it.id, it.fix))
-
-  // This is proved as the ranking is.
-  spec pairs = scored.map(it => (it.id, it.fix))
-  spec failed = fixes.filter(((_, fix)) => scoring.has_come_back(fix, rows.log))
-  proof permutation_map(pairs, failed, ((id, _)) => id)
-  proof permutation_all(pairs, failed, ((id, fix)) => identical(rows.db.saved_fix(id), some(fix)))
-  prove identical(shown.map(row => row.id), pairs.map(((id, _)) => id))
-
-  prove every i in 0..scored.size {
-    (shown[i].comeback?.minutes else 0) == scored[i].toll.minutes
+  var found = List<CameBack>()
+  for (id, cause) in causes {
+    toll = scoring.unanswered(id, fixes, rows.log, rows.answered)
+    if not toll.incident_ids.is_empty() {
+      found.push(CameBack {
+        cause: CauseTag(id, cause),
+        toll,
+        fixes: defeated_rows(rows, id, fixes),
+      })
+    }
   }
 
-  shown
+  found.sorted_by(it => (-it.toll.minutes, alphabetical(it.cause)))
 }
+
+fn defeated_rows(rows: Listing, cause_id: CauseId, fixes: [(FixId, Fix)]) -> List<FixRow> {
+  proved require identical(fixes, rows.db.saved_fixes())
+  claim if succeeds { are_the_defeated(result, cause_id, rows.db) }
+
+  defeated = fixes.filter(((_, fix)) => {
+    fix.promise.cause_id == cause_id and scoring.needs_answer(fix, rows.log, rows.answered)
+  })
+
+  rows.fix_rows(defeated).sorted_by(row => finish_of(row)).reversed()
+}
+
+fn finish_of(row: FixRow) -> Moment { row.done_at else panic("only a finished fix is defeated") }
+
+// This ignores case and accents.
+fn alphabetical(cause: CauseTag) -> Text { text_search.fold(state.name_key(cause.name)) }
 
 // ## The repeats
 

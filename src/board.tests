@@ -1,6 +1,7 @@
 import calls { Edit, Seen }
 import test_tabs { css }
 import server/scenarios { becomes_true, wait }
+import ./answers { accept_as, correct_as }
 import ./causes { add_cause }
 import ./fixes { promise_as, work_for }
 import ./incidents { outage, record_as }
@@ -18,7 +19,8 @@ test "the board ranks the open fixes, and singles out the one whose cause came b
     shown = live_through_march().ann.send(Server.board.current())
     expect shown.ranked.map(it => (it.id, it.since_promise.minutes))
       == [(3, 135), (1, 120), (4, 30), (5, 0)]
-    expect shown.came_back.map(it => (it.id, it.comeback?.minutes)) == [(2, some(55))]
+    expect shown.came_back.map(it => (it.cause.id, it.toll.minutes)) == [(march.certificate, 55)]
+    expect shown.came_back[0].fixes.map(it => (it.id, it.comeback?.minutes)) == [(2, some(55))]
     expect shown.unpromised.map(it => (it.cause.id, it.toll.minutes)) == [(march.certificate, 55)]
     expect shown.repeats.map(it => it.id) == [4, 5, 8]
     expect shown.finished_count == 2
@@ -66,9 +68,10 @@ test "the front page shows each figure, list and bar" with test_tabs {
       "Bo · promised Mar 8, 2027",
       "Ann · promised Mar 21, 2027",
     ]
-    expect tab.texts(css(".came-back .title")) == ["Renew certificates automatically"]
-    expect tab.texts(css(".came-back .byline > span")) == ["Bo · done Mar 4, 2027"]
-    expect tab.texts(css(".came-back .outage")) == ["55 min in 1 incident since then"]
+    expect tab.texts(css(".came-back .title")) == ["Expired certificate"]
+    expect tab.texts(css(".defeated a")) == ["Renew certificates automatically"]
+    expect tab.texts(css(".defeated small")) == ["FIX-2 · Bo · done Mar 4, 2027"]
+    expect tab.texts(css(".came-back .outage")) == ["55 min in 1 incident"]
     expect tab.texts(css(".unpromised .title")) == ["Expired certificate"]
     expect tab.texts(css(".unpromised small")) == ["55 min in 1 incident"]
 
@@ -136,9 +139,42 @@ test "a long list of comebacks is folded until it's asked for" with test_tabs {
     wait(5m)
     _ = record_as(lead, outage("Full again", 10, [disk]))
     tab = lead.open_tab("/")
-    expect tab.count(css(".came-back li")) == 5 and tab.is_visible("No fixes are open.")
-    tab.click("Show all 6")
-    expect tab.count(css(".came-back li")) == 6
+    expect tab.count(css(".defeated")) == 5 and tab.is_visible("No fixes are open.")
+    tab.click("Show all 6 fixes")
+    expect tab.texts(css(".defeated a")) == [6, 5, 4, 3, 2, 1].map(it => "Attempt {it}")
+    expect tab.texts(css(".came-back .outage")) == ["10 min in 1 incident"]
+  })
+}
+
+test "causes that tie go alphabetically, and a long list of them is folded too" with test_tabs {
+  play(() => {
+    lead = signed_in("admin")
+    cause_ids = ["Zone down", "Échec", "bad deploy", " Power cut", "DNS", "Disk"].map(
+      it => add_cause(lead, it)
+    )
+    for cause_id in cause_ids {
+      (id, work) = promise_as(lead, "Mend it", cause_id)
+      lead.send(Server.fixes.finish(id, Seen.of(work), ""))
+    }
+
+    wait(5m)
+    _ = record_as(lead, outage("All down", 10, cause_ids))
+    tab = lead.open_tab("/")
+    expect tab.count(css(".came-back li")) == 5
+    tab.click("Show all 6 causes")
+    expect tab.texts(css(".came-back .title"))
+      == ["bad deploy", "Disk", "DNS", "Échec", "Power cut", "Zone down"]
+  })
+}
+
+test "an empty panel tells answered comebacks from none at all" with test_tabs {
+  play(() => {
+    lee = live_through_march().lee
+    accept_as(lee, march.certificate)
+    expect lee.open_tab("/").texts(css(".came-back p")) == ["Every comeback has been answered."]
+    correct_as(lee, 7, it => Report { ..it, cause_ids: [march.dns] })
+    expect lee.open_tab("/").texts(css(".came-back p"))
+      == ["No finished fix has seen its cause again."]
   })
 }
 
@@ -155,7 +191,7 @@ test "an incident isn't corrected into a repeat of itself" {
     wait(24h)
     moving = Server.incidents.correct(id, Edit.of(report, outage("Down", 50, [disk])))
     reply = lead.post_call(moving)
-    expect lead.send(Server.board.current()).came_back.map(it => it.id) == []
+    expect lead.send(Server.board.current()).came_back.is_empty()
     expect reply.status() == 400 and reply.contains("FIX-1 was promised in this incident's review")
   })
 }
@@ -199,7 +235,7 @@ test "an outage from before the promise isn't a comeback, even if the clock is s
     scenarios.move_clock(-1h)
     lead.send(Server.fixes.finish(id, Seen.of(work), ""))
     shown = lead.send(Server.board.current())
-    expect shown.came_back.map(it => it.id) == []
+    expect shown.came_back.is_empty()
     expect shown.finished_count == 1 and shown.unpromised.is_empty()
   })
 }

@@ -174,7 +174,7 @@ test "an owner finishes a fix, and it's singled out when its cause comes back" w
     wait(5m)
     _ = record_as(team.bo, outage("Full again", 60, [march.disk]))
     expect becomes_true(15s, () => {
-      tab.texts(css(".came-back .title"))
+      tab.texts(css(".came-back .defeated a"))
         == ["Alert at 80% full", "Renew certificates automatically"]
     })
   })

@@ -273,7 +273,8 @@ fn PlainLog.check_board(self) {
   shown = reader.send(Server.board.current())
   expect shown.ranked.map(it => (it.id, it.since_promise.minutes)) == ranked.sorted_by(it => -it.1)
   expect shown.finished_count == came_back.size
-  expect shown.came_back.map(it => (it.id, it.comeback?.minutes else 0)) == costly(came_back)
+  named = shown.came_back.flat_map(row => row.fixes.map(it => (it.id, it.comeback?.minutes else 0)))
+  expect named.sorted() == costly(came_back).sorted()
   expect shown.unpromised.map(it => (it.cause.id, it.toll.minutes)) == costly(unpromised)
 }
 

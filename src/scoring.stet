@@ -98,26 +98,6 @@ pub fn comeback(fix: Fix, log: [(IncidentId, Incident)]) -> Toll? {
   if since_done.incident_ids.is_empty() { none } else { since_done }
 }
 
-// The finished fixes whose cause came back, with the most minutes since they were finished first.
-pub fn comebacks(fixes: [(FixId, Fix)], log: [(IncidentId, Incident)]) -> List<Scored> {
-  claim is_permutation(
-    result.map(it => (it.id, it.fix)),
-    fixes.filter(((_, fix)) => has_come_back(fix, log)),
-  )
-  claim every it in result {
-    it.fix.status is :done(at) and is_toll(it.toll, log, it.fix.promise.cause_id, at)
-  }
-
-  claim every i in 1..result.size { may_precede(result[i - 1], result[i]) }
-
-  var failed = List<Scored>()
-  for (id, fix) in fixes {
-    if comeback(fix, log) is some(since_done) { failed.push(Scored { id, fix, toll: since_done }) }
-  }
-
-  worst_first(failed)
-}
-
 spec fn may_precede(above: Scored, below: Scored) -> Bool {
   above.toll.minutes > below.toll.minutes
     or (above.toll.minutes == below.toll.minutes and above.fix.promise.at <= below.fix.promise.at)

@@ -57,8 +57,9 @@ test "a cause has only come back if it struck after the fix was finished" {
     (5, promised(day(1), disk, status: :dropped)),
     (6, promised(day(1), disk)),
   ]
-  expect comebacks(fixes, log).map(it => (it.id, it.toll.minutes)) == [(3, 30), (1, 20)]
-  expect comebacks(fixes, log).map(it => it.toll.incident_ids) == [[1, 2], [2]]
+  found = fixes.filter_map(((id, fix)) => comeback(fix, log).map(it => (id, copy it)))
+  expect found.map(((id, it)) => (id, it.minutes)) == [(1, 20), (3, 30)]
+  expect found.map(((_, it)) => it.incident_ids) == [[2], [1, 2]]
 }
 
 // Has one answer for each of these, which are given as a cause, an incident and its length.

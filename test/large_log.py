@@ -96,8 +96,8 @@ def check(client):
 
     ranked = [(fix["id"], fix["since_promise"]["minutes"]) for fix in board["ranked"]]
     assert ranked == worst_first(still_open)
-    came_back = [(fix["id"], fix["comeback"]["minutes"]) for fix in board["came_back"]]
-    assert came_back == [(fix, minutes) for fix, minutes in worst_first(done) if minutes > 0]
+    came_back = [(fix["id"], fix["comeback"]["minutes"]) for row in board["came_back"] for fix in row["fixes"]]
+    assert sorted(came_back) == sorted((fix, minutes) for fix, minutes in done.items() if minutes > 0)
     assert len(client.call("incident_queries/all")) == INCIDENTS
     assert len(client.call("fix_queries/all")) == len(still_open) + len(done)
 

@@ -17,3 +17,4 @@
 
 aside h2 { display: flex; gap: 0.5rem; align-items: center; font-size: 1rem }
 aside section { --gap: 0.375rem }
+.defeated { display: grid; margin-block: 0.375rem; overflow-wrap: anywhere }

@@ -1,8 +1,9 @@
 // The front page, which a team looks at to decide what to fix next.
 import icons { Icon }
+import locale
 import widgets/tabs
 import ../../src/account
-import ../../src/board { Board, Unpromised }
+import ../../src/board { Board, CameBack, Unpromised }
 import ../../src/listing { FixRow, IncidentRow }
 import ./getting_started { GettingStarted }
 import ./layout { Shell }
@@ -55,7 +56,7 @@ view Standings(shown: Board, my_id: Text, edit whose: Whose) {
       </tabs.Panel>
     </div>
     <aside class="stack">
-      <CameBack fixes={shown.came_back}/>
+      <Comebacks rows={shown.came_back} has_comebacks={shown.has_comebacks}/>
       if not shown.unpromised.is_empty() { <NothingPromised causes={shown.unpromised}/> }
     </aside>
   </div>
@@ -74,7 +75,7 @@ view Totals(shown: Board) {
     <Stat label="Open fixes" figure="{shown.ranked.size}" note="{@hit_count} with a repeat"/>
     <Stat
       label="Came back anyway"
-      figure="{shown.came_back.size}"
+      figure="{shown.came_back.sum(it => it.fixes.size)}"
       note="of {shown.finished_count} finished"
     />
     if @oldest is some(oldest) {
@@ -126,33 +127,53 @@ view RankedFix(place: Int, fix: FixRow, repeats: [IncidentRow], scale: Scale) {
   </li>
 }
 
-view CameBack(fixes: [FixRow]) {
+view Comebacks(rows: [CameBack], has_comebacks: Bool) {
   var limit = 5
 
-  <section class="card stack came-back" class.alarming={not fixes.is_empty()}>
+  <section class="card stack came-back" class.alarming={not rows.is_empty()}>
     <h2><Icon name={icons.repeat_2}/>"Came back anyway"</h2>
-    if fixes.is_empty() {
+    if not has_comebacks {
       <p class="muted">"No finished fix has seen its cause again."</p>
+    } else if rows.is_empty() {
+      <p class="muted">"Every comeback has been answered."</p>
     } else {
       <ul class="list">
-        for fix in fixes[..min(@limit, fixes.size)] {
-          toll = fix.comeback else continue
-          <li>
-            <div>
-              <a class="title" href="/fixes/{fix.id}">{fix.work.title}</a>
-              <FixByline fix={fix}/>
-              <p class="outage">
-                "{minutes_text(toll.minutes)} in {incidents_text(toll.incident_ids.size)} since then"
-              </p>
-            </div>
-          </li>
-        }
+        for row in rows[..min(@limit, rows.size)] key row.cause.id { <Comeback row={row}/> }
       </ul>
-      if fixes.size > @limit {
-        <button on.click={@limit = fixes.size}>"Show all {fixes.size}"</button>
+      if rows.size > @limit {
+        <button on.click={@limit = rows.size}>"Show all {rows.size} causes"</button>
       }
     }
   </section>
+}
+
+view Comeback(row: CameBack) {
+  var limit = 5
+
+  <li>
+    <div>
+      <a class="title" href="/causes/{row.cause.id}">{row.cause.name}</a>
+      <p class="outage">
+        "{minutes_text(row.toll.minutes)} in {incidents_text(row.toll.incident_ids.size)}"
+      </p>
+      for fix in row.fixes[..min(@limit, row.fixes.size)] {
+        <p class="defeated">
+          <a href="/fixes/{fix.id}">{fix.work.title}</a>
+          <small class="muted">
+            "FIX-{fix.id} · {fix.owner_name}"
+            if fix.done_at is some(done_at) { " · done {locale.moment_date(done_at)}" }
+          </small>
+        </p>
+      }
+      if row.fixes.size > @limit {
+        <p>
+          <button class="link" on.click={@limit = row.fixes.size}>
+            "Show all {row.fixes.size} fixes"
+          </button>
+        </p>
+      }
+    </div>
+  </li>
 }
 
 view NothingPromised(causes: [Unpromised]) {
