@@ -2,12 +2,14 @@
 // working on.
 import text_search
 import server/backend { User }
+import ./cover { Cover }
 import ./listing { CauseTag, FixRow, IncidentRow, Listing }
 import ./model { Cause, CauseId, Fix, FixId, Incident, IncidentId }
 import ./scoring { Toll }
 import ./state { State }
 
 // A cause with no open fix, and what it has done since its last fix was finished, if it had one.
+// That leaves out what has been accepted.
 pub data Unpromised { cause: CauseTag, toll: Toll }
 
 // A cause's unanswered comebacks, and the fixes that were finished before any one of them began.
@@ -222,16 +224,18 @@ proof fn ranking_names_the_repeats(
 spec fn are_the_unpromised(shown: [Unpromised], db: State) -> Bool {
   neglected = db.saved_causes().filter(((id, cause)) => is_neglected(id, cause, db))
   is_permutation(shown.map(it => it.cause.id), neglected.map(((id, _)) => id))
-    and every it in shown {
-      scoring.is_unpromised_toll(it.toll, it.cause.id, db.saved_fixes(), db.saved_incidents())
-    }
+    and every it in shown { it.toll.adds_up(unpromised_in(db, it.cause.id)) }
     and every i in 1..shown.size { shown[i - 1].toll.minutes >= shown[i].toll.minutes }
 }
 
 spec fn is_neglected(id: CauseId, cause: Cause, db: State) -> Bool {
-  not cause.is_retired and any (_, incident) in db.saved_incidents() {
-    scoring.goes_unpromised(incident, id, db.saved_fixes())
-  }
+  not cause.is_retired and unpromised_in(db, id).size > 0
+}
+
+spec fn unpromised_in(db: State, cause_id: CauseId) -> [(IncidentId, Incident)] {
+  acceptances =
+    db.saved_standing_answers().filter(((_, answer)) => answer.decision is :acceptance(_))
+  scoring.unpromised_in(db.saved_incidents(), cause_id, db.saved_fixes(), acceptances)
 }
 
 fn unpromised(
@@ -243,17 +247,16 @@ fn unpromised(
   proved require identical(fixes, rows.db.saved_fixes())
   claim are_the_unpromised(result, rows.db)
 
+  accepted = Cover(rows.answered.answers.filter(((_, answer)) => answer.decision is :acceptance(_)))
   var found = List<Unpromised>()
   for at, (id, cause) in causes {
     invariant identical(
       found.map(it => it.cause.id),
       causes[..at].filter(((key, row)) => is_neglected(key, row, rows.db)).map(((key, _)) => key),
     )
-    invariant every it in found {
-      scoring.is_unpromised_toll(it.toll, it.cause.id, fixes, rows.log)
-    }
+    invariant every it in found { it.toll.adds_up(unpromised_in(rows.db, it.cause.id)) }
 
-    if not cause.is_retired and scoring.unpromised(id, fixes, rows.log) is some(toll) {
+    if not cause.is_retired and scoring.unpromised(id, fixes, rows.log, accepted) is some(toll) {
       found.push(Unpromised { cause: CauseTag(id, cause), toll })
     }
   }

@@ -5,8 +5,9 @@ import server/scenarios { TestClient, wait }
 import ./causes { add_cause }
 import ./incidents { outage }
 import ./main { play }
-import ./model { Report, Work }
+import ./model { Comeback, Report, Work }
 import ./people { invited }
+import ./answers
 import ./fixes
 import ./board
 import ./fix_queries
@@ -29,6 +30,11 @@ type Action =
   | drop(Id)
   | revive(Id)
   | set_retired(Id, Bool)
+  | answer(cause: Id, choice: Choice, is_late: Bool)  // A late one's form opened a step earlier.
+  | take_back(Id)
+
+type Choice = open_fix(FixNumber) | new_fix(Person) | accept
+type FixNumber = Int where 1 <= it <= 5
 
 type Steps = List<(Person, Action)> where it.size <= 40
 
@@ -44,12 +50,17 @@ data PlainIncident {
 type PlainStatus = open | done(Int) | dropped
 data PlainFix { cause: Id, owner: Person, promised: Int, status: PlainStatus, history: List<Text> }
 
+// An acceptance has no fix.
+data PlainAnswer { cause: Id, shown: List<Comeback>, fix: Int?, is_taken_back: Bool = false }
+
 data PlainLog {
   team: List<(TestClient, Text)>,
   now: Int = 0,
   retired: List<Bool> = [false, false, false],
   incidents: List<PlainIncident> = [],
   fixes: List<PlainFix> = [],
+  answers: List<PlainAnswer> = [],
+  earlier_lists: List<List<Comeback>> = [],  // each cause's unanswered ones, before the last step
 }
 
 const opening: List<(Person, Action)> = [
@@ -62,6 +73,48 @@ const opening: List<(Person, Action)> = [
 test "the server agrees with a plain log" (steps: Steps) with scenarios {
   set_time_limit(5m)
   compare(steps)
+}
+
+// After the opening, this gives the first two causes a comeback, and the first an open fix too.
+const coming_back: List<(Person, Action)> = [
+  (:ann, :finish(1)),
+  (:lee, :finish(2)),
+  (:bo, :record(Outage { causes: (1, 2), minutes: 20, steps_ago: 0 })),
+  (:bo, :promise(1, :bo)),
+]
+
+test "it does so once causes have come back" (steps: Steps) with scenarios {
+  set_time_limit(5m)
+  compare(coming_back + steps)
+}
+
+test "it does so when everyone tries every answer in turn" with scenarios {
+  set_time_limit(2m)
+  longer = Outage { causes: (1, 2), minutes: 21, steps_ago: 0 }
+  actions: List<Action> = [
+    :answer(2, :open_fix(3), false),
+    :answer(2, :open_fix(2), false),
+    :answer(1, :open_fix(3), false),
+    :answer(2, :accept, false),
+    :drop(3),
+    :answer(1, :open_fix(3), false),
+    :revive(3),
+    :correct(3, longer),
+    :answer(1, :new_fix(:ann), false),
+    :finish(3),
+    :correct(3, Outage { ..longer, minutes: 19 }),
+    :withdraw(3),
+    :restore(3),
+    :take_back(3),
+    :take_back(1),
+    :answer(1, :new_fix(:bo), true),
+    :record(longer),
+    :take_back(2),
+    :set_retired(2, true),
+    :answer(2, :new_fix(:bo), false),
+    :answer(2, :accept, false),
+  ]
+  compare(coming_back + by_everyone(actions))
 }
 
 test "it does so when everyone tries everything in turn" with scenarios {
@@ -87,12 +140,16 @@ test "it does so when everyone tries everything in turn" with scenarios {
     :correct(1, again),
     :promise(1, :ann),
   ]
+  compare(by_everyone(actions))
+}
+
+fn by_everyone(actions: [Action]) -> List<(Person, Action)> {
   var steps = List<(Person, Action)>()
   for action in actions {
     for person in Person.all.reversed() { steps.push((person, action)) }
   }
 
-  compare(steps)
+  steps
 }
 
 fn compare(steps: [(Person, Action)]) {
@@ -102,8 +159,11 @@ fn compare(steps: [(Person, Action)]) {
     for (person, action) in opening + steps {
       wait(1h)
       log.now += 1
+      lists = [1, 2, 3].map(cause => log.unanswered(cause))
       log.take_step(person, action)
+      log.earlier_lists = lists
       log.check_board()
+      log.check_comebacks()
     }
 
     log.check_other_screens()
@@ -148,8 +208,7 @@ fn PlainLog.take_step(edit self, person: Person, action: Action) {
     :promise(cause, owner) => {
       reply = client.post_call(Server.fixes.promise(none, cause, @work(owner)))
       if is_accepted(reply, true, is_valid: not @retired[cause - 1]) {
-        entry = "{person.name} recorded the promise"
-        @fixes.push(PlainFix { cause, owner, promised: @now, status: :open, history: [entry] })
+        @add_fix(person, cause, owner)
       }
     }
     :set_retired(cause, is_retired) => {
@@ -163,7 +222,63 @@ fn PlainLog.take_step(edit self, person: Person, action: Action) {
       @change_incident(client, person, min(id, @incidents.size), action)
     :hand_over(id, _) | :finish(id) | :drop(id) | :revive(id) =>
       @change_fix(client, person, min(id, @fixes.size), action)
+    :answer(cause, choice, is_late) => @answer(client, person, cause, choice, is_late)
+    :take_back(id) => {
+      reply = client.post_call(Server.answers.take_back(id, "A mistake"))
+      if id > @answers.size {
+        expect reply.status() == if person is :lee { 404 } else { 403 }
+      } else if is_accepted(reply, person is :lee, is_valid: not @answers[id - 1].is_taken_back) {
+        @answers[id - 1].is_taken_back = true
+      }
+    }
   }
+}
+
+fn PlainLog.answer(
+  edit self,
+  client: TestClient,
+  person: Person,
+  cause: Id,
+  choice: Choice,
+  is_late: Bool,
+) {
+  waiting = @unanswered(cause)
+  shown = if is_late { copy @earlier_lists[cause - 1] } else { copy waiting }
+  seen = Seen.of(shown)
+  var fix: Int? = none
+  (reply, may, is_valid) = match choice {
+    :open_fix(number) => {
+      id = min(number, @fixes.size)
+      fix = id
+      is_open_here = @fixes[id - 1].cause == cause and @fixes[id - 1].status is :open
+      (client.post_call(Server.answers.follow_up(cause, seen, id)), true, is_open_here)
+    }
+    :new_fix(owner) => {
+      fix = @fixes.size + 1
+      (
+        client.post_call(Server.answers.promise(cause, seen, @work(owner))),
+        true,
+        not @retired[cause - 1],
+      )
+    }
+    :accept => (client.post_call(Server.answers.accept(cause, seen, "Rare")), person is :lee, true)
+  }
+
+  if not is_accepted(
+    reply,
+    may,
+    is_valid: is_valid and shown == waiting and not waiting.is_empty(),
+  ) {
+    return
+  }
+
+  if choice is :new_fix(owner) { @add_fix(person, cause, owner) }
+  @answers.push(PlainAnswer { cause, shown, fix })
+}
+
+fn PlainLog.add_fix(edit self, person: Person, cause: Id, owner: Person) {
+  entry = "{person.name} recorded the promise"
+  @fixes.push(PlainFix { cause, owner, promised: @now, status: :open, history: [entry] })
 }
 
 fn PlainLog.change_incident(
@@ -248,6 +363,39 @@ fn PlainLog.minutes(self, cause: Int, since: Int) -> Int {
   @incidents.filter(it => it.strikes(cause, since)).sum(it => it.report.minutes)
 }
 
+fn PlainLog.stands(self, answer: PlainAnswer) -> Bool {
+  not answer.is_taken_back and not (answer.fix is some(id) and @fixes[id - 1].status is :dropped)
+}
+
+// The cause's incidents since then, without those that one of these answers stands for.
+fn PlainLog.left_by(self, given: [PlainAnswer], cause: Int, since: Int) -> List<Comeback> {
+  var left = List<Comeback>()
+  for index, incident in @incidents {
+    if incident.strikes(cause, since) {
+      left.push(Comeback { incident_id: index + 1, minutes: incident.report.minutes })
+    }
+  }
+
+  for answer in given {
+    if answer.cause != cause or not @stands(answer) { continue }
+    for named in answer.shown {
+      left.retain(it => it.incident_id != named.incident_id or it.minutes > named.minutes)
+    }
+  }
+
+  left
+}
+
+fn PlainLog.unanswered(self, cause: Int) -> List<Comeback> {
+  for step in 0..=@now {
+    if @fixes.any(fix => fix.cause == cause and fix.status == :done(step)) {
+      return @left_by(@answers, cause, step)
+    }
+  }
+
+  []
+}
+
 const long_ago = -100
 
 fn PlainLog.check_board(self) {
@@ -258,14 +406,16 @@ fn PlainLog.check_board(self) {
       ranked.push((index + 1, @minutes(fix.cause, fix.promised)))
       promised_until[fix.cause - 1] = @now
     } else if fix.status is :done(at) {
-      came_back.push((index + 1, @minutes(fix.cause, at)))
+      is_named = not @left_by(@answers, fix.cause, at).is_empty()
+      came_back.push((index + 1, if is_named { @minutes(fix.cause, at) } else { 0 }))
       promised_until[fix.cause - 1] = max(promised_until[fix.cause - 1], at)
     }
   }
 
   for cause in 1..=3 {
     if not @retired[cause - 1] {
-      unpromised.push((cause, @minutes(cause, promised_until[cause - 1])))
+      left = @left_by(@answers.filter(it => it.fix is none), cause, promised_until[cause - 1])
+      unpromised.push((cause, left.sum(it => it.minutes)))
     }
   }
 
@@ -276,6 +426,26 @@ fn PlainLog.check_board(self) {
   named = shown.came_back.flat_map(row => row.fixes.map(it => (it.id, it.comeback?.minutes else 0)))
   expect named.sorted() == costly(came_back).sorted()
   expect shown.unpromised.map(it => (it.cause.id, it.toll.minutes)) == costly(unpromised)
+}
+
+fn PlainLog.check_comebacks(self) {
+  reader = @team[2].0
+  rows = reader.send(Server.board.current()).came_back
+  expect rows.map(it => (it.cause.id, it.toll.minutes))
+    == costly([1, 2, 3].map(cause => (cause, @unanswered(cause).sum(it => it.minutes))))
+  for row in rows {
+    waiting = @unanswered(row.cause.id)
+    expect answers.seen_by(reader, row.cause.id).value == waiting
+    expect row.toll.incident_ids == waiting.map(it => it.incident_id)
+    var named = List<Int>()
+    for step in reverse 0..=@now {
+      index = @fixes.find_where(fix => fix.cause == row.cause.id and fix.status == :done(step))
+        else continue
+      if waiting.any(it => @incidents[it.incident_id - 1].began > step) { named.push(index + 1) }
+    }
+
+    expect row.fixes.map(it => it.id) == named
+  }
 }
 
 fn costly(scores: [(Int, Int)]) -> List<(Int, Int)> {

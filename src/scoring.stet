@@ -224,7 +224,7 @@ spec fn uncovered(
 
 // Whether this incident has the cause, and no fix for that is open or has been finished since. No
 // saved incident is as old as the epoch.
-pub spec fn goes_unpromised(incident: Incident, cause_id: CauseId, fixes: [(FixId, Fix)]) -> Bool {
+spec fn lacks_a_fix(incident: Incident, cause_id: CauseId, fixes: [(FixId, Fix)]) -> Bool {
   is_charged(incident, cause_id, Moment.epoch()) and every (_, fix) in fixes {
     fix.promise.cause_id != cause_id
       or fix.status is :dropped
@@ -232,33 +232,35 @@ pub spec fn goes_unpromised(incident: Incident, cause_id: CauseId, fixes: [(FixI
   }
 }
 
-pub spec fn is_unpromised_toll(
-  toll: Toll,
+// The incidents that lack a fix for this cause, and that none of the `acceptances` covers.
+pub spec fn unpromised_in(
+  log: [(IncidentId, Incident)],
   cause_id: CauseId,
   fixes: [(FixId, Fix)],
-  log: [(IncidentId, Incident)],
-) -> Bool {
-  counted = log.filter(((_, incident)) => goes_unpromised(incident, cause_id, fixes))
-  toll.minutes == counted.sum(((_, incident)) => incident.report.minutes)
-    and toll.incident_ids == counted.map(((id, _)) => id)
+  acceptances: [(AnswerId, Answer)],
+) -> [(IncidentId, Incident)] {
+  log.filter(((id, incident)) => {
+    lacks_a_fix(incident, cause_id, fixes)
+      and not is_covered(acceptances, cause_id, id, incident.report.minutes)
+  })
 }
 
-// What a cause has done since its last fix was finished, if it had one. It's none if that's
-// nothing, or if the cause has an open fix.
+// What a cause has done since its last fix was finished, if it had one, apart from what has been
+// accepted. It's none if that's nothing, or if the cause has an open fix.
 pub fn unpromised(
   cause_id: CauseId,
   fixes: [(FixId, Fix)],
   log: [(IncidentId, Incident)],
+  accepted: Cover,
 ) -> Toll? {
-  claim (result is not none)
-    == any (_, incident) in log { goes_unpromised(incident, cause_id, fixes) }
-  claim if result is some(found) { is_unpromised_toll(found, cause_id, fixes, log) }
+  spec counted = unpromised_in(log, cause_id, fixes, accepted.answers)
+  claim (result is not none) == (counted.size > 0)
+  claim if result is some(found) { found.adds_up(counted) }
 
   var last_finished = Moment.epoch()
   for at, (_, fix) in fixes {
     invariant every (_, incident) in log {
-      goes_unpromised(incident, cause_id, fixes[..at])
-        == is_charged(incident, cause_id, last_finished)
+      lacks_a_fix(incident, cause_id, fixes[..at]) == is_charged(incident, cause_id, last_finished)
     }
 
     if fix.promise.cause_id != cause_id { continue }
@@ -269,7 +271,7 @@ pub fn unpromised(
     }
   }
 
-  since_then = toll(log, cause_id, last_finished)
+  since_then = uncovered_toll(log, cause_id, last_finished, accepted)
   if since_then.incident_ids.is_empty() { none } else { since_then }
 }
 

@@ -110,7 +110,10 @@ test "a cause is unpromised from its latest finish, in whatever order the fixes 
     (4, promised(day(2), disk, status: :done(day(3)))),
     (5, promised(day(9), disk, status: each(Status.open, Status.done(day(9))))),
   ]
-  expect unpromised(disk, fixes[..2], log) == Toll { minutes: 30, incident_ids: [1, 2] }
-  expect unpromised(disk, fixes[..4], log) == Toll { minutes: 20, incident_ids: [1] }
-  expect unpromised(disk, fixes, log) is none and unpromised(dns, [], log) is none
+  nothing = covering([])
+  expect unpromised(disk, fixes[..2], log, nothing) == Toll { minutes: 30, incident_ids: [1, 2] }
+  expect unpromised(disk, fixes[..4], log, nothing) == Toll { minutes: 20, incident_ids: [1] }
+  expect unpromised(disk, fixes, log, nothing) is none and unpromised(dns, [], log, nothing) is none
+  expect unpromised(disk, fixes[..4], log, covering([(disk, 1, 20)])) is none
+  expect unpromised(disk, fixes[..4], log, covering([(disk, 1, 19), (dns, 1, 20)]))?.minutes == 20
 }

@@ -180,7 +180,8 @@ view NothingPromised(causes: [Unpromised]) {
   <section class="card stack unpromised">
     <h2><Icon name={icons.circle_dashed}/>"Nothing promised"</h2>
     <p class="muted">
-      "These causes have no open fix, and none has been finished since they struck."
+      "These causes have no open fix, and none has been finished since they struck. "
+      "Accepted comebacks are left out."
     </p>
     <ul class="list">
       for it in causes key it.cause.id {
