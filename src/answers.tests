@@ -1,6 +1,7 @@
 // On March 26, the only comeback is INC-7, an expired certificate that took 55 minutes.
 import calls { Edit }
-import server/scenarios { TestClient }
+import test_tabs { css }
+import server/scenarios { TestClient, wait }
 import ./answer_queries
 import ./fix_queries
 import ./fixes { work_for }
@@ -9,6 +10,7 @@ import ./incidents { outage, record_as }
 import ./main { play }
 import ./march { Team, certificate, deploy, live_through_march }
 import ./model { IncidentId, Report }
+import ./causes
 
 with scenarios
 
@@ -133,5 +135,90 @@ test "a follow-up stands while its fix is open or finished, and not while it's d
     team.lee.send(Server.fixes.revive(8, alert))
     team.bo.send(Server.fixes.finish(8, alert, ""))
     expect waiting(team.ann, certificate) == []
+  })
+}
+
+// ## Through the page
+
+const answer_button = "Answer for Expired certificate"
+
+test "a new fix is promised from either page, and only once if the reply is lost" with test_tabs {
+  play(() => {
+    ann = live_through_march().ann
+    tab = ann.open_tab(each("/", "/causes/3"))
+    tab.click(answer_button)
+    expect tab.texts(css(".unanswered :is(span, small)"))
+      == ["Sign-in certificate expired", "INC-7 · Mar 21, 2027, 6:00 AM", "55 min"]
+    tab.type("What will be done", "Alert 14 days before expiry")
+    tab.type("Who owns it", "Bo")
+    tab.set_network(each(:ok, :lost_reply(1)))
+    tab.click("Save the answer")
+    wait(45s)
+    expect tab.count(css("dialog")) == 0 and not tab.is_visible(answer_button)
+    expect ann.send(Server.fix_queries.all())[7..].map(it => "{it.work.title}, {it.owner_name}")
+      == ["Alert 14 days before expiry, Bo"]
+  })
+}
+
+test "just the cause's open fixes are offered, and one that's dropped meanwhile is refused"
+    with test_tabs {
+  play(() => {
+    Team { lee, ann, bo } = live_through_march()
+    _ = record_as(ann, outage("Down", 60, [deploy, certificate]))
+    (tab, canary) =
+      (ann.open_tab("/causes/{deploy}"), Seen.of(work_for(bo, "Deploy to a canary first")))
+    expect tab.texts(css("#unanswered p")) == ["60 min in 1 incident, with no answer"]
+    tab.click("Answer for Bad deploy")
+    offered = tab.texts(css("[name=fix_id] option"))
+    expect offered == ["Choose a fix", "FIX-3: Deploy to a canary first (Bo)"]
+    tab.type("Which fix", offered[1])
+    lee.send(Server.fixes.drop(3, canary, "Too slow"))
+    tab.click("Save the answer")
+    expect tab.is_visible("FIX-3 is no longer open.")
+    lee.send(Server.fixes.revive(3, canary))
+    tab.click("Save the answer")
+    expect tab.count(css("dialog, #unanswered")) == 0
+  })
+}
+
+test "each person is offered just the answers that they may give" with test_tabs {
+  play(() => {
+    Team { lee, ann, .. } = live_through_march()
+    expect choices(ann) == ["Promise a new fix"]
+    expect choices(lee) == ["Promise a new fix", "Accept it, and do nothing more"]
+    lee.send(Server.causes.set_retired(certificate, true))
+    expect choices(lee) == ["Accept it, and do nothing more"]
+    expect ann.open_tab("/").is_visible("This cause is retired, so only a review lead can answer.")
+  })
+}
+
+fn choices(person: TestClient) -> List<Text> {
+  tab = person.open_tab("/")
+  tab.click(answer_button)
+  tab.texts(css("fieldset > label"))
+}
+
+test "a reason survives another choice, and a length that changes while it's typed" with test_tabs {
+  play(() => {
+    Team { lee, bo, .. } = live_through_march()
+    tab = lee.open_tab("/")
+    correct_as(bo, 7, it => Report { ..it, minutes: 60 })
+    tab.click(answer_button)
+    expect tab.texts(css(".unanswered .outage")) == ["60 min"]
+    tab.click("Accept it, and do nothing more")
+    tab.type("Why nothing more will be done", "It's rare")
+    tab.click("Promise a new fix")
+    tab.click("Accept it, and do nothing more")
+    for minutes in [300, 200] {
+      correct_as(bo, 7, it => Report { ..it, minutes })
+      wait(15s)
+      tab.click("Save the answer")
+      expect tab.has_text(css(".form-error"), "The comebacks have changed")
+      expect tab.texts(css(".unanswered .outage")) == ["{minutes} min"]
+      expect tab.value("Why nothing more will be done") == "It's rare"
+    }
+
+    tab.click("Save the answer")
+    expect tab.is_visible("Every comeback has been answered.")
   })
 }

@@ -3,7 +3,7 @@ import fields
 import server/backend { User }
 import ./listing { CauseTag, FixRow, IncidentRow, Listing }
 import ./model { CauseId }
-import ./scoring
+import ./scoring { Toll }
 import ./state { State }
 
 pub data CauseTotals {
@@ -40,7 +40,12 @@ export query all(user: User, db: State) -> List<CauseTotals> {
   db.all_causes(user).map(((id, _)) => totals_of(user, rows, id))
 }
 
-pub data CauseDetails { totals: CauseTotals, incidents: List<IncidentRow>, fixes: List<FixRow> }
+pub data CauseDetails {
+  totals: CauseTotals,
+  incidents: List<IncidentRow>,
+  fixes: List<FixRow>,
+  unanswered: Toll,
+}
 
 export query details(user: User, db: State, id: CauseId) -> CauseDetails {
   claim if succeeds {
@@ -55,12 +60,15 @@ export query details(user: User, db: State, id: CauseId) -> CauseDetails {
     )
   }
 
-  rows = Listing(db, user)
-  its_fixes = db.all_fixes(user).filter(((_, fix)) => fix.promise.cause_id == id)
+  claim if succeeds { result.unanswered.adds_up(listing.unanswered_in(db, id)) }
+
+  (rows, fixes) = (Listing(db, user), db.all_fixes(user))
+  its_fixes = fixes.filter(((_, fix)) => fix.promise.cause_id == id)
   CauseDetails {
     totals: totals_of(user, rows, id),
     incidents: rows.incidents_where(incident => scoring.has_cause(incident, id)),
     fixes: rows.fix_rows(its_fixes.reversed()),
+    unanswered: scoring.unanswered(id, fixes, rows.log, rows.answered),
   }
 }
 

@@ -2,9 +2,11 @@
 import icons { Icon }
 import locale
 import widgets/tabs
-import ../../src/account
+import ../../src/account { Me }
+import ../../src/answer_queries { Question }
 import ../../src/board { Board, CameBack, Unpromised }
 import ../../src/listing { FixRow, IncidentRow }
+import ./answer_form { AnswerButton, AnswerDialog }
 import ./getting_started { GettingStarted }
 import ./layout { Shell }
 import ./parts { AgeStat, FixByline, RecordLink, Stat, incidents_text, minutes_text }
@@ -34,11 +36,11 @@ view BoardScreen(edit whose: Whose = :everyone) at "/" in Shell {
   if @is_blank {
     <GettingStarted is_lead={@me.is_lead}/>
   } else {
-    <Standings shown={@shown} my_id={@me.id} whose={edit @whose}/>
+    <Standings shown={@shown} me={@me} whose={edit @whose}/>
   }
 }
 
-view Standings(shown: Board, my_id: Text, edit whose: Whose) {
+view Standings(shown: Board, me: Me, edit whose: Whose) {
   <Totals shown={shown}/>
   <div class="with-aside">
     <div>
@@ -52,11 +54,11 @@ view Standings(shown: Board, my_id: Text, edit whose: Whose) {
         view label(choice) { {choice.label} }
       </tabs.Tabs>
       <tabs.Panel id="whose">
-        <Ranking shown={shown} owner_id={if @whose is :mine { my_id } else { none }}/>
+        <Ranking shown={shown} owner_id={if @whose is :mine { me.id } else { none }}/>
       </tabs.Panel>
     </div>
     <aside class="stack">
-      <Comebacks rows={shown.came_back} has_comebacks={shown.has_comebacks}/>
+      <Comebacks rows={shown.came_back} has_comebacks={shown.has_comebacks} is_lead={me.is_lead}/>
       if not shown.unpromised.is_empty() { <NothingPromised causes={shown.unpromised}/> }
     </aside>
   </div>
@@ -127,8 +129,9 @@ view RankedFix(place: Int, fix: FixRow, repeats: [IncidentRow], scale: Scale) {
   </li>
 }
 
-view Comebacks(rows: [CameBack], has_comebacks: Bool) {
+view Comebacks(rows: [CameBack], has_comebacks: Bool, is_lead: Bool) {
   var limit = 5
+  var question: Question? = none
 
   <section class="card stack came-back" class.alarming={not rows.is_empty()}>
     <h2><Icon name={icons.repeat_2}/>"Came back anyway"</h2>
@@ -138,16 +141,19 @@ view Comebacks(rows: [CameBack], has_comebacks: Bool) {
       <p class="muted">"Every comeback has been answered."</p>
     } else {
       <ul class="list">
-        for row in rows[..min(@limit, rows.size)] key row.cause.id { <Comeback row={row}/> }
+        for row in rows[..min(@limit, rows.size)] key row.cause.id {
+          <Comeback row={row} is_lead={is_lead} question={edit @question}/>
+        }
       </ul>
       if rows.size > @limit {
         <button on.click={@limit = rows.size}>"Show all {rows.size} causes"</button>
       }
     }
   </section>
+  <AnswerDialog question={edit @question}/>
 }
 
-view Comeback(row: CameBack) {
+view Comeback(row: CameBack, is_lead: Bool, edit question: Question?) {
   var limit = 5
 
   <li>
@@ -172,6 +178,7 @@ view Comeback(row: CameBack) {
           </button>
         </p>
       }
+      <AnswerButton cause={row.cause} is_lead={is_lead} question={edit @question}/>
     </div>
   </li>
 }

@@ -1,6 +1,8 @@
 // One cause, with everything that it has done and everything that was promised about it.
 import ../../src/account
+import ../../src/answer_queries { Question }
 import ../../src/cause_queries { CauseTotals }
+import ./answer_form { AnswerButton, AnswerDialog }
 import ./cause_forms { CauseActions }
 import ./incident_table { IncidentTable }
 import ./layout { Shell }
@@ -12,6 +14,8 @@ view CauseScreen(id: Int) at "/causes/{id}" in Shell {
   live details = await Server.cause_queries.details(id)
   live me = await Server.account.me()
   live cause = @details.totals.cause
+  live unanswered = @details.unanswered
+  var question: Question? = none
 
   <title>{@cause.name}</title>
   <header>
@@ -27,7 +31,19 @@ view CauseScreen(id: Int) at "/causes/{id}" in Shell {
   if @cause.is_retired {
     <p class="alert">"This cause is retired, so it can't be picked for a new incident or fix."</p>
   }
+  <AnswerDialog question={edit @question}/>
   <div class="sections">
+    if not @unanswered.incident_ids.is_empty() {
+      <div id="unanswered" class="card alarming row spread">
+        <hgroup>
+          <h2>"Came back anyway"</h2>
+          <p>
+            "{minutes_text(@unanswered.minutes)} in {incidents_text(@unanswered.incident_ids.size)}, with no answer"
+          </p>
+        </hgroup>
+        <AnswerButton cause={@cause} is_lead={@me.is_lead} question={edit @question}/>
+      </div>
+    }
     <Figures totals={@details.totals} fix_count={@details.fixes.size}/>
     if not @details.incidents.is_empty() { <Chart incidents={@details.incidents}/> }
     <section id="fixes"><h2>"Fixes"</h2><FixList fixes={@details.fixes}/></section>

@@ -21,8 +21,6 @@ pub view PromiseButton(causes: [CauseTag], incident_id: Int? = none, label: Str 
 }
 
 view PromiseDialog(causes: [CauseTag], incident_id: Int?, on.close) {
-  live team = Server.account.teammates()
-
   // This is a var, so that a cause that arrives while they're typing isn't picked for them.
   var default_cause = if causes is [only] { "{only.id}" } else { "" }
 
@@ -46,19 +44,25 @@ view PromiseDialog(causes: [CauseTag], incident_id: Int?, on.close) {
           </select>
         </label>
       </div>
-      <div>
-        <label>
-          "Who owns it"
-          <select name="owner_id" required>
-            <option value="">"Choose an owner"</option>
-            for teammate in (@team else []) { <option value={teammate.id}>{teammate.name}</option> }
-          </select>
-        </label>
-      </div>
+      <OwnerField/>
       <small class="muted">
         "The promise is dated now. Nobody can change its date or its cause later."
       </small>
       <FormButtons accept="Promise it" on.cancel={on.close()}/>
     </form>
   </dialog.AlertDialog>
+}
+
+pub view OwnerField() {
+  live team = Server.account.teammates()
+
+  <div>
+    <label>
+      "Who owns it"
+      <select name="owner_id" required>
+        <option value="">"Choose an owner"</option>
+        for teammate in (@team else []) { <option value={teammate.id}>{teammate.name}</option> }
+      </select>
+    </label>
+  </div>
 }
