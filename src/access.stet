@@ -38,6 +38,12 @@ pub fn State.incident(self, _reader: User, id: IncidentId) -> Incident {
   @incidents.get(id) else fail calls.not_found("There's no such incident.")
 }
 
+// This doesn't copy the write-up, as `incident` does.
+pub fn State.minutes_of(self, _reader: User, id: IncidentId) -> Int {
+  @incidents.read(id, incident => incident.report.minutes)
+    else fail calls.not_found("There's no such incident.")
+}
+
 pub fn State.history_of_incident(
   self,
   _reader: User,
@@ -109,6 +115,10 @@ pub fn State.fix_to(self, action: FixAction, user: User, id: FixId) -> Fix {
 
 // ## Answers
 
+pub fn State.all_answers(self, _reader: User) -> List<(AnswerId, Answer)> {
+  @answers.all().to_list()
+}
+
 pub fn State.answer(self, _reader: User, id: AnswerId) -> Answer {
   @answers.get(id) else fail calls.not_found("There's no such answer.")
 }
@@ -117,13 +127,13 @@ pub fn State.take_back_of(self, _reader: User, id: AnswerId) -> Entry<Reason>? {
   @take_backs.get(id)
 }
 
-pub fn State.standing_answers(self, _reader: User) -> List<(AnswerId, Answer)> {
+pub fn State.standing_answers(self, reader: User) -> List<(AnswerId, Answer)> {
   claim identical(result, @saved_standing_answers())
 
-  @answers.all().to_list().filter(((id, answer)) => @stands(id, answer))
+  @all_answers(reader).filter(((id, answer)) => @stands(reader, id, answer))
 }
 
-fn State.stands(self, id: AnswerId, answer: Answer) -> Bool {
+pub fn State.stands(self, _reader: User, id: AnswerId, answer: Answer) -> Bool {
   if @take_backs.has(id) { return false }
   :follow_up(fix_id) = answer.decision else return true
   @fixes.get(fix_id) is some(fix) and fix.status is not :dropped

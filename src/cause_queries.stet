@@ -1,6 +1,7 @@
 // What the screens about causes show.
 import fields
 import server/backend { User }
+import ./answer_queries { AnswerRow, answers_where }
 import ./listing { CauseTag, FixRow, IncidentRow, Listing }
 import ./model { CauseId }
 import ./scoring { Toll }
@@ -45,6 +46,7 @@ pub data CauseDetails {
   incidents: List<IncidentRow>,
   fixes: List<FixRow>,
   unanswered: Toll,
+  answers: List<AnswerRow>,
 }
 
 export query details(user: User, db: State, id: CauseId) -> CauseDetails {
@@ -69,6 +71,7 @@ export query details(user: User, db: State, id: CauseId) -> CauseDetails {
     incidents: rows.incidents_where(incident => scoring.has_cause(incident, id)),
     fixes: rows.fix_rows(its_fixes.reversed()),
     unanswered: scoring.unanswered(id, fixes, rows.log, rows.answered),
+    answers: answers_where(db, user, answer => answer.cause_id == id),
   }
 }
 

@@ -1,5 +1,6 @@
 // What the screens about fixes show.
 import server/backend { User }
+import ./answer_queries { AnswerRow, answers_where }
 import ./history
 import ./listing { FixRow, IncidentRow, Listing }
 import ./model { FixId }
@@ -19,6 +20,7 @@ pub data FixDetails {
   origin: IncidentRow?,
   incidents: List<IncidentRow>,  // all that have its cause, whether or not they count
   history: List<history.Line>,
+  answers: List<AnswerRow>,  // those that have it as their follow-up
 }
 
 export query details(user: User, db: State, id: FixId) -> FixDetails {
@@ -35,5 +37,6 @@ export query details(user: User, db: State, id: FixId) -> FixDetails {
     ),
     incidents: rows.incidents_where(incident => scoring.has_cause(incident, fix.promise.cause_id)),
     history: db.history_of_fix(user, id).map(entry => history.fix_line(db, entry)),
+    answers: answers_where(db, user, answer => answer.decision == :follow_up(id)),
   }
 }

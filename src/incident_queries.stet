@@ -1,6 +1,7 @@
 // What the screens about incidents show.
 import server/backend { User }
 import ./account
+import ./answer_queries { AnswerRow, answers_where }
 import ./history
 import ./listing { FixRow, IncidentRow, Listing }
 import ./model { Fix, Incident, IncidentId, Report }
@@ -19,6 +20,7 @@ pub data Review {
   promised: List<FixRow>,     // in this incident's review
   outstanding: List<FixRow>,  // promised but not finished when it began
   defeated: List<FixRow>,     // finished before it began
+  answers: List<AnswerRow>,   // those that name it
 }
 
 export query review(user: User, db: State, id: IncidentId) -> Review {
@@ -53,6 +55,7 @@ export query review(user: User, db: State, id: IncidentId) -> Review {
     promised: rows.fix_rows(fixes.filter(((_, fix)) => fix.promise.incident_id == id)),
     outstanding: rows.fix_rows(fixes.filter(((_, fix)) => bearing(fix, incident) is :outstanding)),
     defeated: rows.fix_rows(fixes.filter(((_, fix)) => bearing(fix, incident) is :defeated)),
+    answers: answers_where(db, user, answer => answer.comebacks.any(it => it.incident_id == id)),
   }
 }
 

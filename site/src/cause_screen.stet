@@ -3,6 +3,7 @@ import ../../src/account
 import ../../src/answer_queries { Question }
 import ../../src/cause_queries { CauseTotals }
 import ./answer_form { AnswerButton, AnswerDialog }
+import ./answer_list { AnswerList }
 import ./cause_forms { CauseActions }
 import ./incident_table { IncidentTable }
 import ./layout { Shell }
@@ -47,6 +48,7 @@ view CauseScreen(id: Int) at "/causes/{id}" in Shell {
     <Figures totals={@details.totals} fix_count={@details.fixes.size}/>
     if not @details.incidents.is_empty() { <Chart incidents={@details.incidents}/> }
     <section id="fixes"><h2>"Fixes"</h2><FixList fixes={@details.fixes}/></section>
+    <AnswerList heading="Answers to its comebacks" rows={@details.answers}/>
     <section>
       <h2>"Incidents"</h2>
       <IncidentTable incidents={@details.incidents} empty="It hasn't caused an incident."/>

@@ -1,6 +1,7 @@
 // One fix, with the incidents that make up its score.
 import locale
 import ../../src/fix_queries { FixDetails }
+import ./answer_list { AnswerList }
 import ./fix_actions { FixActions }
 import ./history_list { HistoryList }
 import ./incident_table { IncidentTable }
@@ -38,6 +39,7 @@ view FixScreen(id: Int) at "/fixes/{id}" in Shell {
     <div class="sections">
       <Figures details={@details}/>
       if not @details.incidents.is_empty() { <Chart incidents={@details.incidents} fix={@fix}/> }
+      <AnswerList heading="Answers that name it" rows={@details.answers}/>
       <section>
         <h2>"Incidents since the promise"</h2>
         <IncidentTable incidents={@counted} empty="Its cause hasn't struck since."/>

@@ -1,6 +1,7 @@
 // One incident's review: what happened, what had already been promised, and what's promised now.
 import locale
 import ../../src/incident_queries { Review }
+import ./answer_list { AnswerList }
 import ./history_list { HistoryList }
 import ./incident_actions { IncidentActions }
 import ./layout { Shell }
@@ -34,6 +35,7 @@ view IncidentScreen(id: Int) at "/incidents/{id}" in Shell {
         <section><h2>"What happened"</h2><p class="story">{@review.report.story}</p></section>
       }
       <EarlierPromises review={@review}/>
+      <AnswerList heading="Answers that name it" rows={@review.answers}/>
       <NewPromises review={@review}/>
     </div>
     <HistoryList lines={@review.history}/>
