@@ -22,8 +22,8 @@ pub fn seen_by(reader: TestClient, cause_id: CauseId) -> Seen<List<Comeback>> {
 // Ann answers for the certificate by promising FIX-8, for Bo.
 pub fn promise_alert(team: Team) -> Seen<Work> {
   work = work_for(team.bo, "Alert 14 days before expiry")
-  expect team.ann.send(Server.answers.promise(certificate, seen_by(team.ann, certificate), work))
-    == 8
+  id = team.ann.send(Server.answers.promise(certificate, seen_by(team.ann, certificate), work))
+  expect id == 8
   Seen.of(work)
 }
 

@@ -1,0 +1,229 @@
+// The eight cases that came with the ticket on answers, read back from the page. Each starts on
+// March 26 of the month in march.tests.
+import calls { Seen }
+import test_tabs { css }
+import server/scenarios { TestClient, kill, start, wait }
+import ./answers { accept_as, correct_as, promise_alert, seen_by }
+import ./causes
+import ./fix_queries
+import ./fixes { work_for }
+import ./incident_queries
+import ./incidents { outage, record_as }
+import ./main { play }
+import ./march { Team, certificate, deploy, live_through_march }
+import ./model { Report }
+
+with scenarios, test_tabs
+
+const back_to_march_10 = 16 * 24h
+const first_row = "Expired certificate, 55 min in 1 incident"
+
+fn texts_at(reader: TestClient, address: Str, selector: Str) -> List<Text> {
+  tab = reader.open_tab(address)
+  texts = tab.texts(css(selector))
+  tab.close()
+  texts
+}
+
+// The rows of "Came back anyway", each with its cause, its toll and the numbers of its fixes.
+fn came_back(reader: TestClient) -> Text {
+  texts_at(reader, "/", ".came-back :is(.title, .outage, .defeated small)")
+    .map(it => "{it.cut_text(" · ").0}")
+    .join(", ")
+}
+
+fn unpromised(reader: TestClient) -> Text {
+  texts_at(reader, "/", ".unpromised :is(.title, small)").join(", ")
+}
+
+fn expect_in_both_panels(reader: TestClient, row: Str) {
+  expect came_back(reader) == "{row}, FIX-2" and unpromised(reader) == row
+}
+
+fn expect_empty_panels(reader: TestClient) {
+  expect came_back(reader) == "" and unpromised(reader) == ""
+}
+
+fn top_figure(reader: TestClient) -> Text { texts_at(reader, "/", ".stats dd")[4] }
+
+fn status_of(reader: TestClient, fix_id: Int) -> Text {
+  texts_at(reader, "/fixes/{fix_id}", "header .status")[0]
+}
+
+test "1. a new promise empties both panels, except while it's dropped" {
+  play(() => {
+    team = live_through_march()
+    Team { lee, ann, .. } = team
+    expect_in_both_panels(ann, first_row)
+    alert = promise_alert(team)
+    expect texts_at(ann, "/fixes/8", ".stats dd")[..3] == ["#5", "of 5 open", "0 min"]
+    expect_empty_panels(ann)
+    expect top_figure(ann) == "0" and status_of(ann, 2) == "Came back, answered"
+    expect texts_at(ann, "/fixes/2", ".stats dd")
+      == ["70 min", "in 2 incidents", "55 min", "in 1 incident"]
+
+    lee.send(Server.fixes.drop(8, alert, "Too noisy"))
+    expect_in_both_panels(ann, first_row)
+    lee.send(Server.fixes.revive(8, alert))
+    expect_empty_panels(ann)
+  })
+}
+
+test "2. each other comeback needs its own answer, and names the fixes that it came after" {
+  play(() => {
+    team = live_through_march()
+    bo = team.bo
+    bo.send(Server.fixes.finish(8, promise_alert(team), ""))
+    expect came_back(bo) == ""
+
+    _ = record_as(bo, outage("Recorded late", 10, [certificate], ago: back_to_march_10))
+    expect came_back(bo) == "Expired certificate, 10 min in 1 incident, FIX-2"
+    expect status_of(bo, 8) == "Done, holding"
+
+    wait(24h)
+    _ = record_as(bo, outage("Expired again", 20, [certificate]))
+    expect came_back(bo) == "Expired certificate, 30 min in 2 incidents, FIX-8, FIX-2"
+    expect top_figure(bo) == "2" and texts_at(bo, "/fixes/2", ".stats dd")[2] == "85 min"
+  })
+}
+
+test "3. only a review lead accepts or takes back, and both reasons survive a restart" {
+  play(() => {
+    Team { lee, ann, bo } = live_through_march()
+    expect accept_as(ann, certificate) fails e and e.kind is :forbidden
+    tab = lee.open_tab("/")
+    tab.click("Answer for Expired certificate")
+    tab.click("Accept it, and do nothing more")
+    for reason in ["  ", "é".repeat(501)] {
+      tab.type("Why nothing more will be done", reason)
+      tab.click("Save the answer")
+      expect tab.is_visible("Give a reason, in up to 500 characters.")
+    }
+
+    tab.type("Why nothing more will be done", "That service closes in April")
+    tab.click("Save the answer")
+    expect_empty_panels(ann)
+
+    _ = record_as(bo, outage("Recorded late", 10, [certificate], ago: back_to_march_10))
+    expect_in_both_panels(ann, "Expired certificate, 10 min in 1 incident")
+    taking_back = Server.answers.take_back(1, "It's staying open")
+    expect ann.send(taking_back) fails e and e.kind is :forbidden
+    lee.send(taking_back)
+    expect_in_both_panels(ann, "Expired certificate, 65 min in 2 incidents")
+
+    kill()
+    start([])
+    expect texts_at(ann, "/causes/{certificate}", "#answers :is(.decision, .taken-back, .status)")
+      == [
+        "Accepted: “That service closes in April”",
+        "Lee took it back on Mar 26, 2027, 9:00 AM: “It's staying open”",
+        "Taken back",
+      ]
+  })
+}
+
+test "4. an answer covers an incident up to its length, and through a withdrawal" {
+  play(() => {
+    Team { lee, bo, .. } = live_through_march()
+    accept_as(lee, certificate)
+    correct_as(bo, 7, it => Report { ..it, minutes: 50 })
+    expect_empty_panels(bo)
+    correct_as(bo, 7, it => Report { ..it, minutes: 300 })
+    expect_in_both_panels(bo, "Expired certificate, 300 min in 1 incident")
+    correct_as(bo, 7, it => Report { ..it, minutes: 55 })
+    expect_empty_panels(bo)
+
+    seen = Seen.of(bo.send(Server.incident_queries.review(7)).report)
+    bo.send(Server.incidents.withdraw(7, seen, "A drill"))
+    expect status_of(bo, 2) == "Done, holding"
+    bo.send(Server.incidents.restore(7, seen))
+    expect status_of(bo, 2) == "Came back, answered"
+  })
+}
+
+test "5. each cause of an incident is answered separately, by an open fix of its own" {
+  play(() => {
+    ann = live_through_march().ann
+    _ = record_as(ann, outage("Deployed an old certificate", 60, [deploy, certificate], ago: 24h))
+    certificate_row = "Expired certificate, 115 min in 2 incidents, FIX-2"
+    expect came_back(ann) == "{certificate_row}, Bad deploy, 60 min in 1 incident, FIX-7"
+
+    (seen, canary) = (seen_by(ann, deploy), ann.send(Server.fix_queries.details(3)).fix)
+    for (fix_id, message) in [
+      (1, "FIX-1 is for another cause."),
+      (6, "FIX-6 is no longer open."),
+      (7, "FIX-7 is no longer open."),
+    ] {
+      expect ann.send(Server.answers.follow_up(deploy, seen, fix_id)) fails e
+        and e.message == message
+    }
+
+    ann.send(Server.answers.follow_up(deploy, seen, 3))
+    expect came_back(ann) == certificate_row
+    expect canary.since_promise.minutes == 195
+      and ann.send(Server.fix_queries.details(3)).fix == canary
+  })
+}
+
+test "6. a form that's out of date saves nothing, shows the new list and keeps its words" {
+  // The page may or may not have heard of the change by the time that they press.
+  (address, pause) = (each("/", "/causes/3"), each(0s, 15s))
+  play(() => {
+    Team { lee, ann, bo } = live_through_march()
+    (anns, lees) = (ann.open_tab(address), lee.open_tab(address))
+    for tab in [anns, lees] {
+      tab.click("Answer for Expired certificate")
+      tab.type("What will be done", "Alert 14 days before expiry")
+      tab.type("Who owns it", "Bo")
+    }
+
+    _ = record_as(bo, outage("Expired again", 10, [certificate], ago: 24h))
+    wait(pause)
+    anns.click("Save the answer")
+    expect anns.has_text(css(".form-error"), "The comebacks have changed, so nothing was saved.")
+    expect bo.send(Server.fix_queries.all()).size == 7
+    expect anns.value("What will be done") == "Alert 14 days before expiry"
+    expect anns.texts(css(".unanswered .outage")) == ["55 min", "10 min"]
+
+    anns.click("Save the answer")
+    expect_empty_panels(bo)
+    wait(pause)
+    lees.click("Save the answer")
+    expect lees.has_text(css(".form-error"), "This cause has no comebacks left to answer")
+    expect lees.is_visible("Nothing is unanswered now.")
+    expect lees.value("What will be done") == "Alert 14 days before expiry"
+    expect bo.send(Server.fix_queries.all()).size == 8
+    expect texts_at(bo, "/causes/{certificate}", ".decision, .named > span")
+      == ["Follow-up: FIX-8, Alert 14 days before expiry", "INC-7 (55 min)", "INC-10 (10 min)"]
+  })
+}
+
+test "7. a tie goes alphabetically, and a retired cause can only be accepted" {
+  play(() => {
+    team = live_through_march()
+    Team { lee, ann, .. } = team
+    _ = record_as(ann, outage("Bad config", 55, [deploy], ago: 24h))
+    deploy_row = "Bad deploy, 55 min in 1 incident, FIX-7"
+    expect came_back(ann) == "{deploy_row}, {first_row}, FIX-2"
+    lee.send(Server.causes.set_retired(certificate, true))
+    expect promise_alert(team) fails e and e.message.contains("has been retired")
+    expect came_back(ann) == "{deploy_row}, {first_row}, FIX-2"
+    accept_as(lee, certificate)
+    expect came_back(ann) == deploy_row
+  })
+}
+
+test "8. one standing answer is enough, and taking a follow-up back leaves its fix open" {
+  play(() => {
+    team = live_through_march()
+    (lee, alert) = (team.lee, promise_alert(team))
+    lee.send(Server.fixes.drop(8, alert, "Too noisy"))
+    accept_as(lee, certificate)
+    lee.send(Server.fixes.revive(8, alert))
+    lee.send(Server.answers.take_back(2, "We'll fix it after all"))
+    expect came_back(lee) == ""
+    lee.send(Server.answers.take_back(1, "An alert isn't enough"))
+    expect came_back(lee) == "{first_row}, FIX-2"
+    expect status_of(lee, 8) == "Open" and unpromised(lee) == ""
+  })
+}
