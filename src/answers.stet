@@ -38,6 +38,12 @@ export mutation promise(
   work: Work,
 ) -> FixId {
   check_seen(db, user, cause_id, seen)
+
+  // The usual refusal says to pick another cause, which this form can't do.
+  if db.cause(user, cause_id).is_retired {
+    fail calls.invalid("This cause has been retired, so no fix can be promised for it.")
+  }
+
   fix_id = fixes.make_promise(user, edit db, edit tx, none, cause_id, work)
   db.add_answer(tx, cause_id, seen.value, :follow_up(fix_id))
   fix_id

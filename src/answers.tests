@@ -222,3 +222,35 @@ test "a reason survives another choice, and a length that changes while it's typ
     expect tab.is_visible("Every comeback has been answered.")
   })
 }
+
+test "a double click on an outdated form doesn't answer the new list unread" with test_tabs {
+  play(() => {
+    Team { ann, bo, .. } = live_through_march()
+    tab = typing_a_promise(ann)
+    correct_as(bo, 7, it => Report { ..it, minutes: 300 })
+    tab.double_click("Save the answer")
+    wait(5s)
+    expect waiting(ann, certificate) == [(7, 300)]
+  })
+}
+
+test "a promise for a cause that's retired meanwhile is refused, and keeps its words"
+    with test_tabs {
+  play(() => {
+    Team { lee, ann, .. } = live_through_march()
+    tab = typing_a_promise(ann)
+    lee.send(Server.causes.set_retired(certificate, true))
+    tab.click("Save the answer")
+    expect tab.texts(css(".form-error, .field-error"))
+      == ["This cause has been retired, so no fix can be promised for it."]
+    expect tab.value("What will be done") == "Alert"
+  })
+}
+
+fn typing_a_promise(person: TestClient) -> test_tabs.BrowserTab {
+  tab = person.open_tab("/")
+  tab.click(answer_button)
+  tab.type("What will be done", "Alert")
+  tab.type("Who owns it", "Bo")
+  tab
+}
