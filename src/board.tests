@@ -50,7 +50,13 @@ test "the front page shows each figure, list and bar" with test_tabs {
   play(() => {
     tab = live_through_march().ann.open_tab("/")
     expect tab.texts(css(".stats dd")) == [
-      "165 min", "in 3 incidents", "4", "3 with a repeat", "1", "of 2 finished", "25 days",
+      "165 min",
+      "in 3 incidents",
+      "4",
+      "3 with a repeat",
+      "1",
+      "unanswered, of 2 finished",
+      "25 days",
       "since Mar 1, 2027",
     ]
     expect tab.texts(css(".ranking .title")) == [

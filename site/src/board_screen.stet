@@ -78,7 +78,7 @@ view Totals(shown: Board) {
     <Stat
       label="Came back anyway"
       figure="{shown.came_back.sum(it => it.fixes.size)}"
-      note="of {shown.finished_count} finished"
+      note="unanswered, of {shown.finished_count} finished"
     />
     if @oldest is some(oldest) {
       <AgeStat label="Oldest open promise" since={oldest}/>
