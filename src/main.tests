@@ -5,14 +5,16 @@ import tasks
 import test_tabs { css }
 import server/scenarios { kill, start }
 import ./account { joined, signed_in }
+import ./answers { accept_as, correct_as, seen_by }
 import ./board
 import ./cause_queries
 import ./causes { add_cause }
 import ./fix_queries
 import ./fixes { promise_as, work_for }
 import ./incidents { outage, record_as }
-import ./march { live_through_march }
+import ./march { Team, certificate, live_through_march }
 import ./model { CauseWording, Report }
+import ./incident_queries
 
 // Starts the server and runs a scene.
 pub fn play(scene: fn()) {
@@ -79,6 +81,62 @@ test "when one name is taken and given out at once, just one person gets it" wit
   })
 }
 
+test "when several people answer at once, just one answer is saved, and no stray promise"
+    with scenarios {
+  play(() => {
+    Team { lee, ann, bo } = live_through_march()
+    (seen, work) = (seen_by(ann, certificate), work_for(bo, "Alert"))
+    simulate(only: [], () => {
+      replies = tasks.map_index(3, turn => match turn {
+        0 => lee.post_call(Server.answers.accept(certificate, seen, "Rare"))
+        1 => ann.post_call(Server.answers.promise(certificate, seen, work))
+        else => bo.post_call(Server.answers.promise(certificate, seen, work))
+      })
+
+      details = ann.send(Server.cause_queries.details(certificate))
+      expect replies.map(it => it.status()).sorted() == [200, 400, 400]
+        and details.answers.size == 1
+      expect (replies[0].status(), details.totals.open_fixes) is (200, 0) | (400, 1)
+    })
+  })
+}
+
+test "an outage that grows as it's accepted is left unanswered, whichever comes first"
+    with scenarios {
+  play(() => {
+    Team { lee, bo, .. } = live_through_march()
+    (seen, report) = (seen_by(lee, certificate), bo.send(Server.incident_queries.review(7)).report)
+    simulate(only: [], () => {
+      replies = tasks.map_index(2, turn => match turn {
+        0 => lee.post_call(Server.answers.accept(certificate, seen, "Rare"))
+        else => bo.post_call(Server.incidents.correct(7, Edit.of(report, Report {
+          ..report,
+          minutes: 300,
+        })))
+      })
+
+      details = bo.send(Server.cause_queries.details(certificate))
+      expect (replies[0].status(), details.answers.size) is (200, 1) | (400, 0)
+      expect details.unanswered.minutes == 300
+    })
+  })
+}
+
+test "an answer and its promise are saved together and once, even through a crash" with scenarios {
+  set_time_limit(5m)
+  play(() => {
+    ann = live_through_march().ann
+    answering =
+      Server.answers.promise(certificate, seen_by(ann, certificate), work_for(ann, "Alert"))
+    same_call = ann.with_header("idempotency-key", "first")
+    _ = simulate(() => same_call.post_call(answering))
+    details = ann.send(Server.cause_queries.details(certificate))
+    expect details.answers.size == details.totals.open_fixes
+    expect same_call.send(answering) == 8
+    expect ann.send(Server.cause_queries.details(certificate)).answers.size == 1
+  })
+}
+
 test "incidents that are recorded at once each get a number, and each count" with scenarios {
   play(() => {
     team = [signed_in("admin"), joined("ann"), joined("bo")]
@@ -136,6 +194,7 @@ test "a click beside a dialog doesn't lose what was typed in it" with scenarios,
     ("/fixes/8", "Reword or hand over", "What will be done"),
     ("/fixes/8", "Drop", "Why"),
     ("/incidents/4", "Promise a fix", "What will be done"),
+    ("/", "Answer for Expired certificate", "What will be done"),
     ("/causes", "Add a cause", "When to pick it (optional)"),
     ("/causes/1", "Reword", "When to pick it (optional)"),
   )
@@ -165,17 +224,33 @@ test "the longest words that are accepted don't make a screen wider than a phone
     report = Report { ..outage("W".repeat(140), 5, [cause_id]), story: "W".repeat(10_000) }
     work = work_for(lead, "W".repeat(140))
     _ = lead.send(Server.fixes.promise(record_as(lead, report), cause_id, work))
+    (finished, _) = promise_as(lead, work.title, cause_id)
+    lead.send(Server.fixes.finish(finished, Seen.of(work), ""))
+    scenarios.wait(5m)
+    _ = record_as(lead, outage(report.title, 525_600, [cause_id]))
+    accept_as(lead, cause_id, reason: "W".repeat(500))
+    lead.send(Server.answers.take_back(1, "W".repeat(500)))
+    correct_as(lead, 2, it => Report { ..it, minutes: 525_599 })
+    lead.send(Server.answers.follow_up(cause_id, seen_by(lead, cause_id), 1))
+    correct_as(lead, 2, it => Report { ..it, minutes: 525_600 })
+
     tab = lead.open_tab("/account")
     tab.resize(390, 800)
     var too_wide = List<Text>()
     for address in [
       "/", "/incidents", "/incidents/1", "/incidents/1/correct", "/fixes", "/fixes/1", "/causes",
-      "/causes/1", "/people",
+      "/causes/1", "/people", "/incidents/2", "/fixes/2",
     ] {
       tab.visit(address)
       if tab.overflows_horizontally(css("html")) { too_wide.push(address) }
     }
 
     expect too_wide == []
+    tab.visit("/")
+    tab.click("Answer for {wording.name}")
+    for choice in ["open_fix", "new_fix", "accept"] {
+      tab.click(css("[value={choice}]"))
+      expect not tab.overflows_horizontally(css("dialog"))
+    }
   })
 }
