@@ -223,6 +223,19 @@ test "a reason survives another choice, and a length that changes while it's typ
   })
 }
 
+test "a long list opens at its top on a phone, and ends with its total" with test_tabs {
+  set_time_limit(2m)
+  play(() => {
+    ann = live_through_march().ann
+    for _ in 0..20 { _ = record_as(ann, outage("Down", 500_000, [certificate])) }
+    tab = ann.open_tab("/")
+    tab.resize(390, 800)
+    tab.click(answer_button)
+    expect tab.is_focused(css("dialog h2")) and tab.count(css(".unanswered li")) == 21
+    expect tab.is_visible("Your answer covers just these: 10,000,055 min in 21 incidents.")
+  })
+}
+
 test "a double click on an outdated form doesn't answer the new list unread" with test_tabs {
   play(() => {
     Team { ann, bo, .. } = live_through_march()

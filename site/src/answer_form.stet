@@ -8,7 +8,7 @@ import ../../src/answer_queries { ComebackRow, OpenFix, Question }
 import ../../src/answers
 import ../../src/listing { CauseTag }
 import ./forms { Field, FormButtons }
-import ./parts { minutes_text }
+import ./parts { incidents_text, minutes_text }
 import ./promise_form { OwnerField }
 
 type Choice = open_fix | new_fix | accept
@@ -74,7 +74,8 @@ view AnswerForm(question: Question, on.outdated, on.close) {
       await on.close()
     }
   >
-    <h2>"Answer for “{question.cause.name}”"</h2>
+    // With the focus on a control, a long list would open scrolled to its end.
+    <h2 tabindex="-1" autofocus>"Answer for “{question.cause.name}”"</h2>
     <Unanswered rows={question.unanswered}/>
     <fieldset>
       <legend>"What happens next"</legend>
@@ -125,18 +126,21 @@ view Unanswered(rows: [ComebackRow]) {
     <p class="muted">"Nothing is unanswered now."</p>
   } else {
     <div>
-      <p class="muted">"Your answer covers just these, at these lengths."</p>
       <ul class="list unanswered">
         for row in rows key row.comeback.incident_id {
           <li>
             <div>
-              <span class="title">{row.title}</span>
+              <span class="headline">{row.title}</span>
               <small>"INC-{row.comeback.incident_id} · {locale.date_time(row.began)}"</small>
             </div>
             <span class="outcome outage">{minutes_text(row.comeback.minutes)}</span>
           </li>
         }
       </ul>
+      <p class="muted">
+        "Your answer covers just these: "
+        "{minutes_text(rows.sum(it => it.comeback.minutes))} in {incidents_text(rows.size)}."
+      </p>
     </div>
   }
 }
