@@ -1,6 +1,7 @@
 #!/usr/bin/env python3
 """Fills the built server with years' worth of a busy team's log, and checks the board against sums
-that are worked out here. Then checks that every screen still gets a prompt reply."""
+that are worked out here. Then answers its comebacks, and checks that every screen still gets a prompt
+reply."""
 import http.client
 import json
 import os
@@ -102,15 +103,48 @@ def check(client):
     assert len(client.call("fix_queries/all")) == len(still_open) + len(done)
 
 
+def ranking_and_comebacks(client):
+    board = client.call_promptly("board/current")
+    return board["ranked"], board["came_back"]
+
+
+def check_answers(client):
+    """Answers every comeback, by each kind of answer in turn, and then takes the last one back."""
+    ranked, came_back = ranking_and_comebacks(client)
+    work = {"title": "Mend it again", "owner_id": client.call("account/me")["id"]}
+    for turn, row in enumerate(came_back):
+        cause = row["cause"]["id"]
+        question = client.call_promptly("answer_queries/question", cause_id=cause)
+        seen = [it["comeback"] for it in question["unanswered"]]
+        assert sum(it["minutes"] for it in seen) == row["toll"]["minutes"]
+        if turn % 2 == 0:
+            client.call_promptly("answers/accept", cause_id=cause, seen=seen, reason="é" * 500)
+        elif question["open_fixes"]:
+            fix = question["open_fixes"][0]["id"]
+            client.call_promptly("answers/follow_up", cause_id=cause, seen=seen, fix_id=fix)
+        else:
+            client.call_promptly("answers/promise", cause_id=cause, seen=seen, work=work)
+
+    ranked_now, left = ranking_and_comebacks(client)
+    assert left == [] and ranked_now[: len(ranked)] == ranked
+    answer = client.call_promptly("cause_queries/details", id=cause)["answers"][0]
+    client.call_promptly("answers/take_back", id=answer["id"], reason="A mistake")
+    assert ranking_and_comebacks(client) == (ranked_now, [row])
+
+
 def check_wide_incidents(client):
     """Any engineer can pick every cause, and that mustn't take a screen away from the team."""
     causes = [client.call("causes/add", wording={"name": f"Wide {n}"}) for n in range(WIDE_CAUSES)]
     work = {"title": "Mend it all", "owner_id": client.call("account/me")["id"]}
+    for cause in causes:
+        fix = client.call("fixes/promise", incident_id=None, cause_id=cause, work=work)
+        client.call("fixes/finish", id=fix, seen=work, note="")
     fix = client.call("fixes/promise", incident_id=None, cause_id=causes[0], work=work)
     report = {"title": "All down", "began": distinct_moment(), "minutes": 7, "cause_ids": causes}
     for _ in range(WIDE_INCIDENTS):
         incident = client.call("incidents/record", report=report)
 
+    check_answers(client)
     for export in ["board/current", "causes/list", "fix_queries/all", "incident_queries/all"]:
         client.call_promptly(export)
     client.call_promptly("cause_queries/details", id=causes[0])
@@ -127,6 +161,7 @@ with open("server.log", "w") as log:
 try:
     admin = sign_in()
     check(admin)
+    check_answers(admin)
     check_wide_incidents(admin)
 finally:
     server.terminate()
