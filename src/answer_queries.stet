@@ -19,6 +19,11 @@ pub data Question {
 }
 
 export query question(user: User, db: State, cause_id: CauseId) -> Question {
+  claim if succeeds {
+    result.cause.id == cause_id
+      and listing.are_the_unanswered(result.unanswered.map(it => it.comeback), cause_id, db)
+  }
+
   rows = Listing(db, user)
   Question {
     cause: rows.cause_tag(cause_id),
@@ -58,13 +63,34 @@ pub data AnswerRow {
   may_take_back: Bool,
 }
 
+spec fn AnswerRow.shows(self, id: AnswerId, answer: Answer, db: State) -> Bool {
+  @id == id
+    and @at == answer.at
+    and @cause.id == answer.cause_id
+    and @incidents.map(it => (it.id, it.minutes))
+      == answer.comebacks.map(it => (it.incident_id, Int(it.minutes)))
+    and (@fate is :stands) == db.is_standing(id, answer)
+    and (@fate is :taken_back(_)) == (db.saved_take_back(id) is not none)
+}
+
+// Whether `shown` has a true row for each of these answers, the last first, and for no other.
+pub spec fn are_rows_of(shown: [AnswerRow], answers: [(AnswerId, Answer)], db: State) -> Bool {
+  shown.size == answers.size and every i in 0..shown.size {
+    (id, answer) = answers[answers.size - 1 - i]
+    shown[i].shows(id, answer, db)
+  }
+}
+
 // The newest comes first.
-pub fn answers_where(db: State, user: User, is_wanted: fn(Answer) -> Bool) -> List<AnswerRow> {
-  wanted = db.all_answers(user).filter(((_, answer)) => is_wanted(answer))
-  wanted.reversed().map(((id, answer)) => answer_row(db, user, id, answer))
+pub fn answer_rows(db: State, user: User, answers: [(AnswerId, Answer)]) -> List<AnswerRow> {
+  claim if succeeds { are_rows_of(result, answers, db) }
+
+  answers.map(((id, answer)) => answer_row(db, user, id, answer)).reversed()
 }
 
 fn answer_row(db: State, user: User, id: AnswerId, answer: Answer) -> AnswerRow {
+  claim if succeeds { result.shows(id, answer, db) }
+
   fate = fate_of(db, user, id, answer)
   AnswerRow {
     id,

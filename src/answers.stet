@@ -15,6 +15,10 @@ export mutation follow_up(
   seen: Seen<List<Comeback>>,
   fix_id: FixId,
 ) {
+  claim if succeeds {
+    adds_answer(old db, db, cause_id, seen.value, :follow_up(fix_id))
+  }
+
   check_seen(db, user, cause_id, seen)
   fix = db.fix(user, fix_id)
   if fix.promise.cause_id != cause_id {
@@ -37,6 +41,10 @@ export mutation promise(
   seen: Seen<List<Comeback>>,
   work: Work,
 ) -> FixId {
+  claim if succeeds {
+    adds_answer(old db, db, cause_id, seen.value, :follow_up(result))
+  }
+
   check_seen(db, user, cause_id, seen)
 
   // The usual refusal says to pick another cause, which this form can't do.
@@ -57,6 +65,10 @@ export mutation accept(
   seen: Seen<List<Comeback>>,
   reason: Reason,
 ) {
+  claim if succeeds {
+    adds_answer(old db, db, cause_id, seen.value, :acceptance(reason))
+  }
+
   check_seen(db, User.of_staff(lead), cause_id, seen)
   db.add_answer(tx, cause_id, seen.value, :acceptance(reason))
 }
@@ -72,7 +84,32 @@ export mutation take_back(lead: Staff, edit db: State, edit tx: Tx, id: AnswerId
   db.take_back(tx, id, reason)
 }
 
+// Whether just one answer was added, which names what its author saw, and that was all that was
+// unanswered.
+spec fn adds_answer(
+  before: State,
+  after: State,
+  cause_id: CauseId,
+  seen: [Comeback],
+  decision: Decision,
+) -> Bool {
+  new_id = before.saved_answers().size + 1
+  seen.size > 0
+    and listing.are_the_unanswered(seen, cause_id, before)
+    and after.saved_answer(new_id) is some(added)
+    and added.cause_id == cause_id
+    and added.comebacks == seen
+    and added.decision == decision
+    and every id: AnswerId {
+      id == new_id or identical(after.saved_answer(id), before.saved_answer(id))
+    }
+}
+
 fn check_seen(db: State, user: User, cause_id: CauseId, seen: Seen<List<Comeback>>) {
+  claim if succeeds {
+    seen.value.size > 0 and listing.are_the_unanswered(seen.value, cause_id, db)
+  }
+
   _ = db.cause(user, cause_id)
   waiting = Listing(db, user)
     .unanswered(cause_id)

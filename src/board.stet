@@ -87,7 +87,7 @@ fn ranked_rows(rows: Listing, fixes: [(FixId, Fix)]) -> List<FixRow> {
 
 // A cause is there, once, if and only if it has a comeback that no standing answer covers.
 spec fn are_the_comebacks(shown: [CameBack], db: State) -> Bool {
-  waiting = db.saved_causes().filter(((id, _)) => listing.unanswered_in(db, id).size > 0)
+  waiting = db.saved_causes().filter(((id, _)) => is_waiting(id, db))
   is_permutation(shown.map(it => it.cause.id), waiting.map(((id, _)) => id))
     and every it in shown { it.is_true_to(db) }
     and every i in 1..shown.size {
@@ -97,6 +97,8 @@ spec fn are_the_comebacks(shown: [CameBack], db: State) -> Bool {
           and alphabetical(above.cause) <= alphabetical(below.cause))
     }
 }
+
+spec fn is_waiting(id: CauseId, db: State) -> Bool { listing.unanswered_in(db, id).size > 0 }
 
 spec fn CameBack.is_true_to(self, db: State) -> Bool {
   @toll.adds_up(listing.unanswered_in(db, @cause.id)) and are_the_defeated(@fixes, @cause.id, db)
@@ -123,7 +125,13 @@ fn comeback_rows(
   claim if succeeds { are_the_comebacks(result, rows.db) }
 
   var found = List<CameBack>()
-  for (id, cause) in causes {
+  for at, (id, cause) in causes {
+    invariant identical(
+      found.map(it => it.cause.id),
+      causes[..at].filter(((key, _)) => is_waiting(key, rows.db)).map(((key, _)) => key),
+    )
+    invariant every it in found { it.is_true_to(rows.db) }
+
     toll = scoring.unanswered(id, fixes, rows.log, rows.answered)
     if not toll.incident_ids.is_empty() {
       found.push(CameBack {
@@ -134,7 +142,10 @@ fn comeback_rows(
     }
   }
 
-  found.sorted_by(it => (-it.toll.minutes, alphabetical(it.cause)))
+  spec unsorted = found
+  shown = found.sorted_by(it => (-it.toll.minutes, alphabetical(it.cause)))
+  proof permutation_map(shown, unsorted, it => it.cause.id)
+  shown
 }
 
 fn defeated_rows(rows: Listing, cause_id: CauseId, fixes: [(FixId, Fix)]) -> List<FixRow> {

@@ -1,7 +1,7 @@
 // What the screens about causes show.
 import fields
 import server/backend { User }
-import ./answer_queries { AnswerRow, answers_where }
+import ./answer_queries { AnswerRow, answer_rows }
 import ./listing { CauseTag, FixRow, IncidentRow, Listing }
 import ./model { CauseId }
 import ./scoring { Toll }
@@ -64,6 +64,14 @@ export query details(user: User, db: State, id: CauseId) -> CauseDetails {
 
   claim if succeeds { result.unanswered.adds_up(listing.unanswered_in(db, id)) }
 
+  claim if succeeds {
+    answer_queries.are_rows_of(
+      result.answers,
+      db.saved_answers().filter(((_, answer)) => answer.cause_id == id),
+      db,
+    )
+  }
+
   (rows, fixes) = (Listing(db, user), db.all_fixes(user))
   its_fixes = fixes.filter(((_, fix)) => fix.promise.cause_id == id)
   CauseDetails {
@@ -71,7 +79,11 @@ export query details(user: User, db: State, id: CauseId) -> CauseDetails {
     incidents: rows.incidents_where(incident => scoring.has_cause(incident, id)),
     fixes: rows.fix_rows(its_fixes.reversed()),
     unanswered: scoring.unanswered(id, fixes, rows.log, rows.answered),
-    answers: answers_where(db, user, answer => answer.cause_id == id),
+    answers: answer_rows(
+      db,
+      user,
+      db.all_answers(user).filter(((_, answer)) => answer.cause_id == id),
+    ),
   }
 }
 

@@ -1,6 +1,6 @@
 // What the screens about fixes show.
 import server/backend { User }
-import ./answer_queries { AnswerRow, answers_where }
+import ./answer_queries { AnswerRow, answer_rows }
 import ./history
 import ./listing { FixRow, IncidentRow, Listing }
 import ./model { FixId }
@@ -26,6 +26,14 @@ pub data FixDetails {
 export query details(user: User, db: State, id: FixId) -> FixDetails {
   claim if succeeds { result.fix.id == id and result.fix.is_true_to(db) }
 
+  claim if succeeds {
+    answer_queries.are_rows_of(
+      result.answers,
+      db.saved_answers().filter(((_, answer)) => answer.decision == :follow_up(id)),
+      db,
+    )
+  }
+
   (fix, rows) = (db.fix(user, id), Listing(db, user))
   ranked = scoring.ranking(db.all_fixes(user), rows.log)
   FixDetails {
@@ -37,6 +45,10 @@ export query details(user: User, db: State, id: FixId) -> FixDetails {
     ),
     incidents: rows.incidents_where(incident => scoring.has_cause(incident, fix.promise.cause_id)),
     history: db.history_of_fix(user, id).map(entry => history.fix_line(db, entry)),
-    answers: answers_where(db, user, answer => answer.decision == :follow_up(id)),
+    answers: answer_rows(
+      db,
+      user,
+      db.all_answers(user).filter(((_, answer)) => answer.decision == :follow_up(id)),
+    ),
   }
 }

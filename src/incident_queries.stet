@@ -1,7 +1,7 @@
 // What the screens about incidents show.
 import server/backend { User }
 import ./account
-import ./answer_queries { AnswerRow, answers_where }
+import ./answer_queries { AnswerRow, answer_rows }
 import ./history
 import ./listing { FixRow, IncidentRow, Listing }
 import ./model { Fix, Incident, IncidentId, Report }
@@ -46,6 +46,14 @@ export query review(user: User, db: State, id: IncidentId) -> Review {
       )
   }
 
+  claim if succeeds {
+    answer_queries.are_rows_of(
+      result.answers,
+      db.saved_answers().filter(((_, answer)) => answer.comebacks.any(it => it.incident_id == id)),
+      db,
+    )
+  }
+
   (incident, rows, fixes) = (db.incident(user, id), Listing(db, user), db.all_fixes(user))
   Review {
     incident: rows.incident_row(id, incident),
@@ -55,7 +63,12 @@ export query review(user: User, db: State, id: IncidentId) -> Review {
     promised: rows.fix_rows(fixes.filter(((_, fix)) => fix.promise.incident_id == id)),
     outstanding: rows.fix_rows(fixes.filter(((_, fix)) => bearing(fix, incident) is :outstanding)),
     defeated: rows.fix_rows(fixes.filter(((_, fix)) => bearing(fix, incident) is :defeated)),
-    answers: answers_where(db, user, answer => answer.comebacks.any(it => it.incident_id == id)),
+    answers: answer_rows(
+      db,
+      user,
+      db.all_answers(user)
+        .filter(((_, answer)) => answer.comebacks.any(it => it.incident_id == id)),
+    ),
   }
 }
 

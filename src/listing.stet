@@ -140,11 +140,26 @@ pub spec fn unanswered_in(db: State, cause_id: CauseId) -> [(IncidentId, Inciden
   })
 }
 
+pub spec fn are_the_unanswered(listed: [model.Comeback], cause_id: CauseId, db: State) -> Bool {
+  listed.map(it => (it.incident_id, it.minutes))
+    == unanswered_in(db, cause_id).map(((id, incident)) => (id, incident.report.minutes))
+}
+
 // A cause's comebacks that still need an answer, by number.
 pub fn Listing.unanswered(self, cause_id: CauseId) -> List<(IncidentId, Incident)> {
   claim identical(result, unanswered_in(@db, cause_id))
 
   ids = Set.of(scoring.unanswered(cause_id, @db.all_fixes(@user), @log, @answered).incident_ids)
+  spec fixes = @db.saved_fixes()
+  prove every (id, incident) in @log {
+    ids.has(id) == scoring.is_unanswered(id, incident, cause_id, fixes, @answered.answers)
+  }
+
+  proof filter_same(
+    @log,
+    ((id, _)) => ids.has(id),
+    ((id, incident)) => scoring.is_unanswered(id, incident, cause_id, fixes, @answered.answers),
+  )
   @log.filter(((id, _)) => ids.has(id))
 }
 

@@ -143,12 +143,33 @@ pub fn unanswered(
   )
 
   first_finished = first_finish(cause_id, fixes) else return Toll { minutes: 0, incident_ids: [] }
+  proof filter_same(
+    log,
+    ((id, incident)) => is_unanswered(id, incident, cause_id, fixes, standing.answers),
+    ((id, incident)) => {
+      is_charged(incident, cause_id, first_finished)
+        and not is_covered(standing.answers, cause_id, id, incident.report.minutes)
+    },
+  )
   uncovered_toll(log, cause_id, first_finished, standing)
 }
 
+// Being after the first finish is the same as being after any.
+spec fn is_first_finish(first: Moment?, cause_id: CauseId, fixes: [(FixId, Fix)]) -> Bool {
+  every began: Moment {
+    (first is some(finish) and finish < began) == any (_, fix) in fixes {
+      fix.promise.cause_id == cause_id and fix.status is :done(at) and at < began
+    }
+  }
+}
+
 fn first_finish(cause_id: CauseId, fixes: [(FixId, Fix)]) -> Moment? {
+  claim is_first_finish(result, cause_id, fixes)
+
   var first: Moment? = none
-  for (_, fix) in fixes {
+  for at, (_, fix) in fixes {
+    invariant is_first_finish(first, cause_id, fixes[..at])
+
     if fix.promise.cause_id == cause_id and fix.status is :done(done_at) {
       first = min(first else done_at, done_at)
     }

@@ -81,13 +81,19 @@ pub spec fn State.saved_fixes(self) -> List<(FixId, Fix)> { @fixes.entries() }
 pub spec fn State.saved_incident(self, id: IncidentId) -> Incident? { @incidents.row(id) }
 pub spec fn State.saved_fix(self, id: FixId) -> Fix? { @fixes.row(id) }
 
+pub spec fn State.saved_answers(self) -> List<(AnswerId, Answer)> { @answers.entries() }
+pub spec fn State.saved_answer(self, id: AnswerId) -> Answer? { @answers.row(id) }
+pub spec fn State.saved_take_back(self, id: AnswerId) -> Entry<Reason>? { @take_backs.row(id) }
+
+pub spec fn State.is_standing(self, id: AnswerId, answer: Answer) -> Bool {
+  @saved_take_back(id) is none
+    and if answer.decision is :follow_up(fix_id) {
+      @saved_fix(fix_id)?.status is some(:open | :done(_))
+    }
+}
+
 pub spec fn State.saved_standing_answers(self) -> [(AnswerId, Answer)] {
-  @answers.entries().filter(((id, answer)) => {
-    @take_backs.row(id) is none
-      and if answer.decision is :follow_up(fix_id) {
-        @fixes.row(fix_id)?.status is some(:open | :done(_))
-      }
-  })
+  @saved_answers().filter(((id, answer)) => @is_standing(id, answer))
 }
 
 // ## Names
