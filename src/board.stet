@@ -55,15 +55,11 @@ spec fn is_the_ranking(shown: [FixRow], db: State) -> Bool {
   open = db.saved_fixes().filter(((_, fix)) => fix.status is :open)
   is_permutation(shown.map(row => row.id), open.map(((id, _)) => id))
     and every row in shown { row.is_true_to(db) }
-    and is_worst_first(shown, row => row.since_promise.minutes)
-}
-
-spec fn is_worst_first(shown: [FixRow], minutes: fn(FixRow) -> Int) -> Bool {
-  every i in 1..shown.size {
-    (above, below) = (shown[i - 1], shown[i])
-    minutes(above) > minutes(below)
-      or (minutes(above) == minutes(below) and above.promised_at <= below.promised_at)
-  }
+    and every i in 1..shown.size {
+      (above, below) = (shown[i - 1], shown[i])
+      (more, fewer) = (above.since_promise.minutes, below.since_promise.minutes)
+      more > fewer or (more == fewer and above.promised_at <= below.promised_at)
+    }
 }
 
 fn ranked_rows(rows: Listing, fixes: [(FixId, Fix)]) -> List<FixRow> {
