@@ -97,6 +97,7 @@ The ticket on answers is silent on these. Each is followed by what the app does 
 - A comeback that's recorded late needs its own answer. One that's withdrawn and restored, or loses the cause and regains it, keeps its answer.
 - "Came back anyway" has one row for each cause with unanswered comebacks, with their minutes and their count. The most minutes come first, and ties go alphabetically, whatever the case or accents.
 - A row names the fixes that were finished before any one of those comebacks began, the latest finished first, or in a tie the higher number. The figure at the top counts those fixes.
+- The panel shows five causes, and a row five fixes, until more are asked for. A listed answer does the same after twenty incidents.
 - With no rows, the panel says that every comeback is answered, or that there have been none.
 - A cause's page lists all its answers, newest first. An incident's review and a follow-up's page list those that name them, even once the incident is withdrawn or has lost that cause.
 - An answer goes on standing after its author leaves or stops being a review lead.

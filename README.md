@@ -1,12 +1,12 @@
 # It Happened Again
 
-An incident review log for one team. Engineers record outages and pick their causes from a list that review leads keep, and the team promises fixes for those causes. The front page ranks the open fixes by the minutes of outage that their cause has had a part in since the promise. It also singles out finished fixes whose cause came back, and causes that nobody has promised anything for.
+An incident review log for one team. Engineers record outages and pick their causes from a list that review leads keep, and the team promises fixes for those causes. The front page ranks the open fixes by the minutes of outage that their cause has had a part in since the promise. It also shows causes that nobody has promised anything for, and those that came back after a fix was finished. A comeback stays there until someone answers it with a follow-up fix, or a review lead accepts it.
 
     ADMIN_EMAIL=you@example.com ADMIN_PASSWORD=choose-a-password stet run
 
 Then open http://127.0.0.1:8080, sign in, add some causes and invite the team. Nobody can join without an invitation. With no mail settings, the server prints each invitation's link instead of sending it.
 
-NOTES.md has the rules, and the questions that the brief left open.
+NOTES.md has the rules, the limits and the open questions.
 
 ## What's proved
 `stet prove` shows all of this, taking Stet's store and its sign-in on trust.
@@ -20,6 +20,9 @@ No mutation can break these rules. They're in src/rules.stet, and are also check
 - An incident began in 2000 or later, and not in the future, and stays in the log under whoever recorded it. Only they or a review lead change it, and one that's withdrawn is restored as it was.
 - An incident began no later than any promise that was made in its review, however it's corrected.
 - Every change to an incident or a fix adds one entry to its history, with the true author, time and deed, and for an edit, the true before and after. No other entry is added, and none is ever altered.
+- An answer has its true author and date, and is never deleted or rewritten. As it's saved, it names at least one incident, each has that cause and that length and isn't withdrawn, and a follow-up's fix is open and is for that cause.
+- Only a review lead accepts a comeback or takes an answer back. Taking one back has its true author and date too, and is never undone or rewritten.
+- Giving an answer or taking one back changes no incident and no existing fix, and so no score or date.
 - No person or cause gets a name that another has, and only a review lead sets another person's. Which spellings count as the same name is only tested.
 
 ### What the screens are sent
@@ -27,13 +30,19 @@ These are proved of the queries' own replies, for any saved log, whenever they r
 - A fix's score is exactly those incidents that share its cause, began after its promise and aren't withdrawn, each once, and the sum of their minutes. Its comeback is the same, counted from when it was done.
 - Each fix on the board, in the list of fixes, or on a fix's, an incident's or a cause's page has its true score, comeback, dates and standing.
 - The ranking has each open fix once and no other, with the highest score first, and the older promise first in a tie.
-- "Came back anyway" has exactly the finished fixes with a comeback, the worst first.
-- "Nothing promised" has exactly the causes that aren't retired, have no open fix, and have struck since any fix for them was last finished. Each has those incidents and their minutes, and the worst is first.
+- "Came back anyway" has exactly the comebacks that no standing answer covers, in one row for each cause, with each incident once and the most minutes first. A row names exactly the fixes that were finished before one of them began, the latest finished first. That ties are in alphabetical order is only tested.
+- An answer stands unless it's taken back or its fix is dropped. It covers an incident only for its own cause, and only if it names that incident at its present length or a greater one.
+- A finished fix is marked as answered exactly when it has comebacks and all are covered. The board is told that there are no comebacks only if there are none, answered or not.
+- The form for an answer lists exactly its cause's unanswered comebacks, with their true lengths, and the cause's page has their total.
+- A cause's, an incident's and a fix's page each have exactly the answers that name it, the last saved first. Each has its true date, incidents and lengths, and whether it stands or was taken back.
+- "Nothing promised" has exactly the causes that aren't retired, have no open fix, and have struck since any fix for them was last finished, leaving out incidents that a standing acceptance covers. Each has those incidents and their minutes, and the worst is first.
 - The incidents behind "Lost while waiting" and the board's timelines are exactly those that count against an open fix, each once, with its true start and length.
 - The Causes screen has each cause once. There and on its own page, a cause's count and minutes are exactly those of its incidents that aren't withdrawn.
 - An incident's review has exactly the fixes that were promised in it. Of those for its causes, it has exactly the ones that were promised but unfinished when it began, and apart from them, the ones that were already finished. A withdrawn incident has neither.
 
 ### Other claims
+- A call to answer that succeeds adds just one answer, with the cause, the decision and the list that were sent. That list was exactly the cause's unanswered comebacks and their lengths. That the form sends the list that it shows is only tested.
+- However many answers name an incident, none covers it once it's longer than they all say.
 - No fix is charged more than the sum of the log's minutes, in which outages that overlap each count in full. An older promise never scores less than a newer one for the same cause.
 - A comeback is never more than has struck since the promise, if the fix wasn't finished before that.
 - The check of who may finish, reword, drop or bring back a fix lets through everyone who should be, and nobody else. An engineer ranks below a review lead, and a lead below an admin.
@@ -45,20 +54,22 @@ These are proved of the queries' own replies, for any saved log, whenever they r
 - That a fair request is accepted and saves what was asked. src/plain_log.tests compares the server with a plain model on generated steps.
 - That visitors and people who have left see nothing of the log, and that no reply or refusal tells an engineer an email address.
 - Signing in, invitations, roles and their ranks, and that a fix is only given to someone who can sign in.
-- The rest of each reply: people's and causes' names, the count of finished fixes, the rank on a fix's own page, a cause's dates and its count of open fixes, which buttons are offered, the other lists of incidents, and the wording of a history.
-- The screens, with their totals and timelines. The tests compare them with a month that's worked out by hand in src/march.tests.
+- The rest of each reply: people's and causes' names, the count of finished fixes, the rank on a fix's own page, a cause's dates and its count of open fixes, which buttons are offered, the other lists of incidents, the wording of a history, the open fixes that the form offers, and a listed answer's fix, reasons, present lengths and date of taking back.
+- The screens, with their totals and timelines. The tests compare them with a month that's worked out by hand in src/march.tests, and src/answer_cases.tests has the cases on answers.
 - People acting at once, screens that are out of date, lost replies, crashes, restarts and a clock that's set back.
-- The built server's board for 3,000 incidents and 1,000 fixes, and that each screen of the log still gets its reply once 1,000 more have 300 causes each. Scores are worked out afresh for each request and lists are sent whole, so a log a few times that size may need paging on the server. NOTES.md has one that fails.
+- The built server's board for 3,000 incidents and 1,000 fixes, and that each screen of the log still gets its reply once 1,000 more have 300 causes each, and all their comebacks have been answered. Scores are worked out afresh for each request and lists are sent whole, so a log a few times that size may need paging on the server. NOTES.md has one that fails.
 
 `stet test --thorough --scripts` runs all of that. It needs Node 22.15 or later, Chromium and Python 3.
 
 ## Reading the code
-Start with src/model.stet, src/rules.stet and src/scoring.stet. The log's tables are private to src/state.stet, and src/access.stet gives their rows only to someone who is signed in. The page starts at site/src/app.stet.
+Start with src/model.stet, src/rules.stet and src/scoring.stet. Answers are given in src/answers.stet, and src/cover.stet says what they cover. The log's tables are private to src/state.stet, and src/access.stet gives their rows only to someone who is signed in. The page starts at site/src/app.stet.
 
-The page uses Stet's look, data table, MultiSelect, dialogs, menus, tabs, toasts, tooltips and diff view. The ranking, and the short lists of fixes beside an incident or a cause, aren't data tables, since their order is fixed, and the Fixes screen has the same rows to sort and filter. A fix's owner and cause are plain selects and not comboboxes, since one team's lists are short. There are no keyboard shortcuts, since nothing here is done many times a day. Stet has no part for charts, so the timelines are drawn by hand.
+The page uses Stet's look, data table, MultiSelect, dialogs, menus, tabs, toasts, tooltips and diff view. The ranking, and the short lists of fixes beside an incident or a cause, aren't data tables, since their order is fixed, and the Fixes screen has the same rows to sort and filter. Nor are the lists of answers and of comebacks to answer, whose order is fixed too. A fix's owner and cause, and a follow-up's fix, are plain selects and not comboboxes, since one team's lists are short. There are no keyboard shortcuts, since nothing here is done many times a day. Stet has no part for charts, so the timelines are drawn by hand.
 
 ## Putting it online
 Stet's pages are experimental.
+
+A log from before answers were added opens with nothing answered. An earlier release refuses one that has answers, so take a backup before you upgrade.
 
 For a hosting service, run `stet release --verify --target x86_64-linux-gnu` and then `stet deploy docker`, which adds a Dockerfile and out/backup. Ship everything in out/, and give it these settings. `stet doc DEPLOY BACKUPS` has the rest.
 - HOST=0.0.0.0 serves other machines, and PORT is 8080 by default. HOSTS lists the names that people call it by, separated by commas, such as notes.example.com or a router's nas.lan or nas.fritz.box. The server refuses any other, apart from an address or a local name such as localhost.
