@@ -1,10 +1,9 @@
 # Notes
 
 ## Open questions
-The ticket on answers is silent on these. Each is followed by what the app does today.
+The ticket on "This is the follow-up" is silent on this. It's followed by what the app does today.
 
-- **Does an incident keep its answer if its start, title or write-up is corrected?** Yes, since only a greater length is said to undo one. That holds even if its start moves to after its own follow-up was finished, and that fix then reads "Came back, answered". A moved start could need a new answer.
-- **Does a promise that's made outside the answer's form answer anything?** No, not even one from the comeback's own review, or from "Promise another fix". Someone has to pick it as a follow-up.
+- **Should the box also answer the cause's other unanswered comebacks?** It does, since the cause's row has to leave "Came back anyway", and an answer names them all. Nobody may answer for an outage that they weren't shown, so the form lists them under the box.
 
 ## Rules that must always hold
 
@@ -54,6 +53,7 @@ The ticket on answers is silent on these. Each is followed by what the app does 
 - An answer is a follow-up, which names a fix for that cause that's open at the time, or an acceptance, which gives a reason.
 - An answer names exactly the comebacks of one cause that were unanswered, with their lengths, and at least one.
 - No answer covers an outage, or minutes, that its author wasn't shown. If the list or a length has changed since the form opened, nothing is saved, not even a new promise.
+- With "This is the follow-up" ticked, the promise and its answer are both saved, once, or neither is. With the box unticked or not offered, "Promise a fix" answers nothing.
 - While an incident is longer than when it was answered, that answer covers none of it.
 - An answer stands unless it has been taken back, or is a follow-up whose fix is dropped.
 - Only a review lead accepts a comeback or takes an answer back. Taking one back is for good.
@@ -92,9 +92,13 @@ The ticket on answers is silent on these. Each is followed by what the app does 
 
 ### Answers
 - Anyone on the team can give a follow-up, from the front page or the cause's page. A fix that's promised there follows the usual rules, and belongs to no incident's review.
+- In an incident's review, "Promise a fix" has the box "This is the follow-up" if the incident is an unanswered comeback of the chosen cause. No other screen's form has it.
+- The box starts ticked, and once unticked stays so through a change of cause. Ticked, it gives an ordinary follow-up for that cause alone, in the name of whoever promises. Either way, the fix belongs to that review.
 - A retired cause keeps its row under "Came back anyway". It can have no open fix, so only an acceptance answers it.
-- The form keeps the list that it opened with. If that's out of date when it's saved, it says so, shows the new list and keeps what was typed.
+- Either form keeps the list that it opened with. If that's out of date when an answer is saved, it says so, shows the new list and keeps what was typed.
+- So other people's answers don't add or remove the box while someone types. If the incident needs no answer by the time a ticked form is saved, that's refused and the box goes. Saving again makes a plain promise.
 - A comeback that's recorded late needs its own answer. One that's withdrawn and restored, or loses the cause and regains it, keeps its answer.
+- An incident keeps its answer when its start, title or write-up is corrected. That holds even if its start moves to after its own follow-up was finished, and that fix then reads "Came back, answered".
 - "Came back anyway" has one row for each cause with unanswered comebacks, with their minutes and their count. The most minutes come first, and ties go alphabetically, whatever the case or accents.
 - A row names the fixes that were finished before any one of those comebacks began, the latest finished first, or in a tie the higher number. The figure at the top counts those fixes.
 - The panel shows five causes, and a row five fixes, until more are asked for. A listed answer does the same after twenty incidents.
