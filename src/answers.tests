@@ -113,6 +113,22 @@ test "an incident that loses its cause and regains it keeps its answer" {
   })
 }
 
+test "an incident keeps its answer when its start, title or write-up is corrected" {
+  play(() => {
+    team = live_through_march()
+    bo = team.bo
+    bo.send(Server.fixes.finish(8, promise_alert(team), ""))
+    wait(48h)
+    correct_as(bo, 7, it => Report { ..it, title: "Renamed", story: "Rewritten" })
+    expect waiting(bo, certificate) == []
+
+    // This moves it to March 27, after its own follow-up was finished.
+    correct_as(bo, 7, it => Report { ..it, began: it.began + 6 * 24h })
+    expect waiting(bo, certificate) == []
+    expect bo.send(Server.fix_queries.details(8)).fix.standing is :answered
+  })
+}
+
 test "only a saved answer is taken back, and only once" {
   play(() => {
     lee = live_through_march().lee
