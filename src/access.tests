@@ -156,7 +156,7 @@ fn use_answers(user: TestClient, lead: TestClient, name: Str, cause_id: CauseId)
   (report, work) =
     (outage("{name}'s comeback", 5, [cause_id]), work_for(user, "{name}'s follow-up"))
   _ = record_as(user, report)
-  fix_id = user.send(Server.answers.promise(cause_id, seen_by(user, cause_id), work))
+  fix_id = user.send(Server.answers.promise(none, cause_id, seen_by(user, cause_id), work))
   _ = record_as(user, report)
   user.send(Server.answers.follow_up(cause_id, seen_by(user, cause_id), fix_id))
   _ = record_as(user, report)

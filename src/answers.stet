@@ -4,7 +4,7 @@ import calls { Seen }
 import server/backend { Staff, Tx, User }
 import ./fixes
 import ./listing { Listing }
-import ./model { Answer, AnswerId, CauseId, Comeback, Decision, FixId, Reason, Work }
+import ./model { Answer, AnswerId, CauseId, Comeback, Decision, FixId, IncidentId, Reason, Work }
 import ./state { State }
 
 export mutation follow_up(
@@ -32,11 +32,13 @@ export mutation follow_up(
   db.add_answer(tx, cause_id, seen.value, :follow_up(fix_id))
 }
 
-// Promises a new fix as the follow-up.
+// Promises a new fix as the follow-up. `incident_id` is the comeback that's being reviewed, if
+// there is one.
 export mutation promise(
   user: User,
   edit db: State,
   edit tx: Tx,
+  incident_id: IncidentId?,
   cause_id: CauseId,
   seen: Seen<List<Comeback>>,
   work: Work,
@@ -45,14 +47,14 @@ export mutation promise(
     adds_answer(old db, db, cause_id, seen.value, :follow_up(result))
   }
 
-  check_seen(db, user, cause_id, seen)
+  check_seen(db, user, cause_id, seen, reviewed_id: incident_id)
 
-  // The usual refusal says to pick another cause, which this form can't do.
+  // The usual refusal says to pick another cause, which the answer's form can't do.
   if db.cause(user, cause_id).is_retired {
     fail calls.invalid("This cause has been retired, so no fix can be promised for it.")
   }
 
-  fix_id = fixes.make_promise(user, edit db, edit tx, none, cause_id, work)
+  fix_id = fixes.make_promise(user, edit db, edit tx, incident_id, cause_id, work)
   db.add_answer(tx, cause_id, seen.value, :follow_up(fix_id))
   fix_id
 }
@@ -105,7 +107,13 @@ spec fn adds_answer(
     }
 }
 
-fn check_seen(db: State, user: User, cause_id: CauseId, seen: Seen<List<Comeback>>) {
+fn check_seen(
+  db: State,
+  user: User,
+  cause_id: CauseId,
+  seen: Seen<List<Comeback>>,
+  reviewed_id: IncidentId? = none,
+) {
   claim if succeeds {
     seen.value.size > 0 and listing.are_the_unanswered(seen.value, cause_id, db)
   }
@@ -114,6 +122,11 @@ fn check_seen(db: State, user: User, cause_id: CauseId, seen: Seen<List<Comeback
   waiting = Listing(db, user)
     .unanswered(cause_id)
     .map(((incident_id, incident)) => Comeback { incident_id, minutes: incident.report.minutes })
+  if reviewed_id is some(id) and not waiting.any(it => it.incident_id == id) {
+    fail calls.invalid("INC-{id} no longer needs an answer for this cause, so nothing was saved.")
+      .with_code("changed_elsewhere")
+  }
+
   if waiting.is_empty() {
     fail calls.invalid("This cause has no comebacks left to answer, so nothing was saved.")
       .with_code("changed_elsewhere")

@@ -22,7 +22,9 @@ pub fn seen_by(reader: TestClient, cause_id: CauseId) -> Seen<List<Comeback>> {
 // Ann answers for the certificate by promising FIX-8, for Bo.
 pub fn promise_alert(team: Team) -> Seen<Work> {
   work = work_for(team.bo, "Alert 14 days before expiry")
-  id = team.ann.send(Server.answers.promise(certificate, seen_by(team.ann, certificate), work))
+  id = team.ann.send(
+    Server.answers.promise(none, certificate, seen_by(team.ann, certificate), work)
+  )
   expect id == 8
   Seen.of(work)
 }
@@ -64,7 +66,8 @@ test "an answer is refused if the list or a length has changed, and no promise i
     (before, work) = (waiting(ann, deploy), work_for(bo, "Mend it"))
     for reply in [
       ann.post_call(Server.answers.follow_up(deploy, seen, 3)),
-      ann.post_call(Server.answers.promise(deploy, seen, work)),
+      ann.post_call(Server.answers.promise(none, deploy, seen, work)),
+      ann.post_call(Server.answers.promise(before[0].0, deploy, seen, work)),
       lee.post_call(Server.answers.accept(deploy, seen, "Rare")),
     ] {
       expect reply.contains("The comebacks have changed")
@@ -95,9 +98,31 @@ test "there's no answer without a comeback, a cause, a fix or an owner" {
     expect lee.send(Server.answers.follow_up(certificate, seen, 99)) fails e
       and e.kind is :not_found
     unowned = Work { title: "Alert", owner_id: "nobody" }
-    expect lee.send(Server.answers.promise(certificate, seen, unowned)) fails e
+    expect lee.send(Server.answers.promise(none, certificate, seen, unowned)) fails e
       and e.message == "That person can't sign in. Pick another owner."
     expect waiting(lee, certificate) == [(7, 55)]
+  })
+}
+
+test "a follow-up is only promised from the review of one of its cause's unanswered comebacks" {
+  play(() => {
+    Team { lee, ann, .. } = live_through_march()
+    accept_as(lee, certificate)
+    report = outage("Expired again", 10, [certificate])
+    (fresh, withdrawn) = (record_as(ann, report), record_as(ann, report))
+    ann.send(Server.incidents.withdraw(withdrawn, Seen.of(report), "A duplicate"))
+    of_another_cause = record_as(ann, outage("Bad config", 10, [deploy]))
+    (seen, work) = (seen_by(ann, certificate), work_for(ann, "Alert"))
+
+    // INC-3 began before FIX-2 was finished, and INC-7 is answered.
+    for id in [3, 7, withdrawn, of_another_cause, 99] {
+      expect ann.send(Server.answers.promise(id, certificate, seen, work)) fails e
+        and e.message.contains("INC-{id} no longer needs an answer")
+    }
+
+    expect ann.send(Server.answers.promise(fresh, certificate, seen, work)) == 8
+    expect ann.send(Server.incident_queries.review(fresh)).promised.map(it => it.id) == [8]
+    expect waiting(ann, certificate) == []
   })
 }
 

@@ -86,11 +86,12 @@ test "when several people answer at once, just one answer is saved, and no stray
   play(() => {
     Team { lee, ann, bo } = live_through_march()
     (seen, work) = (seen_by(ann, certificate), work_for(bo, "Alert"))
+    review = each(none, some(7))
     simulate(only: [], () => {
       replies = tasks.map_index(3, turn => match turn {
         0 => lee.post_call(Server.answers.accept(certificate, seen, "Rare"))
-        1 => ann.post_call(Server.answers.promise(certificate, seen, work))
-        else => bo.post_call(Server.answers.promise(certificate, seen, work))
+        1 => ann.post_call(Server.answers.promise(review, certificate, seen, work))
+        else => bo.post_call(Server.answers.promise(review, certificate, seen, work))
       })
 
       details = ann.send(Server.cause_queries.details(certificate))
@@ -125,9 +126,9 @@ test "an outage that grows as it's accepted is left unanswered, whichever comes 
 test "an answer and its promise are saved together and once, even through a crash" with scenarios {
   set_time_limit(5m)
   play(() => {
-    ann = live_through_march().ann
+    (ann, review) = (live_through_march().ann, each(none, some(7)))
     answering =
-      Server.answers.promise(certificate, seen_by(ann, certificate), work_for(ann, "Alert"))
+      Server.answers.promise(review, certificate, seen_by(ann, certificate), work_for(ann, "Alert"))
     same_call = ann.with_header("idempotency-key", "first")
     _ = simulate(() => same_call.post_call(answering))
     details = ann.send(Server.cause_queries.details(certificate))

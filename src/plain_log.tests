@@ -32,6 +32,9 @@ type Action =
   | set_retired(Id, Bool)
   | answer(cause: Id, choice: Choice, is_late: Bool)  // A late one's form opened a step earlier.
   | take_back(Id)
+  | promise_in_review(incident: Id, cause: Id, box: Tick)
+
+type Tick = unticked | ticked | ticked_late
 
 type Choice = open_fix(FixNumber) | new_fix(Person) | accept
 type FixNumber = Int where 1 <= it <= 5
@@ -48,7 +51,15 @@ data PlainIncident {
 }
 
 type PlainStatus = open | done(Int) | dropped
-data PlainFix { cause: Id, owner: Person, promised: Int, status: PlainStatus, history: List<Text> }
+
+data PlainFix {
+  cause: Id,
+  owner: Person,
+  promised: Int,
+  review: Int?,
+  status: PlainStatus,
+  history: List<Text>,
+}
 
 // An acceptance has no fix.
 data PlainAnswer { cause: Id, shown: List<Comeback>, fix: Int?, is_taken_back: Bool = false }
@@ -113,6 +124,27 @@ test "it does so when everyone tries every answer in turn" with scenarios {
     :set_retired(2, true),
     :answer(2, :new_fix(:bo), false),
     :answer(2, :accept, false),
+  ]
+  compare(coming_back + by_everyone(actions))
+}
+
+test "it does so when everyone tries promising in a review" with scenarios {
+  set_time_limit(2m)
+  again = Outage { causes: (1, 2), minutes: 21, steps_ago: 0 }
+  actions: List<Action> = [
+    :promise_in_review(3, 1, :unticked),
+    :promise_in_review(1, 1, :ticked),
+    :promise_in_review(3, 3, :ticked),
+    :promise_in_review(3, 1, :ticked_late),
+    :correct(3, again),
+    :record(again),
+    :promise_in_review(3, 2, :ticked_late),
+    :promise_in_review(3, 1, :ticked),
+    :take_back(1),
+    :withdraw(3),
+    :promise_in_review(3, 1, :ticked),
+    :restore(3),
+    :promise_in_review(3, 1, :ticked),
   ]
   compare(coming_back + by_everyone(actions))
 }
@@ -223,6 +255,8 @@ fn PlainLog.take_step(edit self, person: Person, action: Action) {
     :hand_over(id, _) | :finish(id) | :drop(id) | :revive(id) =>
       @change_fix(client, person, min(id, @fixes.size), action)
     :answer(cause, choice, is_late) => @answer(client, person, cause, choice, is_late)
+    :promise_in_review(id, cause, box) =>
+      @promise_in_review(client, person, min(id, @incidents.size), cause, box)
     :take_back(id) => {
       reply = client.post_call(Server.answers.take_back(id, "A mistake"))
       if id > @answers.size {
@@ -256,7 +290,7 @@ fn PlainLog.answer(
     :new_fix(owner) => {
       fix = @fixes.size + 1
       (
-        client.post_call(Server.answers.promise(cause, seen, @work(owner))),
+        client.post_call(Server.answers.promise(none, cause, seen, @work(owner))),
         true,
         not @retired[cause - 1],
       )
@@ -276,9 +310,38 @@ fn PlainLog.answer(
   @answers.push(PlainAnswer { cause, shown, fix })
 }
 
-fn PlainLog.add_fix(edit self, person: Person, cause: Id, owner: Person) {
+fn PlainLog.promise_in_review(
+  edit self,
+  client: TestClient,
+  person: Person,
+  id: Int,
+  cause: Id,
+  box: Tick,
+) {
+  waiting = @unanswered(cause)
+  shown = if box is :ticked_late { copy @earlier_lists[cause - 1] } else { copy waiting }
+  (reply, is_valid) = if box is :unticked {
+    (
+      client.post_call(Server.fixes.promise(id, cause, @work(person))),
+      @incidents[id - 1].strikes(cause, long_ago),
+    )
+  } else {
+    (
+      client.post_call(Server.answers.promise(id, cause, Seen.of(shown), @work(person))),
+      shown == waiting and waiting.any(it => it.incident_id == id),
+    )
+  }
+
+  if not is_accepted(reply, true, is_valid: is_valid and not @retired[cause - 1]) { return }
+  @add_fix(person, cause, person, review: id)
+  if box is not :unticked {
+    @answers.push(PlainAnswer { cause, shown, fix: @fixes.size })
+  }
+}
+
+fn PlainLog.add_fix(edit self, person: Person, cause: Id, owner: Person, review: Int? = none) {
   entry = "{person.name} recorded the promise"
-  @fixes.push(PlainFix { cause, owner, promised: @now, status: :open, history: [entry] })
+  @fixes.push(PlainFix { cause, owner, promised: @now, review, status: :open, history: [entry] })
 }
 
 fn PlainLog.change_incident(
@@ -295,8 +358,9 @@ fn PlainLog.change_incident(
       (now.report, now.began) = (@report(told), @now - told.steps_ago)
       may_pick =
         now.report.cause_ids.all(it => was.report.cause_ids.has(it) or not @retired[it - 1])
+      precedes_review = @fixes.all(fix => fix.review != id or now.began <= fix.promised)
       call = Server.incidents.correct(id, Edit.of(was.report, now.report))
-      (client.post_call(call), was.counts and may_pick, "corrected it")
+      (client.post_call(call), was.counts and may_pick and precedes_review, "corrected it")
     }
     :withdraw(_) => {
       now.counts = false
@@ -466,6 +530,9 @@ fn PlainLog.check_other_screens(self) {
     review = reader.send(Server.incident_queries.review(index + 1))
     expect review.report == incident.report
     expect review.history.map(it => "{it.author} {it.deed}") == incident.history
+    expect review.promised.size == @fixes.count(fix => fix.review == index + 1)
+    expect review.answers.size
+      == @answers.count(it => it.shown.any(named => named.incident_id == index + 1))
     expect review.outstanding.size + review.defeated.size
       == @fixes.count(fix => incident.strikes(fix.cause, fix.promised))
     expect review.defeated.size

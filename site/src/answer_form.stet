@@ -57,7 +57,7 @@ view AnswerForm(question: Question, on.outdated, on.close) {
             "The follow-up is saved."
           }
           :new_fix => {
-            id = await Server.answers.promise(cause_id, seen, form)
+            id = await Server.answers.promise(none, cause_id, seen, form)
             "FIX-{id} is promised as the follow-up. Its clock starts now."
           }
           :accept => {
