@@ -19,6 +19,7 @@ test "each route keeps users apart" with scenarios {
     :shared("/_calls/account/has_accounts"),
     :shared("/_calls/reset/*"),
     :shared("/_calls/account/teammates"),
+    :shared("/_calls/answer_queries/answerable"),
     :shared("/_calls/answer_queries/question"),
     :shared("/_calls/answers/follow_up"),
     :shared("/_calls/answers/promise"),

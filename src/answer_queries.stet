@@ -2,12 +2,22 @@
 import server/backend { User }
 import ./account
 import ./listing { CauseTag, Listing }
-import ./model { Answer, AnswerId, CauseId, Comeback, FixId, IncidentId }
+import ./model { Answer, AnswerId, CauseId, Comeback, FixId, Incident, IncidentId }
+import ./scoring
 import ./state { State }
 
-// ## The form
+// ## The forms
 
 pub data ComebackRow { comeback: Comeback, title: Text, began: Moment }
+
+fn comeback_row(incident_id: IncidentId, incident: Incident) -> ComebackRow {
+  ComebackRow {
+    comeback: Comeback { incident_id, minutes: incident.report.minutes },
+    title: incident.report.title,
+    began: incident.report.began,
+  }
+}
+
 pub data OpenFix { key id: FixId, title: Text, owner_name: Text }
 
 // What the form for an answer is drawn from.
@@ -27,11 +37,7 @@ export query question(user: User, db: State, cause_id: CauseId) -> Question {
   rows = Listing(db, user)
   Question {
     cause: rows.cause_tag(cause_id),
-    unanswered: rows.unanswered(cause_id).map(((incident_id, incident)) => ComebackRow {
-      comeback: Comeback { incident_id, minutes: incident.report.minutes },
-      title: incident.report.title,
-      began: incident.report.began,
-    }),
+    unanswered: rows.unanswered(cause_id).map(((id, incident)) => comeback_row(id, incident)),
     open_fixes: db.all_fixes(user)
       .filter(((_, fix)) => fix.promise.cause_id == cause_id and fix.status is :open)
       .map(((id, fix)) => OpenFix {
@@ -41,6 +47,30 @@ export query question(user: User, db: State, cause_id: CauseId) -> Question {
       }),
     may_accept: state.is_lead(user),
   }
+}
+
+// An incident is sent once with its causes, since a list for each cause could repeat it many times.
+pub data Answerable { row: ComebackRow, cause_ids: List<CauseId> }
+
+// What a promise in this incident's review could answer. For each cause that the incident is an
+// unanswered comeback of, that's all of the cause's unanswered comebacks.
+export query answerable(user: User, db: State, incident_id: IncidentId) -> List<Answerable> {
+  (rows, fixes) = (Listing(db, user), db.all_fixes(user))
+  var waiting = List<(CauseId, Set<IncidentId>)>()
+  for cause_id in db.incident(user, incident_id).report.cause_ids {
+    ids = Set.of(scoring.unanswered(cause_id, fixes, rows.log, rows.answered).incident_ids)
+    if ids.has(incident_id) { waiting.push((cause_id, ids)) }
+  }
+
+  var found = List<Answerable>()
+  for (id, incident) in rows.log {
+    cause_ids = waiting.filter_map(((cause_id, ids)) => if ids.has(id) { some(cause_id) } else { none })
+    if not cause_ids.is_empty() {
+      found.push(Answerable { row: comeback_row(id, incident), cause_ids })
+    }
+  }
+
+  found
 }
 
 // ## The answers that have been given

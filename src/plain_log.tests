@@ -7,6 +7,7 @@ import ./incidents { outage }
 import ./main { play }
 import ./model { Comeback, Report, Work }
 import ./people { invited }
+import ./answer_queries
 import ./answers
 import ./fixes
 import ./board
@@ -196,6 +197,7 @@ fn compare(steps: [(Person, Action)]) {
       log.earlier_lists = lists
       log.check_board()
       log.check_comebacks()
+      for id in 1..=min(3, log.incidents.size) { log.check_answerable(id) }
     }
 
     log.check_other_screens()
@@ -512,6 +514,15 @@ fn PlainLog.check_comebacks(self) {
   }
 }
 
+fn PlainLog.check_answerable(self, id: Int) {
+  offered = @team[2].0.send(Server.answer_queries.answerable(id))
+  for cause in 1..=3 {
+    waiting = @unanswered(cause)
+    listed = offered.filter(it => it.cause_ids.has(cause)).map(it => it.row.comeback)
+    expect listed == if waiting.any(it => it.incident_id == id) { waiting } else { [] }
+  }
+}
+
 fn costly(scores: [(Int, Int)]) -> List<(Int, Int)> {
   scores.filter(it => it.1 > 0).sorted_by(it => -it.1)
 }
@@ -528,6 +539,7 @@ fn PlainLog.check_other_screens(self) {
 
   for index, incident in @incidents {
     review = reader.send(Server.incident_queries.review(index + 1))
+    @check_answerable(index + 1)
     expect review.report == incident.report
     expect review.history.map(it => "{it.author} {it.deed}") == incident.history
     expect review.promised.size == @fixes.count(fix => fix.review == index + 1)
