@@ -18,7 +18,7 @@ with scenarios, test_tabs
 const back_to_march_10 = 16 * 24h
 const first_row = "Expired certificate, 55 min in 1 incident"
 
-fn texts_at(reader: TestClient, address: Str, selector: Str) -> List<Text> {
+pub fn texts_at(reader: TestClient, address: Str, selector: Str) -> List<Text> {
   tab = reader.open_tab(address)
   texts = tab.texts(css(selector))
   tab.close()
@@ -26,7 +26,7 @@ fn texts_at(reader: TestClient, address: Str, selector: Str) -> List<Text> {
 }
 
 // The rows of "Came back anyway", each with its cause, its toll and the numbers of its fixes.
-fn came_back(reader: TestClient) -> Text {
+pub fn came_back(reader: TestClient) -> Text {
   texts_at(reader, "/", ".came-back :is(.title, .outage, .defeated small)")
     .map(it => "{it.cut_text(" · ").0}")
     .join(", ")
@@ -40,13 +40,13 @@ fn expect_in_both_panels(reader: TestClient, row: Str) {
   expect came_back(reader) == "{row}, FIX-2" and unpromised(reader) == row
 }
 
-fn expect_empty_panels(reader: TestClient) {
+pub fn expect_empty_panels(reader: TestClient) {
   expect came_back(reader) == "" and unpromised(reader) == ""
 }
 
 fn top_figure(reader: TestClient) -> Text { texts_at(reader, "/", ".stats dd")[4] }
 
-fn status_of(reader: TestClient, fix_id: Int) -> Text {
+pub fn status_of(reader: TestClient, fix_id: Int) -> Text {
   texts_at(reader, "/fixes/{fix_id}", "header .status")[0]
 }
 

@@ -64,7 +64,8 @@ export query answerable(user: User, db: State, incident_id: IncidentId) -> List<
 
   var found = List<Answerable>()
   for (id, incident) in rows.log {
-    cause_ids = waiting.filter_map(((cause_id, ids)) => if ids.has(id) { some(cause_id) } else { none })
+    cause_ids =
+      waiting.filter_map(((cause_id, ids)) => if ids.has(id) { some(cause_id) } else { none })
     if not cause_ids.is_empty() {
       found.push(Answerable { row: comeback_row(id, incident), cause_ids })
     }

@@ -27,7 +27,9 @@ pub fn make_promise(
 ) -> FixId {
   db.check_may_pick(user, cause_id, "cause_id")
   if incident_id is some(id) { check_review(db, user, id, cause_id, tx.now) }
-  check_owner(tx, work.owner_id)
+
+  // Someone who has left drops off the form's list, which would clear a message at that field.
+  check_owner(tx, work.owner_id, field: none)
   db.add_fix(edit tx, Fix { promise: Promise { at: tx.now, cause_id, incident_id }, work })
 }
 
@@ -58,7 +60,7 @@ export mutation revise(
   work = change.over(saved.work)
   if work == saved.work { return work }
 
-  if work.owner_id != saved.work.owner_id { check_owner(tx, work.owner_id) }
+  if work.owner_id != saved.work.owner_id { check_owner(tx, work.owner_id, field: "owner_id") }
   db.save_fix(edit tx, id, Fix { ..saved, work }, :revised(Revision { was: saved.work, now: work }))
   work
 }
@@ -100,7 +102,7 @@ fn check_review(db: State, user: User, incident_id: IncidentId, cause_id: CauseI
 }
 
 // Only its owner can finish a fix, so that has to be someone who can sign in.
-fn check_owner(tx: Tx, owner_id: Str) {
+fn check_owner(tx: Tx, owner_id: Str, field: Literal?) {
   if tx.members.get(owner_id) is some(member) and people.is_active(member) { return }
-  fail calls.invalid("That person can't sign in. Pick another owner.", field: "owner_id")
+  fail calls.invalid("That person can't sign in. Pick another owner.", field: field)
 }

@@ -121,7 +121,7 @@ table label_of(choice: Choice) -> Str {
   :accept   => "Accept it, and do nothing more"
 }
 
-view Unanswered(rows: [ComebackRow]) {
+pub view Unanswered(rows: [ComebackRow]) {
   if rows.is_empty() {
     <p class="muted">"Nothing is unanswered now."</p>
   } else {

@@ -1,0 +1,166 @@
+// "This is the follow-up", in a review's form for a promise. Each scene starts on March 26 of the
+// month in march.tests, and the numbered ones are the cases that came with the ticket.
+import calls { Seen }
+import test_tabs { BrowserTab, css }
+import server/scenarios { TestClient, kill, start, wait }
+import ./answer_cases { came_back, expect_empty_panels, status_of, texts_at }
+import ./answers
+import ./fix_queries
+import ./fixes { work_for }
+import ./incidents { outage, record_as }
+import ./main { play }
+import ./march { Team, certificate, deploy, dns, live_through_march }
+import ./people
+
+with scenarios, test_tabs
+
+const box = "This is the follow-up"
+const alert = "Alert 14 days before expiry"
+const first_row = "Expired certificate, 55 min in 1 incident, FIX-2"
+
+fn fill_in(tab: BrowserTab, title: Str = alert) {
+  tab.click("Promise a fix")
+  tab.type("What will be done", title)
+  tab.type("Who owns it", "Bo")
+}
+
+fn filled_form(
+  person: TestClient,
+  address: Str = "/incidents/7",
+  title: Str = alert,
+) -> BrowserTab {
+  tab = person.open_tab(address)
+  fill_in(tab, title: title)
+  tab
+}
+
+fn certificate_answers(reader: TestClient) -> List<Text> {
+  texts_at(reader, "/causes/{certificate}", "#answers .decision")
+}
+
+fn fix_count(reader: TestClient) -> Int { reader.send(Server.fix_queries.all()).size }
+
+test "1. a ticked promise answers the comeback, in its author's name" {
+  play(() => {
+    ann = live_through_march().ann
+    tab = filled_form(ann)
+    expect tab.is_checked(box)
+    tab.click("Promise it")
+    expect tab.is_visible("FIX-8 is promised as the follow-up. Its clock starts now.")
+    expect tab.texts(css("#promised .title")) == [alert] and tab.count(css("dialog")) == 0
+    expect texts_at(ann, "/fixes/8", ".stats dd")[..3] == ["#5", "of 5 open", "0 min"]
+    expect_empty_panels(ann)
+    expect status_of(ann, 2) == "Came back, answered"
+    expect_anns_answer(ann)
+    kill()
+    start([])
+    expect_anns_answer(ann)
+  })
+}
+
+fn expect_anns_answer(reader: TestClient) {
+  for address in ["/incidents/7", "/fixes/8", "/causes/3"] {
+    expect texts_at(reader, address, "#answers :is(.decision, .byline span, .named, .status)")
+      == ["Follow-up: FIX-8, {alert}", "Ann · Mar 26, 2027, 9:00 AM", "INC-7 (55 min)", "Stands"]
+  }
+}
+
+test "2. an unticked promise answers nothing, and a ticked one's answer can be taken back" {
+  play(() => {
+    Team { lee, ann, bo } = live_through_march()
+    tab = filled_form(ann)
+    tab.click(box)
+    expect tab.count(css(".unanswered")) == 0
+    tab.click("Promise it")
+    expect tab.is_visible("FIX-8 is promised. Its clock starts now.")
+    expect certificate_answers(ann) == [] and came_back(ann) == first_row
+
+    filled_form(bo, title: "Renew earlier").click("Promise it")
+    expect came_back(ann) == "" and certificate_answers(ann) == ["Follow-up: FIX-9, Renew earlier"]
+    lee.send(Server.answers.take_back(1, "It isn't enough"))
+    expect came_back(ann) == first_row
+    expect texts_at(ann, "/incidents/7", "#promised :is(.title, .status)")
+      == [alert, "Open", "Renew earlier", "Open"]
+  })
+}
+
+test "3. there's no box once the comeback is answered, until that fix is dropped" {
+  play(() => {
+    Team { lee, ann, bo } = live_through_march()
+    tab = bo.open_tab("/incidents/7")
+    filled_form(ann).click("Promise it")
+    fill_in(tab, title: "Renew earlier")
+    expect not tab.is_visible(box)
+    tab.click("Promise it")
+    expect tab.is_visible("FIX-9 is promised. Its clock starts now.")
+    expect certificate_answers(bo) == ["Follow-up: FIX-8, {alert}"]
+
+    lee.send(Server.fixes.drop(8, Seen.of(work_for(bo, alert)), "Too noisy"))
+    expect came_back(bo) == first_row
+    tab.click("Promise a fix")
+    expect tab.is_checked(box)
+  })
+}
+
+test "4. the box follows the cause that's chosen" {
+  play(() => {
+    ann = live_through_march().ann
+    id = record_as(ann, outage("Deployed a bad zone", 60, [deploy, dns], ago: 24h))
+    tab = filled_form(ann, address: "/incidents/{id}")
+    expect not tab.is_visible(box)
+    tab.type("The cause it fixes", "Bad deploy")
+    expect tab.is_checked(box)
+    tab.type("The cause it fixes", "DNS")
+    expect not tab.is_visible(box)
+    tab.click("Promise it")
+    expect tab.is_visible("FIX-8 is promised. Its clock starts now.")
+    expect came_back(ann) == "Bad deploy, 60 min in 1 incident, FIX-7, {first_row}"
+
+    fill_in(tab)
+    tab.type("The cause it fixes", "Bad deploy")
+    tab.click("Promise it")
+    expect tab.is_visible("FIX-9 is promised as the follow-up. Its clock starts now.")
+    expect tab.texts(css("#promised .cause")) == ["DNS", "Bad deploy"]
+    expect came_back(ann) == first_row and status_of(ann, 7) == "Came back, answered"
+  })
+}
+
+test "5. there's no box in an earlier incident's review, or on any other screen" {
+  (address, button) = each(
+    ("/incidents/3", "Promise a fix"),
+    ("/fixes", "Promise a fix"),
+    ("/causes/3", "Promise a fix"),
+    ("/fixes/2", "Promise another fix"),
+  )
+  play(() => {
+    ann = live_through_march().ann
+    tab = ann.open_tab(address)
+    tab.click(button)
+    tab.type("What will be done", alert)
+    tab.type("The cause it fixes", "Expired certificate")
+    tab.type("Who owns it", "Bo")
+    expect not tab.is_visible(box)
+    tab.click("Promise it")
+    expect fix_count(ann) == 8 and came_back(ann) == first_row
+  })
+}
+
+test "6. a refused promise answers nothing, and the form keeps its words and its tick" {
+  // Once the page has heard of the change, it has no owner to send.
+  (pause, refusal) =
+    each((0s, "That person can't sign in. Pick another owner."), (15s, "This is required."))
+  play(() => {
+    Team { lee, ann, bo } = live_through_march()
+    tab = filled_form(ann)
+    lee.send(Server.people.set_disabled(work_for(bo, alert).owner_id, true))
+    wait(pause)
+    tab.click("Promise it")
+    expect tab.texts(css(".form-error, .field-error")) == [refusal]
+    expect fix_count(ann) == 7 and certificate_answers(ann) == []
+    expect tab.value("What will be done") == alert and tab.is_checked(box)
+
+    tab.type("Who owns it", "Ann")
+    tab.click("Promise it")
+    expect fix_count(ann) == 8 and certificate_answers(ann) == ["Follow-up: FIX-8, {alert}"]
+  })
+}
