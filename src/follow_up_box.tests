@@ -4,12 +4,14 @@ import calls { Seen }
 import test_tabs { BrowserTab, css }
 import server/scenarios { TestClient, kill, start, wait }
 import ./answer_cases { came_back, expect_empty_panels, status_of, texts_at }
-import ./answers
+import ./answers { accept_as, correct_as }
+import ./causes
 import ./fix_queries
 import ./fixes { work_for }
 import ./incidents { outage, record_as }
 import ./main { play }
 import ./march { Team, certificate, deploy, dns, live_through_march }
+import ./model { Report }
 import ./people
 
 with scenarios, test_tabs
@@ -161,6 +163,152 @@ test "6. a refused promise answers nothing, and the form keeps its words and its
 
     tab.type("Who owns it", "Ann")
     tab.click("Promise it")
+    expect fix_count(ann) == 8 and certificate_answers(ann) == ["Follow-up: FIX-8, {alert}"]
+  })
+}
+
+// ## What the answer covers
+
+fn listed(tab: BrowserTab) -> List<Text> { tab.texts(css(".unanswered .outage")) }
+
+test "the form lists and answers all of the chosen cause's comebacks, and no other cause's" {
+  play(() => {
+    ann = live_through_march().ann
+    id = record_as(ann, outage("Deployed an old certificate", 60, [deploy, certificate]))
+    _ = record_as(ann, outage("Bad config", 5, [deploy]))
+    tab = filled_form(ann, address: "/incidents/{id}")
+    tab.type("The cause it fixes", "Bad deploy")
+    expect listed(tab) == ["60 min", "5 min"]
+    tab.click(box)
+    tab.type("The cause it fixes", "Expired certificate")
+    expect not tab.is_checked(box)
+    tab.click(box)
+    expect listed(tab) == ["55 min", "60 min"]
+    tab.click("Promise it")
+    expect tab.texts(css("#answers :is(.cause, .named > span)"))
+      == ["Expired certificate", "INC-7 (55 min)", "INC-10 (60 min)"]
+    expect came_back(ann) == "Bad deploy, 65 min in 2 incidents, FIX-7"
+  })
+}
+
+test "a form that's opened again starts ticked" {
+  play(() => {
+    tab = filled_form(live_through_march().ann)
+    tab.click(box)
+    tab.click(each("Cancel", "Promise it"))
+    wait(1s)
+    tab.click("Promise a fix")
+    expect tab.is_checked(box)
+  })
+}
+
+// ## Changes while the form is open
+// After a pause of 15 seconds, the page has heard of the change.
+
+test "a ticked form that's out of date saves nothing, even at a double click, and shows the new list" {
+  (pause, is_longer) = (each(0s, 15s), each(false, true))
+  play(() => {
+    Team { ann, bo, .. } = live_through_march()
+    tab = filled_form(ann)
+    if is_longer {
+      correct_as(bo, 7, it => Report { ..it, minutes: 300 })
+    } else {
+      _ = record_as(bo, outage("Expired again", 10, [certificate]))
+    }
+
+    wait(pause)
+    expect listed(tab) == ["55 min"]
+    tab.double_click("Promise it")
+    wait(5s)
+    expect tab.has_text(css(".form-error"), "The comebacks have changed, so nothing was saved.")
+    expect fix_count(ann) == 7 and certificate_answers(ann) == []
+    expect listed(tab).join(", ") == if is_longer { "300 min" } else { "55 min, 10 min" }
+
+    tab.click("Promise it")
+    expect came_back(ann) == "" and certificate_answers(ann) == ["Follow-up: FIX-8, {alert}"]
+  })
+}
+
+test "a ticked form is refused once its incident needs no answer, and then has no box" {
+  (pause, is_answered) = (each(0s, 15s), each(false, true))
+  play(() => {
+    Team { lee, ann, bo } = live_through_march()
+    _ = record_as(bo, outage("Expired again", 10, [certificate]))
+    tab = filled_form(ann)
+    if is_answered {
+      accept_as(lee, certificate)
+    } else {  // This moves it to March 2, before FIX-2 was finished.
+      correct_as(bo, 7, it => Report { ..it, began: it.began - 19 * 24h })
+    }
+
+    given = certificate_answers(ann)
+    wait(pause)
+    tab.double_click("Promise it")
+    wait(5s)
+    expect tab.texts(css(".form-error"))
+      == ["INC-7 no longer needs an answer for this cause, so nothing was saved."]
+    expect fix_count(ann) == 7 and not tab.is_visible(box)
+
+    tab.click("Promise it")
+    expect tab.texts(css("#promised .title")) == [alert] and certificate_answers(ann) == given
+  })
+}
+
+test "a box doesn't arrive, ticked, while someone is typing" {
+  play(() => {
+    Team { lee, ann, .. } = live_through_march()
+    accept_as(lee, certificate)
+    tab = filled_form(ann)
+    lee.send(Server.answers.take_back(1, "It's staying open"))
+    wait(15s)
+    expect not tab.is_visible(box)
+    tab.click("Promise it")
+    expect fix_count(ann) == 8 and came_back(ann) == first_row
+  })
+}
+
+test "an unticked promise is saved even if the comebacks have changed" {
+  play(() => {
+    Team { ann, bo, .. } = live_through_march()
+    tab = filled_form(ann)
+    tab.click(box)
+    correct_as(bo, 7, it => Report { ..it, minutes: 300 })
+    tab.click("Promise it")
+    expect fix_count(ann) == 8 and certificate_answers(ann) == []
+  })
+}
+
+test "the box goes with a cause that's retired, and nothing is saved until it's back" {
+  pause = each(0s, 15s)
+  play(() => {
+    Team { lee, ann, .. } = live_through_march()
+    tab = filled_form(ann)
+    lee.send(Server.causes.set_retired(certificate, true))
+    wait(pause)
+    tab.click("Promise it")
+    expect tab.count(css(".form-error, .field-error")) == 1 and not tab.is_visible(box)
+    expect fix_count(ann) == 7 and came_back(ann) == first_row
+
+    lee.send(Server.causes.set_retired(certificate, false))
+    wait(15s)
+    expect tab.is_checked(box) and listed(tab) == ["55 min"]
+    tab.click("Promise it")
+    expect certificate_answers(ann) == ["Follow-up: FIX-8, {alert}"]
+  })
+}
+
+test "the promise and its answer are saved once, however many replies are lost" {
+  lost = each(1, 1000)
+  play(() => {
+    ann = live_through_march().ann
+    tab = filled_form(ann)
+    tab.set_network(:lost_reply(lost))
+    tab.click("Promise it")
+    wait(2m)
+    tab.set_network(:ok)
+    wait(1m)
+    if lost > 1 { tab.click("Promise it") }  // The page has given up by now.
+    expect tab.count(css("dialog")) == 0
     expect fix_count(ann) == 8 and certificate_answers(ann) == ["Follow-up: FIX-8, {alert}"]
   })
 }

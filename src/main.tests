@@ -183,7 +183,7 @@ test "the log is the same after a restart, and its numbers go on from there" wit
 test "clicking and typing at random never breaks the page" with scenarios, test_tabs {
   set_time_limit(5m)
   play(() => {
-    address = each("/", "/incidents/4", "/incidents/new", "/fixes/1", "/causes/3")
+    address = each("/", "/incidents/4", "/incidents/7", "/incidents/new", "/fixes/1", "/causes/3")
     live_through_march().lee.open_tab(address).run_random_steps(40)
   })
 }
@@ -253,5 +253,9 @@ test "the longest words that are accepted don't make a screen wider than a phone
       tab.click(css("[value={choice}]"))
       expect not tab.overflows_horizontally(css("dialog"))
     }
+
+    tab.visit("/incidents/2")
+    tab.click("Promise a fix")
+    expect tab.is_checked("This is the follow-up") and not tab.overflows_horizontally(css("dialog"))
   })
 }
