@@ -132,6 +132,20 @@ def check_answers(client):
     assert ranking_and_comebacks(client) == (ranked_now, [row])
 
 
+def check_follow_up_box(client, incident, causes):
+    """Promises a follow-up in the review of an incident that's a comeback of all these causes."""
+    started = time.monotonic()
+    answerable = client.call_promptly("answer_queries/answerable", incident_id=incident)
+    print(f"The form took {time.monotonic() - started:.3f} s, and {len(json.dumps(answerable)):,} bytes.")
+    assert [it["cause_ids"] for it in answerable] == [causes] * WIDE_INCIDENTS
+
+    seen = [it["row"]["comeback"] for it in answerable]
+    work = {"title": "é" * 140, "owner_id": client.call("account/me")["id"]}
+    client.call_promptly("answers/promise", incident_id=incident, cause_id=causes[-1], seen=seen, work=work)
+    answerable = client.call_promptly("answer_queries/answerable", incident_id=incident)
+    assert [it["cause_ids"] for it in answerable] == [causes[:-1]] * WIDE_INCIDENTS
+
+
 def check_wide_incidents(client):
     """Any engineer can pick every cause, and that mustn't take a screen away from the team."""
     causes = [client.call("causes/add", wording={"name": f"Wide {n}"}) for n in range(WIDE_CAUSES)]
@@ -144,6 +158,7 @@ def check_wide_incidents(client):
     for _ in range(WIDE_INCIDENTS):
         incident = client.call("incidents/record", report=report)
 
+    check_follow_up_box(client, incident, causes)
     check_answers(client)
     for export in ["board/current", "causes/list", "fix_queries/all", "incident_queries/all"]:
         client.call_promptly(export)
