@@ -55,17 +55,81 @@ pub data Answerable { row: ComebackRow, cause_ids: List<CauseId> }
 // What a promise in this incident's review could answer. For each cause that the incident is an
 // unanswered comeback of, that's all of the cause's unanswered comebacks.
 export query answerable(user: User, db: State, incident_id: IncidentId) -> List<Answerable> {
-  (rows, fixes) = (Listing(db, user), db.all_fixes(user))
+  claim if succeeds {
+    db.saved_incident(incident_id) is some(saved) and every cause_id: CauseId {
+      if is_waiting(incident_id, saved, cause_id, db) {
+        listing.are_the_unanswered(listed_for(cause_id, result), cause_id, db)
+      } else {
+        listed_for(cause_id, result).size == 0
+      }
+    }
+  }
+
+  (reviewed, rows, fixes) = (db.incident(user, incident_id), Listing(db, user), db.all_fixes(user))
   var waiting = List<(CauseId, Set<IncidentId>)>()
-  for cause_id in db.incident(user, incident_id).report.cause_ids {
+  for at, cause_id in reviewed.report.cause_ids {
+    invariant are_true_sets(waiting, db)
+    invariant every key: CauseId {
+      waiting.any(it => it.0 == key)
+        == (reviewed.report.cause_ids[..at].has(key) and is_waiting(incident_id, reviewed, key, db))
+    }
+
     ids = Set.of(scoring.unanswered(cause_id, fixes, rows.log, rows.answered).incident_ids)
+    prove every (id, incident) in rows.log { ids.has(id) == is_waiting(id, incident, cause_id, db) }
+    prove ids.has(incident_id) == is_waiting(incident_id, reviewed, cause_id, db)
     if ids.has(incident_id) { waiting.push((cause_id, ids)) }
   }
 
+  by_incident(rows, waiting)
+}
+
+spec fn is_waiting(id: IncidentId, incident: Incident, cause_id: CauseId, db: State) -> Bool {
+  scoring.is_unanswered(id, incident, cause_id, db.saved_fixes(), db.saved_standing_answers())
+}
+
+spec fn listed_for(cause_id: CauseId, sent: [Answerable]) -> [Comeback] {
+  sent.filter(it => it.cause_ids.has(cause_id)).map(it => it.row.comeback)
+}
+
+// Whether each cause's set has just its unanswered comebacks.
+spec fn are_true_sets(waiting: [(CauseId, Set<IncidentId>)], db: State) -> Bool {
+  every (cause_id, ids) in waiting {
+    every (id, incident) in db.saved_incidents() {
+      ids.has(id) == is_waiting(id, incident, cause_id, db)
+    }
+  }
+}
+
+fn by_incident(rows: Listing, waiting: [(CauseId, Set<IncidentId>)]) -> List<Answerable> {
+  proved require are_true_sets(waiting, rows.db)
+  claim every key: CauseId {
+    if waiting.any(it => it.0 == key) {
+      listing.are_the_unanswered(listed_for(key, result), key, rows.db)
+    } else {
+      listed_for(key, result).size == 0
+    }
+  }
+
   var found = List<Answerable>()
-  for (id, incident) in rows.log {
+  for at, (id, incident) in rows.log {
+    invariant every key: CauseId {
+      if waiting.any(it => it.0 == key) {
+        listed_for(key, found).map(it => (it.incident_id, it.minutes))
+          == rows.log[..at]
+            .filter(it => is_waiting(it.0, it.1, key, rows.db))
+            .map(it => (it.0, it.1.report.minutes))
+      } else {
+        listed_for(key, found).size == 0
+      }
+    }
+
     cause_ids =
       waiting.filter_map(((cause_id, ids)) => if ids.has(id) { some(cause_id) } else { none })
+    prove every key: CauseId {
+      cause_ids.has(key)
+        == (waiting.any(it => it.0 == key) and is_waiting(id, incident, key, rows.db))
+    }
+
     if not cause_ids.is_empty() {
       found.push(Answerable { row: comeback_row(id, incident), cause_ids })
     }

@@ -47,6 +47,12 @@ export mutation promise(
     adds_answer(old db, db, cause_id, seen.value, :follow_up(result))
   }
 
+  claim if succeeds {
+    fixes.adds_fix(old db, db, result, incident_id, cause_id, work)
+  }
+
+  claim if succeeds and incident_id is some(id) { seen.value.any(it => it.incident_id == id) }
+
   check_seen(db, user, cause_id, seen, reviewed_id: incident_id)
 
   // The usual refusal says to pick another cause, which the answer's form can't do.

@@ -14,7 +14,30 @@ export mutation promise(
   cause_id: CauseId,
   work: Work,
 ) -> FixId {
+  claim if succeeds { adds_fix(old db, db, result, incident_id, cause_id, work) }
+  claim every id: model.AnswerId { identical(db.saved_answer(id), (old db).saved_answer(id)) }
+
   make_promise(user, edit db, edit tx, incident_id, cause_id, work)
+}
+
+// Whether just one fix was added, which is open, and has this review, cause and work.
+pub spec fn adds_fix(
+  before: State,
+  after: State,
+  new_id: FixId,
+  incident_id: IncidentId?,
+  cause_id: CauseId,
+  work: Work,
+) -> Bool {
+  before.saved_fix(new_id) is none
+    and after.saved_fix(new_id) is some(added)
+    and added.status is :open
+    and added.promise.incident_id == incident_id
+    and added.promise.cause_id == cause_id
+    and added.work == work
+    and every id: FixId {
+      id == new_id or identical(after.saved_fix(id), before.saved_fix(id))
+    }
 }
 
 pub fn make_promise(
