@@ -95,7 +95,7 @@ The ticket on "This is the follow-up" is silent on this. It's followed by what t
 - In an incident's review, "Promise a fix" has the box "This is the follow-up" if the incident is an unanswered comeback of the chosen cause. No other screen's form has it.
 - The box starts ticked, and once unticked stays so through a change of cause. Ticked, it gives an ordinary follow-up for that cause alone, in the name of whoever promises. Either way, the fix belongs to that review.
 - A retired cause keeps its row under "Came back anyway". It can have no open fix, so only an acceptance answers it.
-- Either form keeps the list that it opened with. If that's out of date when an answer is saved, it says so, shows the new list and keeps what was typed.
+- The answer's form, or a review's, keeps the list that it opened with. If that's out of date when an answer is saved, it says so, shows the new list and keeps what was typed.
 - So other people's answers don't add or remove the box while someone types. If the incident needs no answer by the time a ticked form is saved, that's refused and the box goes. Saving again makes a plain promise.
 - A comeback that's recorded late needs its own answer. One that's withdrawn and restored, or loses the cause and regains it, keeps its answer.
 - An incident keeps its answer when its start, title or write-up is corrected. That holds even if its start moves to after its own follow-up was finished, and that fix then reads "Came back, answered".

@@ -1,6 +1,6 @@
 # It Happened Again
 
-An incident review log for one team. Engineers record outages and pick their causes from a list that review leads keep, and the team promises fixes for those causes. The front page ranks the open fixes by the minutes of outage that their cause has had a part in since the promise. It also shows causes that nobody has promised anything for, and those that came back after a fix was finished. A comeback stays there until someone answers it with a follow-up fix, or a review lead accepts it.
+An incident review log for one team. Engineers record outages and pick their causes from a list that review leads keep, and the team promises fixes for those causes. The front page ranks the open fixes by the minutes of outage that their cause has had a part in since the promise. It also shows causes that nobody has promised anything for, and those that came back after a fix was finished. A comeback stays there until someone answers it with a follow-up fix, or a review lead accepts it. A fix that's promised in the comeback's own review is that follow-up, unless "This is the follow-up" is unticked.
 
     ADMIN_EMAIL=you@example.com ADMIN_PASSWORD=choose-a-password stet run
 
@@ -34,6 +34,7 @@ These are proved of the queries' own replies, for any saved log, whenever they r
 - An answer stands unless it's taken back or its fix is dropped. It covers an incident only for its own cause, and only if it names that incident at its present length or a greater one.
 - A finished fix is marked as answered exactly when it has comebacks and all are covered. The board is told that there are no comebacks only if there are none, answered or not.
 - The form for an answer lists exactly its cause's unanswered comebacks, with their true lengths, and the cause's page has their total.
+- The form for a promise in a review is sent that same list for each cause of which the incident is an unanswered comeback, and none for any other. That it offers the box just when it has a list is only tested.
 - A cause's, an incident's and a fix's page each have exactly the answers that name it, the last saved first. Each has its true date, incidents and lengths, and whether it stands or was taken back.
 - "Nothing promised" has exactly the causes that aren't retired, have no open fix, and have struck since any fix for them was last finished, leaving out incidents that a standing acceptance covers. Each has those incidents and their minutes, and the worst is first.
 - The incidents behind "Lost while waiting" and the board's timelines are exactly those that count against an open fix, each once, with its true start and length.
@@ -42,6 +43,7 @@ These are proved of the queries' own replies, for any saved log, whenever they r
 
 ### Other claims
 - A call to answer that succeeds adds just one answer, with the cause, the decision and the list that were sent. That list was exactly the cause's unanswered comebacks and their lengths. That the form sends the list that it shows is only tested.
+- A call to promise that succeeds adds just one open fix, with the review, the cause, the wording and the owner that were sent. If it's a follow-up from a review, its answer names that incident. A plain promise changes no answer. That the box picks the right call, and that a refused, repeated or interrupted one saves both once or neither, is only tested.
 - However many answers name an incident, none covers it once it's longer than they all say.
 - No fix is charged more than the sum of the log's minutes, in which outages that overlap each count in full. An older promise never scores less than a newer one for the same cause.
 - A comeback is never more than has struck since the promise, if the fix wasn't finished before that.
@@ -55,7 +57,7 @@ These are proved of the queries' own replies, for any saved log, whenever they r
 - That visitors and people who have left see nothing of the log, and that no reply or refusal tells an engineer an email address.
 - Signing in, invitations, roles and their ranks, and that a fix is only given to someone who can sign in.
 - The rest of each reply: people's and causes' names, the count of finished fixes, the rank on a fix's own page, a cause's dates and its count of open fixes, which buttons are offered, the other lists of incidents, the wording of a history, the open fixes that the form offers, and a listed answer's fix, reasons, present lengths and date of taking back.
-- The screens, with their totals and timelines. The tests compare them with a month that's worked out by hand in src/march.tests, and src/answer_cases.tests has the cases on answers.
+- The screens, with their totals and timelines. The tests compare them with a month that's worked out by hand in src/march.tests. src/answer_cases.tests has the cases on answers, and src/follow_up_box.tests those on "This is the follow-up".
 - People acting at once, screens that are out of date, lost replies, crashes, restarts and a clock that's set back.
 - The built server's board for 3,000 incidents and 1,000 fixes, and that each screen of the log still gets its reply once 1,000 more have 300 causes each, and all their comebacks have been answered. Scores are worked out afresh for each request and lists are sent whole, so a log a few times that size may need paging on the server. NOTES.md has one that fails.
 
