@@ -35,6 +35,7 @@ pub fn Cover.new(take answers: List<(AnswerId, Answer)>) -> Cover {
 
   var longest: Lengths = Map()
   for at, (_, answer) in answers {
+    // The index covers just what the answers so far do.
     invariant every cause_id: CauseId, id: IncidentId, minutes: Int {
       reaches(longest, cause_id, id, minutes) == is_covered(answers[..at], cause_id, id, minutes)
     }

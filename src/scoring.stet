@@ -168,6 +168,7 @@ fn first_finish(cause_id: CauseId, fixes: [(FixId, Fix)]) -> Moment? {
 
   var first: Moment? = none
   for at, (_, fix) in fixes {
+    // It's the earliest finish of the fixes so far.
     invariant is_first_finish(first, cause_id, fixes[..at])
 
     if fix.promise.cause_id == cause_id and fix.status is :done(done_at) {
