@@ -4,59 +4,63 @@ An incident review log for one team. Engineers record outages and pick their cau
 
     ADMIN_EMAIL=you@example.com ADMIN_PASSWORD=choose-a-password stet run
 
-Then open http://127.0.0.1:8080, sign in, add some causes and invite the team. Nobody can join without an invitation. With no mail settings, the server prints each invitation's link instead of sending it.
+Then open http://127.0.0.1:8080, sign in, add some causes and invite the team. Nobody can join without an invitation. With no mail settings, `stet run` prints each invitation's link instead of sending it. A built server can't invite anyone until it has them.
 
-NOTES.md has the rules, the limits and the open questions.
+NOTES.md has the rules, the limits and the open questions, and REVIEWS.md has what reviews have found.
 
 ## What's proved
-`stet prove` shows all of this, taking Stet's store and its sign-in on trust.
+`stet prove` shows all of this, taking Stet's store and its sign-in on trust. It's all about the server, since nothing about the page is proved. Nor is it proved that the server accepts a fair request, or replies at all. Wherever a review lead may do something, so may an admin.
 
 ### What's saved
-No mutation can break these rules. They're in src/rules.stet, and are also checked on every change. They say nothing of rows that an earlier release saved.
-- A promise is dated when it's made. Its date and its cause never change, and it's never deleted.
-- Only a fix's owner marks it done, and only while it's open. They can't choose the date, which is never before the promise, or change its owner or wording as they do it. A finished fix never changes again.
-- Only its owner or a review lead changes a fix. Only a review lead drops one or brings it back, and it comes back as it was.
-- Only a review lead changes the causes. None is deleted, only one that's on the list can be newly picked, and none is retired while the store counts an open fix for it. The index that counts them is only tested.
+No request can break these rules. They're in src/rules.stet, and are also checked on every change. They say nothing of what an earlier release saved.
+- A promise is dated when it's made, by the server's clock. Its date and its cause never change, and it's never deleted.
+- Only a fix's owner marks it done, and only while it's open. That changes nothing else about it. They can't choose the date, which is never before the promise. A finished fix never changes again.
+- Only its owner or a review lead changes a fix, so a lead can take one over and then finish it. Only a review lead drops one or brings it back, and it comes back as it was.
+- Only a review lead changes the causes. None is deleted, and nobody can newly pick one that's retired or isn't on the list. A cause isn't retired while it has an open fix, though counting those fixes is only tested.
 - An incident began in 2000 or later, and not in the future, and stays in the log under whoever recorded it. Only they or a review lead change it, and one that's withdrawn is restored as it was.
 - An incident began no later than any promise that was made in its review, however it's corrected.
 - Every change to an incident or a fix adds one entry to its history, with the true author, time and deed, and for an edit, the true before and after. No other entry is added, and none is ever altered.
-- An answer has its true author and date, and is never deleted or rewritten. As it's saved, it names at least one incident, each has that cause and that length and isn't withdrawn, and a follow-up's fix is open and is for that cause.
+- An answer has its true author and date, and is never deleted or rewritten. It names at least one incident. When it's given, each of those has the answer's cause and the length that it says, and isn't withdrawn. A follow-up's fix is open at that time, and is for the same cause.
 - Only a review lead accepts a comeback or takes an answer back. Taking one back has its true author and date too, and is never undone or rewritten.
 - Giving an answer or taking one back changes no incident and no existing fix, and so no score or date.
-- No person or cause gets a name that another has, and only a review lead sets another person's. Which spellings count as the same name is only tested.
+- No person or cause gets a name that another has, and only a review lead sets another person's. Which spellings count as the same name is only tested, and two names that look alike can still get through.
 
 ### What the screens are sent
-These are proved of the queries' own replies, for any saved log, whenever they reply. That they do reply is only tested, and so is all that the page does with a reply.
-- A fix's score is exactly those incidents that share its cause, began after its promise and aren't withdrawn, each once, and the sum of their minutes. Its comeback is the same, counted from when it was done.
+These hold for every reply, whatever is in the log. They cover only the parts of a reply that they name.
+- A fix's score is exactly those incidents that share its cause, began after its promise and aren't withdrawn, each once, and the sum of their minutes. A finished fix's comebacks are counted in the same way, from when it was done.
 - Each fix on the board, in the list of fixes, or on a fix's, an incident's or a cause's page has its true score, comeback, dates and standing.
 - The ranking has each open fix once and no other, with the highest score first, and the older promise first in a tie.
 - "Came back anyway" has exactly the comebacks that no standing answer covers, in one row for each cause, with each incident once and the most minutes first. A row names exactly the fixes that were finished before one of them began, the latest finished first. That ties are in alphabetical order is only tested.
 - An answer stands unless it's taken back or its fix is dropped. It covers an incident only for its own cause, and only if it names that incident at its present length or a greater one.
 - A finished fix is marked as answered exactly when it has comebacks and all are covered. The board is told that there are no comebacks only if there are none, answered or not.
 - The form for an answer lists exactly its cause's unanswered comebacks, with their true lengths, and the cause's page has their total.
-- The form for a promise in a review is sent that same list for each cause of which the incident is an unanswered comeback, and none for any other. That it offers the box just when it has a list is only tested.
-- A cause's, an incident's and a fix's page each have exactly the answers that name it, the last saved first. Each has its true date, incidents and lengths, and whether it stands or was taken back.
-- "Nothing promised" has exactly the causes that aren't retired, have no open fix, and have struck since any fix for them was last finished, leaving out incidents that a standing acceptance covers. Each has those incidents and their minutes, and the worst is first.
+- The form for a promise in a review is sent that same list for each cause of which the incident is an unanswered comeback, and none for any other. That it offers "This is the follow-up" just when it has a list is only tested.
+- A cause's, an incident's and a fix's page each have exactly the answers that name it, the newest first. Each answer has its true date, cause, incidents and lengths, and says whether it stands or was taken back.
+- "Nothing promised" has exactly the causes that aren't retired, have no open fix, and have struck since their last fix was finished, if they had one. That leaves out incidents that a standing acceptance covers. Each has those incidents and their minutes, and the worst is first.
 - The incidents behind "Lost while waiting" and the board's timelines are exactly those that count against an open fix, each once, with its true start and length.
 - The Causes screen has each cause once. There and on its own page, a cause's count and minutes are exactly those of its incidents that aren't withdrawn.
-- An incident's review has exactly the fixes that were promised in it. Of those for its causes, it has exactly the ones that were promised but unfinished when it began, and apart from them, the ones that were already finished. A withdrawn incident has neither.
+- An incident's review has exactly the fixes that were promised in it. It also has two exact lists of the fixes for its causes: those that were promised but unfinished when it began, and those that were already finished. Both are empty if it's withdrawn.
 
 ### Other claims
-- A call to answer that succeeds adds just one answer, with the cause, the decision and the list that were sent. That list was exactly the cause's unanswered comebacks and their lengths. That the form sends the list that it shows is only tested.
-- A call to promise that succeeds adds just one open fix, with the review, the cause, the wording and the owner that were sent. If it's a follow-up from a review, its answer names that incident. A plain promise changes no answer. That the box picks the right call, and that a refused, repeated or interrupted one saves both once or neither, is only tested.
+- Answering adds just one answer, with the cause, the decision and the list that were sent. It succeeds only if that list is exactly the cause's unanswered comebacks and their lengths. That the form sends the list that it shows is only tested.
+- A promise that succeeds adds just one open fix, with the review, the cause, the wording and the owner that were sent. If it's a follow-up from a review, its answer names that incident. A plain promise changes no answer. Two things are only tested: that the tick box decides which kind is sent, and that a follow-up that's refused, repeated or interrupted saves its fix and its answer once, or neither.
 - However many answers name an incident, none covers it once it's longer than they all say.
-- No fix is charged more than the sum of the log's minutes, in which outages that overlap each count in full. An older promise never scores less than a newer one for the same cause.
-- A comeback is never more than has struck since the promise, if the fix wasn't finished before that.
-- The check of who may finish, reword, drop or bring back a fix lets through everyone who should be, and nobody else. An engineer ranks below a review lead, and a lead below an admin.
+- No fix is charged more than all the log's minutes added up, where outages that overlap each count in full. An older promise never scores less than a newer one for the same cause.
+- A fix's minutes since it was done are never more than its minutes since the promise, as long as those two dates are in order.
+- The permission check lets an open fix's owner finish or change it, and lets a review lead change or drop an open fix, or bring a dropped one back. It allows nothing else. An engineer ranks below a review lead, and a lead below an admin.
 
 ## What's checked on every change, but not proved
 - That a new entry goes at the end of its history.
 
 ## What's only tested
-- That a fair request is accepted and saves what was asked. src/plain_log.tests compares the server with a plain model on generated steps.
+- That a fair request is accepted and saves what was entered, such as an incident's start, length and causes. src/plain_log.tests compares the server with a plain model on generated steps.
 - That visitors and people who have left see nothing of the log, and that no reply or refusal tells an engineer an email address.
-- Signing in, invitations, roles and their ranks, and that a fix is only given to someone who can sign in.
-- The rest of each reply: people's and causes' names, the count of finished fixes, the rank on a fix's own page, a cause's dates and its count of open fixes, which buttons are offered, the other lists of incidents, the wording of a history, the open fixes that the form offers, and a listed answer's fix, reasons, present lengths and date of taking back.
+- Signing in, invitations, who may give out roles or disable people, and that a fix is only given to someone who can sign in.
+- The rest of each reply, such as:
+  - the history that's shown, with its entries, authors and dates. Only the saved history is proved.
+  - an incident's own start, length, causes and write-up in its review, and the lists of incidents on the Incidents screen and on a fix's or a cause's page.
+  - a listed answer's author, whether it's a follow-up or an acceptance, its fix or reason, its incidents' present lengths, and who took it back, when and why.
+  - people's and causes' names, the count of finished fixes, the rank on a fix's own page, a cause's dates and its count of open fixes, and which buttons and open fixes are offered.
 - The screens, with their totals and timelines. The tests compare them with a month that's worked out by hand in src/march.tests. src/answer_cases.tests has the cases on answers, and src/follow_up_box.tests those on "This is the follow-up".
 - People acting at once, screens that are out of date, lost replies, crashes, restarts and a clock that's set back.
 - The built server's board for 3,000 incidents and 1,000 fixes, and that each screen of the log still gets its reply once 1,000 more have 300 causes each, and all their comebacks have been answered. Scores are worked out afresh for each request and lists are sent whole, so a log a few times that size may need paging on the server. NOTES.md has one that fails.
