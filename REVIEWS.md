@@ -45,3 +45,41 @@ NOTES.md allows the rest, but they could hurt.
 - **Once a finished fix's cause is retired,** nobody can record that it came back.
 - **Minutes can be too many or too few.** Two reports of the same hour scored 120, and an outage in the promise's own minute scored 0.
 - **"Ann" with a Cyrillic A** was accepted beside Ann.
+
+## 2027-01-08, at 32571e1
+This looked where the review above didn't. I found two more bugs, both in the form for an incident. The first can leave the ranking wrong with no warning. The code hasn't changed since that review, so its bugs are still open.
+
+### What I tried
+I drove the built server by HTTP and in Chromium, with a small mail relay on loopback, and ran bug 1 in scenes too.
+- **Accounts and mail:** odd and taken addresses, invitations that are repeated, withdrawn or disabled, two admins demoting each other at once, a relay that refuses or is down through a `kill -9`, and a demotion or a disabling under an open page.
+- **Saved data:** each of the store's files cut short, emptied, altered or removed, after a clean stop and after `kill -9`. It kept everything or refused to start, except that a last write that was cut short after a kill was dropped, which its log said. Also two servers on one folder, an upgrade from two earlier builds, going back, and a tab that's open through an upgrade.
+- **The page:** picking causes by keyboard, drafts in two tabs and on a shared browser, typing before the script arrives, odd lengths, markup in names, titles and write-ups, searching and sorting, the write-up's diff, and a dark 360-pixel phone.
+- **Size:** with 3,000 incidents and 1,000 fixes, a new promise reached 15 open front pages in 1 to 3.4 s.
+
+I couldn't try backups, since this machine lacks the tool that `stet deploy` needs to write out/backup. Nor did I try a relay with TLS or a login.
+
+### Bugs
+
+#### 1. A cause that's typed but not picked is left off the incident, with no warning
+On March 26 of the worked month, Bo opens "Record an incident", and enters a title, March 25 at 14:30 and 100 minutes. Under "What caused it" he types `DNS` and presses Enter. Then he does either of these:
+
+- He types `Full disk`, its exact name, goes on to the write-up by Tab or a click, and presses "Record it". The field still reads "DNS" and "Full disk" when he presses.
+- He types `disk full`, which shows "No matches", and presses Enter, as he did for DNS.
+
+**Right answer:** the incident gets both causes, or else nothing is saved and he's told that the second wasn't picked. He's stopped with "Pick at least one cause." when an unmatched cause is his only one. The ranking goes by an incident's causes, so a form mustn't drop one that it shows. With both, FIX-1 is first with 220 minutes, and FIX-4 has 130.
+
+**What it did:** both ways recorded the incident with DNS alone, and opened its review with no message. FIX-1 stayed second with 120 minutes, and FIX-4 had 30. The second way recorded it at that Enter, before he'd reached the write-up. "Make a correction" does it too: with `Full disk` typed, Tab and then "Save" went back to the review with nothing changed.
+
+#### 2. On a slow connection, the form names the wrong time zone, and then clears what was typed
+Sign in from a browser that isn't on UTC, such as one in New York. With an empty cache and a slow connection, open /incidents/new by its address, and type in "What broke" as soon as it shows. This needs the built server.
+
+**Right answer:** the form names the reader's own zone, which NOTES.md says that times are entered in, and keeps their words. It does keep them for a reader on UTC.
+
+**What it did:** it said "In your time zone, UTC" until the script arrived. That took 0.9 s at 1.6 Mbit/s, and 3.3 s at 400 kbit/s. Then the zone changed and the fields were emptied. A notice quoted the words, so they could be copied back. I saw it in New York, London and Tokyo. /incidents/1/correct does the same, and showed a start of 20:00 UTC as Tokyo's 05:00, labeled UTC. Nothing wrong was saved.
+
+### For the owner to decide
+I saw each of these, and NOTES.md mentions none.
+- **Someone who is disabled can come back through an invitation that they sent.** An admin invited a spare address as an admin, and was then disabled. The link still worked, and the new account disabled the first admin. A lead's invitation outlasts them too. People lists the invitation, but not who sent it.
+- **A cause's exact name can pick another cause.** With Bad deploy's guidance set to "A release broke it. Not for DNS changes.", typing `DNS` and Enter picked Bad deploy. The field does show which was picked.
+- **Sending an invitation again can lower its role.** An admin invited Kim as a review lead, and then again with the form's default. Kim became an engineer, and the only message was "The invitation is on its way."
+- **An invitation that the relay refuses looks like one that was sent.** The lead or admin is told that it's on its way, and People goes on saying "Invited". Only the server's log says that it was given up.
