@@ -78,7 +78,7 @@ test "a screen that's out of date can't undo a correction or a withdrawal" {
 
 // ## Through the page
 
-fn fill_in(tab: BrowserTab, began: Str, minutes: Str, causes: [Str]) {
+pub fn fill_in(tab: BrowserTab, began: Str, minutes: Str, causes: [Str]) {
   tab.type("What broke", "Checkout was down")
   tab.type("When it began", began)
   tab.type("Length in minutes", minutes)
@@ -88,7 +88,7 @@ fn fill_in(tab: BrowserTab, began: Str, minutes: Str, causes: [Str]) {
   }
 }
 
-fn scores(tab: BrowserTab) -> List<Text> {
+pub fn scores(tab: BrowserTab) -> List<Text> {
   tab.click("Ranking")
   tab.texts(css(".toll strong"))
 }
