@@ -1,9 +1,11 @@
 // "What caused it", in the forms that record an incident and correct one.
 import test_tabs { BrowserTab, css }
 import server/scenarios { TestClient }
+import ./account { signed_in }
 import ./answer_cases { texts_at }
+import ./causes { add_cause }
 import ./incident_queries
-import ./incidents { fill_in, scores }
+import ./incidents { fill_in, outage, record_as, scores }
 import ./main { play }
 import ./march { live_through_march }
 
@@ -85,5 +87,54 @@ test "a correction isn't saved until a cause that's typed has been picked" {
     tab.press("enter")
     tab.click("Save")
     expect scores(tab) == ["165 min", "135 min", "75 min", "0 min"]
+  })
+}
+
+// What someone may do between typing in the field and saving.
+type Move = enter | tab | escape | click_option | remove_dns | reload
+
+fn make_move(tab: BrowserTab, move: Move) {
+  match move {
+    :enter | :tab | :escape => tab.press(move.name)
+    :click_option => if tab.texts(css("[role=option]")).last() is some(name) {
+      tab.click(css("[role=option]", text: name))
+    }
+    :remove_dns => tab.click("Remove: DNS")
+    :reload => {
+      scenarios.wait(2s)
+      tab.reload()
+    }
+  }
+}
+
+test "an incident is saved with just the causes that its form shows, or the form says why not" {
+  set_time_limit(5m)
+  address = each("/incidents/new", "/incidents/1/correct")
+  typed = each("Full disk", "d", "DNS", "gremlins", " \u{a0} ")
+  move = Move.all[each(0..Move.all.size)]
+  play(() => {
+    lead = signed_in("admin")
+    ids = ["DNS", "Bad deploy", "Full disk"].map(name => add_cause(lead, name))
+    _ = record_as(lead, outage("Down", 5, [ids[0]]))
+    tab = lead.open_tab(address)
+    missing: List<Str> = if address == "/incidents/new" { ["DNS"] } else { [] }
+    fill_in(tab, "2027-02-01T10:00", "100", missing)
+    tab.type(field, typed)
+    make_move(tab, move)
+    if tab.address() != address {  // Enter has sent the form.
+      expect typed.is_blank() and tab.texts(css(".tags a")) == ["DNS"]
+      return
+    }
+
+    (shown, chips, has_unpicked) = (entered(tab), picked(tab), not tab.value(field).is_blank())
+    tab.press_in("What broke", "enter")
+    if has_unpicked or chips.is_empty() {
+      expect messages(tab)
+        == [if has_unpicked { pick_or_clear } else { "Pick at least one cause." }]
+      expect entered(tab) == shown
+      expect lead.send(Server.incident_queries.all()).map(it => it.title) == ["Down"]
+    } else {
+      expect tab.texts(css(".tags a")).sorted() == chips.sorted()
+    }
   })
 }
