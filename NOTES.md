@@ -25,6 +25,7 @@ The ticket on "This is the follow-up" is silent on this. It's followed by what t
 
 ### Incidents
 - An incident has at least one cause, and doesn't begin in the future.
+- An incident is saved with every cause that its form shows, or isn't saved. So text that's typed there but not picked, other than spaces, stops the form.
 - An incident began no later than the promises that were made in its review, so it never counts as its own repeat.
 - Nobody records an incident in someone else's name.
 - Only whoever recorded an incident, or a review lead, corrects, withdraws or restores it.

@@ -112,6 +112,7 @@ view CausePicker(edit picked: Draft<CauseIds>, causes: [CauseTag]) {
       id="causes"
       placeholder="Search the causes"
       form-part={edit @picked}
+      form-problem={if not @search.is_blank() { "Pick that cause from the list, or clear it." }}
       chosen={@chosen}
       options={@offered.map(it => option(it))}
       on.search={@search = value}
