@@ -61,3 +61,118 @@ test "a demotion withdraws the invitations that they sent last, and a promotion 
     expect joins_by(jos_code)
   })
 }
+
+// ## Any order of events
+
+type Person = max | lee | kim | jo
+
+// The first admin takes each step that names nobody to take it.
+type Step =
+  | invite(sender: Person?, guest: Person, role: Role)
+  | accept(Person)
+  | withdraw(Person)
+  | set_role(Person, Role)
+  | set_disabled(Person, Bool)
+  | restart
+
+type Steps = List<Step> where it.size <= 20
+
+// `code` is the one that should work, if any.
+data PlainAccount {
+  role: Role,
+  sender: Person?,
+  code: Text?,
+  has_joined: Bool = false,
+  is_disabled: Bool = false,
+}
+
+// Who has an account, by the words of NOTES.md.
+data PlainTeam {
+  admin: TestClient,
+  accounts: Map<Person, PlainAccount> = Map(),
+  mailed: List<(Person, Text)> = [],
+}
+
+fn PlainTeam.take_step(edit self, step: Step) {
+  match step {
+    :invite(sender, guest, role) => @invite(sender, guest, role)
+    :accept(person) => for (guest, code) in copy @mailed {
+      if guest == person { @try_code(guest, code) }
+    }
+    :withdraw(person) => if @accounts.get(person)?.has_joined == false {
+      @admin.send(Server.people.withdraw(id_of(@admin, person.name)))
+      _ = @accounts.swap_remove(person)
+    }
+    :set_role(person, role) => if edit @accounts.get(person) is some(account) {
+      @admin.send(Server.people.set_role(id_of(@admin, person.name), role))
+      was = replace(edit account.role, role)
+      if role.rank() < was.rank() { @end_invitations_from(person) }
+    }
+    :set_disabled(person, is_disabled) => if edit @accounts.get(person) is some(account) {
+      @admin.send(Server.people.set_disabled(id_of(@admin, person.name), is_disabled))
+      account.is_disabled = is_disabled
+      if is_disabled {
+        account.code = none
+        @end_invitations_from(person)
+      }
+    }
+    :restart => {
+      kill()
+      start([])
+    }
+  }
+}
+
+fn PlainTeam.end_invitations_from(edit self, sender: Person) {
+  @accounts.retain((_, account) => account.has_joined or account.sender != sender)
+}
+
+fn PlainTeam.invite(edit self, sender: Person?, guest: Person, role: Role) {
+  var (login, senders_role) = ("admin", Role.admin)
+  if sender is some(person) {
+    account = @accounts.get(person) else return
+    if not account.has_joined or account.is_disabled { return }
+    (login, senders_role) = (person.name, account.role)
+  }
+
+  earlier = copy @accounts.get(guest)
+  is_free = earlier?.has_joined != true and earlier?.is_disabled != true
+  is_for_engineer = role is :engineer and earlier?.role is none | some(:engineer)
+  if is_free and (senders_role is :admin or (senders_role is :lead and is_for_engineer)) {
+    code = send_invitation(signed_in(login), guest.name, role)
+    @accounts[guest] = PlainAccount { role, sender, code }
+    @mailed.push((guest, code))
+  } else {
+    expect send_invitation(signed_in(login), guest.name, role) fails _
+  }
+}
+
+fn PlainTeam.try_code(edit self, guest: Person, code: Text) {
+  should_work = @accounts.get(guest)?.code == code
+  expect joins_by(code) == should_work
+  if should_work and edit @accounts.get(guest) is some(account) {
+    (account.has_joined, account.code) = (true, none)
+    @mailed.retain(it => it.1 != code)
+  }
+}
+
+const opening: List<Step> = [
+  :invite(none, :max, :admin),
+  :accept(:max),
+  :invite(:max, :lee, :lead),
+  :accept(:lee),
+  :invite(:max, :kim, :admin),
+  :invite(:lee, :jo, :engineer),
+]
+
+test "a link works just while its sender hasn't been disabled or demoted since" (steps: Steps) {
+  set_time_limit(5m)
+  play(() => {
+    var team = PlainTeam { admin: signed_in("admin") }
+    for step in opening + steps + Person.all.map(person => Step.accept(person)) {
+      team.take_step(step)
+      expected = team.accounts.map((person, _) => Text(person.name)) + ["Admin"]
+      expect names_listed(team.admin) == expected.sorted()
+    }
+  })
+}
