@@ -12,6 +12,7 @@ The ticket on "This is the follow-up" is silent on this. It's followed by what t
 - An **engineer** sees the whole log, but nobody's email address. They record incidents, and promise fixes for anyone on the team to own.
 - A **review lead** also maintains the list of causes, and invites and disables engineers.
 - An **admin** is a review lead who also gives out roles.
+- Nobody joins by an invitation whose sender has since been disabled or demoted. The sender is whoever sent it last, and README.md says which invitations have none.
 
 ### Names
 - Nobody gets a name that someone else has, since owners are picked and shown by name alone.
@@ -78,6 +79,7 @@ The ticket on "This is the follow-up" is silent on this. It's followed by what t
 - Names of causes or of people that differ only in case, in spacing or in invisible characters are the same name.
 - Times are entered and shown in the reader's own time zone. What's in the future goes by the server's clock.
 - People can change their own name. A name stays taken while its holder is invited or disabled, and withdrawing an invitation frees it.
+- Disabling someone, or lowering their role at all, withdraws each unaccepted invitation that they sent. Enabling or promoting them brings none back, and those who have accepted stay. Asking for a new link, or changing an invited person's role, doesn't change the sender.
 - An admin who is added by the settings is called "Admin", or "Admin 2" and so on if that's taken.
 - Two people or causes that got the same name before that was refused keep it until one is renamed.
 - A review lead can take over any open fix and then finish it, even if its owner is still here. The handover stays in its history.

@@ -51,11 +51,13 @@ These hold for every reply, whatever is in the log. They cover only the parts of
 
 ## What's checked on every change, but not proved
 - That a new entry goes at the end of its history.
+- That the recorded sender of each unaccepted invitation isn't disabled, and has no lower a role than when they sent it.
 
 ## What's only tested
 - That a fair request is accepted and saves what was entered, such as an incident's start, length and causes. src/plain_log.tests compares the server with a plain model on generated steps.
 - That visitors and people who have left see nothing of the log, and that no reply or refusal tells an engineer an email address.
 - Signing in, invitations, who may give out roles or disable people, and that a fix is only given to someone who can sign in.
+- That an invitation's sender is recorded, and that its link ends when they're disabled or demoted. src/invitations.tests compares that with a plain model on generated steps.
 - The rest of each reply, such as:
   - the history that's shown, with its entries, authors and dates. Only the saved history is proved.
   - an incident's own start, length, causes and write-up in its review, and the lists of incidents on the Incidents screen and on a fix's or a cause's page.
@@ -76,6 +78,8 @@ The page uses Stet's look, data table, MultiSelect, dialogs, menus, tabs, toasts
 Stet's pages are experimental.
 
 A log from before answers were added opens with nothing answered. An earlier release refuses one that has answers, so take a backup before you upgrade.
+
+Disabling or demoting someone withdraws the invitations that they sent. Those from before senders were recorded have no known sender, so they're left alone, and their links work until they expire. After that upgrade, look at who is "Invited" in People, and withdraw each or send it again. An earlier release may refuse a log in which a sender has been recorded.
 
 For a hosting service, run `stet release --verify --target x86_64-linux-gnu` and then `stet deploy docker`, which adds a Dockerfile and out/backup. Ship everything in out/, and give it these settings. `stet doc DEPLOY BACKUPS` has the rest.
 - HOST=0.0.0.0 serves other machines, and PORT is 8080 by default. HOSTS lists the names that people call it by, separated by commas, such as notes.example.com or a router's nas.lan or nas.fritz.box. The server refuses any other, apart from an address or a local name such as localhost.

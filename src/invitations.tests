@@ -1,4 +1,5 @@
 // What becomes of an invitation when its sender is disabled or demoted.
+import tasks
 import server/scenarios { TestClient, anonymous, checkpoint, kill, start, wait }
 import ./account { mailed_code, signed_in }
 import ./main { play }
@@ -59,6 +60,44 @@ test "a demotion withdraws the invitations that they sent last, and a promotion 
     admin.send(Server.people.set_role(lee_id, role))
     expect joins_by(kims_code) == (role is :admin)
     expect joins_by(jos_code)
+  })
+}
+
+fn oust(admin: TestClient, id: Str, is_demotion: Bool) -> scenarios.Reply {
+  if is_demotion { return admin.post_call(Server.people.set_role(id, :lead)) }
+  admin.post_call(Server.people.set_disabled(id, true))
+}
+
+test "as an admin is ousted, their guest joins first or not at all, and no new invitation lasts" {
+  play(() => {
+    (admin, (max, max_id)) = (signed_in("admin"), invited("Max", :admin))
+    (code, is_demotion) = (send_invitation(max, "Kim"), each(true, false))
+    simulate(only: [], () => {
+      replies = tasks.map_index(3, turn => match turn {
+        0 => oust(admin, max_id, is_demotion)
+        1 => anonymous().post_call(Server.reset.set_password(code, "a-password"))
+        else => max.post_call(Server.people.invite("Spare", "spare@example.com", :admin))
+      })
+
+      expect (replies[0].status(), replies[1].status(), names_listed(admin).join(", ")[..]) is (
+        200,
+        200,
+        "Admin, Kim, Max",
+      ) | (200, 400, "Admin, Max")
+    })
+  })
+}
+
+test "an admin is ousted along with their invitations, even through a crash" {
+  set_time_limit(5m)
+  play(() => {
+    (admin, (max, max_id)) = (signed_in("admin"), invited("Max", :admin))
+    (code, is_demotion) = (send_invitation(max, "Spare", :admin), each(true, false))
+    _ = simulate(() => oust(admin, max_id, is_demotion))
+    everyone = admin.send(Server.people.list())
+    is_ousted = everyone.any(it => it.id == max_id and (it.is_disabled or it.role is :lead))
+    expect everyone.any(it => it.name == "Spare") == not is_ousted
+    if is_ousted { expect not joins_by(code) }
   })
 }
 

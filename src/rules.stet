@@ -10,8 +10,18 @@ pub State is saved_state.Stored {
 
   fn rules(before: State, after: State, edit tx: saved_state.Tx) {
     // A new table won't compile until it's listed here.
-    State { names, causes, incidents, fixes, incident_history, fix_history, answers, take_backs } =
-      after
+    State {
+      names,
+      senders,
+      causes,
+      incidents,
+      fixes,
+      incident_history,
+      fix_history,
+      answers,
+      take_backs,
+    } = after
+
     by_lead = tx.role >= Role.lead.rank()
 
     only_own_name = names.all_changes(before.names, (member_id, _, _) => member_id == tx.user_id)
@@ -28,6 +38,15 @@ pub State is saved_state.Stored {
       ),
     )
     proved require names_differ
+
+    // This one isn't proved, since a proof can't see into the accounts.
+    senders_stand = senders.all().values().all(sender => {
+      tx.members.get(sender.id) is some(member)
+        and not member.disabled
+        and member.role >= sender.rank
+    })
+
+    tx.guard_rule("no invitation outlasts its sender's disabling or demotion", senders_stand)
 
     // ## Causes
 

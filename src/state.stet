@@ -41,10 +41,17 @@ pub FixIndexes is store.Indexes<FixId, Fix> {
   }
 }
 
+// Who last sent an invitation, and the rank that they had then.
+pub data Sender { id: Text, rank: Int }
+
 // The log's tables are private to this module, so an export has to ask access.stet for their rows.
 pub type State {
   // By user id. Show these to others, and not email addresses.
   pub names: store.Table<Text, UserName, store.InMemory, NameIndexes> = store.Table(),
+
+  // By the id of whoever is invited, until they accept. An earlier release's invitations have none.
+  pub senders: store.Table<Text, Sender> = store.Table(),
+
   causes: store.Table<CauseId, Cause, store.InMemory, CauseIndexes> = store.Table(),
   incidents: store.Table<IncidentId, Incident> = store.Table(),
   fixes: store.Table<FixId, Fix, store.InMemory, FixIndexes> = store.Table(),

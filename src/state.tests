@@ -110,6 +110,27 @@ test "two people who already share a name can keep it or change it" {
   expect broken_by("sam", it => it.names.put("sam", name)) is none
 }
 
+// ## Invitations
+
+test "no invitation outlasts its sender's disabling or demotion" {
+  (rank, is_disabled) = (each(0, 1, 5), each(false, true))
+  var db = State {}, tx = saved_state.fake_tx("admin", now, Role.admin.rank())
+  lee = members.add_account(edit tx, "lee@example.com", members.no_password(), database)
+  db.senders.insert("kim", Sender { id: lee.id, rank: Role.lead.rank() })
+  members.set_role(edit tx, lee.id, rank, members.allowed_by_app(), database)
+  if is_disabled {
+    members.disable(edit tx, lee.id, members.allowed_by_app(), database)
+  }
+
+  saved_state.run_rules(db, db, edit tx)
+  if is_disabled or rank < Role.lead.rank() {
+    expect tx.broken_rule.map(rule => "{rule.text()}")
+      == "no invitation outlasts its sender's disabling or demotion"
+  } else {
+    expect tx.broken_rule is none
+  }
+}
+
 // ## Causes
 
 test "only a review lead changes the list of causes" {
