@@ -1,4 +1,5 @@
 // "What caused it", in the forms that record an incident and correct one.
+import calls { Edit }
 import test_tabs { BrowserTab, css }
 import server/scenarios { TestClient }
 import ./account { signed_in }
@@ -7,7 +8,8 @@ import ./causes { add_cause }
 import ./incident_queries
 import ./incidents { fill_in, outage, record_as, scores }
 import ./main { play }
-import ./march { live_through_march }
+import ./march { Team, live_through_march }
+import ./model { CauseWording }
 
 with scenarios, test_tabs
 
@@ -136,5 +138,29 @@ test "an incident is saved with just the causes that its form shows, or the form
     } else {
       expect tab.texts(css(".tags a")).sorted() == chips.sorted()
     }
+  })
+}
+
+// ## The order of the list
+
+fn offered(tab: BrowserTab) -> List<Text> { tab.texts(css("[role=option] .choice > span")) }
+
+test "a cause's own name picks it, and not one that mentions it" {
+  play(() => {
+    Team { lee, bo, .. } = live_through_march()
+    was = CauseWording { name: "Bad deploy" }
+    now = CauseWording { ..was, guidance: "A release broke it. Not for DNS changes." }
+    _ = lee.send(Server.causes.reword(march.deploy, Edit.of(was, now)))
+    tab = bos_outage(bo, [])
+    tab.type(field, "dns")
+    expect offered(tab) == ["DNS", "Bad deploy"]
+    tab.press("enter")
+    expect picked(tab) == ["DNS"]
+    tab.click("Record it")
+    expect scores(tab) == ["135 min", "120 min", "100 min", "30 min"]
+
+    _ = add_cause(lee, "Deploy")
+    (typed, name) = each(("deploy", "Deploy"), ("release", "Bad deploy"))
+    expect picked(bos_outage(bo, [typed])) == [name]
   })
 }
