@@ -1,6 +1,8 @@
 // "What caused it", in the forms that record an incident and correct one.
 import calls { Edit }
 import test_tabs { BrowserTab, css }
+import text_search
+import unicode
 import server/scenarios { TestClient }
 import ./account { signed_in }
 import ./answer_cases { texts_at }
@@ -162,5 +164,49 @@ test "a cause's own name picks it, and not one that mentions it" {
     _ = add_cause(lee, "Deploy")
     (typed, name) = each(("deploy", "Deploy"), ("release", "Bad deploy"))
     expect picked(bos_outage(bo, [typed])) == [name]
+  })
+}
+
+// Each is part of another's name, or of one that differs only by an accent.
+table Overlapping | text: Str {
+  almost_full     | "Almost full disk"
+  anycast         | "Anycast DNS"
+  bad_deploy      | "Bad deploy"
+  deploy          | "Deploy"
+  deploy_key      | "Deploy key"
+  dns             | "DNS"
+  full_disk       | "Full disk"
+  resume          | "Resume"
+  accented        | "Résumé"
+}
+
+// Which cause's guidance mentions which.
+type Mentions = List<(Overlapping, Overlapping)> where it.size <= 12
+
+test "the cause with the name that's typed is first, then other names, and then guidance" (
+  mentions: Mentions,
+) {
+  set_time_limit(5m)
+  play(() => {
+    lead = signed_in("admin")
+    for cause in Overlapping.all.reversed() {
+      guidance = mentions.filter(it => it.0 == cause).map(it => it.1.text).join(", ")
+      _ = lead.send(Server.causes.add(CauseWording { name: cause.text, guidance }))
+    }
+
+    (listed, tab) = (lead.send(Server.causes.list()), lead.open_tab("/incidents/new"))
+    for cause in Overlapping.all {
+      others = listed.filter(it => it.name != cause.text)
+      by_name = others.filter(it => text_search.contains(it.name, cause.text))
+      by_guidance =
+        others.filter(it => not by_name.has(it) and text_search.contains(it.guidance, cause.text))
+      tab.type(field, unicode.upper(cause.text))
+      expect offered(tab) == [Text(cause.text)] + (by_name + by_guidance).map(it => it.name)
+
+      tab.type(field, " {unicode.lower(cause.text).replace(" ", " \u{a0}")} ")
+      expect offered(tab).first() == cause.text
+      tab.press("enter")
+      tab.click("Remove: {cause.text}")
+    }
   })
 }
