@@ -77,6 +77,7 @@ The ticket on "This is the follow-up" is silent on this. It's followed by what t
 - A cause is quiet from when the last of its outages ended.
 - An incident keeps a cause that has since been retired, even through a correction.
 - Names of causes or of people that differ only in case, in spacing or in invisible characters are the same name.
+- An incident's form offers first the cause with the very name that's typed, then the others whose names match, and last those that match only by their guidance. Each group is in the order of its names, and Enter picks the first. A cause that's retired or already picked isn't offered, so its name can then pick one that mentions it.
 - Times are entered and shown in the reader's own time zone. What's in the future goes by the server's clock.
 - People can change their own name. A name stays taken while its holder is invited or disabled, and withdrawing an invitation frees it.
 - Disabling someone, or lowering their role at all, withdraws each unaccepted invitation that they sent. Enabling or promoting them brings none back, and those who have accepted stay. Asking for a new link, or changing an invited person's role, doesn't change the sender.

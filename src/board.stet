@@ -2,6 +2,7 @@
 // working on.
 import text_search
 import server/backend { User }
+import ../share/naming { name_key }
 import ./cover { Cover }
 import ./listing { CauseTag, FixRow, IncidentRow, Listing }
 import ./model { Cause, CauseId, Fix, FixId, Incident, IncidentId }
@@ -158,7 +159,7 @@ fn defeated_rows(rows: Listing, cause_id: CauseId, fixes: [(FixId, Fix)]) -> Lis
 fn finish_of(row: FixRow) -> Moment { row.done_at else panic("only a finished fix is defeated") }
 
 // This ignores case and accents.
-fn alphabetical(cause: CauseTag) -> Text { text_search.fold(state.name_key(cause.name)) }
+fn alphabetical(cause: CauseTag) -> Text { text_search.fold(name_key(cause.name)) }
 
 // ## The repeats
 

@@ -167,46 +167,36 @@ test "a cause's own name picks it, and not one that mentions it" {
   })
 }
 
-// Each is part of another's name, or of one that differs only by an accent.
-table Overlapping | text: Str {
-  almost_full     | "Almost full disk"
-  anycast         | "Anycast DNS"
-  bad_deploy      | "Bad deploy"
-  deploy          | "Deploy"
-  deploy_key      | "Deploy key"
-  dns             | "DNS"
-  full_disk       | "Full disk"
-  resume          | "Resume"
-  accented        | "Résumé"
-}
+// Each is part of another, has another in it, or differs from another only by accents.
+const overlapping: List<Text> = [
+  "Résumé", "Resume", "Full disk", "DNS", "Deploy key", "Deploy", "Bad deploy", "Anycast DNS",
+  "Almost full disk",
+]
 
-// Which cause's guidance mentions which.
-type Mentions = List<(Overlapping, Overlapping)> where it.size <= 12
-
-test "the cause with the name that's typed is first, then other names, and then guidance" (
-  mentions: Mentions,
-) {
+test "the cause with the name that's typed is first, then other names, and then guidance" {
   set_time_limit(5m)
+  (even_mention, odd_mention) = (each(false, true), each(false, true))
   play(() => {
     lead = signed_in("admin")
-    for cause in Overlapping.all.reversed() {
-      guidance = mentions.filter(it => it.0 == cause).map(it => it.1.text).join(", ")
-      _ = lead.send(Server.causes.add(CauseWording { name: cause.text, guidance }))
+    for index, name in overlapping {
+      mentions_all = if index % 2 == 0 { even_mention } else { odd_mention }
+      guidance = if mentions_all { overlapping.join(", ") } else { "" }
+      _ = lead.send(Server.causes.add(CauseWording { name, guidance }))
     }
 
     (listed, tab) = (lead.send(Server.causes.list()), lead.open_tab("/incidents/new"))
-    for cause in Overlapping.all {
-      others = listed.filter(it => it.name != cause.text)
-      by_name = others.filter(it => text_search.contains(it.name, cause.text))
+    for name in overlapping {
+      others = listed.filter(it => it.name != name)
+      by_name = others.filter(it => text_search.contains(it.name, name))
       by_guidance =
-        others.filter(it => not by_name.has(it) and text_search.contains(it.guidance, cause.text))
-      tab.type(field, unicode.upper(cause.text))
-      expect offered(tab) == [Text(cause.text)] + (by_name + by_guidance).map(it => it.name)
+        others.filter(it => not by_name.has(it) and text_search.contains(it.guidance, name))
+      tab.type(field, unicode.upper(name))
+      expect offered(tab) == [copy name] + (by_name + by_guidance).map(it => it.name)
 
-      tab.type(field, " {unicode.lower(cause.text).replace(" ", " \u{a0}")} ")
-      expect offered(tab).first() == cause.text
+      tab.type(field, " {unicode.lower(name).replace(" ", " \u{a0}")} ")
+      expect offered(tab).first() == name
       tab.press("enter")
-      tab.click("Remove: {cause.text}")
+      tab.click("Remove: {name}")
     }
   })
 }

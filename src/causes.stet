@@ -2,6 +2,7 @@
 import calls { Edit }
 import unicode
 import server/backend { Staff, User }
+import ../share/naming { name_key }
 import ./listing { CauseTag }
 import ./model { Cause, CauseId, CauseWording }
 import ./state { State }
@@ -45,7 +46,7 @@ export mutation set_retired(lead: Staff, edit db: State, id: CauseId, is_retired
 }
 
 fn check_name(db: State, user: User, name: Str, own_name: Str?) {
-  is_own = own_name is some(own) and state.name_key(own) == state.name_key(name)
+  is_own = own_name is some(own) and name_key(own) == name_key(name)
   if db.count_causes_named(user, name) > (if is_own { 1 } else { 0 }) {
     fail calls.invalid("There's already a cause with that name.", field: "name")
   }

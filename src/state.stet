@@ -4,11 +4,11 @@ part access
 part rules
 
 import calls
-import unicode
 import server/backend { User }
 import server/members
 import server/saved_state
 import server/store
+import ../share/naming { name_key }
 import ./model {
   Answer, AnswerId, Cause, CauseId, Entry, Fix, FixEvent, FixId, Incident, IncidentEvent,
   IncidentId, Reason,
@@ -104,16 +104,6 @@ pub spec fn State.saved_standing_answers(self) -> [(AnswerId, Answer)] {
 }
 
 // ## Names
-
-// Names have the same key if they differ only in case, in spacing or in what can't be seen.
-pub fn name_key(name: Str) -> Text {
-  visible = unicode.split_where(name, is_invisible).join("")
-  unicode.name_key(unicode.words(visible).join(" "))
-}
-
-fn is_invisible(char: Char) -> Bool {
-  unicode.is_default_ignorable(char) or (unicode.category(char) is :control and not char.is_space())
-}
 
 pub fn State.is_name_taken(self, name: Str) -> Bool {
   @names.count_by(it => it.name, name_key(name)) > 0

@@ -5,6 +5,7 @@ import locale
 import router
 import text_search
 import widgets/combobox { Option }
+import ../../share/naming { name_key }
 import ../../src/causes
 import ../../src/incident_queries
 import ../../src/incidents
@@ -102,9 +103,7 @@ view CausePicker(edit picked: Draft<CauseIds>, causes: [CauseTag]) {
   live picked_ids = @picked.filter_map(id => id.value())
   live chosen =
     @picked_ids.filter_map(id => causes.first_where(it => it.id == id).map(it => option(it)))
-  live offered = causes.filter(it => {
-    not it.is_retired and text_search.contains("{it.name} {it.guidance}", @search)
-  })
+  live offered = matching(causes, @search)
 
   <div class="picker">
     <label for="causes">"What caused it"</label>
@@ -134,6 +133,24 @@ view CausePicker(edit picked: Draft<CauseIds>, causes: [CauseTag]) {
       "Pick each one that had a part. If one is missing, ask a review lead to add it."
     </small>
   </div>
+}
+
+// Enter picks the first, so the best matches come first. Each group keeps its order.
+fn matching(causes: [CauseTag], search: Str) -> List<CauseTag> {
+  key = name_key(search)
+  var named = List<CauseTag>(), by_name = List<CauseTag>(), by_guidance = List<CauseTag>()
+  for cause in causes {
+    if cause.is_retired { continue }
+    if name_key(cause.name) == key {
+      named.push(cause)
+    } else if text_search.contains("{cause.name} ", search) {  // They may have typed a space next.
+      by_name.push(cause)
+    } else if text_search.contains("{cause.name} {cause.guidance}", search) {
+      by_guidance.push(cause)
+    }
+  }
+
+  named + by_name + by_guidance
 }
 
 fn option(cause: CauseTag) -> Option { Option { value: "{cause.id}", label: cause.name } }
