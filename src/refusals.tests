@@ -1,11 +1,14 @@
 // What someone is told when another person's change gets their form refused. Each scene starts on
 // March 26 of the month in march.tests.
+import calls { Seen }
 import test_tabs { BrowserTab, css }
 import server/scenarios { TestClient, wait }
 import ./answers { correct_as }
 import ./causes
 import ./fix_queries
 import ./fixes { work_for }
+import ./incident_queries
+import ./incidents
 import ./main { play }
 import ./march { Team, certificate, deploy, live_through_march }
 import ./model { Report }
@@ -82,5 +85,90 @@ test "a handover to someone who has just been disabled says so, and can go to so
     tab.type("Who owns it", "Lee")
     tab.click("Save")
     expect team.ann.send(Server.fix_queries.details(1)).fix.owner_name == "Lee"
+  })
+}
+
+// ## Each form for a fix, and each change that can get it refused
+
+type Form = on_fixes | on_cause | in_review | as_follow_up | as_answer | handover
+type Change = retire | take_off | withdraw | disable | drop
+
+// Returns the form, filled in for Bo, and its button.
+fn open_form(ann: TestClient, form: Form) -> (BrowserTab, Text) {
+  match form {
+    :on_fixes => (promise_form(ann, "/fixes", "Expired certificate"), "Promise it")
+    :on_cause => (promise_form(ann, "/causes/3", "Expired certificate"), "Promise it")
+    :in_review => (promise_form(ann, "/incidents/4", "Full disk"), "Promise it")
+    :as_follow_up => (promise_form(ann, "/incidents/7", "Expired certificate"), "Promise it")
+    :as_answer => {
+      tab = ann.open_tab("/")
+      tab.click("Answer for Expired certificate")
+      tab.type("What will be done", words)
+      tab.type("Who owns it", "Bo")
+      (tab, "Save the answer")
+    }
+    :handover => (handover_form(ann), "Save")
+  }
+}
+
+fn make_change(team: Team, change: Change) {
+  lee = team.lee
+  match change {
+    :retire => lee.send(Server.causes.set_retired(certificate, true))
+    :take_off => take_disk_off(team)
+    :withdraw => {
+      seen = Seen.of(lee.send(Server.incident_queries.review(4)).report)
+      lee.send(Server.incidents.withdraw(4, seen, "A drill"))
+    }
+    :disable => disable_bo(team)
+    :drop => lee.send(Server.fixes.drop(1, Seen.of(work_for(team.ann, "Alert at 80% full")), "No"))
+  }
+}
+
+const no_fix_now = "This cause has been retired, so no fix can be promised for it."
+
+const clashes: List<(Form, Change, Text)> = [
+  (:on_fixes, :retire, retired),
+  (:on_fixes, :disable, cant_sign_in),
+  (:on_cause, :retire, retired),
+  (:in_review, :take_off, taken_off),
+  (:in_review, :withdraw, "This incident has been withdrawn."),
+  (:as_follow_up, :retire, no_fix_now),
+  (:as_follow_up, :disable, cant_sign_in),
+  (:as_answer, :retire, no_fix_now),
+  (:as_answer, :disable, cant_sign_in),
+  (:handover, :disable, cant_sign_in),
+  (:handover, :drop, "This fix has been dropped."),
+]
+
+test "a refusal's reason stays until its own field is changed, or the form is sent or closed" {
+  set_time_limit(5m)
+  (form, change, reason) = clashes[each(0..clashes.size)]
+  ending = each("another choice", "another try", "Cancel")
+  play(() => {
+    team = live_through_march()
+    (tab, button) = open_form(team.ann, form)
+    make_change(team, change)
+    expect_refusal(team, tab, button, reason)
+    tab.type("What will be done", "Other words")
+    if change is not :disable { tab.type("Who owns it", "Lee") }
+    if change is :disable and form is :on_fixes { tab.type("The cause it fixes", "DNS") }
+    expect messages(tab) == [reason]
+
+    if ending == "another try" {
+      tab.click(button)
+      wait(1m)
+      expect messages(tab).size == 1 and tab.value("What will be done") == "Other words"
+      return
+    }
+
+    match (ending[..], form, change) {
+      ("another choice", _, :disable) => tab.type("Who owns it", "Lee")
+      ("another choice", :on_fixes | :in_review, :retire | :take_off) =>
+        tab.type("The cause it fixes", "Bad deploy")
+      else => tab.click("Cancel")
+    }
+
+    expect tab.texts(css(".form-error, .field-error, #notices")) == []
   })
 }
