@@ -61,6 +61,9 @@ The ticket on "This is the follow-up" is silent on this. It's followed by what t
 - Only a review lead accepts a comeback or takes an answer back. Taking one back is for good.
 - An answer changes no existing fix, score or date, and is never deleted or rewritten. The same goes for taking one back.
 
+### Forms
+- When a form is refused, the person is told why, and keeps what they typed.
+
 ### History
 - Every change to an incident or a fix is kept in its history, once and in order, with who made it and when.
 - An entry says just what was done, with the true before and after. There's none for something that didn't happen.
@@ -72,6 +75,8 @@ The ticket on "This is the follow-up" is silent on this. It's followed by what t
 - Of two fixes with the same minutes, the older promise ranks higher.
 - Rewording a fix, handing it over, or dropping it and bringing it back leaves its date and its score as they were.
 - A fix can only be given to someone who has accepted their invitation and isn't disabled. If its owner is disabled later, it stays ranked, and says that they've left.
+- If a fix's form is refused for its cause or its owner, the reason stays until that field is changed, or the form is sent again or closed. A choice that's no longer offered leaves its field blank.
+- If a demotion takes away a form that's open, the page's notices have the refusal and quote what was typed.
 - Withdrawing an incident, dropping a fix, accepting a comeback or taking an answer back takes a reason, of up to 500 characters.
 - An incident lasts from a minute to a year, and began in 2000 or later. One that's still going on can be recorded with an estimate, and corrected.
 - A cause is quiet from when the last of its outages ended.

@@ -20,12 +20,11 @@ pub fn State.count_open_fixes(self, _reader: User, id: CauseId) -> Int {
   @fixes.count_by(it => it.open_cause, id)
 }
 
-// `field` is where the form shows the refusal.
-pub fn State.check_may_pick(self, _reader: User, id: CauseId, field: Literal) {
-  cause = @causes.get(id) else fail calls.invalid("That cause isn't on the list.", field: field)
-  if cause.is_retired {
-    fail calls.invalid("“{cause.wording.name}” has been retired. Pick another cause.", field: field)
-  }
+// Returns why this cause can't be picked, or none if it can.
+pub fn State.cause_refusal(self, _reader: User, id: CauseId) -> Text? {
+  cause = @causes.get(id) else return "That cause isn't on the list."
+  if cause.is_retired { return "“{cause.wording.name}” has been retired. Pick another cause." }
+  none
 }
 
 // ## Incidents

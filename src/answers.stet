@@ -2,6 +2,7 @@
 // its author was shown.
 import calls { Seen }
 import server/backend { Staff, Tx, User }
+import ../share/choices { FixChoice }
 import ./fixes
 import ./listing { Listing }
 import ./model { Answer, AnswerId, CauseId, Comeback, Decision, FixId, IncidentId, Reason, Work }
@@ -57,7 +58,7 @@ export mutation promise(
 
   // The usual refusal says to pick another cause, which the answer's form can't do.
   if db.cause(user, cause_id).is_retired {
-    fail calls.invalid("This cause has been retired, so no fix can be promised for it.")
+    fail FixChoice.cause.refusal("This cause has been retired, so no fix can be promised for it.")
   }
 
   fix_id = fixes.make_promise(user, edit db, edit tx, incident_id, cause_id, work)

@@ -1,6 +1,7 @@
 // Promising a fix, and what can happen to it afterwards. No mutation here takes a date.
 import calls { Edit, Seen }
 import server/backend { Tx, User }
+import ../share/choices { FixChoice }
 import ./model { CauseId, Fix, FixId, IncidentId, Note, Promise, Reason, Revision, Work }
 import ./people
 import ./state { State }
@@ -48,11 +49,9 @@ pub fn make_promise(
   cause_id: CauseId,
   work: Work,
 ) -> FixId {
-  db.check_may_pick(user, cause_id, "cause_id")
+  if db.cause_refusal(user, cause_id) is some(reason) { fail FixChoice.cause.refusal(reason) }
   if incident_id is some(id) { check_review(db, user, id, cause_id, tx.now) }
-
-  // Someone who has left drops off the form's list, which would clear a message at that field.
-  check_owner(tx, work.owner_id, field: none)
+  check_owner(tx, work.owner_id)
   db.add_fix(edit tx, Fix { promise: Promise { at: tx.now, cause_id, incident_id }, work })
 }
 
@@ -83,7 +82,7 @@ export mutation revise(
   work = change.over(saved.work)
   if work == saved.work { return work }
 
-  if work.owner_id != saved.work.owner_id { check_owner(tx, work.owner_id, field: "owner_id") }
+  if work.owner_id != saved.work.owner_id { check_owner(tx, work.owner_id) }
   db.save_fix(edit tx, id, Fix { ..saved, work }, :revised(Revision { was: saved.work, now: work }))
   work
 }
@@ -115,7 +114,7 @@ fn check_review(db: State, user: User, incident_id: IncidentId, cause_id: CauseI
   incident = db.incident(user, incident_id)
   if incident.is_withdrawn { fail calls.invalid("This incident has been withdrawn.") }
   if not incident.report.cause_ids.has(cause_id) {
-    fail calls.invalid("That isn't one of this incident's causes.", field: "cause_id")
+    fail FixChoice.cause.refusal("That isn't one of this incident's causes.")
   }
 
   // This only happens if the clock has been set back since the incident was recorded.
@@ -125,7 +124,7 @@ fn check_review(db: State, user: User, incident_id: IncidentId, cause_id: CauseI
 }
 
 // Only its owner can finish a fix, so that has to be someone who can sign in.
-fn check_owner(tx: Tx, owner_id: Str, field: Literal?) {
+fn check_owner(tx: Tx, owner_id: Str) {
   if tx.members.get(owner_id) is some(member) and people.is_active(member) { return }
-  fail calls.invalid("That person can't sign in. Pick another owner.", field: field)
+  fail FixChoice.owner.refusal("That person can't sign in. Pick another owner.")
 }

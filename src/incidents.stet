@@ -92,6 +92,8 @@ fn check_causes(db: State, user: User, picked: [CauseId], kept: [CauseId]) {
   }
 
   for id in picked {
-    if not kept.has(id) { db.check_may_pick(user, id, "cause_ids") }
+    if not kept.has(id) and db.cause_refusal(user, id) is some(reason) {
+      fail calls.invalid(reason, field: "cause_ids")
+    }
   }
 }

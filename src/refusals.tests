@@ -88,6 +88,12 @@ test "a handover to someone who has just been disabled says so, and can go to so
   })
 }
 
+test "a review that's withdrawn offers no promise" {
+  play(() => {
+    expect not live_through_march().ann.open_tab("/incidents/6").is_visible("Promise a fix")
+  })
+}
+
 // ## Each form for a fix, and each change that can get it refused
 
 type Form = on_fixes | on_cause | in_review | as_follow_up | as_answer | handover

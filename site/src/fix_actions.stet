@@ -8,7 +8,7 @@ import ../../src/fixes
 import ../../src/listing { FixRow }
 import ../../src/model { Note }
 import ../../src/state { FixAction }
-import ./forms { Field, FormButtons, ReasonDialog }
+import ./forms { Field, FormButtons, ReasonDialog, dismiss_refusal }
 import ./promise_form { PromiseButton }
 
 pub view FixActions(fix: FixRow) {
@@ -91,7 +91,7 @@ view ReviseDialog(fix: FixRow, on.close) {
       <div>
         <label>
           "Who owns it"
-          <select value={edit @draft.owner_id}>
+          <select value={edit @draft.owner_id} on.change={dismiss_refusal(:owner)}>
             // The owner comes first, since one who has left isn't among the teammates.
             <option value={fix.work.owner_id}>{fix.owner_name}</option>
             for teammate in (@team else []) if teammate.id != fix.work.owner_id {

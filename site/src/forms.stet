@@ -1,10 +1,19 @@
 // The pieces that several forms share.
+import notices
 import widgets/dialog
+import ../../share/choices { FixChoice }
 import ../../src/model { Reason }
 
 // An input and its label. If what's typed is refused, Stet puts the reason after the label, inside
 // the div.
 pub view Field(label: Str, ...input) {<div><label>{label} <input .../></label></div>}
+
+// Call this when they choose again, since Stet leaves a message at a form's end until the next press.
+pub fn dismiss_refusal(choice: FixChoice) {
+  for notice in copy notices.all {
+    if notice.code == choice.name { notice.choose(:dismiss) }
+  }
+}
 
 pub view FormButtons(accept: Str, on.cancel) {
   <footer>

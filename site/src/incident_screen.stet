@@ -67,9 +67,11 @@ view NewPromises(review: Review) {
   <section id="promised">
     <div class="row spread">
       <h2>"Promised in this review"</h2>
-      if not review.incident.is_withdrawn {
-        <PromiseButton causes={review.incident.causes} incident_id={review.incident.id}/>
-      }
+      <PromiseButton
+        causes={review.incident.causes}
+        incident_id={review.incident.id}
+        has_button={not review.incident.is_withdrawn}
+      />
     </div>
     <FixList fixes={review.promised}/>
   </section>

@@ -9,10 +9,11 @@ import ../../src/answers
 import ../../src/fixes
 import ../../src/listing { CauseTag }
 import ./answer_form { Unanswered }
-import ./forms { Field, FormButtons }
+import ./forms { Field, FormButtons, dismiss_refusal }
 
-// Offers a fix for any of these causes that isn't retired.
-pub view PromiseButton(causes: [CauseTag], incident_id: Int? = none, label: Str = "Promise a fix") {
+// Offers a fix for any of these causes that isn't retired. A form that's open outlasts the button,
+// so that it keeps its words and can say why it's refused.
+pub view PromiseButton(causes: [CauseTag], incident_id: Int? = none, label: Str = "Promise a fix", has_button: Bool = true) {
   live offered = causes.filter(cause => not cause.is_retired)
   var is_open = false
   var answerable = List<Answerable>()
@@ -21,7 +22,7 @@ pub view PromiseButton(causes: [CauseTag], incident_id: Int? = none, label: Str 
     if incident_id is some(id) { @answerable = await Server.answer_queries.answerable(id) }
   }
 
-  if not @offered.is_empty() {
+  if has_button and not @offered.is_empty() {
     <button
       class="primary"
       on.click={
@@ -91,7 +92,7 @@ view PromiseDialog(
       <div>
         <label>
           "The cause it fixes"
-          <select name="cause_id" value={edit @chosen} required>
+          <select name="cause_id" value={edit @chosen} required on.change={dismiss_refusal(:cause)}>
             <option value="">"Choose a cause"</option>
             for cause in causes { <option value="{cause.id}">{cause.name}</option> }
           </select>
@@ -116,7 +117,7 @@ pub view OwnerField() {
   <div>
     <label>
       "Who owns it"
-      <select name="owner_id" required>
+      <select name="owner_id" required on.change={dismiss_refusal(:owner)}>
         <option value="">"Choose an owner"</option>
         for teammate in (@team else []) { <option value={teammate.id}>{teammate.name}</option> }
       </select>
