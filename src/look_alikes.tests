@@ -1,13 +1,17 @@
 // The rules on names use the same key as the code, so only these tests say what that key should be.
 import calls { Edit }
+import test_tabs
 import server/scenarios
 import ./account { signed_in }
 import ./causes { add_cause }
 import ./main { play }
+import ./march { Team, live_through_march }
 import ./model { CauseWording }
 import ./people
 
 with scenarios
+
+const redirected = "A name can't have hidden characters that change the direction of text."
 
 table Gap  | text: Str {
   space    | " "
@@ -69,4 +73,38 @@ test "a name that reads like a taken one is refused" (gap: Gap, disguises: Disgu
 
 test "a name that reads differently is free" {
   expect_each_way(each("Zoe Lee", "ZoëLee", "Zoë-Lee", "Zoë Lee 2", "李 佐伊"), 200)
+}
+
+test "nobody borrows a name by a blank that isn't a space, or by writing it backward"
+    with test_tabs {
+  play(() => {
+    Team { lee, ann, .. } = live_through_march()
+    tab = ann.open_tab("/account")
+    for (name, reason) in [
+      ("Bo\u{2800}", "Someone else goes by that name."),
+      ("\u{202e}oB\u{202c}", redirected),
+      ("\u{202e}oB", redirected),
+    ] {
+      tab.type("Your name", name)
+      tab.click("Change name")
+      expect tab.is_visible(reason) and ann.send(Server.account.me()).name == "Ann"
+      expect lee.send(Server.people.invite(name, "cy@example.com", :engineer)) fails e
+        and e.message == reason
+    }
+
+    for (name, reason) in [
+      ("DNS\u{2800}", "There's already a cause with that name."),
+      ("Full\u{2800}disk", "There's already a cause with that name."),
+      ("\u{202e}SND\u{202c}", redirected),
+    ] {
+      expect add_cause(lee, name) fails e and e.message == reason
+    }
+
+    for name in ["שרה", "ليلى"] {
+      tab.type("Your name", name)
+      tab.click("Change name")
+      expect ann.send(Server.account.me()).name == name and add_cause(lee, name) > march.dns
+      scenarios.wait(1s)
+    }
+  })
 }
