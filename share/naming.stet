@@ -10,3 +10,12 @@ pub fn name_key(name: Str) -> Text {
 fn is_invisible(char: Char) -> Bool {
   unicode.is_default_ignorable(char) or (unicode.category(char) is :control and not char.is_space())
 }
+
+// These embed, override or isolate a direction, so the letters may not read in their saved order.
+pub fn has_direction_control(name: Str) -> Bool {
+  for char in name.chars {
+    if char is '\u{202a}'..='\u{202e}' | '\u{2066}'..='\u{2069}' { return true }
+  }
+
+  false
+}

@@ -19,6 +19,7 @@ table Gap  | text: Str {
   line     | "\n"
   no_break | "\u{a0}"
   thin     | "\u{2009}"
+  braille  | "\u{2800}"
 }
 
 table Unseen    | text: Str {
@@ -71,8 +72,22 @@ test "a name that reads like a taken one is refused" (gap: Gap, disguises: Disgu
   expect_each_way(disguised(gap, disguises), 400)
 }
 
+test "each kind of gap is a space, between words or around them" {
+  gap = Gap.all[each(0..Gap.all.size)].text
+  expect_each_way(each("Zoë{gap}Lee", "{gap}Zoë Lee{gap}"), 400)
+}
+
+test "a name with a direction control is refused, even if nobody has it" {
+  control = Char(each(0x202a, 0x202b, 0x202c, 0x202d, 0x202e, 0x2066, 0x2067, 0x2068, 0x2069))
+  expect_each_way(each("{control}Sam", "Sa{control}m", "Sam{control}"), 400)
+}
+
 test "a name that reads differently is free" {
   expect_each_way(each("Zoe Lee", "ZoëLee", "Zoë-Lee", "Zoë Lee 2", "李 佐伊"), 200)
+}
+
+test "so is one that's in Braille, has a direction mark, or has a direction control's neighbor" {
+  expect_each_way(each("⠵⠕\u{2800}⠇", "שרה\u{200f}", "A\u{2029}B\u{202f}C\u{2065}D\u{206a}"), 200)
 }
 
 test "nobody borrows a name by a blank that isn't a space, or by writing it backward"

@@ -39,6 +39,17 @@ pub State is saved_state.Stored {
     )
     proved require names_differ
 
+    names_read_as_saved = tx.keeps_rule(
+      "no new name of a person or a cause has a direction control",
+      names.all_new_values(before.names, name => name, name => not has_direction_control(name))
+        and causes.all_new_values(
+          before.causes,
+          cause => cause.wording.name,
+          name => not has_direction_control(name),
+        ),
+    )
+    proved require names_read_as_saved
+
     // This one isn't proved, since a proof can't see into the accounts.
     senders_stand = senders.all().values().all(sender => {
       tx.members.get(sender.id) is some(member)

@@ -8,7 +8,7 @@ import server/backend { User }
 import server/members
 import server/saved_state
 import server/store
-import ../share/naming { name_key }
+import ../share/naming { has_direction_control, name_key }
 import ./model {
   Answer, AnswerId, Cause, CauseId, Entry, Fix, FixEvent, FixId, Incident, IncidentEvent,
   IncidentId, Reason,
