@@ -16,6 +16,7 @@ The ticket on "This is the follow-up" is silent on this. It's followed by what t
 
 ### Names
 - Nobody gets a name that someone else has, since owners are picked and shown by name alone.
+- No person or cause newly gets a name with a direction control, which is U+202A to U+202E or U+2066 to U+2069.
 - Only a review lead sets someone else's name.
 
 ### Causes
@@ -81,13 +82,13 @@ The ticket on "This is the follow-up" is silent on this. It's followed by what t
 - An incident lasts from a minute to a year, and began in 2000 or later. One that's still going on can be recorded with an estimate, and corrected.
 - A cause is quiet from when the last of its outages ended.
 - An incident keeps a cause that has since been retired, even through a correction.
-- Names of causes or of people that differ only in case, in spacing or in invisible characters are the same name.
+- Names of causes or of people that differ only in case, in spacing or in invisible characters are the same name. U+2800, the blank Braille cell, counts as a space, so it isn't a name by itself either.
 - An incident's form offers first the cause with the very name that's typed, then the others whose names match, and last those that match only by their guidance. Each group is in the order of its names, and Enter picks the first. A cause that's retired or already picked isn't offered, so its name can then pick one that mentions it.
 - Times are entered and shown in the reader's own time zone. What's in the future goes by the server's clock.
 - People can change their own name. A name stays taken while its holder is invited or disabled, and withdrawing an invitation frees it.
 - Disabling someone, or lowering their role at all, withdraws each unaccepted invitation that they sent. Enabling or promoting them brings none back, and those who have accepted stay. Asking for a new link, or changing an invited person's role, doesn't change the sender.
 - An admin who is added by the settings is called "Admin", or "Admin 2" and so on if that's taken.
-- Two people or causes that got the same name before that was refused keep it until one is renamed.
+- Two people or causes that got the same name before that was refused keep it until one is renamed. So does one whose name has a direction control, even through a change of guidance or an invitation that's sent again.
 - A review lead can take over any open fix and then finish it, even if its owner is still here. The handover stays in its history.
 - Whoever recorded an incident can withdraw or correct it, even if it counts against their own fix. That shows in the incident's history.
 - Work that was finished or dropped can be promised afresh, and the new promise starts from zero.
@@ -96,7 +97,6 @@ The ticket on "This is the follow-up" is silent on this. It's followed by what t
 - An incident's minutes aren't split between its causes. A fix for any of them is charged all of it.
 - A review lists a dropped fix under "It happened again", marked as dropped, even if it was dropped before the incident.
 - A late press is accepted if others have changed things and put them back meanwhile. That goes for "Bring it back", and for an answer whose list is the same again.
-- A name may use another alphabet's look-alike letters, or only invisible marks. So "Ann" with a Cyrillic A is another name.
 - There's no limit on what one person may add, and nothing is deleted. With 5,000 fixes and then 3,000 incidents for one cause, the board fails for everyone, and 1,000 rewrites of a long write-up make its review 80 MB.
 
 ### Answers

@@ -23,7 +23,8 @@ No request can break these rules. They're in src/rules.stet, and are also checke
 - An answer has its true author and date, and is never deleted or rewritten. It names at least one incident. When it's given, each of those has the answer's cause and the length that it says, and isn't withdrawn. A follow-up's fix is open at that time, and is for the same cause.
 - Only a review lead accepts a comeback or takes an answer back. Taking one back has its true author and date too, and is never undone or rewritten.
 - Giving an answer or taking one back changes no incident and no existing fix, and so no score or date.
-- No person or cause gets a name that another has, and only a review lead sets another person's. Which spellings count as the same name is only tested, and two names that look alike can still get through.
+- No person or cause gets a name that another has, and only a review lead sets another person's. Which spellings count as the same name is only tested, and two names that look alike can still get through. "Ann" with a Cyrillic A is another name, and a name may be only invisible marks.
+- No person or cause newly gets a name with a direction control. Which characters those are is only tested.
 
 ### What the screens are sent
 These hold for every reply, whatever is in the log. They cover only the parts of a reply that they name.

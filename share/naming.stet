@@ -1,14 +1,28 @@
-// When two spellings are the same name, for a person or a cause.
+// The names of people and causes: which are the same, and which can't be given.
 import unicode
 
 // Names have the same key if they differ only in case, in spacing or in what can't be seen.
 pub fn name_key(name: Str) -> Text {
-  visible = unicode.split_where(name, is_invisible).join("")
+  visible = unicode.split_where(with_plain_blanks(name), is_invisible).join("")
   unicode.name_key(unicode.words(visible).join(" "))
 }
 
+// Unicode calls the empty Braille cell a symbol, but it's drawn as a space.
+fn with_plain_blanks(name: Str) -> Text { name.replace("\u{2800}", " ") }
+
 fn is_invisible(char: Char) -> Bool {
   unicode.is_default_ignorable(char) or (unicode.category(char) is :control and not char.is_space())
+}
+
+// Returns why nobody may newly get this name, or none. It isn't a `where` on the name's type, since
+// a log that already has such a name has to open.
+pub fn new_name_refusal(name: Str) -> Str? {
+  if has_direction_control(name) {
+    return "A name can't have hidden characters that change the direction of text."
+  }
+
+  if with_plain_blanks(name).is_blank() { return "Enter a name that isn't blank." }
+  none
 }
 
 // These embed, override or isolate a direction, so the letters may not read in their saved order.

@@ -2,7 +2,7 @@
 import calls { Edit }
 import unicode
 import server/backend { Staff, User }
-import ../share/naming { name_key }
+import ../share/naming { name_key, new_name_refusal }
 import ./listing { CauseTag }
 import ./model { Cause, CauseId, CauseWording }
 import ./state { State }
@@ -46,6 +46,8 @@ export mutation set_retired(lead: Staff, edit db: State, id: CauseId, is_retired
 }
 
 fn check_name(db: State, user: User, name: Str, own_name: Str?) {
+  if new_name_refusal(name) is some(reason) { fail calls.invalid(reason, field: "name") }
+
   is_own = own_name is some(own) and name_key(own) == name_key(name)
   if db.count_causes_named(user, name) > (if is_own { 1 } else { 0 }) {
     fail calls.invalid("There's already a cause with that name.", field: "name")

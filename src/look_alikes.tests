@@ -77,6 +77,10 @@ test "each kind of gap is a space, between words or around them" {
   expect_each_way(each("Zoë{gap}Lee", "{gap}Zoë Lee{gap}"), 400)
 }
 
+test "a name of nothing but Braille blanks and spaces is refused" {
+  expect_each_way(each("\u{2800}", " \u{2800}\u{a0}\u{2800}"), 400)
+}
+
 test "a name with a direction control is refused, even if nobody has it" {
   control = Char(each(0x202a, 0x202b, 0x202c, 0x202d, 0x202e, 0x2066, 0x2067, 0x2068, 0x2069))
   expect_each_way(each("{control}Sam", "Sa{control}m", "Sam{control}"), 400)

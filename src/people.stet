@@ -24,7 +24,9 @@ pub fn add_first_admin() {
     database,
     Role.admin.rank(),
     (draft, admin) => {
-      draft.state.names.insert(admin.id, free_admin_name(draft.state))
+      draft.state.save_name(admin.id, free_admin_name(draft.state)) catch _ {
+        panic("a plain name that's free is never refused")
+      }
     },
   )
 }

@@ -8,7 +8,7 @@ import server/backend { User }
 import server/members
 import server/saved_state
 import server/store
-import ../share/naming { has_direction_control, name_key }
+import ../share/naming { has_direction_control, name_key, new_name_refusal }
 import ./model {
   Answer, AnswerId, Cause, CauseId, Entry, Fix, FixEvent, FixId, Incident, IncidentEvent,
   IncidentId, Reason,
@@ -111,6 +111,9 @@ pub fn State.is_name_taken(self, name: Str) -> Bool {
 
 // The log knows people by their names, so nobody may take a teammate's.
 pub fn State.save_name(edit self, member_id: Text, name: UserName) {
+  is_new = @names.get(member_id) != name
+  if is_new and new_name_refusal(name) is some(reason) { fail calls.invalid(reason) }
+
   is_own = @names.get(member_id) is some(own) and name_key(own) == name_key(name)
   if not is_own and @is_name_taken(name) { fail calls.invalid("Someone else goes by that name.") }
 

@@ -122,6 +122,12 @@ test "no new name has a direction control, but an old one can stay" {
   expect broken_by("lee", db => db.causes.put(reversed, kept)) is none
 }
 
+test "someone whose name has a direction control can keep it or mend it, but not respell it" {
+  var db = sample_state()
+  expect db.save_name("cy", "\u{202e}OB") fails _
+  expect db.save_name("cy", each("\u{202e}oB", "oB")) succeeds
+}
+
 // ## Invitations
 
 test "no invitation outlasts its sender's disabling or demotion" {
