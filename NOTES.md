@@ -1,9 +1,9 @@
 # Notes
 
 ## Open questions
-The ticket on "This is the follow-up" is silent on this. It's followed by what the app does today.
+The ticket on the order of causes is silent on this. It's followed by what the app does today.
 
-- **Should the box also answer the cause's other unanswered comebacks?** It does, since the cause's row has to leave "Came back anyway", and an answer names them all. Nobody may answer for an outage that they weren't shown, so the form lists them under the box.
+- **What should Enter do on the name of a cause that's retired or already picked?** That cause isn't offered, so Enter picks the first other match, which may only mention it. The field shows which was picked.
 
 ## Rules that must always hold
 
@@ -83,7 +83,7 @@ The ticket on "This is the follow-up" is silent on this. It's followed by what t
 - A cause is quiet from when the last of its outages ended.
 - An incident keeps a cause that has since been retired, even through a correction.
 - Names of causes or of people that differ only in case, in spacing or in invisible characters are the same name. U+2800, the blank Braille cell, counts as a space, so it isn't a name by itself either.
-- An incident's form offers first the cause with the very name that's typed, then the others whose names match, and last those that match only by their guidance. Each group is in the order of its names, and Enter picks the first. A cause that's retired or already picked isn't offered, so its name can then pick one that mentions it.
+- An incident's form offers first the cause with the very name that's typed, then the others whose names match, and last those that match only by their guidance. Each group is in the order of its names, and Enter picks the first.
 - Times are entered and shown in the reader's own time zone. What's in the future goes by the server's clock.
 - People can change their own name. A name stays taken while its holder is invited or disabled, and withdrawing an invitation frees it.
 - Disabling someone, or lowering their role at all, withdraws each unaccepted invitation that they sent. Enabling or promoting them brings none back, and those who have accepted stay. Asking for a new link, or changing an invited person's role, doesn't change the sender.
@@ -103,6 +103,7 @@ The ticket on "This is the follow-up" is silent on this. It's followed by what t
 - Anyone on the team can give a follow-up, from the front page or the cause's page. A fix that's promised there follows the usual rules, and belongs to no incident's review.
 - In an incident's review, "Promise a fix" has the box "This is the follow-up" if the incident is an unanswered comeback of the chosen cause. No other screen's form has it.
 - The box starts ticked, and once unticked stays so through a change of cause. Ticked, it gives an ordinary follow-up for that cause alone, in the name of whoever promises. Either way, the fix belongs to that review.
+- The box also answers the cause's other unanswered comebacks, which are listed under it.
 - A retired cause keeps its row under "Came back anyway". It can have no open fix, so only an acceptance answers it.
 - The answer's form, or a review's, keeps the list that it opened with. If that's out of date when an answer is saved, it says so, shows the new list and keeps what was typed.
 - So other people's answers don't add or remove the box while someone types. If the incident needs no answer by the time a ticked form is saved, that's refused and the box goes. Saving again makes a plain promise.

@@ -65,13 +65,14 @@ These hold for every reply, whatever is in the log. They cover only the parts of
   - a listed answer's author, whether it's a follow-up or an acceptance, its fix or reason, its incidents' present lengths, and who took it back, when and why.
   - people's and causes' names, the count of finished fixes, the rank on a fix's own page, a cause's dates and its count of open fixes, and which buttons and open fixes are offered.
 - The screens, with their totals and timelines. The tests compare them with a month that's worked out by hand in src/march.tests. src/answer_cases.tests has the cases on answers, and src/follow_up_box.tests those on "This is the follow-up".
+- That an incident is saved with just the causes that its form shows, and the order in which they're offered, in src/cause_picker.tests. That a fix's form says why it was refused, in src/refusals.tests.
 - People acting at once, screens that are out of date, lost replies, crashes, restarts and a clock that's set back.
 - The built server's board for 3,000 incidents and 1,000 fixes, and that each screen of the log still gets its reply once 1,000 more have 300 causes each, and all their comebacks have been answered. Scores are worked out afresh for each request and lists are sent whole, so a log a few times that size may need paging on the server. NOTES.md has one that fails.
 
 `stet test --thorough --scripts` runs all of that. It needs Node 22.15 or later, Chromium and Python 3.
 
 ## Reading the code
-Start with src/model.stet, src/rules.stet and src/scoring.stet. Answers are given in src/answers.stet, and src/cover.stet says what they cover. The log's tables are private to src/state.stet, and src/access.stet gives their rows only to someone who is signed in. The page starts at site/src/app.stet.
+Start with src/model.stet, src/rules.stet and src/scoring.stet. Answers are given in src/answers.stet, and src/cover.stet says what they cover. The log's tables are private to src/state.stet, and src/access.stet gives their rows only to someone who is signed in. The page starts at site/src/app.stet, and share/ has what both sides use.
 
 The page uses Stet's look, data table, MultiSelect, dialogs, menus, tabs, toasts, tooltips and diff view. The ranking, and the short lists of fixes beside an incident or a cause, aren't data tables, since their order is fixed, and the Fixes screen has the same rows to sort and filter. Nor are the lists of answers and of comebacks to answer, whose order is fixed too. A fix's owner and cause, and a follow-up's fix, are plain selects and not comboboxes, since one team's lists are short. There are no keyboard shortcuts, since nothing here is done many times a day. Stet has no part for charts, so the timelines are drawn by hand.
 
