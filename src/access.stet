@@ -23,7 +23,10 @@ pub fn State.count_open_fixes(self, _reader: User, id: CauseId) -> Int {
 // Returns why this cause can't be picked, or none if it can.
 pub fn State.cause_refusal(self, _reader: User, id: CauseId) -> Text? {
   cause = @causes.get(id) else return "That cause isn't on the list."
-  if cause.is_retired { return "“{cause.wording.name}” has been retired. Pick another cause." }
+  if cause.is_retired {
+    return "“{cause.wording.name}” has been retired. Pick another cause."
+  }
+
   none
 }
 

@@ -9,7 +9,7 @@ const now = Moment.from_seconds(1_800_000_000)
 const disk = 1
 const retired = 2
 const unused = 3
-const twin = 4  // of the retired cause, from before that was refused
+const twin = 4      // of the retired cause, from before that was refused
 const reversed = 5  // also from before that was refused
 const withdrawn_incident = 3
 const reviewed_incident = 4
@@ -61,7 +61,7 @@ fn answer_by(author_id: Str, take decision: Decision = :follow_up(open_fix)) -> 
 fn sample_state() -> State {
   var sample = State {}
   for id in ["sam", "other-sam"] { sample.names.insert(id, "Sam") }  // from before that was refused
-  sample.names.insert("cy", "\u{202e}oB")  // and so is this
+  sample.names.insert("cy", "\u{202e}oB")                            // and so is this
   sample.causes.insert(disk, cause_called("Full disk"))
   sample.causes.insert(retired, cause_called("Tape drive", is_retired: true))
   sample.causes.insert(unused, cause_called("Power cut"))
@@ -116,7 +116,8 @@ test "two people who already share a name can keep it or change it" {
 test "no new name has a direction control, but an old one can stay" {
   rule = "no new name of a person or a cause has a direction control"
   expect broken_by("lee", db => db.names.put(each("ann", "cy"), "\u{202e}eeL")) == rule
-  expect broken_by("lee", db => db.causes.put(each(reversed, 9), cause_called("\u{2067}DNS"))) == rule
+  expect broken_by("lee", db => db.causes.put(each(reversed, 9), cause_called("\u{2067}DNS")))
+    == rule
   expect broken_by("lee", db => db.names.put("cy", "\u{202e}oB")) is none
   kept = cause_called("\u{202e}SND", is_retired: true)
   expect broken_by("lee", db => db.causes.put(reversed, kept)) is none

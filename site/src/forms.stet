@@ -8,7 +8,8 @@ import ../../src/model { Reason }
 // the div.
 pub view Field(label: Str, ...input) {<div><label>{label} <input .../></label></div>}
 
-// Call this when they choose again, since Stet leaves a message at a form's end until the next press.
+// Call this when they choose again, since Stet leaves a message at a form's end until the next
+// press.
 pub fn dismiss_refusal(choice: FixChoice) {
   for notice in copy notices.all {
     if notice.code == choice.name { notice.choose(:dismiss) }

@@ -13,7 +13,12 @@ import ./forms { Field, FormButtons, dismiss_refusal }
 
 // Offers a fix for any of these causes that isn't retired. A form that's open outlasts the button,
 // so that it keeps its words and can say why it's refused.
-pub view PromiseButton(causes: [CauseTag], incident_id: Int? = none, label: Str = "Promise a fix", has_button: Bool = true) {
+pub view PromiseButton(
+  causes: [CauseTag],
+  incident_id: Int? = none,
+  label: Str = "Promise a fix",
+  has_button: Bool = true,
+) {
   live offered = causes.filter(cause => not cause.is_retired)
   var is_open = false
   var answerable = List<Answerable>()
