@@ -69,7 +69,7 @@ These hold for every reply, whatever is in the log. They cover only the parts of
 - People acting at once, screens that are out of date, lost replies, crashes, restarts and a clock that's set back.
 - The built server's board for 3,000 incidents and 1,000 fixes, and that each screen of the log still gets its reply once 1,000 more have 300 causes each, and all their comebacks have been answered. Scores are worked out afresh for each request and lists are sent whole, so a log a few times that size may need paging on the server. NOTES.md has one that fails.
 
-`stet test --thorough --scripts` runs all of that. It needs Node 22.15 or later, Chromium and Python 3.
+`stet test --thorough --scripts` runs all of that but the incidents with 300 causes, which `slow/wide_log.sh` runs. It needs Node 22.15 or later, Chromium and Python 3.
 
 ## Reading the code
 Start with src/model.stet, src/rules.stet and src/scoring.stet. Answers are given in src/answers.stet, and src/cover.stet says what they cover. The log's tables are private to src/state.stet, and src/access.stet gives their rows only to someone who is signed in. The page starts at site/src/app.stet, and share/ has what both sides use.

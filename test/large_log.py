@@ -1,12 +1,13 @@
 #!/usr/bin/env python3
 """Fills the built server with years' worth of a busy team's log, and checks the board against sums
 that are worked out here. Then answers its comebacks, and checks that every screen still gets a prompt
-reply."""
+reply. slow/wide_log.sh passes --wide, which takes it past a minute."""
 import http.client
 import json
 import os
 import random
 import subprocess
+import sys
 import time
 import uuid
 from datetime import datetime, timezone
@@ -177,7 +178,8 @@ try:
     admin = sign_in()
     check(admin)
     check_answers(admin)
-    check_wide_incidents(admin)
+    if "--wide" in sys.argv:
+        check_wide_incidents(admin)
 finally:
     server.terminate()
     server.wait()
