@@ -6,7 +6,7 @@ An incident review log for one team. Engineers record outages and pick their cau
 
 Then open http://127.0.0.1:8080, sign in, add some causes and invite the team. Nobody can join without an invitation. With no mail settings, `stet run` prints each invitation's link instead of sending it. A built server can't invite anyone until it has them.
 
-NOTES.md has the rules, the limits and the open questions, and REVIEWS.md has what reviews have found.
+NOTES.md has the rules.
 
 ## What's proved
 `stet prove` shows all of this, taking Stet's store and its sign-in on trust. It's all about the server, since nothing about the page is proved. Nor is it proved that the server accepts a fair request, or replies at all. Wherever a review lead may do something, so may an admin.
@@ -67,9 +67,17 @@ These hold for every reply, whatever is in the log. They cover only the parts of
 - The screens, with their totals and timelines. The tests compare them with a month that's worked out by hand in src/march.tests. src/answer_cases.tests has the cases on answers, and src/follow_up_box.tests those on "This is the follow-up".
 - That an incident is saved with just the causes that its form shows, and the order in which they're offered, in src/cause_picker.tests. That a fix's form says why it was refused, in src/refusals.tests.
 - People acting at once, screens that are out of date, lost replies, crashes, restarts and a clock that's set back.
-- The built server's board for 3,000 incidents and 1,000 fixes, and that each screen of the log still gets its reply once 1,000 more have 300 causes each, and all their comebacks have been answered. Scores are worked out afresh for each request and lists are sent whole, so a log a few times that size may need paging on the server. NOTES.md has one that fails.
+- The built server's board for 3,000 incidents and 1,000 fixes, and that each screen of the log still gets its reply once 1,000 more have 300 causes each, and all their comebacks have been answered. Scores are worked out afresh for each request and lists are sent whole, so a log a few times that size may need paging on the server. "Known limits" has one that fails.
 
 `stet test --thorough --scripts` runs all of that but the incidents with 300 causes, which `slow/wide_log.sh` runs. It needs Node 22.15 or later, Chromium and Python 3.
+
+## Known limits
+- On a slow first load, the incident form says "UTC" whatever the reader's time zone, and then empties what was typed.
+- The hour that repeats when the clocks go back is read as the first of the two.
+- A name that's given up can be taken by someone else at once. Histories show everyone's present name.
+- Inviting someone again gives them the role that's in the form, even a lower one.
+- An invitation that the mail relay refuses looks as if it was sent. Only the server's log says otherwise.
+- There's no limit on what one person may add, and nothing is deleted. With 5,000 fixes and then 3,000 incidents for one cause, the front page fails for everyone, and 1,000 rewrites of a long write-up make its review 80 MB.
 
 ## Reading the code
 Start with src/model.stet, src/rules.stet and src/scoring.stet. Answers are given in src/answers.stet, and src/cover.stet says what they cover. The log's tables are private to src/state.stet, and src/access.stet gives their rows only to someone who is signed in. The page starts at site/src/app.stet, and share/ has what both sides use.
