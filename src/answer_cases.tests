@@ -3,58 +3,34 @@
 import calls { Seen }
 import test_tabs { css }
 import server/scenarios { TestClient, kill, start, wait }
-import ./answers { accept_as, correct_as, promise_alert, seen_by }
+import ./answers { accept_as, promise_alert, seen_by }
 import ./causes
 import ./fix_queries
 import ./fixes { work_for }
 import ./incident_queries
-import ./incidents { outage, record_as }
+import ./incidents { correct_as, outage, record_as }
 import ./main { play }
-import ./march { Team, certificate, deploy, live_through_march }
+import ./march { Team, certificate, certificate_row, certificate_toll, deploy, live_through_march }
 import ./model { Report }
+import ./screens {
+  came_back, expect_empty_panels, nothing_promised, status_of, texts_at, work_form,
+}
 
 with scenarios, test_tabs
 
 const back_to_march_10 = 16 * 24h
-const first_row = "Expired certificate, 55 min in 1 incident"
-
-pub fn texts_at(reader: TestClient, address: Str, selector: Str) -> List<Text> {
-  tab = reader.open_tab(address)
-  texts = tab.texts(css(selector))
-  tab.close()
-  texts
-}
-
-// The rows of "Came back anyway", each with its cause, its toll and the numbers of its fixes.
-pub fn came_back(reader: TestClient) -> Text {
-  texts_at(reader, "/", ".came-back :is(.title, .outage, .defeated small)")
-    .map(it => "{it.cut_text(" · ").0}")
-    .join(", ")
-}
-
-fn unpromised(reader: TestClient) -> Text {
-  texts_at(reader, "/", ".unpromised :is(.title, small)").join(", ")
-}
 
 fn expect_in_both_panels(reader: TestClient, row: Str) {
-  expect came_back(reader) == "{row}, FIX-2" and unpromised(reader) == row
-}
-
-pub fn expect_empty_panels(reader: TestClient) {
-  expect came_back(reader) == "" and unpromised(reader) == ""
+  expect came_back(reader) == "{row}, FIX-2" and nothing_promised(reader) == row
 }
 
 fn top_figure(reader: TestClient) -> Text { texts_at(reader, "/", ".stats dd")[4] }
-
-pub fn status_of(reader: TestClient, fix_id: Int) -> Text {
-  texts_at(reader, "/fixes/{fix_id}", "header .status")[0]
-}
 
 test "1. a new promise empties both panels, except while it's dropped" {
   play(() => {
     team = live_through_march()
     Team { lee, ann, .. } = team
-    expect_in_both_panels(ann, first_row)
+    expect_in_both_panels(ann, certificate_toll)
     alert = promise_alert(team)
     expect texts_at(ann, "/fixes/8", ".stats dd")[..3] == ["#5", "of 5 open", "0 min"]
     expect_empty_panels(ann)
@@ -63,7 +39,7 @@ test "1. a new promise empties both panels, except while it's dropped" {
       == ["70 min", "in 2 incidents", "55 min", "in 1 incident"]
 
     lee.send(Server.fixes.drop(8, alert, "Too noisy"))
-    expect_in_both_panels(ann, first_row)
+    expect_in_both_panels(ann, certificate_toll)
     lee.send(Server.fixes.revive(8, alert))
     expect_empty_panels(ann)
   })
@@ -145,8 +121,8 @@ test "5. each cause of an incident is answered separately, by an open fix of its
   play(() => {
     ann = live_through_march().ann
     _ = record_as(ann, outage("Deployed an old certificate", 60, [deploy, certificate], ago: 24h))
-    certificate_row = "Expired certificate, 115 min in 2 incidents, FIX-2"
-    expect came_back(ann) == "{certificate_row}, Bad deploy, 60 min in 1 incident, FIX-7"
+    longer_row = "Expired certificate, 115 min in 2 incidents, FIX-2"
+    expect came_back(ann) == "{longer_row}, Bad deploy, 60 min in 1 incident, FIX-7"
 
     (seen, canary) = (seen_by(ann, deploy), ann.send(Server.fix_queries.details(3)).fix)
     for (fix_id, message) in [
@@ -159,7 +135,7 @@ test "5. each cause of an incident is answered separately, by an open fix of its
     }
 
     ann.send(Server.answers.follow_up(deploy, seen, 3))
-    expect came_back(ann) == certificate_row
+    expect came_back(ann) == longer_row
     expect canary.since_promise.minutes == 195
       and ann.send(Server.fix_queries.details(3)).fix == canary
   })
@@ -170,13 +146,8 @@ test "6. a form that's out of date saves nothing, shows the new list and keeps i
   (address, pause) = (each("/", "/causes/3"), each(0s, 15s))
   play(() => {
     Team { lee, ann, bo } = live_through_march()
-    (anns, lees) = (ann.open_tab(address), lee.open_tab(address))
-    for tab in [anns, lees] {
-      tab.click("Answer for Expired certificate")
-      tab.type("What will be done", "Alert 14 days before expiry")
-      tab.type("Who owns it", "Bo")
-    }
-
+    anns = work_form(ann, address, "Answer for Expired certificate", "Alert 14 days before expiry")
+    lees = work_form(lee, address, "Answer for Expired certificate", "Alert 14 days before expiry")
     _ = record_as(bo, outage("Expired again", 10, [certificate], ago: 24h))
     wait(pause)
     anns.click("Save the answer")
@@ -204,10 +175,10 @@ test "7. a tie goes alphabetically, and a retired cause can only be accepted" {
     Team { lee, ann, .. } = team
     _ = record_as(ann, outage("Bad config", 55, [deploy], ago: 24h))
     deploy_row = "Bad deploy, 55 min in 1 incident, FIX-7"
-    expect came_back(ann) == "{deploy_row}, {first_row}, FIX-2"
+    expect came_back(ann) == "{deploy_row}, {certificate_row}"
     lee.send(Server.causes.set_retired(certificate, true))
     expect promise_alert(team) fails e and e.message.contains("has been retired")
-    expect came_back(ann) == "{deploy_row}, {first_row}, FIX-2"
+    expect came_back(ann) == "{deploy_row}, {certificate_row}"
     accept_as(lee, certificate)
     expect came_back(ann) == deploy_row
   })
@@ -223,7 +194,7 @@ test "8. one standing answer is enough, and taking a follow-up back leaves its f
     lee.send(Server.answers.take_back(2, "We'll fix it after all"))
     expect came_back(lee) == ""
     lee.send(Server.answers.take_back(1, "An alert isn't enough"))
-    expect came_back(lee) == "{first_row}, FIX-2"
-    expect status_of(lee, 8) == "Open" and unpromised(lee) == ""
+    expect came_back(lee) == certificate_row
+    expect status_of(lee, 8) == "Open" and nothing_promised(lee) == ""
   })
 }

@@ -1,16 +1,17 @@
 import calls { Seen }
 import test_tabs { css }
 import server/scenarios { wait }
-import ./answers { accept_as, correct_as, promise_alert }
+import ./answers { accept_as, promise_alert }
 import ./fixes
-import ./incidents { outage, record_as }
+import ./incidents { correct_as, outage, record_as }
 import ./main { play }
 import ./march { Team, certificate, deploy, live_through_march }
 import ./model { Report }
+import ./screens { texts_at }
 
 with scenarios, test_tabs
 
-const alert = "Follow-up: FIX-8, Alert 14 days before expiry"
+const follow_up = "Follow-up: FIX-8, Alert 14 days before expiry"
 const closing = "Accepted: “That service closes in April”"
 const rare = "Accepted: “It's rare”"
 
@@ -29,7 +30,7 @@ fn answer_three_times() -> Team {
 test "a cause's page lists its answers, newest first, and whether each stands" {
   play(() => {
     tab = answer_three_times().bo.open_tab("/causes/{certificate}")
-    expect tab.texts(css(".decision")) == [closing, alert]
+    expect tab.texts(css(".decision")) == [closing, follow_up]
     expect tab.texts(css("#answers .byline > span"))
       == ["Lee · Mar 27, 2027, 9:00 AM", "Ann · Mar 26, 2027, 9:00 AM"]
     expect tab.texts(css(".named > span"))
@@ -45,17 +46,14 @@ test "a review and a fix's page show just the answers that name them" {
     bo.send(
       Server.incidents.withdraw(10, Seen.of(outage("Down", 10, [deploy, certificate])), "A drill")
     )
-    expect decisions_at(bo, "/incidents/7") == [closing, alert]
-    expect decisions_at(bo, "/incidents/10") == [rare, closing]
-    expect decisions_at(bo, "/fixes/8") == [alert]
-    expect decisions_at(bo, "/incidents/3") == [] and decisions_at(bo, "/fixes/2") == []
+    expect texts_at(bo, "/incidents/7", ".decision") == [closing, follow_up]
+    expect texts_at(bo, "/incidents/10", ".decision") == [rare, closing]
+    expect texts_at(bo, "/fixes/8", ".decision") == [follow_up]
+    expect texts_at(bo, "/incidents/3", ".decision") == []
+      and texts_at(bo, "/fixes/2", ".decision") == []
     expect bo.open_tab("/incidents/10").texts(css("#answers .cause"))
       == ["Bad deploy", "Expired certificate"]
   })
-}
-
-fn decisions_at(reader: scenarios.TestClient, address: Str) -> List<Text> {
-  reader.open_tab(address).texts(css(".decision"))
 }
 
 test "an answer says when an incident has outgrown it" {

@@ -1,16 +1,16 @@
 // On March 26, the only comeback is INC-7, an expired certificate that took 55 minutes.
-import calls { Edit }
 import test_tabs { css }
 import server/scenarios { TestClient, wait }
 import ./answer_queries
 import ./fix_queries
 import ./fixes { work_for }
 import ./incident_queries
-import ./incidents { outage, record_as }
+import ./incidents { correct_as, outage, record_as }
 import ./main { play }
 import ./march { Team, certificate, deploy, live_through_march }
 import ./model { IncidentId, Report }
 import ./causes
+import ./screens { messages, work_form }
 
 with scenarios
 
@@ -35,11 +35,6 @@ pub fn accept_as(
   reason: Str = "That service closes in April",
 ) {
   lead.send(Server.answers.accept(cause_id, seen_by(lead, cause_id), reason))
-}
-
-pub fn correct_as(person: TestClient, id: IncidentId, corrected: fn(Report) -> Report) {
-  report = person.send(Server.incident_queries.review(id)).report
-  _ = person.send(Server.incidents.correct(id, Edit.of(report, corrected(report))))
 }
 
 fn waiting(reader: TestClient, cause_id: CauseId) -> List<(IncidentId, Int)> {
@@ -186,12 +181,9 @@ const answer_button = "Answer for Expired certificate"
 test "a new fix is promised from either page, and only once if the reply is lost" with test_tabs {
   play(() => {
     ann = live_through_march().ann
-    tab = ann.open_tab(each("/", "/causes/3"))
-    tab.click(answer_button)
+    tab = work_form(ann, each("/", "/causes/3"), answer_button, "Alert 14 days before expiry")
     expect tab.texts(css(".unanswered :is(span, small)"))
       == ["Sign-in certificate expired", "INC-7 · Mar 21, 2027, 6:00 AM", "55 min"]
-    tab.type("What will be done", "Alert 14 days before expiry")
-    tab.type("Who owns it", "Bo")
     tab.set_network(each(:ok, :lost_reply(1)))
     tab.click("Save the answer")
     wait(45s)
@@ -280,7 +272,7 @@ test "a long list opens at its top on a phone, and ends with its total" with tes
 test "a double click on an outdated form doesn't answer the new list unread" with test_tabs {
   play(() => {
     Team { ann, bo, .. } = live_through_march()
-    tab = typing_a_promise(ann)
+    tab = work_form(ann, "/", answer_button, "Alert")
     correct_as(bo, 7, it => Report { ..it, minutes: 300 })
     tab.double_click("Save the answer")
     wait(5s)
@@ -292,19 +284,10 @@ test "a promise for a cause that's retired meanwhile is refused, and keeps its w
     with test_tabs {
   play(() => {
     Team { lee, ann, .. } = live_through_march()
-    tab = typing_a_promise(ann)
+    tab = work_form(ann, "/", answer_button, "Alert")
     lee.send(Server.causes.set_retired(certificate, true))
     tab.click("Save the answer")
-    expect tab.texts(css(".form-error, .field-error"))
-      == ["This cause has been retired, so no fix can be promised for it."]
+    expect messages(tab) == ["This cause has been retired, so no fix can be promised for it."]
     expect tab.value("What will be done") == "Alert"
   })
-}
-
-fn typing_a_promise(person: TestClient) -> test_tabs.BrowserTab {
-  tab = person.open_tab("/")
-  tab.click(answer_button)
-  tab.type("What will be done", "Alert")
-  tab.type("Who owns it", "Bo")
-  tab
 }

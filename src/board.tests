@@ -1,10 +1,10 @@
 import calls { Edit, Seen }
 import test_tabs { css }
 import server/scenarios { becomes_true, wait }
-import ./answers { accept_as, correct_as }
+import ./answers { accept_as }
 import ./causes { add_cause }
 import ./fixes { promise_as, work_for }
-import ./incidents { outage, record_as }
+import ./incidents { correct_as, outage, record_as }
 import ./main { play }
 import ./march { live_through_march }
 import ./incident_queries

@@ -5,13 +5,13 @@ import text_search
 import unicode
 import server/scenarios { TestClient }
 import ./account { signed_in }
-import ./answer_cases { texts_at }
 import ./causes { add_cause }
 import ./incident_queries
-import ./incidents { fill_in, outage, record_as, scores }
+import ./incidents { outage, record_as }
 import ./main { play }
 import ./march { Team, live_through_march }
 import ./model { CauseWording }
+import ./screens { fill_in_report, messages, scores, texts_at }
 
 with scenarios, test_tabs
 
@@ -20,11 +20,9 @@ const pick_or_clear = "Pick that cause from the list, or clear it."
 
 fn bos_outage(bo: TestClient, causes: [Str]) -> BrowserTab {
   tab = bo.open_tab("/incidents/new")
-  fill_in(tab, "2027-03-25T14:30", "100", causes)
+  fill_in_report(tab, "2027-03-25T14:30", "100", causes)
   tab
 }
-
-fn messages(tab: BrowserTab) -> List<Text> { tab.texts(css(".form-error, .field-error")) }
 
 fn picked(tab: BrowserTab) -> List<Text> {
   ["Bad deploy", "Deploy", "DNS", "Expired certificate", "Full disk"]
@@ -122,7 +120,7 @@ test "an incident is saved with just the causes that its form shows, or the form
     _ = record_as(lead, outage("Down", 5, [ids[0]]))
     tab = lead.open_tab(address)
     missing: List<Str> = if address == "/incidents/new" { ["DNS"] } else { [] }
-    fill_in(tab, "2027-02-01T10:00", "100", missing)
+    fill_in_report(tab, "2027-02-01T10:00", "100", missing)
     tab.type(field, typed)
     make_move(tab, move)
     if tab.address() != address {  // Enter has sent the form.

@@ -7,6 +7,7 @@ import ./incidents { outage, record_as }
 import ./main { play }
 import ./march { live_through_march }
 import ./people { invited }
+import ./screens { fill_in_work, texts_at }
 
 with scenarios
 
@@ -129,11 +130,8 @@ test "only a review lead drops a fix or brings it back, and a dropped one can't 
 test "a fix is promised from a review, and only once if the reply is lost" with test_tabs {
   play(() => {
     tab = live_through_march().bo.open_tab("/incidents/8")
-    tab.click("Promise a fix")
+    fill_in_work(tab, "Promise a fix", "Review resolver changes", cause: "Bad deploy", owner: "Lee")
     expect tab.texts(css("[name=cause_id] option")) == ["Choose a cause", "DNS", "Bad deploy"]
-    tab.type("What will be done", "Review resolver changes")
-    tab.type("The cause it fixes", "Bad deploy")
-    tab.type("Who owns it", "Lee")
     tab.set_network(each(:ok, :lost_reply(1)))
     tab.click("Promise it")
     wait(45s)
@@ -145,18 +143,15 @@ test "a fix is promised from a review, and only once if the reply is lost" with 
 
 test "each person is offered just what they may do to a fix" with test_tabs {
   play(() => {
-    team = live_through_march()
-    expect buttons(team.ann, 1) == ["Reword or hand over", "Mark done"]
-    expect buttons(team.lee, 1) == ["Drop", "Reword or hand over"]
-    expect buttons(team.bo, 1) == []
-    expect buttons(team.lee, 2) == ["Promise another fix"]
-    expect buttons(team.lee, 6) == ["Bring it back"]
-    expect buttons(team.ann, 6) == [] and buttons(team.ann, 7) == []
+    (team, buttons) = (live_through_march(), "main > header button")
+    expect texts_at(team.ann, "/fixes/1", buttons) == ["Reword or hand over", "Mark done"]
+    expect texts_at(team.lee, "/fixes/1", buttons) == ["Drop", "Reword or hand over"]
+    expect texts_at(team.bo, "/fixes/1", buttons) == []
+    expect texts_at(team.lee, "/fixes/2", buttons) == ["Promise another fix"]
+    expect texts_at(team.lee, "/fixes/6", buttons) == ["Bring it back"]
+    expect texts_at(team.ann, "/fixes/6", buttons) == []
+      and texts_at(team.ann, "/fixes/7", buttons) == []
   })
-}
-
-fn buttons(person: TestClient, id: FixId) -> List<Text> {
-  person.open_tab("/fixes/{id}").texts(css("main > header button"))
 }
 
 test "an owner finishes a fix, and it's singled out when its cause comes back" with test_tabs {
@@ -184,9 +179,7 @@ test "a fix keeps its date and score through a handover, a drop and a return" wi
   play(() => {
     tab = live_through_march().lee.open_tab("/fixes/1")
     figures = tab.texts(css(".stats dd"))
-    tab.click("Reword or hand over")
-    tab.type("What will be done", "Alert at 70% full")
-    tab.type("Who owns it", "Bo")
+    fill_in_work(tab, "Reword or hand over", "Alert at 70% full")
     tab.click("Save")
     tab.click("Drop")
     tab.type("Why", "We're moving to the cloud.")
@@ -226,9 +219,7 @@ test "a promise doesn't go to another cause when its review is corrected meanwhi
     (disk, dns) = (add_cause(lead, "Full disk"), add_cause(lead, "DNS"))
     (first, second) = (outage("Down", 5, [disk]), outage("Down", 5, [dns]))
     tab = lead.open_tab("/incidents/{record_as(lead, first)}")
-    tab.click("Promise a fix")
-    tab.type("What will be done", "Buy disks")
-    tab.type("Who owns it", "Admin")
+    fill_in_work(tab, "Promise a fix", "Buy disks", owner: "Admin")
     _ = lead.send(Server.incidents.correct(1, Edit.of(first, second)))
     wait(15s)
     tab.click("Promise it")
@@ -248,10 +239,8 @@ test "however the choices change, a promise is for the cause that it had, or els
     for id in 1..=3 { _ = add_cause(lead, "Cause {id}") }
     (first, second) = (outage("Down", 5, at_first), outage("Down", 6, later))
     tab = lead.open_tab("/incidents/{record_as(lead, first)}")
-    tab.click("Promise a fix")
-    tab.type("What will be done", "Mend it")
+    fill_in_work(tab, "Promise a fix", "Mend it", owner: "Admin")
     if at_first.size > 1 { tab.type("The cause it fixes", "Cause 1") }
-    tab.type("Who owns it", "Admin")
     _ = lead.send(Server.incidents.correct(1, Edit.of(first, second)))
     wait(15s)
     tab.click("Promise it")

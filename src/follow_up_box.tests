@@ -3,37 +3,26 @@
 import calls { Seen }
 import test_tabs { BrowserTab, css }
 import server/scenarios { TestClient, kill, start, wait }
-import ./answer_cases { came_back, expect_empty_panels, status_of, texts_at }
-import ./answers { accept_as, correct_as }
+import ./answers { accept_as }
 import ./causes
 import ./fix_queries
 import ./fixes { work_for }
-import ./incidents { outage, record_as }
+import ./incidents { correct_as, outage, record_as }
 import ./main { play }
-import ./march { Team, certificate, deploy, dns, live_through_march }
+import ./march { Team, certificate, certificate_row, deploy, dns, live_through_march }
 import ./model { Report }
 import ./people
+import ./screens {
+  came_back, expect_empty_panels, fill_in_work, messages, status_of, texts_at, work_form,
+}
 
 with scenarios, test_tabs
 
 const box = "This is the follow-up"
 const alert = "Alert 14 days before expiry"
-const first_row = "Expired certificate, 55 min in 1 incident, FIX-2"
 
-fn fill_in(tab: BrowserTab, title: Str = alert) {
-  tab.click("Promise a fix")
-  tab.type("What will be done", title)
-  tab.type("Who owns it", "Bo")
-}
-
-fn filled_form(
-  person: TestClient,
-  address: Str = "/incidents/7",
-  title: Str = alert,
-) -> BrowserTab {
-  tab = person.open_tab(address)
-  fill_in(tab, title: title)
-  tab
+fn review_form(person: TestClient, incident_id: Int = 7, title: Str = alert) -> BrowserTab {
+  work_form(person, "/incidents/{incident_id}", "Promise a fix", title)
 }
 
 fn certificate_answers(reader: TestClient) -> List<Text> {
@@ -45,7 +34,7 @@ fn fix_count(reader: TestClient) -> Int { reader.send(Server.fix_queries.all()).
 test "1. a ticked promise answers the comeback, in its author's name" {
   play(() => {
     ann = live_through_march().ann
-    tab = filled_form(ann)
+    tab = review_form(ann)
     expect tab.is_checked(box)
     tab.click("Promise it")
     expect tab.is_visible("FIX-8 is promised as the follow-up. Its clock starts now.")
@@ -70,17 +59,17 @@ fn expect_anns_answer(reader: TestClient) {
 test "2. an unticked promise answers nothing, and a ticked one's answer can be taken back" {
   play(() => {
     Team { lee, ann, bo } = live_through_march()
-    tab = filled_form(ann)
+    tab = review_form(ann)
     tab.click(box)
     expect tab.count(css(".unanswered")) == 0
     tab.click("Promise it")
     expect tab.is_visible("FIX-8 is promised. Its clock starts now.")
-    expect certificate_answers(ann) == [] and came_back(ann) == first_row
+    expect certificate_answers(ann) == [] and came_back(ann) == certificate_row
 
-    filled_form(bo, title: "Renew earlier").click("Promise it")
+    review_form(bo, title: "Renew earlier").click("Promise it")
     expect came_back(ann) == "" and certificate_answers(ann) == ["Follow-up: FIX-9, Renew earlier"]
     lee.send(Server.answers.take_back(1, "It isn't enough"))
-    expect came_back(ann) == first_row
+    expect came_back(ann) == certificate_row
     expect texts_at(ann, "/incidents/7", "#promised :is(.title, .status)")
       == [alert, "Open", "Renew earlier", "Open"]
   })
@@ -90,15 +79,15 @@ test "3. there's no box once the comeback is answered, until that fix is dropped
   play(() => {
     Team { lee, ann, bo } = live_through_march()
     tab = bo.open_tab("/incidents/7")
-    filled_form(ann).click("Promise it")
-    fill_in(tab, title: "Renew earlier")
+    review_form(ann).click("Promise it")
+    fill_in_work(tab, "Promise a fix", "Renew earlier")
     expect not tab.is_visible(box)
     tab.click("Promise it")
     expect tab.is_visible("FIX-9 is promised. Its clock starts now.")
     expect certificate_answers(bo) == ["Follow-up: FIX-8, {alert}"]
 
     lee.send(Server.fixes.drop(8, Seen.of(work_for(bo, alert)), "Too noisy"))
-    expect came_back(bo) == first_row
+    expect came_back(bo) == certificate_row
     tab.click("Promise a fix")
     expect tab.is_checked(box)
   })
@@ -108,7 +97,7 @@ test "4. the box follows the cause that's chosen" {
   play(() => {
     ann = live_through_march().ann
     id = record_as(ann, outage("Deployed a bad zone", 60, [deploy, dns], ago: 24h))
-    tab = filled_form(ann, address: "/incidents/{id}")
+    tab = review_form(ann, incident_id: id)
     expect not tab.is_visible(box)
     tab.type("The cause it fixes", "Bad deploy")
     expect tab.is_checked(box)
@@ -116,14 +105,13 @@ test "4. the box follows the cause that's chosen" {
     expect not tab.is_visible(box)
     tab.click("Promise it")
     expect tab.is_visible("FIX-8 is promised. Its clock starts now.")
-    expect came_back(ann) == "Bad deploy, 60 min in 1 incident, FIX-7, {first_row}"
+    expect came_back(ann) == "Bad deploy, 60 min in 1 incident, FIX-7, {certificate_row}"
 
-    fill_in(tab)
-    tab.type("The cause it fixes", "Bad deploy")
+    fill_in_work(tab, "Promise a fix", alert, cause: "Bad deploy")
     tab.click("Promise it")
     expect tab.is_visible("FIX-9 is promised as the follow-up. Its clock starts now.")
     expect tab.texts(css("#promised .cause")) == ["DNS", "Bad deploy"]
-    expect came_back(ann) == first_row and status_of(ann, 7) == "Came back, answered"
+    expect came_back(ann) == certificate_row and status_of(ann, 7) == "Came back, answered"
   })
 }
 
@@ -136,14 +124,10 @@ test "5. there's no box in an earlier incident's review, or on any other screen"
   )
   play(() => {
     ann = live_through_march().ann
-    tab = ann.open_tab(address)
-    tab.click(button)
-    tab.type("What will be done", alert)
-    tab.type("The cause it fixes", "Expired certificate")
-    tab.type("Who owns it", "Bo")
+    tab = work_form(ann, address, button, alert, cause: "Expired certificate")
     expect not tab.is_visible(box)
     tab.click("Promise it")
-    expect fix_count(ann) == 8 and came_back(ann) == first_row
+    expect fix_count(ann) == 8 and came_back(ann) == certificate_row
   })
 }
 
@@ -153,11 +137,11 @@ test "6. a refused promise answers nothing, and the form keeps its words and its
     each((0s, "That person can't sign in. Pick another owner."), (15s, "This is required."))
   play(() => {
     Team { lee, ann, bo } = live_through_march()
-    tab = filled_form(ann)
+    tab = review_form(ann)
     lee.send(Server.people.set_disabled(work_for(bo, alert).owner_id, true))
     wait(pause)
     tab.click("Promise it")
-    expect tab.texts(css(".form-error, .field-error")) == [refusal]
+    expect messages(tab) == [refusal]
     expect fix_count(ann) == 7 and certificate_answers(ann) == []
     expect tab.value("What will be done") == alert and tab.is_checked(box)
 
@@ -176,7 +160,7 @@ test "the form lists and answers all of the chosen cause's comebacks, and no oth
     ann = live_through_march().ann
     id = record_as(ann, outage("Deployed an old certificate", 60, [deploy, certificate]))
     _ = record_as(ann, outage("Bad config", 5, [deploy]))
-    tab = filled_form(ann, address: "/incidents/{id}")
+    tab = review_form(ann, incident_id: id)
     tab.type("The cause it fixes", "Bad deploy")
     expect listed(tab) == ["60 min", "5 min"]
     tab.click(box)
@@ -193,7 +177,7 @@ test "the form lists and answers all of the chosen cause's comebacks, and no oth
 
 test "a form that's opened again starts ticked" {
   play(() => {
-    tab = filled_form(live_through_march().ann)
+    tab = review_form(live_through_march().ann)
     tab.click(box)
     tab.click(each("Cancel", "Promise it"))
     wait(1s)
@@ -209,7 +193,7 @@ test "a ticked form that's out of date saves nothing, even at a double click, an
   (pause, is_longer) = (each(0s, 15s), each(false, true))
   play(() => {
     Team { ann, bo, .. } = live_through_march()
-    tab = filled_form(ann)
+    tab = review_form(ann)
     if is_longer {
       correct_as(bo, 7, it => Report { ..it, minutes: 300 })
     } else {
@@ -234,7 +218,7 @@ test "a ticked form is refused once its incident needs no answer, and then has n
   play(() => {
     Team { lee, ann, bo } = live_through_march()
     _ = record_as(bo, outage("Expired again", 10, [certificate]))
-    tab = filled_form(ann)
+    tab = review_form(ann)
     if is_answered {
       accept_as(lee, certificate)
     } else {  // This moves it to March 2, before FIX-2 was finished.
@@ -258,19 +242,19 @@ test "a box doesn't arrive, ticked, while someone is typing" {
   play(() => {
     Team { lee, ann, .. } = live_through_march()
     accept_as(lee, certificate)
-    tab = filled_form(ann)
+    tab = review_form(ann)
     lee.send(Server.answers.take_back(1, "It's staying open"))
     wait(15s)
     expect not tab.is_visible(box)
     tab.click("Promise it")
-    expect fix_count(ann) == 8 and came_back(ann) == first_row
+    expect fix_count(ann) == 8 and came_back(ann) == certificate_row
   })
 }
 
 test "an unticked promise is saved even if the comebacks have changed" {
   play(() => {
     Team { ann, bo, .. } = live_through_march()
-    tab = filled_form(ann)
+    tab = review_form(ann)
     tab.click(box)
     correct_as(bo, 7, it => Report { ..it, minutes: 300 })
     tab.click("Promise it")
@@ -282,12 +266,12 @@ test "the box goes with a cause that's retired, and nothing is saved until it's 
   pause = each(0s, 15s)
   play(() => {
     Team { lee, ann, .. } = live_through_march()
-    tab = filled_form(ann)
+    tab = review_form(ann)
     lee.send(Server.causes.set_retired(certificate, true))
     wait(pause)
     tab.click("Promise it")
-    expect tab.count(css(".form-error, .field-error")) == 1 and not tab.is_visible(box)
-    expect fix_count(ann) == 7 and came_back(ann) == first_row
+    expect messages(tab).size == 1 and not tab.is_visible(box)
+    expect fix_count(ann) == 7 and came_back(ann) == certificate_row
 
     lee.send(Server.causes.set_retired(certificate, false))
     wait(15s)
@@ -301,7 +285,7 @@ test "the promise and its answer are saved once, however many replies are lost" 
   lost = each(1, 1000)
   play(() => {
     ann = live_through_march().ann
-    tab = filled_form(ann)
+    tab = review_form(ann)
     tab.set_network(:lost_reply(lost))
     tab.click("Promise it")
     wait(2m)

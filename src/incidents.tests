@@ -1,9 +1,11 @@
-import test_tabs { BrowserTab, css, open_blank_tab }
+import test_tabs { css, open_blank_tab }
 import server/scenarios { TestClient, wait }
 import ./account { joined, sign_in_by_form, signed_in }
 import ./causes { add_cause }
+import ./incident_queries
 import ./main { play }
 import ./march { live_through_march }
+import ./screens { fill_in_report, scores }
 
 with scenarios
 
@@ -14,6 +16,11 @@ pub fn outage(title: Str, minutes: Int, cause_ids: List<CauseId>, ago: Duration 
 
 pub fn record_as(engineer: TestClient, report: Report) -> IncidentId {
   engineer.send(Server.incidents.record(report))
+}
+
+pub fn correct_as(person: TestClient, id: IncidentId, corrected: fn(Report) -> Report) {
+  report = person.send(Server.incident_queries.review(id)).report
+  _ = person.send(Server.incidents.correct(id, Edit.of(report, corrected(report))))
 }
 
 test "a report with an impossible date or cause is refused, as a correction too" {
@@ -78,27 +85,12 @@ test "a screen that's out of date can't undo a correction or a withdrawal" {
 
 // ## Through the page
 
-pub fn fill_in(tab: BrowserTab, began: Str, minutes: Str, causes: [Str]) {
-  tab.type("What broke", "Checkout was down")
-  tab.type("When it began", began)
-  tab.type("Length in minutes", minutes)
-  for cause in causes {
-    tab.type("What caused it", cause)
-    tab.press("enter")
-  }
-}
-
-pub fn scores(tab: BrowserTab) -> List<Text> {
-  tab.click("Ranking")
-  tab.texts(css(".toll strong"))
-}
-
 test "an incident is recorded once, whatever the network does, and moves the ranking"
     with test_tabs {
   play(() => {
     tab = live_through_march().bo.open_tab("/")
     tab.click("Record an incident")
-    fill_in(tab, "2027-03-25T14:30", "100", ["dns", "disk"])
+    fill_in_report(tab, "2027-03-25T14:30", "100", ["dns", "disk"])
     tab.set_network(each(:ok, :lost_reply(1), :repeat(5s)))
     tab.click("Record it")
     wait(45s)
@@ -118,7 +110,7 @@ test "a start is read in the recorder's time zone" with test_tabs {
 
     // The fix for DNS was promised just after 18:00 in Tokyo.
     (began, score) = each(("2027-03-21T17:59", "0 min"), ("2027-03-21T18:01", "7 min"))
-    fill_in(tab, began, "7", ["dns"])
+    fill_in_report(tab, began, "7", ["dns"])
     tab.click("Record it")
     expect tab.address() == "/incidents/10" and scores(tab)[3] == score
   })
@@ -128,11 +120,11 @@ test "each mistake in a report is explained, and what was typed stays" with test
   play(() => {
     _ = add_cause(signed_in("admin"), "Full disk")
     tab = joined("ann").open_tab("/incidents/new")
-    fill_in(tab, "2027-02-01T10:00", "0", [])
+    fill_in_report(tab, "2027-02-01T10:00", "0", [])
     tab.click("Record it")
     expect tab.is_visible("Enter whole minutes, from 1 to 525,600.")
     expect tab.is_visible("Pick at least one cause.")
-    fill_in(tab, "2027-03-02T10:00", "5", ["disk"])
+    fill_in_report(tab, "2027-03-02T10:00", "5", ["disk"])
     tab.click("Record it")
     expect tab.is_visible("An outage can't begin in the future.")
     expect tab.value("What broke") == "Checkout was down"
@@ -146,7 +138,7 @@ test "a correction moves the ranking, and is kept in the history" with test_tabs
     expect not team.bo.open_tab("/incidents/5/correct").is_visible("Save")
     tab = team.lee.open_tab("/incidents/5")
     tab.click("Make a correction")
-    fill_in(tab, "2027-03-05T08:00", "35", ["deploy"])
+    fill_in_report(tab, "2027-03-05T08:00", "35", ["deploy"])
     tab.click("Save")
     expect tab.texts(css(".history p")) == [
       "Ann recorded it",
@@ -180,7 +172,7 @@ test "a report lasts through a reload, and an edit to its write-up can be read l
   play(() => {
     _ = add_cause(signed_in("admin"), "Full disk")
     tab = joined("ann").open_tab("/incidents/new")
-    fill_in(tab, "2027-02-01T10:00", "5", ["disk"])
+    fill_in_report(tab, "2027-02-01T10:00", "5", ["disk"])
     tab.type("What happened (optional)", "The alert was ignored for an hour.")
     wait(2s)
     tab.reload()

@@ -5,13 +5,13 @@ import tasks
 import test_tabs { css }
 import server/scenarios { kill, start }
 import ./account { joined, signed_in }
-import ./answers { accept_as, correct_as, seen_by }
+import ./answers { accept_as, seen_by }
 import ./board
 import ./cause_queries
 import ./causes { add_cause }
 import ./fix_queries
 import ./fixes { promise_as, work_for }
-import ./incidents { outage, record_as }
+import ./incidents { correct_as, outage, record_as }
 import ./march { Team, certificate, live_through_march }
 import ./model { CauseWording, Report }
 import ./incident_queries

@@ -18,6 +18,10 @@ pub const disk = 2
 pub const certificate = 3
 pub const dns = 4
 
+// How the front page reads under "Nothing promised", and under "Came back anyway".
+pub const certificate_toll = "Expired certificate, 55 min in 1 incident"
+pub const certificate_row = "{certificate_toll}, FIX-2"
+
 // Lee is the review lead.
 pub data Team { lee: TestClient, ann: TestClient, bo: TestClient }
 

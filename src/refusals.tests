@@ -2,17 +2,17 @@
 // March 26 of the month in march.tests.
 import calls { Seen }
 import test_tabs { BrowserTab, css }
-import server/scenarios { TestClient, wait }
-import ./answers { correct_as }
+import server/scenarios { wait }
 import ./causes
 import ./fix_queries
 import ./fixes { work_for }
 import ./incident_queries
-import ./incidents
+import ./incidents { correct_as }
 import ./main { play }
 import ./march { Team, certificate, deploy, live_through_march }
 import ./model { Report }
 import ./people
+import ./screens { messages, work_form }
 
 with scenarios, test_tabs
 
@@ -20,25 +20,6 @@ const words = "Some careful words"
 const retired = "“Expired certificate” has been retired. Pick another cause."
 const taken_off = "That isn't one of this incident's causes."
 const cant_sign_in = "That person can't sign in. Pick another owner."
-
-fn messages(tab: BrowserTab) -> List<Text> { tab.texts(css(".form-error, .field-error")) }
-
-fn promise_form(person: TestClient, address: Str, cause: Str) -> BrowserTab {
-  tab = person.open_tab(address)
-  tab.click("Promise a fix")
-  tab.type("What will be done", words)
-  tab.type("The cause it fixes", cause)
-  tab.type("Who owns it", "Bo")
-  tab
-}
-
-fn handover_form(owner: TestClient) -> BrowserTab {
-  tab = owner.open_tab("/fixes/1")
-  tab.click("Reword or hand over")
-  tab.type("What will be done", words)
-  tab.type("Who owns it", "Bo")
-  tab
-}
 
 fn disable_bo(team: Team) {
   team.lee.send(Server.people.set_disabled(work_for(team.bo, words).owner_id, true))
@@ -60,7 +41,7 @@ test "a promise for a cause that has just been retired says so" {
   address = each("/fixes", "/incidents/7")
   play(() => {
     team = live_through_march()
-    tab = promise_form(team.ann, address, "Expired certificate")
+    tab = work_form(team.ann, address, "Promise a fix", words, cause: "Expired certificate")
     if address == "/incidents/7" { tab.click("This is the follow-up") }
     team.lee.send(Server.causes.set_retired(certificate, true))
     expect_refusal(team, tab, "Promise it", retired)
@@ -70,7 +51,7 @@ test "a promise for a cause that has just been retired says so" {
 test "a promise for a cause that has just been taken off its incident says so" {
   play(() => {
     team = live_through_march()
-    tab = promise_form(team.ann, "/incidents/4", "Full disk")
+    tab = work_form(team.ann, "/incidents/4", "Promise a fix", words, cause: "Full disk")
     take_disk_off(team)
     expect_refusal(team, tab, "Promise it", taken_off)
   })
@@ -79,7 +60,7 @@ test "a promise for a cause that has just been taken off its incident says so" {
 test "a handover to someone who has just been disabled says so, and can go to someone else" {
   play(() => {
     team = live_through_march()
-    tab = handover_form(team.ann)
+    tab = work_form(team.ann, "/fixes/1", "Reword or hand over", words)
     disable_bo(team)
     expect_refusal(team, tab, "Save", cant_sign_in)
     tab.type("Who owns it", "Lee")
@@ -96,26 +77,17 @@ test "a review that's withdrawn offers no promise" {
 
 // ## Each form for a fix, and each change that can get it refused
 
-type Form = on_fixes | on_cause | in_review | as_follow_up | as_answer | handover
-type Change = retire | take_off | withdraw | disable | drop
-
-// Returns the form, filled in for Bo, and its button.
-fn open_form(ann: TestClient, form: Form) -> (BrowserTab, Text) {
-  match form {
-    :on_fixes => (promise_form(ann, "/fixes", "Expired certificate"), "Promise it")
-    :on_cause => (promise_form(ann, "/causes/3", "Expired certificate"), "Promise it")
-    :in_review => (promise_form(ann, "/incidents/4", "Full disk"), "Promise it")
-    :as_follow_up => (promise_form(ann, "/incidents/7", "Expired certificate"), "Promise it")
-    :as_answer => {
-      tab = ann.open_tab("/")
-      tab.click("Answer for Expired certificate")
-      tab.type("What will be done", words)
-      tab.type("Who owns it", "Bo")
-      (tab, "Save the answer")
-    }
-    :handover => (handover_form(ann), "Save")
-  }
+// `opens` is the button that opens it, and `saves` the one that sends it.
+table Form     | address: Str   | opens: Str                       | cause: Str?           | saves: Str {
+  on_fixes     | "/fixes"       | "Promise a fix"                  | "Expired certificate" | "Promise it"
+  on_cause     | "/causes/3"    | "Promise a fix"                  | "Expired certificate" | "Promise it"
+  in_review    | "/incidents/4" | "Promise a fix"                  | "Full disk"           | "Promise it"
+  as_follow_up | "/incidents/7" | "Promise a fix"                  | "Expired certificate" | "Promise it"
+  as_answer    | "/"            | "Answer for Expired certificate" | none                  | "Save the answer"
+  handover     | "/fixes/1"     | "Reword or hand over"            | none                  | "Save"
 }
+
+type Change = retire | take_off | withdraw | disable | drop
 
 fn make_change(team: Team, change: Change) {
   lee = team.lee
@@ -153,16 +125,16 @@ test "a refusal's reason stays until its own field is changed, or the form is se
   ending = each("another choice", "another try", "Cancel")
   play(() => {
     team = live_through_march()
-    (tab, button) = open_form(team.ann, form)
+    tab = work_form(team.ann, form.address, form.opens, words, cause: form.cause)
     make_change(team, change)
-    expect_refusal(team, tab, button, reason)
+    expect_refusal(team, tab, form.saves, reason)
     tab.type("What will be done", "Other words")
     if change is not :disable { tab.type("Who owns it", "Lee") }
     if change is :disable and form is :on_fixes { tab.type("The cause it fixes", "DNS") }
     expect messages(tab) == [reason]
 
     if ending == "another try" {
-      tab.click(button)
+      tab.click(form.saves)
       wait(1m)
       expect messages(tab).size == 1 and tab.value("What will be done") == "Other words"
       return
@@ -175,6 +147,6 @@ test "a refusal's reason stays until its own field is changed, or the form is se
       else => tab.click("Cancel")
     }
 
-    expect tab.texts(css(".form-error, .field-error, #notices")) == []
+    expect messages(tab) == [] and tab.texts(css("#notices")) == []
   })
 }
