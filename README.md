@@ -64,7 +64,7 @@ These hold for every reply, whatever is in the log. They cover only the parts of
   - an incident's own start, length, causes and write-up in its review, and the lists of incidents on the Incidents screen and on a fix's or a cause's page.
   - a listed answer's author, whether it's a follow-up or an acceptance, its fix or reason, its incidents' present lengths, and who took it back, when and why.
   - people's and causes' names, the count of finished fixes, the rank on a fix's own page, a cause's dates and its count of open fixes, and which buttons and open fixes are offered.
-- The screens, with their totals and timelines. The tests compare them with a month that's worked out by hand in src/march.tests. src/answer_cases.tests has the cases on answers, and src/follow_up_box.tests those on "This is the follow-up".
+- The screens, with their totals and timelines. The tests compare them with a month that's worked out by hand in src/march.tests. src/comebacks.tests and src/answer_form.tests are about answers, and src/follow_up_box.tests is about "This is the follow-up".
 - That an incident is saved with just the causes that its form shows, and the order in which they're offered, in src/cause_picker.tests. That a fix's form says why it was refused, in src/refusals.tests.
 - People acting at once, screens that are out of date, lost replies, crashes, restarts and a clock that's set back.
 - The built server's board for 3,000 incidents and 1,000 fixes, and that each screen of the log still gets its reply once 1,000 more have 300 causes each, and all their comebacks have been answered. Scores are worked out afresh for each request and lists are sent whole, so a log a few times that size may need paging on the server. "Known limits" has one that fails.

@@ -1,5 +1,4 @@
 // On March 26, the only comeback is INC-7, an expired certificate that took 55 minutes.
-import test_tabs { css }
 import server/scenarios { TestClient, wait }
 import ./answer_queries
 import ./fix_queries
@@ -9,8 +8,6 @@ import ./incidents { correct_as, outage, record_as }
 import ./main { play }
 import ./march { Team, certificate, deploy, live_through_march }
 import ./model { IncidentId, Report }
-import ./causes
-import ./screens { messages, work_form }
 
 with scenarios
 
@@ -37,7 +34,8 @@ pub fn accept_as(
   lead.send(Server.answers.accept(cause_id, seen_by(lead, cause_id), reason))
 }
 
-fn waiting(reader: TestClient, cause_id: CauseId) -> List<(IncidentId, Int)> {
+// That list, as each incident's number and length.
+pub fn unanswered_for(reader: TestClient, cause_id: CauseId) -> List<(IncidentId, Int)> {
   seen_by(reader, cause_id).value.map(it => (it.incident_id, Int(it.minutes)))
 }
 
@@ -58,7 +56,7 @@ test "an answer is refused if the list or a length has changed, and no promise i
       }
     }
 
-    (before, work) = (waiting(ann, deploy), work_for(bo, "Mend it"))
+    (before, work) = (unanswered_for(ann, deploy), work_for(bo, "Mend it"))
     for reply in [
       ann.post_call(Server.answers.follow_up(deploy, seen, 3)),
       ann.post_call(Server.answers.promise(none, deploy, seen, work)),
@@ -68,7 +66,7 @@ test "an answer is refused if the list or a length has changed, and no promise i
       expect reply.contains("The comebacks have changed")
     }
 
-    expect waiting(ann, deploy) == before and ann.send(Server.fix_queries.all()).size == 7
+    expect unanswered_for(ann, deploy) == before and ann.send(Server.fix_queries.all()).size == 7
   })
 }
 
@@ -79,7 +77,7 @@ test "a change that leaves the list and its lengths alone doesn't stop an answer
     seen = seen_by(lee, certificate)
     correct_as(bo, 7, _ => outage("Renamed, and now the latest", 55, [deploy, certificate]))
     lee.send(Server.answers.accept(certificate, seen, "Rare"))
-    expect waiting(lee, certificate) == [] and waiting(lee, deploy) == [(7, 55)]
+    expect unanswered_for(lee, certificate) == [] and unanswered_for(lee, deploy) == [(7, 55)]
   })
 }
 
@@ -95,7 +93,7 @@ test "there's no answer without a comeback, a cause, a fix or an owner" {
     unowned = Work { title: "Alert", owner_id: "nobody" }
     expect lee.send(Server.answers.promise(none, certificate, seen, unowned)) fails e
       and e.message == "That person can't sign in. Pick another owner."
-    expect waiting(lee, certificate) == [(7, 55)]
+    expect unanswered_for(lee, certificate) == [(7, 55)]
   })
 }
 
@@ -117,7 +115,7 @@ test "a follow-up is only promised from the review of one of its cause's unanswe
 
     expect ann.send(Server.answers.promise(fresh, certificate, seen, work)) == 8
     expect ann.send(Server.incident_queries.review(fresh)).promised.map(it => it.id) == [8]
-    expect waiting(ann, certificate) == []
+    expect unanswered_for(ann, certificate) == []
   })
 }
 
@@ -129,7 +127,7 @@ test "an incident that loses its cause and regains it keeps its answer" {
       correct_as(bo, 7, it => Report { ..it, cause_ids: [cause_id] })
     }
 
-    expect waiting(lee, certificate) == []
+    expect unanswered_for(lee, certificate) == []
   })
 }
 
@@ -140,11 +138,11 @@ test "an incident keeps its answer when its start, title or write-up is correcte
     bo.send(Server.fixes.finish(8, promise_alert(team), ""))
     wait(48h)
     correct_as(bo, 7, it => Report { ..it, title: "Renamed", story: "Rewritten" })
-    expect waiting(bo, certificate) == []
+    expect unanswered_for(bo, certificate) == []
 
     // This moves it to March 27, after its own follow-up was finished.
     correct_as(bo, 7, it => Report { ..it, began: it.began + 6 * 24h })
-    expect waiting(bo, certificate) == []
+    expect unanswered_for(bo, certificate) == []
     expect bo.send(Server.fix_queries.details(8)).fix.standing is :answered
   })
 }
@@ -156,7 +154,7 @@ test "only a saved answer is taken back, and only once" {
     expect lee.send(taking_back) fails e and e.kind is :not_found
     accept_as(lee, certificate)
     lee.send(taking_back)
-    expect waiting(lee, certificate) == [(7, 55)]
+    expect unanswered_for(lee, certificate) == [(7, 55)]
     expect lee.send(taking_back) fails e and e.message == "This answer has already been taken back."
   })
 }
@@ -165,129 +163,11 @@ test "a follow-up stands while its fix is open or finished, and not while it's d
   play(() => {
     team = live_through_march()
     alert = promise_alert(team)
-    expect waiting(team.ann, certificate) == []
+    expect unanswered_for(team.ann, certificate) == []
     team.lee.send(Server.fixes.drop(8, alert, "Too noisy"))
-    expect waiting(team.ann, certificate) == [(7, 55)]
+    expect unanswered_for(team.ann, certificate) == [(7, 55)]
     team.lee.send(Server.fixes.revive(8, alert))
     team.bo.send(Server.fixes.finish(8, alert, ""))
-    expect waiting(team.ann, certificate) == []
-  })
-}
-
-// ## Through the page
-
-const answer_button = "Answer for Expired certificate"
-
-test "a new fix is promised from either page, and only once if the reply is lost" with test_tabs {
-  play(() => {
-    ann = live_through_march().ann
-    tab = work_form(ann, each("/", "/causes/3"), answer_button, "Alert 14 days before expiry")
-    expect tab.texts(css(".unanswered :is(span, small)"))
-      == ["Sign-in certificate expired", "INC-7 · Mar 21, 2027, 6:00 AM", "55 min"]
-    tab.set_network(each(:ok, :lost_reply(1)))
-    tab.click("Save the answer")
-    wait(45s)
-    expect tab.count(css("dialog")) == 0 and not tab.is_visible(answer_button)
-    expect ann.send(Server.fix_queries.all())[7..].map(it => "{it.work.title}, {it.owner_name}")
-      == ["Alert 14 days before expiry, Bo"]
-  })
-}
-
-test "just the cause's open fixes are offered, and one that's dropped meanwhile is refused"
-    with test_tabs {
-  play(() => {
-    Team { lee, ann, bo } = live_through_march()
-    _ = record_as(ann, outage("Down", 60, [deploy, certificate]))
-    (tab, canary) =
-      (ann.open_tab("/causes/{deploy}"), Seen.of(work_for(bo, "Deploy to a canary first")))
-    expect tab.texts(css("#unanswered p")) == ["60 min in 1 incident, with no answer"]
-    tab.click("Answer for Bad deploy")
-    offered = tab.texts(css("[name=fix_id] option"))
-    expect offered == ["Choose a fix", "FIX-3: Deploy to a canary first (Bo)"]
-    tab.type("Which fix", offered[1])
-    lee.send(Server.fixes.drop(3, canary, "Too slow"))
-    tab.click("Save the answer")
-    expect tab.is_visible("FIX-3 is no longer open.")
-    lee.send(Server.fixes.revive(3, canary))
-    tab.click("Save the answer")
-    expect tab.count(css("dialog, #unanswered")) == 0
-  })
-}
-
-test "each person is offered just the answers that they may give" with test_tabs {
-  play(() => {
-    Team { lee, ann, .. } = live_through_march()
-    expect choices(ann) == ["Promise a new fix"]
-    expect choices(lee) == ["Promise a new fix", "Accept it, and do nothing more"]
-    lee.send(Server.causes.set_retired(certificate, true))
-    expect choices(lee) == ["Accept it, and do nothing more"]
-    expect ann.open_tab("/").is_visible("This cause is retired, so only a review lead can answer.")
-  })
-}
-
-fn choices(person: TestClient) -> List<Text> {
-  tab = person.open_tab("/")
-  tab.click(answer_button)
-  tab.texts(css("fieldset > label"))
-}
-
-test "a reason survives another choice, and a length that changes while it's typed" with test_tabs {
-  play(() => {
-    Team { lee, bo, .. } = live_through_march()
-    tab = lee.open_tab("/")
-    correct_as(bo, 7, it => Report { ..it, minutes: 60 })
-    tab.click(answer_button)
-    expect tab.texts(css(".unanswered .outage")) == ["60 min"]
-    tab.click("Accept it, and do nothing more")
-    tab.type("Why nothing more will be done", "It's rare")
-    tab.click("Promise a new fix")
-    tab.click("Accept it, and do nothing more")
-    for minutes in [300, 200] {
-      correct_as(bo, 7, it => Report { ..it, minutes })
-      wait(15s)
-      tab.click("Save the answer")
-      expect tab.has_text(css(".form-error"), "The comebacks have changed")
-      expect tab.texts(css(".unanswered .outage")) == ["{minutes} min"]
-      expect tab.value("Why nothing more will be done") == "It's rare"
-    }
-
-    tab.click("Save the answer")
-    expect tab.is_visible("Every comeback has been answered.")
-  })
-}
-
-test "a long list opens at its top on a phone, and ends with its total" with test_tabs {
-  set_time_limit(2m)
-  play(() => {
-    ann = live_through_march().ann
-    for _ in 0..20 { _ = record_as(ann, outage("Down", 500_000, [certificate])) }
-    tab = ann.open_tab("/")
-    tab.resize(390, 800)
-    tab.click(answer_button)
-    expect tab.is_focused(css("dialog h2")) and tab.count(css(".unanswered li")) == 21
-    expect tab.is_visible("Your answer covers just these: 10,000,055 min in 21 incidents.")
-  })
-}
-
-test "a double click on an outdated form doesn't answer the new list unread" with test_tabs {
-  play(() => {
-    Team { ann, bo, .. } = live_through_march()
-    tab = work_form(ann, "/", answer_button, "Alert")
-    correct_as(bo, 7, it => Report { ..it, minutes: 300 })
-    tab.double_click("Save the answer")
-    wait(5s)
-    expect waiting(ann, certificate) == [(7, 300)]
-  })
-}
-
-test "a promise for a cause that's retired meanwhile is refused, and keeps its words"
-    with test_tabs {
-  play(() => {
-    Team { lee, ann, .. } = live_through_march()
-    tab = work_form(ann, "/", answer_button, "Alert")
-    lee.send(Server.causes.set_retired(certificate, true))
-    tab.click("Save the answer")
-    expect messages(tab) == ["This cause has been retired, so no fix can be promised for it."]
-    expect tab.value("What will be done") == "Alert"
+    expect unanswered_for(team.ann, certificate) == []
   })
 }

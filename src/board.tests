@@ -1,10 +1,9 @@
 import calls { Edit, Seen }
 import test_tabs { css }
 import server/scenarios { becomes_true, wait }
-import ./answers { accept_as }
 import ./causes { add_cause }
 import ./fixes { promise_as, work_for }
-import ./incidents { correct_as, outage, record_as }
+import ./incidents { outage, record_as }
 import ./main { play }
 import ./march { live_through_march }
 import ./incident_queries
@@ -130,57 +129,6 @@ test "a new team is told where to start, and every empty list says so" with test
       tab.click(link)
       expect tab.has_text(css("main"), words)
     }
-  })
-}
-
-test "a long list of comebacks is folded until it's asked for" with test_tabs {
-  play(() => {
-    lead = signed_in("admin")
-    disk = add_cause(lead, "Full disk")
-    for attempt in 1..=6 {
-      (id, work) = promise_as(lead, "Attempt {attempt}", disk)
-      lead.send(Server.fixes.finish(id, Seen.of(work), ""))
-    }
-
-    wait(5m)
-    _ = record_as(lead, outage("Full again", 10, [disk]))
-    tab = lead.open_tab("/")
-    expect tab.count(css(".defeated")) == 5 and tab.is_visible("No fixes are open.")
-    tab.click("Show all 6 fixes")
-    expect tab.texts(css(".defeated a")) == [6, 5, 4, 3, 2, 1].map(it => "Attempt {it}")
-    expect tab.texts(css(".came-back .outage")) == ["10 min in 1 incident"]
-  })
-}
-
-test "causes that tie go alphabetically, and a long list of them is folded too" with test_tabs {
-  play(() => {
-    lead = signed_in("admin")
-    cause_ids = ["Zone down", "Échec", "bad deploy", " Power cut", "DNS", "Disk"].map(
-      it => add_cause(lead, it)
-    )
-    for cause_id in cause_ids {
-      (id, work) = promise_as(lead, "Mend it", cause_id)
-      lead.send(Server.fixes.finish(id, Seen.of(work), ""))
-    }
-
-    wait(5m)
-    _ = record_as(lead, outage("All down", 10, cause_ids))
-    tab = lead.open_tab("/")
-    expect tab.count(css(".came-back li")) == 5
-    tab.click("Show all 6 causes")
-    expect tab.texts(css(".came-back .title"))
-      == ["bad deploy", "Disk", "DNS", "Échec", "Power cut", "Zone down"]
-  })
-}
-
-test "an empty panel tells answered comebacks from none at all" with test_tabs {
-  play(() => {
-    lee = live_through_march().lee
-    accept_as(lee, march.certificate)
-    expect lee.open_tab("/").texts(css(".came-back p")) == ["Every comeback has been answered."]
-    correct_as(lee, 7, it => Report { ..it, cause_ids: [march.dns] })
-    expect lee.open_tab("/").texts(css(".came-back p"))
-      == ["No finished fix has seen its cause again."]
   })
 }
 

@@ -141,6 +141,12 @@ test "a fix is promised from a review, and only once if the reply is lost" with 
   })
 }
 
+test "a review that's withdrawn offers no promise" with test_tabs {
+  play(() => {
+    expect not live_through_march().ann.open_tab("/incidents/6").is_visible("Promise a fix")
+  })
+}
+
 test "each person is offered just what they may do to a fix" with test_tabs {
   play(() => {
     (team, buttons) = (live_through_march(), "main > header button")

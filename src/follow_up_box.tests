@@ -1,5 +1,5 @@
 // "This is the follow-up", in a review's form for a promise. Each scene starts on March 26 of the
-// month in march.tests, and the numbered ones are the cases that came with the ticket.
+// month in march.tests.
 import calls { Seen }
 import test_tabs { BrowserTab, css }
 import server/scenarios { TestClient, kill, start, wait }
@@ -31,7 +31,9 @@ fn certificate_answers(reader: TestClient) -> List<Text> {
 
 fn fix_count(reader: TestClient) -> Int { reader.send(Server.fix_queries.all()).size }
 
-test "1. a ticked promise answers the comeback, in its author's name" {
+// ## When there's a box, and what it does
+
+test "a ticked promise answers the comeback, in its author's name" {
   play(() => {
     ann = live_through_march().ann
     tab = review_form(ann)
@@ -56,7 +58,7 @@ fn expect_anns_answer(reader: TestClient) {
   }
 }
 
-test "2. an unticked promise answers nothing, and a ticked one's answer can be taken back" {
+test "an unticked promise answers nothing, and a ticked one's answer can be taken back" {
   play(() => {
     Team { lee, ann, bo } = live_through_march()
     tab = review_form(ann)
@@ -75,7 +77,7 @@ test "2. an unticked promise answers nothing, and a ticked one's answer can be t
   })
 }
 
-test "3. there's no box once the comeback is answered, until that fix is dropped" {
+test "there's no box once the comeback is answered, until that fix is dropped" {
   play(() => {
     Team { lee, ann, bo } = live_through_march()
     tab = bo.open_tab("/incidents/7")
@@ -93,7 +95,7 @@ test "3. there's no box once the comeback is answered, until that fix is dropped
   })
 }
 
-test "4. the box follows the cause that's chosen" {
+test "the box follows the cause that's chosen" {
   play(() => {
     ann = live_through_march().ann
     id = record_as(ann, outage("Deployed a bad zone", 60, [deploy, dns], ago: 24h))
@@ -115,7 +117,7 @@ test "4. the box follows the cause that's chosen" {
   })
 }
 
-test "5. there's no box in an earlier incident's review, or on any other screen" {
+test "there's no box in an earlier incident's review, or on any other screen" {
   (address, button) = each(
     ("/incidents/3", "Promise a fix"),
     ("/fixes", "Promise a fix"),
@@ -131,7 +133,7 @@ test "5. there's no box in an earlier incident's review, or on any other screen"
   })
 }
 
-test "6. a refused promise answers nothing, and the form keeps its words and its tick" {
+test "a refused promise answers nothing, and the form keeps its words and its tick" {
   // Once the page has heard of the change, it has no owner to send.
   (pause, refusal) =
     each((0s, "That person can't sign in. Pick another owner."), (15s, "This is required."))

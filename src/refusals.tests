@@ -32,8 +32,11 @@ fn take_disk_off(team: Team) {
 fn expect_refusal(team: Team, tab: BrowserTab, button: Str, reason: Str) {
   saved = team.lee.send(Server.fix_queries.all())
   tab.click(button)
-  wait(1m)
-  expect messages(tab) == [reason] and tab.value("What will be done") == words
+  for pause in [0s, 1m] {
+    wait(pause)
+    expect messages(tab) == [reason] and tab.value("What will be done") == words
+  }
+
   expect team.lee.send(Server.fix_queries.all()) == saved
 }
 
@@ -66,12 +69,6 @@ test "a handover to someone who has just been disabled says so, and can go to so
     tab.type("Who owns it", "Lee")
     tab.click("Save")
     expect team.ann.send(Server.fix_queries.details(1)).fix.owner_name == "Lee"
-  })
-}
-
-test "a review that's withdrawn offers no promise" {
-  play(() => {
-    expect not live_through_march().ann.open_tab("/incidents/6").is_visible("Promise a fix")
   })
 }
 

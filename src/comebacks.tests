@@ -1,20 +1,19 @@
-// The eight cases that came with the ticket on answers, read back from the page. Each starts on
-// March 26 of the month in march.tests.
+// What "Came back anyway" and "Nothing promised" show as comebacks arrive and are answered. Most
+// scenes start on March 26 of the month in march.tests.
 import calls { Seen }
 import test_tabs { css }
 import server/scenarios { TestClient, kill, start, wait }
+import ./account { signed_in }
 import ./answers { accept_as, promise_alert, seen_by }
-import ./causes
+import ./causes { add_cause }
 import ./fix_queries
-import ./fixes { work_for }
+import ./fixes { promise_as }
 import ./incident_queries
 import ./incidents { correct_as, outage, record_as }
 import ./main { play }
 import ./march { Team, certificate, certificate_row, certificate_toll, deploy, live_through_march }
 import ./model { Report }
-import ./screens {
-  came_back, expect_empty_panels, nothing_promised, status_of, texts_at, work_form,
-}
+import ./screens { came_back, expect_empty_panels, nothing_promised, status_of, texts_at }
 
 with scenarios, test_tabs
 
@@ -26,7 +25,9 @@ fn expect_in_both_panels(reader: TestClient, row: Str) {
 
 fn top_figure(reader: TestClient) -> Text { texts_at(reader, "/", ".stats dd")[4] }
 
-test "1. a new promise empties both panels, except while it's dropped" {
+// ## Answering
+
+test "a new promise empties both panels, except while it's dropped" {
   play(() => {
     team = live_through_march()
     Team { lee, ann, .. } = team
@@ -45,7 +46,7 @@ test "1. a new promise empties both panels, except while it's dropped" {
   })
 }
 
-test "2. each other comeback needs its own answer, and names the fixes that it came after" {
+test "each other comeback needs its own answer, and names the fixes that it came after" {
   play(() => {
     team = live_through_march()
     bo = team.bo
@@ -63,7 +64,7 @@ test "2. each other comeback needs its own answer, and names the fixes that it c
   })
 }
 
-test "3. only a review lead accepts or takes back, and both reasons survive a restart" {
+test "only a review lead accepts or takes back, and both reasons survive a restart" {
   play(() => {
     Team { lee, ann, bo } = live_through_march()
     expect accept_as(ann, certificate) fails e and e.kind is :forbidden
@@ -98,7 +99,7 @@ test "3. only a review lead accepts or takes back, and both reasons survive a re
   })
 }
 
-test "4. an answer covers an incident up to its length, and through a withdrawal" {
+test "an answer covers an incident up to its length, and through a withdrawal" {
   play(() => {
     Team { lee, bo, .. } = live_through_march()
     accept_as(lee, certificate)
@@ -117,7 +118,7 @@ test "4. an answer covers an incident up to its length, and through a withdrawal
   })
 }
 
-test "5. each cause of an incident is answered separately, by an open fix of its own" {
+test "each cause of an incident is answered separately, by an open fix of its own" {
   play(() => {
     ann = live_through_march().ann
     _ = record_as(ann, outage("Deployed an old certificate", 60, [deploy, certificate], ago: 24h))
@@ -141,35 +142,7 @@ test "5. each cause of an incident is answered separately, by an open fix of its
   })
 }
 
-test "6. a form that's out of date saves nothing, shows the new list and keeps its words" {
-  // The page may or may not have heard of the change by the time that they press.
-  (address, pause) = (each("/", "/causes/3"), each(0s, 15s))
-  play(() => {
-    Team { lee, ann, bo } = live_through_march()
-    anns = work_form(ann, address, "Answer for Expired certificate", "Alert 14 days before expiry")
-    lees = work_form(lee, address, "Answer for Expired certificate", "Alert 14 days before expiry")
-    _ = record_as(bo, outage("Expired again", 10, [certificate], ago: 24h))
-    wait(pause)
-    anns.click("Save the answer")
-    expect anns.has_text(css(".form-error"), "The comebacks have changed, so nothing was saved.")
-    expect bo.send(Server.fix_queries.all()).size == 7
-    expect anns.value("What will be done") == "Alert 14 days before expiry"
-    expect anns.texts(css(".unanswered .outage")) == ["55 min", "10 min"]
-
-    anns.click("Save the answer")
-    expect_empty_panels(bo)
-    wait(pause)
-    lees.click("Save the answer")
-    expect lees.has_text(css(".form-error"), "This cause has no comebacks left to answer")
-    expect lees.is_visible("Nothing is unanswered now.")
-    expect lees.value("What will be done") == "Alert 14 days before expiry"
-    expect bo.send(Server.fix_queries.all()).size == 8
-    expect texts_at(bo, "/causes/{certificate}", ".decision, .named > span")
-      == ["Follow-up: FIX-8, Alert 14 days before expiry", "INC-7 (55 min)", "INC-10 (10 min)"]
-  })
-}
-
-test "7. a tie goes alphabetically, and a retired cause can only be accepted" {
+test "a tie goes alphabetically, and a retired cause can only be accepted" {
   play(() => {
     team = live_through_march()
     Team { lee, ann, .. } = team
@@ -184,7 +157,7 @@ test "7. a tie goes alphabetically, and a retired cause can only be accepted" {
   })
 }
 
-test "8. one standing answer is enough, and taking a follow-up back leaves its fix open" {
+test "one standing answer is enough, and taking a follow-up back leaves its fix open" {
   play(() => {
     team = live_through_march()
     (lee, alert) = (team.lee, promise_alert(team))
@@ -196,5 +169,58 @@ test "8. one standing answer is enough, and taking a follow-up back leaves its f
     lee.send(Server.answers.take_back(1, "An alert isn't enough"))
     expect came_back(lee) == certificate_row
     expect status_of(lee, 8) == "Open" and nothing_promised(lee) == ""
+  })
+}
+
+// ## Long and empty lists
+
+test "a long list of comebacks is folded until it's asked for" {
+  play(() => {
+    lead = signed_in("admin")
+    disk = add_cause(lead, "Full disk")
+    for attempt in 1..=6 {
+      (id, work) = promise_as(lead, "Attempt {attempt}", disk)
+      lead.send(Server.fixes.finish(id, Seen.of(work), ""))
+    }
+
+    wait(5m)
+    _ = record_as(lead, outage("Full again", 10, [disk]))
+    tab = lead.open_tab("/")
+    expect tab.count(css(".defeated")) == 5 and tab.is_visible("No fixes are open.")
+    tab.click("Show all 6 fixes")
+    expect tab.texts(css(".defeated a")) == [6, 5, 4, 3, 2, 1].map(it => "Attempt {it}")
+    expect tab.texts(css(".came-back .outage")) == ["10 min in 1 incident"]
+  })
+}
+
+test "causes that tie go alphabetically, and a long list of them is folded too" {
+  play(() => {
+    lead = signed_in("admin")
+    cause_ids = ["Zone down", "Échec", "bad deploy", " Power cut", "DNS", "Disk"].map(
+      it => add_cause(lead, it)
+    )
+    for cause_id in cause_ids {
+      (id, work) = promise_as(lead, "Mend it", cause_id)
+      lead.send(Server.fixes.finish(id, Seen.of(work), ""))
+    }
+
+    wait(5m)
+    _ = record_as(lead, outage("All down", 10, cause_ids))
+    tab = lead.open_tab("/")
+    expect tab.count(css(".came-back li")) == 5
+    tab.click("Show all 6 causes")
+    expect tab.texts(css(".came-back .title"))
+      == ["bad deploy", "Disk", "DNS", "Échec", "Power cut", "Zone down"]
+  })
+}
+
+test "an empty panel tells answered comebacks from none at all" {
+  play(() => {
+    lee = live_through_march().lee
+    accept_as(lee, march.certificate)
+    expect lee.open_tab("/").texts(css(".came-back p")) == ["Every comeback has been answered."]
+    correct_as(lee, 7, it => Report { ..it, cause_ids: [march.dns] })
+    expect lee.open_tab("/").texts(css(".came-back p"))
+      == ["No finished fix has seen its cause again."]
   })
 }
