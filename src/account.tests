@@ -54,15 +54,3 @@ test "a visitor is only offered a sign-in" with scenarios, test_tabs {
     expect not tab.has_text(css("main"), "ADMIN_EMAIL")
   })
 }
-
-test "someone changes their name, but not to a teammate's" with scenarios, test_tabs {
-  play(() => {
-    (_, tab) = (joined("ann"), signed_in("admin").open_tab("/account"))
-    tab.type("Your name", "ANN")
-    tab.click("Change name")
-    expect tab.is_visible("Someone else goes by that name.")
-    tab.type("Your name", "Priya")
-    tab.click("Change name")
-    expect tab.is_visible("Account of Priya")
-  })
-}

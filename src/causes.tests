@@ -21,23 +21,6 @@ test "a review lead adds causes, and an engineer can only read them" {
   })
 }
 
-test "no two causes have the same name" {
-  play(() => {
-    lead = signed_in("admin")
-    _ = add_cause(lead, "Full disk")
-    expect add_cause(lead, " FULL DISK ") fails e
-      and e.message == "There's already a cause with that name."
-
-    (id, dns) = (add_cause(lead, "dns"), CauseWording { name: "dns" })
-    expect lead.send(Server.causes.reword(id, Edit.of(dns, CauseWording {
-      name: "full disk",
-    }))) fails e and e.message == "There's already a cause with that name."
-
-    expect lead.send(Server.causes.reword(id, Edit.of(dns, CauseWording { name: "DNS" }))).name
-      == "DNS"
-  })
-}
-
 test "a cause isn't retired while it has an open fix, and then gets no more" {
   play(() => {
     lead = signed_in("admin")

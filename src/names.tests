@@ -1,15 +1,105 @@
-// The rules on names use the same key as the code, so only these tests say what that key should be.
+// The names of people and causes. The rules on them are broken on purpose in state.tests.
 import calls { Edit }
 import test_tabs
 import server/scenarios
-import ./account { signed_in }
+import ./account { joined, signed_in }
 import ./causes { add_cause }
 import ./main { play }
 import ./march { Team, live_through_march }
 import ./model { CauseWording }
-import ./people
+import ./people { id_of, invited, names_listed }
 
 with scenarios
+
+// ## People
+
+test "someone changes their name, but not to a teammate's" with test_tabs {
+  play(() => {
+    (_, tab) = (joined("ann"), signed_in("admin").open_tab("/account"))
+    tab.type("Your name", "ANN")
+    tab.click("Change name")
+    expect tab.is_visible("Someone else goes by that name.")
+    tab.type("Your name", "Priya")
+    tab.click("Change name")
+    expect tab.is_visible("Account of Priya")
+  })
+}
+
+test "nobody is invited under a name that someone else has, even if they've left or not yet joined" {
+  play(() => {
+    (admin, _, (_, leaver_id)) = (signed_in("admin"), invited("Ann"), invited("Bo"))
+    admin.send(Server.people.set_disabled(leaver_id, true))
+    admin.send(Server.people.invite("Zoë", "zoe@example.com", :engineer))
+    for name in ["Ann", " aNN ", "Bo", "ZOË", "Zoe\u{308}"] {
+      expect admin.send(Server.people.invite(name, "other@example.com", :engineer)) fails e
+        and e.message == "Someone else goes by that name."
+    }
+
+    expect names_listed(admin) == ["Admin", "Ann", "Bo", "Zoë"]
+  })
+}
+
+test "an invitation can be sent again under its name, and withdrawing it frees that name"
+    with test_tabs {
+  play(() => {
+    admin = signed_in("admin")
+    for name in ["ann", "Ann"] {
+      admin.send(Server.people.invite(name, "typo@example.com", :engineer))
+    }
+
+    office = admin.open_tab("/people")
+    office.type("Their name", "Ann")
+    office.type("Their email", "ann@example.com")
+    office.click("Invite")
+    expect office.is_visible("Someone else goes by that name.")
+
+    admin.send(Server.people.withdraw(id_of(admin, "typo")))
+    office.click("Invite")
+    expect office.is_visible("ann@example.com") and names_listed(admin) == ["Admin", "Ann"]
+  })
+}
+
+test "each admin that the settings add gets a name of their own" {
+  play(() => {
+    for login in ["second", "third"] {
+      scenarios.kill()
+      scenarios.start(["ADMIN_EMAIL={login}@example.com"])
+    }
+
+    expect names_listed(signed_in("third")) == ["Admin", "Admin 2", "Admin 3"]
+  })
+}
+
+test "nobody takes a teammate's name by doubling a space" {
+  play(() => {
+    (admin, (bo, _)) = (signed_in("admin"), invited("Bo"))
+    admin.send(Server.people.invite("Ann Lee", "ann@example.com", :engineer))
+    expect bo.send(Server.account.rename(Edit.of("Bo", "Ann  Lee"))) fails e
+      and e.message == "Someone else goes by that name."
+  })
+}
+
+// ## Causes
+
+test "no two causes have the same name" {
+  play(() => {
+    lead = signed_in("admin")
+    _ = add_cause(lead, "Full disk")
+    expect add_cause(lead, " FULL DISK ") fails e
+      and e.message == "There's already a cause with that name."
+
+    (id, dns) = (add_cause(lead, "dns"), CauseWording { name: "dns" })
+    expect lead.send(Server.causes.reword(id, Edit.of(dns, CauseWording {
+      name: "full disk",
+    }))) fails e and e.message == "There's already a cause with that name."
+
+    expect lead.send(Server.causes.reword(id, Edit.of(dns, CauseWording { name: "DNS" }))).name
+      == "DNS"
+  })
+}
+
+// ## Names that look alike
+// The rules use the same key as the code, so only these tests say what that key should be.
 
 const redirected = "A name can't have hidden characters that change the direction of text."
 
