@@ -25,7 +25,7 @@ fn bos_outage(bo: TestClient, causes: [Str]) -> BrowserTab {
 }
 
 fn picked(tab: BrowserTab) -> List<Text> {
-  ["Bad deploy", "Deploy", "DNS", "Expired certificate", "Full disk"]
+  ["Bad deploy", "Deploy", "DNS", "Expired certificate", "Full disk", "Public DNS"]
     .filter(name => tab.is_visible("Remove: {name}"))
     .map(name => Text(name))
 }
@@ -145,12 +145,16 @@ test "an incident is saved with just the causes that its form shows, or the form
 
 fn offered(tab: BrowserTab) -> List<Text> { tab.texts(css("[role=option] .choice > span")) }
 
+fn have_bad_deploy_mention_dns(lead: TestClient) {
+  was = CauseWording { name: "Bad deploy" }
+  now = CauseWording { ..was, guidance: "A release broke it. Not for DNS changes." }
+  _ = lead.send(Server.causes.reword(march.deploy, Edit.of(was, now)))
+}
+
 test "a cause's own name picks it, and not one that mentions it" {
   play(() => {
     Team { lee, bo, .. } = live_through_march()
-    was = CauseWording { name: "Bad deploy" }
-    now = CauseWording { ..was, guidance: "A release broke it. Not for DNS changes." }
-    _ = lee.send(Server.causes.reword(march.deploy, Edit.of(was, now)))
+    have_bad_deploy_mention_dns(lee)
     tab = bos_outage(bo, [])
     tab.type(field, "dns")
     expect offered(tab) == ["DNS", "Bad deploy"]
@@ -162,6 +166,23 @@ test "a cause's own name picks it, and not one that mentions it" {
     _ = add_cause(lee, "Deploy")
     (typed, name) = each(("deploy", "Deploy"), ("release", "Bad deploy"))
     expect picked(bos_outage(bo, [typed])) == [name]
+  })
+}
+
+test "a cause that's already picked isn't offered, so Enter picks the first that is" {
+  play(() => {
+    Team { lee, bo, .. } = live_through_march()
+    have_bad_deploy_mention_dns(lee)
+    _ = add_cause(lee, "Public DNS")
+    tab = bos_outage(bo, [])
+    tab.type(field, "dns ")
+    expect offered(tab) == ["DNS", "Public DNS", "Bad deploy"]
+    tab.press("enter")
+    expect picked(tab) == ["DNS"]
+    tab.type(field, "dns")
+    expect offered(tab) == ["Public DNS", "Bad deploy"]
+    tab.press("enter")
+    expect picked(tab) == ["DNS", "Public DNS"]
   })
 }
 

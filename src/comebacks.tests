@@ -13,6 +13,7 @@ import ./incidents { correct_as, outage, record_as }
 import ./main { play }
 import ./march { Team, certificate, certificate_row, certificate_toll, deploy, live_through_march }
 import ./model { Report }
+import ./people { id_of }
 import ./screens { came_back, expect_empty_panels, nothing_promised, status_of, texts_at }
 
 with scenarios, test_tabs
@@ -169,6 +170,28 @@ test "one standing answer is enough, and taking a follow-up back leaves its fix 
     lee.send(Server.answers.take_back(1, "An alert isn't enough"))
     expect came_back(lee) == certificate_row
     expect status_of(lee, 8) == "Open" and nothing_promised(lee) == ""
+  })
+}
+
+test "an acceptance stands after its author is demoted, and after they leave" {
+  play(() => {
+    (team, admin) = (live_through_march(), signed_in("admin"))
+    (ann, lee_id) = (team.ann, id_of(admin, "lee"))
+    accept_as(team.lee, certificate)
+    for call in [
+      Server.people.set_role(lee_id, :engineer),
+      Server.people.set_disabled(lee_id, true),
+    ] {
+      admin.send(call)
+      expect texts_at(
+        ann,
+        "/causes/{certificate}",
+        "#answers :is(.decision, .byline span, .status)",
+      ) == ["Accepted: “That service closes in April”", "Lee · Mar 26, 2027, 9:00 AM", "Stands"]
+    }
+
+    expect status_of(ann, 2) == "Came back, answered"
+    expect texts_at(ann, "/", ".came-back p") == ["Every comeback has been answered."]
   })
 }
 

@@ -6,8 +6,8 @@ import ./fix_queries
 import ./incidents { outage, record_as }
 import ./main { play }
 import ./march { live_through_march }
-import ./people { invited }
-import ./screens { fill_in_work, texts_at }
+import ./people { id_of, invited }
+import ./screens { fill_in_work, messages, status_of, texts_at }
 
 with scenarios
 
@@ -202,6 +202,50 @@ test "a fix keeps its date and score through a handover, a drop and a return" wi
       "“We're moving to the cloud.”",
       "Lee brought it back",
     ]
+  })
+}
+
+test "a fix whose owner has left can be reworded and stay theirs, but they get no new one"
+    with test_tabs {
+  play(() => {
+    lee = live_through_march().lee
+    lee.send(Server.people.set_disabled(id_of(lee, "bo"), true))
+    tab = lee.open_tab("/fixes/3")
+    tab.click("Reword or hand over")
+    expect tab.texts(css("dialog option")) == ["Bo", "Admin", "Ann", "Lee"]
+    tab.type("What will be done", "Deploy to two canaries first")
+    tab.click("Save")
+    expect tab.texts(css(".history p"))
+      == ["Bo recorded the promise", "Lee changed it", "It was called “Deploy to a canary first”"]
+    expect texts_at(lee, "/", ".ranking li:first-child :is(.title, .byline > span, .toll strong)")
+      == ["Deploy to two canaries first", "Bo Has left · promised Mar 1, 2027", "135 min"]
+
+    tab.visit("/fixes")
+    tab.click("Promise a fix")
+    expect tab.texts(css("[name=owner_id] option")) == ["Choose an owner", "Admin", "Ann", "Lee"]
+  })
+}
+
+test "the note on a finished fix may be blank, but the reason for dropping one may not"
+    with test_tabs {
+  play(() => {
+    team = live_through_march()
+    anns = team.ann.open_tab("/fixes/1")
+    anns.click("Mark done")
+    anns.type("What changed (optional)", "é".repeat(501))
+    anns.click("It's done")
+    expect messages(anns) == ["Keep this to 500 characters."]
+    anns.type("What changed (optional)", "  ")
+    anns.click("It's done")
+    expect status_of(team.ann, 1) == "Done, holding"
+    expect anns.texts(css(".history p")) == ["Lee recorded the promise", "Ann marked it done"]
+
+    lees = team.lee.open_tab("/fixes/3")
+    lees.click("Drop")
+    lees.type("Why", "  ")
+    lees.click("Drop it")
+    expect messages(lees) == ["Give a reason, in up to 500 characters."]
+    expect status_of(team.lee, 3) == "Open"
   })
 }
 

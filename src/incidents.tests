@@ -5,7 +5,7 @@ import ./causes { add_cause }
 import ./incident_queries
 import ./main { play }
 import ./march { live_through_march }
-import ./screens { fill_in_report, scores }
+import ./screens { fill_in_report, scores, texts_at }
 
 with scenarios
 
@@ -113,6 +113,20 @@ test "a start is read in the recorder's time zone" with test_tabs {
     fill_in_report(tab, began, "7", ["dns"])
     tab.click("Record it")
     expect tab.address() == "/incidents/10" and scores(tab)[3] == score
+  })
+}
+
+test "the hour that repeats when the clocks go back is read as the first" with test_tabs {
+  play(() => {
+    (ann, tab) = (live_through_march().ann, open_blank_tab())
+    tab.set_time_zone("America/New_York")
+    tab.visit("/incidents/new")
+    sign_in_by_form(tab, "bo", "a-password")
+    fill_in_report(tab, "2026-11-01T01:30", "10", ["dns"])
+    tab.click("Record it")
+    expect tab.texts(css("header hgroup p")) == ["INC-10 · began Nov 1, 2026, 1:30 AM · 10 min"]
+    expect texts_at(ann, "/incidents/10", "header hgroup p")
+      == ["INC-10 · began Nov 1, 2026, 5:30 AM · 10 min"]
   })
 }
 

@@ -3,6 +3,7 @@ import tasks
 import server/scenarios { TestClient, anonymous, checkpoint, kill, start, wait }
 import ./account { mailed_code, signed_in }
 import ./main { play }
+import ./march { live_through_march }
 import ./people { id_of, invited, names_listed }
 import ./reset
 import ./roles { Role }
@@ -60,6 +61,18 @@ test "a demotion withdraws the invitations that they sent last, and a promotion 
     admin.send(Server.people.set_role(lee_id, role))
     expect joins_by(kims_code) == (role is :admin)
     expect joins_by(jos_code)
+  })
+}
+
+test "a new link that the guest asks for ends with its invitation's sender too" {
+  play(() => {
+    (lee, admin) = (live_through_march().lee, signed_in("admin"))
+    _ = send_invitation(lee, "Kim")
+    since = checkpoint()
+    expect gets_new_link("kim")
+    new_code = mailed_code("Kim", since)
+    admin.send(Server.people.set_disabled(id_of(admin, "lee"), true))
+    expect not joins_by(new_code) and names_listed(admin) == ["Admin", "Ann", "Bo", "Lee"]
   })
 }
 

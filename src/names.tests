@@ -1,6 +1,6 @@
 // The names of people and causes. The rules on them are broken on purpose in state.tests.
 import calls { Edit }
-import test_tabs
+import test_tabs { css }
 import server/scenarios
 import ./account { joined, signed_in }
 import ./causes { add_cause }
@@ -8,6 +8,7 @@ import ./main { play }
 import ./march { Team, live_through_march }
 import ./model { CauseWording }
 import ./people { id_of, invited, names_listed }
+import ./screens { texts_at }
 
 with scenarios
 
@@ -79,6 +80,17 @@ test "nobody takes a teammate's name by doubling a space" {
   })
 }
 
+test "a name that's given up can be taken at once, and the log shows the new names" with test_tabs {
+  play(() => {
+    Team { lee, ann, bo } = live_through_march()
+    expect bo.send(Server.account.rename(Edit.of("Bo", "Bob"))) == "Bob"
+    expect ann.send(Server.account.rename(Edit.of("Ann", "Bo"))) == "Bo"
+    expect texts_at(lee, "/", ".ranking .byline > span > span") == ["Bob", "Bo", "Bob", "Bo"]
+    expect texts_at(lee, "/incidents/5", ".history p") == ["Bo recorded it"]
+    expect texts_at(lee, "/incidents/7", ".history p") == ["Bob recorded it"]
+  })
+}
+
 // ## Causes
 
 test "no two causes have the same name" {
@@ -95,6 +107,23 @@ test "no two causes have the same name" {
 
     expect lead.send(Server.causes.reword(id, Edit.of(dns, CauseWording { name: "DNS" }))).name
       == "DNS"
+  })
+}
+
+test "a list of choices ignores case, but puts an accented letter after z" with test_tabs {
+  play(() => {
+    lee = live_through_march().lee
+    for name in ["Échec", "zone down"] { _ = add_cause(lee, name) }
+    for (login, name) in [("emile", "Émile"), ("zed", "zed")] {
+      _ = joined(login).send(Server.account.rename(Edit.of(login, name)))
+    }
+
+    tab = lee.open_tab("/fixes")
+    tab.click("Promise a fix")
+    expect tab.texts(css("[name=cause_id] option"))[1..]
+      == ["Bad deploy", "DNS", "Expired certificate", "Full disk", "zone down", "Échec"]
+    expect tab.texts(css("[name=owner_id] option"))[1..]
+      == ["Admin", "Ann", "Bo", "Lee", "zed", "Émile"]
   })
 }
 
