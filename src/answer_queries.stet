@@ -74,7 +74,7 @@ export query answerable(user: User, db: State, incident_id: IncidentId) -> List<
         == (reviewed.report.cause_ids[..at].has(key) and is_waiting(incident_id, reviewed, key, db))
     }
 
-    ids = Set.of(scoring.unanswered(cause_id, fixes, rows.log, rows.answered).incident_ids)
+    ids = Set.of(scoring.unanswered_toll(cause_id, fixes, rows.log, rows.answered).incident_ids)
     prove every (id, incident) in rows.log { ids.has(id) == is_waiting(id, incident, cause_id, db) }
     prove ids.has(incident_id) == is_waiting(incident_id, reviewed, cause_id, db)
     if ids.has(incident_id) { waiting.push((cause_id, ids)) }
@@ -169,7 +169,7 @@ spec fn AnswerRow.shows(self, id: AnswerId, answer: Answer, db: State) -> Bool {
 }
 
 // Whether `shown` has a true row for each of these answers, the last first, and for no other.
-pub spec fn are_rows_of(shown: [AnswerRow], answers: [(AnswerId, Answer)], db: State) -> Bool {
+pub spec fn are_answer_rows(shown: [AnswerRow], answers: [(AnswerId, Answer)], db: State) -> Bool {
   shown.size == answers.size and every i in 0..shown.size {
     (id, answer) = answers[answers.size - 1 - i]
     shown[i].shows(id, answer, db)
@@ -178,7 +178,7 @@ pub spec fn are_rows_of(shown: [AnswerRow], answers: [(AnswerId, Answer)], db: S
 
 // The newest comes first.
 pub fn answer_rows(db: State, user: User, answers: [(AnswerId, Answer)]) -> List<AnswerRow> {
-  claim if succeeds { are_rows_of(result, answers, db) }
+  claim if succeeds { are_answer_rows(result, answers, db) }
 
   answers.map(((id, answer)) => answer_row(db, user, id, answer)).reversed()
 }

@@ -11,15 +11,15 @@ import ./state { State }
 
 // A cause with no open fix, and what it has done since its last fix was finished, if it had one.
 // That leaves out what has been accepted.
-pub data Unpromised { cause: CauseTag, toll: Toll }
+pub data UnpromisedCause { cause: CauseTag, toll: Toll }
 
 // A cause's unanswered comebacks, and the fixes that were finished before any one of them began.
-pub data CameBack { cause: CauseTag, toll: Toll, fixes: List<FixRow> }
+pub data UnansweredCause { cause: CauseTag, toll: Toll, fixes: List<FixRow> }
 
 pub data Board {
   ranked: List<FixRow>,
-  came_back: List<CameBack>,
-  unpromised: List<Unpromised>,
+  came_back: List<UnansweredCause>,
+  unpromised: List<UnpromisedCause>,
   finished_count: Int,
   has_comebacks: Bool,  // answered or not
 
@@ -29,9 +29,9 @@ pub data Board {
 
 export query current(user: User, db: State) -> Board {
   claim if succeeds { is_the_ranking(result.ranked, db) }
-  claim if succeeds { are_the_comebacks(result.came_back, db) }
+  claim if succeeds { are_the_unanswered_causes(result.came_back, db) }
   claim if succeeds { are_the_repeats(result.repeats, db) }
-  claim if succeeds { are_the_unpromised(result.unpromised, db) }
+  claim if succeeds { are_the_unpromised_causes(result.unpromised, db) }
   claim if succeeds {
     result.has_comebacks
       == any (_, fix) in db.saved_fixes() { scoring.has_come_back(fix, db.saved_incidents()) }
@@ -42,10 +42,10 @@ export query current(user: User, db: State) -> Board {
   Board {
     repeats: repeats(rows, ranked),
     ranked,
-    came_back: comeback_rows(rows, causes, fixes),
-    unpromised: unpromised(rows, causes, fixes),
+    came_back: unanswered_causes(rows, causes, fixes),
+    unpromised: unpromised_causes(rows, causes, fixes),
     finished_count: fixes.count(((_, fix)) => fix.status is :done(_)),
-    has_comebacks: fixes.any(((_, fix)) => scoring.comeback(fix, rows.log) is not none),
+    has_comebacks: fixes.any(((_, fix)) => scoring.toll_since_done(fix, rows.log) is not none),
   }
 }
 
@@ -80,11 +80,11 @@ fn ranked_rows(rows: Listing, fixes: [(FixId, Fix)]) -> List<FixRow> {
   shown
 }
 
-// ## The comebacks
+// ## The causes with unanswered comebacks
 
 // A cause is there, once, if and only if it has a comeback that no standing answer covers.
-spec fn are_the_comebacks(shown: [CameBack], db: State) -> Bool {
-  waiting = db.saved_causes().filter(((id, _)) => is_waiting(id, db))
+spec fn are_the_unanswered_causes(shown: [UnansweredCause], db: State) -> Bool {
+  waiting = db.saved_causes().filter(((id, _)) => has_unanswered(id, db))
   is_permutation(shown.map(it => it.cause.id), waiting.map(((id, _)) => id))
     and every it in shown { it.is_true_to(db) }
     and every i in 1..shown.size {
@@ -95,9 +95,9 @@ spec fn are_the_comebacks(shown: [CameBack], db: State) -> Bool {
     }
 }
 
-spec fn is_waiting(id: CauseId, db: State) -> Bool { listing.unanswered_in(db, id).size > 0 }
+spec fn has_unanswered(id: CauseId, db: State) -> Bool { listing.unanswered_in(db, id).size > 0 }
 
-spec fn CameBack.is_true_to(self, db: State) -> Bool {
+spec fn UnansweredCause.is_true_to(self, db: State) -> Bool {
   @toll.adds_up(listing.unanswered_in(db, @cause.id)) and are_the_defeated(@fixes, @cause.id, db)
 }
 
@@ -112,26 +112,26 @@ spec fn are_the_defeated(shown: [FixRow], cause_id: CauseId, db: State) -> Bool 
     and every i in 1..shown.size { finish_of(shown[i - 1]) >= finish_of(shown[i]) }
 }
 
-fn comeback_rows(
+fn unanswered_causes(
   rows: Listing,
   causes: [(CauseId, Cause)],
   fixes: [(FixId, Fix)],
-) -> List<CameBack> {
+) -> List<UnansweredCause> {
   proved require identical(causes, rows.db.saved_causes())
   proved require identical(fixes, rows.db.saved_fixes())
-  claim if succeeds { are_the_comebacks(result, rows.db) }
+  claim if succeeds { are_the_unanswered_causes(result, rows.db) }
 
-  var found = List<CameBack>()
+  var found = List<UnansweredCause>()
   for at, (id, cause) in causes {
     invariant identical(
       found.map(it => it.cause.id),
-      causes[..at].filter(((key, _)) => is_waiting(key, rows.db)).map(((key, _)) => key),
+      causes[..at].filter(((key, _)) => has_unanswered(key, rows.db)).map(((key, _)) => key),
     )
     invariant every it in found { it.is_true_to(rows.db) }
 
-    toll = scoring.unanswered(id, fixes, rows.log, rows.answered)
+    toll = scoring.unanswered_toll(id, fixes, rows.log, rows.answered)
     if not toll.incident_ids.is_empty() {
-      found.push(CameBack {
+      found.push(UnansweredCause {
         cause: CauseTag(id, cause),
         toll,
         fixes: defeated_rows(rows, id, fixes),
@@ -229,7 +229,7 @@ proof fn ranking_names_the_repeats(
 // ## The causes with nothing promised
 
 // Each cause on the list that has an unpromised incident is there once, and the worst comes first.
-spec fn are_the_unpromised(shown: [Unpromised], db: State) -> Bool {
+spec fn are_the_unpromised_causes(shown: [UnpromisedCause], db: State) -> Bool {
   neglected = db.saved_causes().filter(((id, cause)) => is_neglected(id, cause, db))
   is_permutation(shown.map(it => it.cause.id), neglected.map(((id, _)) => id))
     and every it in shown { it.toll.adds_up(unpromised_in(db, it.cause.id)) }
@@ -243,20 +243,20 @@ spec fn is_neglected(id: CauseId, cause: Cause, db: State) -> Bool {
 spec fn unpromised_in(db: State, cause_id: CauseId) -> [(IncidentId, Incident)] {
   acceptances =
     db.saved_standing_answers().filter(((_, answer)) => answer.decision is :acceptance(_))
-  scoring.unpromised_in(db.saved_incidents(), cause_id, db.saved_fixes(), acceptances)
+  scoring.left_without_a_fix(db.saved_incidents(), cause_id, db.saved_fixes(), acceptances)
 }
 
-fn unpromised(
+fn unpromised_causes(
   rows: Listing,
   causes: [(CauseId, Cause)],
   fixes: [(FixId, Fix)],
-) -> List<Unpromised> {
+) -> List<UnpromisedCause> {
   proved require identical(causes, rows.db.saved_causes())
   proved require identical(fixes, rows.db.saved_fixes())
-  claim are_the_unpromised(result, rows.db)
+  claim are_the_unpromised_causes(result, rows.db)
 
   accepted = Cover(rows.answered.answers.filter(((_, answer)) => answer.decision is :acceptance(_)))
-  var found = List<Unpromised>()
+  var found = List<UnpromisedCause>()
   for at, (id, cause) in causes {
     invariant identical(
       found.map(it => it.cause.id),
@@ -264,8 +264,9 @@ fn unpromised(
     )
     invariant every it in found { it.toll.adds_up(unpromised_in(rows.db, it.cause.id)) }
 
-    if not cause.is_retired and scoring.unpromised(id, fixes, rows.log, accepted) is some(toll) {
-      found.push(Unpromised { cause: CauseTag(id, cause), toll })
+    if not cause.is_retired
+        and scoring.unpromised_toll(id, fixes, rows.log, accepted) is some(toll) {
+      found.push(UnpromisedCause { cause: CauseTag(id, cause), toll })
     }
   }
 

@@ -55,7 +55,7 @@ export query details(user: User, db: State, id: CauseId) -> CauseDetails {
   }
 
   claim if succeeds {
-    listing.are_rows_of(
+    listing.are_fix_rows(
       result.fixes,
       db.saved_fixes().filter(((_, fix)) => fix.promise.cause_id == id).reversed(),
       db,
@@ -65,7 +65,7 @@ export query details(user: User, db: State, id: CauseId) -> CauseDetails {
   claim if succeeds { result.unanswered.adds_up(listing.unanswered_in(db, id)) }
 
   claim if succeeds {
-    answer_queries.are_rows_of(
+    answer_queries.are_answer_rows(
       result.answers,
       db.saved_answers().filter(((_, answer)) => answer.cause_id == id),
       db,
@@ -78,7 +78,7 @@ export query details(user: User, db: State, id: CauseId) -> CauseDetails {
     totals: totals_of(user, rows, id),
     incidents: rows.incidents_where(incident => scoring.has_cause(incident, id)),
     fixes: rows.fix_rows(its_fixes.reversed()),
-    unanswered: scoring.unanswered(id, fixes, rows.log, rows.answered),
+    unanswered: scoring.unanswered_toll(id, fixes, rows.log, rows.answered),
     answers: answer_rows(
       db,
       user,

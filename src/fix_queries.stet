@@ -8,7 +8,7 @@ import ./scoring
 import ./state { State }
 
 export query all(user: User, db: State) -> List<FixRow> {
-  claim if succeeds { listing.are_rows_of(result, db.saved_fixes(), db) }
+  claim if succeeds { listing.are_fix_rows(result, db.saved_fixes(), db) }
 
   Listing(db, user).fix_rows(db.all_fixes(user))
 }
@@ -27,7 +27,7 @@ export query details(user: User, db: State, id: FixId) -> FixDetails {
   claim if succeeds { result.fix.id == id and result.fix.is_true_to(db) }
 
   claim if succeeds {
-    answer_queries.are_rows_of(
+    answer_queries.are_answer_rows(
       result.answers,
       db.saved_answers().filter(((_, answer)) => answer.decision == :follow_up(id)),
       db,

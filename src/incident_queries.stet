@@ -25,7 +25,7 @@ pub data Review {
 
 export query review(user: User, db: State, id: IncidentId) -> Review {
   claim if succeeds {
-    listing.are_rows_of(
+    listing.are_fix_rows(
       result.promised,
       db.saved_fixes().filter(((_, fix)) => fix.promise.incident_id == id),
       db,
@@ -34,12 +34,12 @@ export query review(user: User, db: State, id: IncidentId) -> Review {
 
   claim if succeeds {
     db.saved_incident(id) is some(saved)
-      and listing.are_rows_of(
+      and listing.are_fix_rows(
         result.outstanding,
         db.saved_fixes().filter(((_, fix)) => was_outstanding(fix, saved)),
         db,
       )
-      and listing.are_rows_of(
+      and listing.are_fix_rows(
         result.defeated,
         db.saved_fixes().filter(((_, fix)) => was_defeated(fix, saved)),
         db,
@@ -47,7 +47,7 @@ export query review(user: User, db: State, id: IncidentId) -> Review {
   }
 
   claim if succeeds {
-    answer_queries.are_rows_of(
+    answer_queries.are_answer_rows(
       result.answers,
       db.saved_answers().filter(((_, answer)) => answer.comebacks.any(it => it.incident_id == id)),
       db,

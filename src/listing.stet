@@ -36,7 +36,8 @@ pub spec fn IncidentRow.is_true_to(self, db: State) -> Bool {
 
 pub type Standing = open | came_back | answered | holding | dropped
 
-// `comeback` is what the cause has done since the fix was finished, if it has done anything.
+// `comeback` isn't one Comeback, but adds up all that began after this fix was finished, if there are
+// any. Its name is part of the replies that open pages and scripts read.
 pub data FixRow {
   key id: FixId,
   work: Work,
@@ -149,7 +150,9 @@ pub spec fn are_the_unanswered(listed: [model.Comeback], cause_id: CauseId, db: 
 pub fn Listing.unanswered(self, cause_id: CauseId) -> List<(IncidentId, Incident)> {
   claim identical(result, unanswered_in(@db, cause_id))
 
-  ids = Set.of(scoring.unanswered(cause_id, @db.all_fixes(@user), @log, @answered).incident_ids)
+  ids = Set.of(
+    scoring.unanswered_toll(cause_id, @db.all_fixes(@user), @log, @answered).incident_ids
+  )
   spec fixes = @db.saved_fixes()
   prove every (id, incident) in @log {
     ids.has(id) == scoring.is_unanswered(id, incident, cause_id, fixes, @answered.answers)
@@ -168,7 +171,7 @@ pub fn Listing.fix_row(self, id: FixId, fix: Fix) -> FixRow {
     result.id == id and result.shows(fix, @db.saved_incidents(), @db.saved_standing_answers())
   }
 
-  comeback = scoring.comeback(fix, @log)
+  since_done = scoring.toll_since_done(fix, @log)
   FixRow {
     id,
     work: fix.work,
@@ -178,24 +181,24 @@ pub fn Listing.fix_row(self, id: FixId, fix: Fix) -> FixRow {
     done_at: fix.done_at(),
     standing: standing_of(
       fix.status,
-      came_back: comeback is not none,
+      came_back: since_done is not none,
       needs_answer: scoring.needs_answer(fix, @log, @answered),
     ),
     since_promise: scoring.toll(@log, fix.promise.cause_id, fix.promise.at),
-    comeback,
+    comeback: since_done,
     allowed: FixAction.all.filter(action => state.fix_refusal(@user, fix, action) is none),
   }
 }
 
 // Whether `shown` has a true row for each of these fixes, in their order, and for no other.
-pub spec fn are_rows_of(shown: [FixRow], fixes: [(FixId, Fix)], db: State) -> Bool {
+pub spec fn are_fix_rows(shown: [FixRow], fixes: [(FixId, Fix)], db: State) -> Bool {
   shown.map(row => row.id) == fixes.map(((id, _)) => id)
     and every row in shown { row.is_true_to(db) }
 }
 
 pub fn Listing.fix_rows(self, fixes: [(FixId, Fix)]) -> List<FixRow> {
   proved require every (id, fix) in fixes { identical(@db.saved_fix(id), some(fix)) }
-  claim if succeeds { are_rows_of(result, fixes, @db) }
+  claim if succeeds { are_fix_rows(result, fixes, @db) }
 
   fixes.map(((id, fix)) => @fix_row(id, fix))
 }

@@ -77,7 +77,8 @@ pub data Entry<Event> { at: Moment, author_id: Text, event: Event }
 
 pub type AnswerId = Int
 
-// An incident that an answer names, with the length that its author was shown.
+// An incident that began after a fix for its cause was finished, with its length. In an answer,
+// that's the length that the author was shown.
 pub data Comeback { key incident_id: IncidentId, minutes: Minutes }
 
 pub type Decision = follow_up(FixId) | acceptance(Reason)

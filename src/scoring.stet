@@ -87,7 +87,7 @@ pub fn ranking(fixes: [(FixId, Fix)], log: [(IncidentId, Incident)]) -> List<Sco
 }
 
 // What a finished fix's cause has done since, or none if the fix isn't finished or it has held.
-pub fn comeback(fix: Fix, log: [(IncidentId, Incident)]) -> Toll? {
+pub fn toll_since_done(fix: Fix, log: [(IncidentId, Incident)]) -> Toll? {
   claim (result is not none) == has_come_back(fix, log)
   claim if result is some(found) and fix.status is :done(at) {
     is_toll(found, log, fix.promise.cause_id, at)
@@ -132,7 +132,7 @@ pub spec fn Toll.adds_up(self, counted: [(IncidentId, Incident)]) -> Bool {
 }
 
 // A cause's comebacks that still need an answer.
-pub fn unanswered(
+pub fn unanswered_toll(
   cause_id: CauseId,
   fixes: [(FixId, Fix)],
   log: [(IncidentId, Incident)],
@@ -255,7 +255,7 @@ spec fn lacks_a_fix(incident: Incident, cause_id: CauseId, fixes: [(FixId, Fix)]
 }
 
 // The incidents that lack a fix for this cause, and that none of the `acceptances` covers.
-pub spec fn unpromised_in(
+pub spec fn left_without_a_fix(
   log: [(IncidentId, Incident)],
   cause_id: CauseId,
   fixes: [(FixId, Fix)],
@@ -269,13 +269,13 @@ pub spec fn unpromised_in(
 
 // What a cause has done since its last fix was finished, if it had one, apart from what has been
 // accepted. It's none if that's nothing, or if the cause has an open fix.
-pub fn unpromised(
+pub fn unpromised_toll(
   cause_id: CauseId,
   fixes: [(FixId, Fix)],
   log: [(IncidentId, Incident)],
   accepted: Cover,
 ) -> Toll? {
-  spec counted = unpromised_in(log, cause_id, fixes, accepted.answers)
+  spec counted = left_without_a_fix(log, cause_id, fixes, accepted.answers)
   claim (result is not none) == (counted.size > 0)
   claim if result is some(found) { found.adds_up(counted) }
 
@@ -318,9 +318,11 @@ pub proof fn waiting_never_helps(
   }
 }
 
-// A comeback is never more than has struck since the promise. rules.stet keeps the dates in order.
-pub proof fn comeback_follows_promise(fix: Fix, log: [(IncidentId, Incident)]) {
-  claim if fix.status is :done(at) and fix.promise.at <= at and comeback(fix, log) is some(found) {
+// No more has struck since the finish than since the promise. rules.stet keeps the dates in order.
+pub proof fn finish_follows_promise(fix: Fix, log: [(IncidentId, Incident)]) {
+  claim if fix.status is :done(at)
+      and fix.promise.at <= at
+      and toll_since_done(fix, log) is some(found) {
     found.minutes <= toll(log, fix.promise.cause_id, fix.promise.at).minutes
   }
 }

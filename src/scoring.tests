@@ -57,7 +57,7 @@ test "a cause has only come back if it struck after the fix was finished" {
     (5, promised(day(1), disk, status: :dropped)),
     (6, promised(day(1), disk)),
   ]
-  found = fixes.filter_map(((id, fix)) => comeback(fix, log).map(it => (id, copy it)))
+  found = fixes.filter_map(((id, fix)) => toll_since_done(fix, log).map(it => (id, copy it)))
   expect found.map(((id, it)) => (id, it.minutes)) == [(1, 20), (3, 30)]
   expect found.map(((_, it)) => it.incident_ids) == [[2], [1, 2]]
 }
@@ -83,22 +83,26 @@ test "a cause's comebacks are counted once, from its earliest finish" {
     (3, promised(day(2), disk, status: :done(day(3)))),
     (4, promised(day(2), disk, status: :done(day(9)))),
   ]
-  expect unanswered(disk, fixes, log, covering([])) == Toll { minutes: 5, incident_ids: [1, 3] }
-  expect unanswered(dns, fixes, log, covering([])).incident_ids == []
+  expect unanswered_toll(disk, fixes, log, covering([]))
+    == Toll { minutes: 5, incident_ids: [1, 3] }
+  expect unanswered_toll(dns, fixes, log, covering([])).incident_ids == []
 }
 
 test "an answer covers an incident for its own cause, and only up to the length that it named" {
   (log, fixes) =
     ([(1, outage(day(8), 55, [disk, dns]))], [(1, promised(day(1), disk, status: :done(day(2))))])
-  expect unanswered(disk, fixes, log, covering([(disk, 1, each(55, 56))])).minutes == 0
-  expect unanswered(disk, fixes, log, covering([
+  expect unanswered_toll(disk, fixes, log, covering([(disk, 1, each(55, 56))])).minutes == 0
+  expect unanswered_toll(disk, fixes, log, covering([
     (disk, 1, 54),
     (dns, 1, 55),
     (disk, 2, 55),
   ])).minutes == 55
-  expect unanswered(disk, fixes, log, covering([(disk, 1, 30), (disk, 1, 30)])).minutes == 55
-  expect unanswered(disk, fixes, log, covering([(disk, 1, 5), (disk, 1, 55), (disk, 1, 5)])).minutes
-    == 0
+  expect unanswered_toll(disk, fixes, log, covering([(disk, 1, 30), (disk, 1, 30)])).minutes == 55
+  expect unanswered_toll(disk, fixes, log, covering([
+    (disk, 1, 5),
+    (disk, 1, 55),
+    (disk, 1, 5),
+  ])).minutes == 0
 }
 
 test "a cause is unpromised from its latest finish, in whatever order the fixes come" {
@@ -111,9 +115,12 @@ test "a cause is unpromised from its latest finish, in whatever order the fixes 
     (5, promised(day(9), disk, status: each(Status.open, Status.done(day(9))))),
   ]
   nothing = covering([])
-  expect unpromised(disk, fixes[..2], log, nothing) == Toll { minutes: 30, incident_ids: [1, 2] }
-  expect unpromised(disk, fixes[..4], log, nothing) == Toll { minutes: 20, incident_ids: [1] }
-  expect unpromised(disk, fixes, log, nothing) is none and unpromised(dns, [], log, nothing) is none
-  expect unpromised(disk, fixes[..4], log, covering([(disk, 1, 20)])) is none
-  expect unpromised(disk, fixes[..4], log, covering([(disk, 1, 19), (dns, 1, 20)]))?.minutes == 20
+  expect unpromised_toll(disk, fixes[..2], log, nothing)
+    == Toll { minutes: 30, incident_ids: [1, 2] }
+  expect unpromised_toll(disk, fixes[..4], log, nothing) == Toll { minutes: 20, incident_ids: [1] }
+  expect unpromised_toll(disk, fixes, log, nothing) is none
+    and unpromised_toll(dns, [], log, nothing) is none
+  expect unpromised_toll(disk, fixes[..4], log, covering([(disk, 1, 20)])) is none
+  expect unpromised_toll(disk, fixes[..4], log, covering([(disk, 1, 19), (dns, 1, 20)]))?.minutes
+    == 20
 }

@@ -4,7 +4,7 @@ import locale
 import widgets/tabs
 import ../../src/account { Me }
 import ../../src/answer_queries { Question }
-import ../../src/board { Board, CameBack, Unpromised }
+import ../../src/board { Board, UnansweredCause, UnpromisedCause }
 import ../../src/listing { FixRow, IncidentRow }
 import ./answer_form { AnswerButton, AnswerDialog }
 import ./getting_started { GettingStarted }
@@ -58,7 +58,7 @@ view Standings(shown: Board, me: Me, edit whose: Whose) {
       </tabs.Panel>
     </div>
     <aside class="stack">
-      <Comebacks rows={shown.came_back} has_comebacks={shown.has_comebacks} is_lead={me.is_lead}/>
+      <CameBackAnyway rows={shown.came_back} has_comebacks={shown.has_comebacks} is_lead={me.is_lead}/>
       if not shown.unpromised.is_empty() { <NothingPromised causes={shown.unpromised}/> }
     </aside>
   </div>
@@ -129,7 +129,7 @@ view RankedFix(place: Int, fix: FixRow, repeats: [IncidentRow], scale: Scale) {
   </li>
 }
 
-view Comebacks(rows: [CameBack], has_comebacks: Bool, is_lead: Bool) {
+view CameBackAnyway(rows: [UnansweredCause], has_comebacks: Bool, is_lead: Bool) {
   var limit = 5
   var question: Question? = none
 
@@ -142,7 +142,7 @@ view Comebacks(rows: [CameBack], has_comebacks: Bool, is_lead: Bool) {
     } else {
       <ul class="list">
         for row in rows[..min(@limit, rows.size)] key row.cause.id {
-          <Comeback row={row} is_lead={is_lead} question={edit @question}/>
+          <UnansweredItem row={row} is_lead={is_lead} question={edit @question}/>
         }
       </ul>
       if rows.size > @limit {
@@ -153,7 +153,7 @@ view Comebacks(rows: [CameBack], has_comebacks: Bool, is_lead: Bool) {
   <AnswerDialog question={edit @question}/>
 }
 
-view Comeback(row: CameBack, is_lead: Bool, edit question: Question?) {
+view UnansweredItem(row: UnansweredCause, is_lead: Bool, edit question: Question?) {
   var limit = 5
 
   <li>
@@ -183,7 +183,7 @@ view Comeback(row: CameBack, is_lead: Bool, edit question: Question?) {
   </li>
 }
 
-view NothingPromised(causes: [Unpromised]) {
+view NothingPromised(causes: [UnpromisedCause]) {
   <section class="card stack unpromised">
     <h2><Icon name={icons.circle_dashed}/>"Nothing promised"</h2>
     <p class="muted">
