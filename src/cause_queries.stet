@@ -1,7 +1,7 @@
 // What the screens about causes show.
 import fields
 import server/backend { User }
-import ./answer_queries { AnswerRow, answer_rows }
+import ./answer_listing { AnswerRow, answer_rows }
 import ./listing { CauseTag, FixRow, IncidentRow, Listing }
 import ./model { CauseId }
 import ./scoring { Toll }
@@ -65,7 +65,7 @@ export query details(user: User, db: State, id: CauseId) -> CauseDetails {
   claim if succeeds { result.unanswered.adds_up(listing.unanswered_in(db, id)) }
 
   claim if succeeds {
-    answer_queries.are_answer_rows(
+    answer_listing.are_answer_rows(
       result.answers,
       db.saved_answers().filter(((_, answer)) => answer.cause_id == id),
       db,

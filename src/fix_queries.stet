@@ -1,6 +1,6 @@
 // What the screens about fixes show.
 import server/backend { User }
-import ./answer_queries { AnswerRow, answer_rows }
+import ./answer_listing { AnswerRow, answer_rows }
 import ./history
 import ./listing { FixRow, IncidentRow, Listing }
 import ./model { FixId }
@@ -27,7 +27,7 @@ export query details(user: User, db: State, id: FixId) -> FixDetails {
   claim if succeeds { result.fix.id == id and result.fix.is_true_to(db) }
 
   claim if succeeds {
-    answer_queries.are_answer_rows(
+    answer_listing.are_answer_rows(
       result.answers,
       db.saved_answers().filter(((_, answer)) => answer.decision == :follow_up(id)),
       db,

@@ -1,7 +1,7 @@
 // What the screens about incidents show.
 import server/backend { User }
 import ./account
-import ./answer_queries { AnswerRow, answer_rows }
+import ./answer_listing { AnswerRow, answer_rows }
 import ./history
 import ./listing { FixRow, IncidentRow, Listing }
 import ./model { Fix, Incident, IncidentId, Report }
@@ -47,7 +47,7 @@ export query review(user: User, db: State, id: IncidentId) -> Review {
   }
 
   claim if succeeds {
-    answer_queries.are_answer_rows(
+    answer_listing.are_answer_rows(
       result.answers,
       db.saved_answers().filter(((_, answer)) => answer.comebacks.any(it => it.incident_id == id)),
       db,

@@ -1,6 +1,6 @@
 // Answers to comebacks, with what became of each.
 import locale
-import ../../src/answer_queries { AnswerRow, NamedIncident }
+import ../../src/answer_listing { AnswerRow, NamedIncident }
 import ../../src/answers
 import ./forms { ReasonDialog }
 import ./parts { CauseLink, minutes_text }
