@@ -56,7 +56,7 @@ fn answer_row(db: State, user: User, id: AnswerId, answer: Answer) -> AnswerRow 
     id,
     at: answer.at,
     author: account.name_of(db, answer.author_id),
-    cause: CauseTag(answer.cause_id, db.cause(user, answer.cause_id)),
+    cause: listing.cause_tag(db, user, answer.cause_id),
     incidents: answer.comebacks.map(it => NamedIncident {
       id: it.incident_id,
       minutes: it.minutes,

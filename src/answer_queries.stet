@@ -35,9 +35,9 @@ export query question(user: User, db: State, cause_id: CauseId) -> Question {
 
   rows = Listing(db, user)
   Question {
-    cause: rows.cause_tag(cause_id),
+    cause: listing.cause_tag(db, user, cause_id),
     unanswered: rows.unanswered(cause_id).map(((id, incident)) => comeback_row(id, incident)),
-    open_fixes: db.all_fixes(user)
+    open_fixes: rows.fixes
       .filter(((_, fix)) => fix.promise.cause_id == cause_id and fix.status is :open)
       .map(((id, fix)) => OpenFix {
         id,
@@ -66,7 +66,7 @@ export query answerable(user: User, db: State, incident_id: IncidentId) -> List<
     }
   }
 
-  (reviewed, rows, fixes) = (db.incident(user, incident_id), Listing(db, user), db.all_fixes(user))
+  (reviewed, rows) = (db.incident(user, incident_id), Listing(db, user))
   var waiting = List<(CauseId, Set<IncidentId>)>()
   for at, cause_id in reviewed.report.cause_ids {
     invariant are_true_sets(waiting, db)
@@ -75,7 +75,7 @@ export query answerable(user: User, db: State, incident_id: IncidentId) -> List<
         == (reviewed.report.cause_ids[..at].has(key) and is_waiting(incident_id, reviewed, key, db))
     }
 
-    ids = Set.of(scoring.unanswered_toll(cause_id, fixes, rows.log, rows.answered).incident_ids)
+    ids = Set.of(scoring.unanswered_toll(cause_id, rows.fixes, rows.log, rows.answered).incident_ids)
     prove every (id, incident) in rows.log { ids.has(id) == is_waiting(id, incident, cause_id, db) }
     prove ids.has(incident_id) == is_waiting(incident_id, reviewed, cause_id, db)
     if ids.has(incident_id) { waiting.push((cause_id, ids)) }

@@ -5,7 +5,7 @@ import server/backend { User }
 import ../share/naming { name_key }
 import ./cover { Cover }
 import ./listing { CauseTag, FixRow, IncidentRow, Listing }
-import ./model { Cause, CauseId, Fix, FixId, Incident, IncidentId }
+import ./model { Cause, CauseId, Incident, IncidentId }
 import ./scoring { Toll }
 import ./state { State }
 
@@ -37,15 +37,15 @@ export query current(user: User, db: State) -> Board {
       == any (_, fix) in db.saved_fixes() { scoring.has_come_back(fix, db.saved_incidents()) }
   }
 
-  (rows, causes, fixes) = (Listing(db, user), db.all_causes(user), db.all_fixes(user))
-  ranked = ranked_rows(rows, fixes)
+  (rows, causes) = (Listing(db, user), db.all_causes(user))
+  ranked = ranked_rows(rows)
   Board {
     repeats: repeats(rows, ranked),
     ranked,
-    came_back: unanswered_causes(rows, causes, fixes),
-    unpromised: unpromised_causes(rows, causes, fixes),
-    finished_count: fixes.count(((_, fix)) => fix.status is :done(_)),
-    has_comebacks: fixes.any(((_, fix)) => scoring.toll_since_done(fix, rows.log) is not none),
+    came_back: unanswered_causes(rows, causes),
+    unpromised: unpromised_causes(rows, causes),
+    finished_count: rows.fixes.count(((_, fix)) => fix.status is :done(_)),
+    has_comebacks: rows.fixes.any(((_, fix)) => scoring.toll_since_done(fix, rows.log) is not none),
   }
 }
 
@@ -63,16 +63,15 @@ spec fn is_the_ranking(shown: [FixRow], db: State) -> Bool {
     }
 }
 
-fn ranked_rows(rows: Listing, fixes: [(FixId, Fix)]) -> List<FixRow> {
-  proved require identical(fixes, rows.db.saved_fixes())
+fn ranked_rows(rows: Listing) -> List<FixRow> {
   claim if succeeds { is_the_ranking(result, rows.db) }
 
-  scored = scoring.ranking(fixes, rows.log)
+  scored = scoring.ranking(rows.fixes, rows.log)
   shown = scored.map(it => rows.fix_row(it.id, it.fix))
 
   // What was scored is the saved fixes in another order, and each row stands for one of those.
   spec pairs = scored.map(it => (it.id, it.fix))
-  spec open = fixes.filter(((_, fix)) => fix.status is :open)
+  spec open = rows.fixes.filter(((_, fix)) => fix.status is :open)
   proof permutation_map(pairs, open, ((id, _)) => id)
   proof permutation_all(pairs, open, ((id, fix)) => identical(rows.db.saved_fix(id), some(fix)))
   prove identical(shown.map(row => row.id), pairs.map(((id, _)) => id))
@@ -112,13 +111,8 @@ spec fn are_the_defeated(shown: [FixRow], cause_id: CauseId, db: State) -> Bool 
     and every i in 1..shown.size { finish_of(shown[i - 1]) >= finish_of(shown[i]) }
 }
 
-fn unanswered_causes(
-  rows: Listing,
-  causes: [(CauseId, Cause)],
-  fixes: [(FixId, Fix)],
-) -> List<UnansweredCause> {
+fn unanswered_causes(rows: Listing, causes: [(CauseId, Cause)]) -> List<UnansweredCause> {
   proved require identical(causes, rows.db.saved_causes())
-  proved require identical(fixes, rows.db.saved_fixes())
   claim if succeeds { are_the_unanswered_causes(result, rows.db) }
 
   var found = List<UnansweredCause>()
@@ -129,12 +123,12 @@ fn unanswered_causes(
     )
     invariant every it in found { it.is_true_to(rows.db) }
 
-    toll = scoring.unanswered_toll(id, fixes, rows.log, rows.answered)
+    toll = scoring.unanswered_toll(id, rows.fixes, rows.log, rows.answered)
     if not toll.incident_ids.is_empty() {
       found.push(UnansweredCause {
         cause: CauseTag(id, cause),
         toll,
-        fixes: defeated_rows(rows, id, fixes),
+        fixes: defeated_rows(rows, id),
       })
     }
   }
@@ -145,11 +139,10 @@ fn unanswered_causes(
   shown
 }
 
-fn defeated_rows(rows: Listing, cause_id: CauseId, fixes: [(FixId, Fix)]) -> List<FixRow> {
-  proved require identical(fixes, rows.db.saved_fixes())
+fn defeated_rows(rows: Listing, cause_id: CauseId) -> List<FixRow> {
   claim if succeeds { are_the_defeated(result, cause_id, rows.db) }
 
-  defeated = fixes.filter(((_, fix)) => {
+  defeated = rows.fixes.filter(((_, fix)) => {
     fix.promise.cause_id == cause_id and scoring.needs_answer(fix, rows.log, rows.answered)
   })
 
@@ -246,13 +239,8 @@ spec fn unpromised_in(db: State, cause_id: CauseId) -> [(IncidentId, Incident)] 
   scoring.left_without_a_fix(db.saved_incidents(), cause_id, db.saved_fixes(), acceptances)
 }
 
-fn unpromised_causes(
-  rows: Listing,
-  causes: [(CauseId, Cause)],
-  fixes: [(FixId, Fix)],
-) -> List<UnpromisedCause> {
+fn unpromised_causes(rows: Listing, causes: [(CauseId, Cause)]) -> List<UnpromisedCause> {
   proved require identical(causes, rows.db.saved_causes())
-  proved require identical(fixes, rows.db.saved_fixes())
   claim are_the_unpromised_causes(result, rows.db)
 
   accepted = Cover(rows.answered.answers.filter(((_, answer)) => answer.decision is :acceptance(_)))
@@ -265,7 +253,7 @@ fn unpromised_causes(
     invariant every it in found { it.toll.adds_up(unpromised_in(rows.db, it.cause.id)) }
 
     if not cause.is_retired
-        and scoring.unpromised_toll(id, fixes, rows.log, accepted) is some(toll) {
+        and scoring.unpromised_toll(id, rows.fixes, rows.log, accepted) is some(toll) {
       found.push(UnpromisedCause { cause: CauseTag(id, cause), toll })
     }
   }

@@ -3,7 +3,7 @@ import fields
 import server/backend { User }
 import ./answer_listing { AnswerRow, answer_rows }
 import ./listing { CauseTag, FixRow, IncidentRow, Listing }
-import ./model { CauseId }
+import ./model { CauseId, Incident, IncidentId }
 import ./scoring { Toll }
 import ./state { State }
 
@@ -19,8 +19,8 @@ pub data CauseTotals {
 pub CauseTotals is fields.Fields
 
 // Whether these are the number and the minutes of the cause's incidents that aren't withdrawn.
-spec fn CauseTotals.is_true_to(self, db: State) -> Bool {
-  struck = db.saved_incidents().filter(((_, incident)) => {
+spec fn CauseTotals.adds_up(self, log: [(IncidentId, Incident)]) -> Bool {
+  struck = log.filter(((_, incident)) => {
     not incident.is_withdrawn and incident.report.cause_ids.has(@cause.id)
   })
 
@@ -34,11 +34,11 @@ export query all(user: User, db: State) -> List<CauseTotals> {
   }
 
   claim if succeeds {
-    every totals in result { totals.is_true_to(db) }
+    every totals in result { totals.adds_up(db.saved_incidents()) }
   }
 
-  rows = Listing(db, user)
-  db.all_causes(user).map(((id, _)) => totals_of(user, rows, id))
+  log = db.all_incidents(user)
+  db.all_causes(user).map(((id, _)) => totals_of(db, user, log, id))
 }
 
 pub data CauseDetails {
@@ -51,7 +51,7 @@ pub data CauseDetails {
 
 export query details(user: User, db: State, id: CauseId) -> CauseDetails {
   claim if succeeds {
-    result.totals.cause.id == id and result.totals.is_true_to(db)
+    result.totals.cause.id == id and result.totals.adds_up(db.saved_incidents())
   }
 
   claim if succeeds {
@@ -72,13 +72,13 @@ export query details(user: User, db: State, id: CauseId) -> CauseDetails {
     )
   }
 
-  (rows, fixes) = (Listing(db, user), db.all_fixes(user))
-  its_fixes = fixes.filter(((_, fix)) => fix.promise.cause_id == id)
+  rows = Listing(db, user)
+  its_fixes = rows.fixes.filter(((_, fix)) => fix.promise.cause_id == id)
   CauseDetails {
-    totals: totals_of(user, rows, id),
-    incidents: rows.incidents_where(incident => scoring.has_cause(incident, id)),
+    totals: totals_of(db, user, rows.log, id),
+    incidents: rows.incidents_of(id),
     fixes: rows.fix_rows(its_fixes.reversed()),
-    unanswered: scoring.unanswered_toll(id, fixes, rows.log, rows.answered),
+    unanswered: scoring.unanswered_toll(id, rows.fixes, rows.log, rows.answered),
     answers: answer_rows(
       db,
       user,
@@ -87,12 +87,12 @@ export query details(user: User, db: State, id: CauseId) -> CauseDetails {
   }
 }
 
-fn totals_of(user: User, rows: Listing, id: CauseId) -> CauseTotals {
-  claim if succeeds { result.cause.id == id and result.is_true_to(rows.db) }
+fn totals_of(db: State, user: User, log: [(IncidentId, Incident)], id: CauseId) -> CauseTotals {
+  claim if succeeds { result.cause.id == id and result.adds_up(log) }
 
   var incident_count = 0, minutes = 0
   var last_began: Moment? = none, last_ended: Moment? = none
-  for (_, incident) in rows.log {
+  for (_, incident) in log {
     if not scoring.has_cause(incident, id) { continue }
     report = incident.report
     incident_count += 1
@@ -103,11 +103,11 @@ fn totals_of(user: User, rows: Listing, id: CauseId) -> CauseTotals {
   }
 
   CauseTotals {
-    cause: rows.cause_tag(id),
+    cause: listing.cause_tag(db, user, id),
     incident_count,
     minutes,
     last_began,
     last_ended,
-    open_fixes: rows.db.count_open_fixes(user, id),
+    open_fixes: db.count_open_fixes(user, id),
   }
 }

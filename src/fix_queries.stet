@@ -10,7 +10,8 @@ import ./state { State }
 export query all(user: User, db: State) -> List<FixRow> {
   claim if succeeds { listing.are_fix_rows(result, db.saved_fixes(), db) }
 
-  Listing(db, user).fix_rows(db.all_fixes(user))
+  rows = Listing(db, user)
+  rows.fix_rows(rows.fixes)
 }
 
 pub data FixDetails {
@@ -35,15 +36,15 @@ export query details(user: User, db: State, id: FixId) -> FixDetails {
   }
 
   (fix, rows) = (db.fix(user, id), Listing(db, user))
-  ranked = scoring.ranking(db.all_fixes(user), rows.log)
+  ranked = scoring.ranking(rows.fixes, rows.log)
   FixDetails {
     fix: rows.fix_row(id, fix),
     place: ranked.find_where(it => it.id == id).map(index => index + 1),
     open_count: ranked.size,
     origin: fix.promise.incident_id.map(
-      origin => rows.incident_row(origin, db.incident(user, origin))
+      origin => listing.incident_row(db, user, origin, db.incident(user, origin))
     ),
-    incidents: rows.incidents_where(incident => scoring.has_cause(incident, fix.promise.cause_id)),
+    incidents: rows.incidents_of(fix.promise.cause_id),
     history: db.history_of_fix(user, id).map(entry => history.fix_line(db, entry)),
     answers: answer_rows(
       db,

@@ -1,6 +1,6 @@
 // Puts the history of an incident or a fix into words.
+import server/backend { User }
 import ./account
-import ./listing { Listing }
 import ./model { CauseId, Correction, Entry, FixEvent, IncidentEvent, Revision }
 import ./state { State }
 
@@ -13,10 +13,10 @@ pub type Detail =
 // This reads as a sentence, as in "Ann recorded it".
 pub data Line { at: Moment, author: Text, deed: Text, details: List<Detail> }
 
-pub fn incident_line(db: State, rows: Listing, entry: Entry<IncidentEvent>) -> Line {
+pub fn incident_line(db: State, user: User, entry: Entry<IncidentEvent>) -> Line {
   match entry.event {
     :recorded => line(db, entry, "recorded it")
-    :corrected(correction) => line(db, entry, "corrected it", corrected_parts(rows, correction))
+    :corrected(correction) => line(db, entry, "corrected it", corrected_parts(db, user, correction))
     :withdrawn(reason) => line(db, entry, "withdrew it", quoted(reason))
     :restored => line(db, entry, "restored it")
   }
@@ -40,7 +40,7 @@ fn line<Event>(db: State, entry: Entry<Event>, deed: Str, take details: List<Det
   Line { at: entry.at, author: account.name_of(db, entry.author_id), deed, details }
 }
 
-fn corrected_parts(rows: Listing, correction: Correction) -> List<Detail> {
+fn corrected_parts(db: State, user: User, correction: Correction) -> List<Detail> {
   Correction { was, now } = correction
   var found = List<Detail>()
   if was.title != now.title { found.push(:text("It was called “{was.title}”")) }
@@ -51,7 +51,7 @@ fn corrected_parts(rows: Listing, correction: Correction) -> List<Detail> {
 
   if was.cause_ids != now.cause_ids {
     found.push(
-      :text("Causes: {cause_names(rows, was.cause_ids)} → {cause_names(rows, now.cause_ids)}")
+      :text("Causes: {cause_names(db, user, was.cause_ids)} → {cause_names(db, user, now.cause_ids)}")
     )
   }
 
@@ -59,8 +59,8 @@ fn corrected_parts(rows: Listing, correction: Correction) -> List<Detail> {
   found
 }
 
-fn cause_names(rows: Listing, ids: [CauseId]) -> Text {
-  ids.map(id => rows.cause_tag(id).name).join(", ")
+fn cause_names(db: State, user: User, ids: [CauseId]) -> Text {
+  ids.map(id => db.cause(user, id).wording.name).join(", ")
 }
 
 fn revised_parts(db: State, revision: Revision) -> List<Detail> {

@@ -9,7 +9,7 @@ import ./scoring
 import ./state { State }
 
 export query all(user: User, db: State) -> List<IncidentRow> {
-  Listing(db, user).incidents_where(_ => true)
+  listing.incidents_where(db, user, db.all_incidents(user), _ => true)
 }
 
 pub data Review {
@@ -54,15 +54,17 @@ export query review(user: User, db: State, id: IncidentId) -> Review {
     )
   }
 
-  (incident, rows, fixes) = (db.incident(user, id), Listing(db, user), db.all_fixes(user))
+  (incident, rows) = (db.incident(user, id), Listing(db, user))
   Review {
-    incident: rows.incident_row(id, incident),
+    incident: listing.incident_row(db, user, id, incident),
     report: incident.report,
     may_correct: state.may_correct(user, incident),
-    history: db.history_of_incident(user, id).map(entry => history.incident_line(db, rows, entry)),
-    promised: rows.fix_rows(fixes.filter(((_, fix)) => fix.promise.incident_id == id)),
-    outstanding: rows.fix_rows(fixes.filter(((_, fix)) => bearing(fix, incident) is :outstanding)),
-    defeated: rows.fix_rows(fixes.filter(((_, fix)) => bearing(fix, incident) is :defeated)),
+    history: db.history_of_incident(user, id).map(entry => history.incident_line(db, user, entry)),
+    promised: rows.fix_rows(rows.fixes.filter(((_, fix)) => fix.promise.incident_id == id)),
+    outstanding: rows.fix_rows(
+      rows.fixes.filter(((_, fix)) => bearing(fix, incident) is :outstanding)
+    ),
+    defeated: rows.fix_rows(rows.fixes.filter(((_, fix)) => bearing(fix, incident) is :defeated)),
     answers: answer_rows(
       db,
       user,

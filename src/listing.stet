@@ -18,6 +18,8 @@ pub fn CauseTag.new(id: CauseId, cause: Cause) -> CauseTag {
   }
 }
 
+pub fn cause_tag(db: State, user: User, id: CauseId) -> CauseTag { CauseTag(id, db.cause(user, id)) }
+
 pub data IncidentRow {
   key id: IncidentId,
   title: Text,
@@ -32,6 +34,29 @@ pub spec fn IncidentRow.is_true_to(self, db: State) -> Bool {
     and @began == incident.report.began
     and @minutes == incident.report.minutes
     and @is_withdrawn == incident.is_withdrawn
+}
+
+pub fn incident_row(db: State, user: User, id: IncidentId, incident: Incident) -> IncidentRow {
+  report = incident.report
+  IncidentRow {
+    id,
+    title: report.title,
+    began: report.began,
+    minutes: report.minutes,
+    causes: report.cause_ids.map(cause_id => cause_tag(db, user, cause_id)),
+    is_withdrawn: incident.is_withdrawn,
+  }
+}
+
+// The latest to begin comes first. This takes no Listing, so the Incidents screen reads no fixes.
+pub fn incidents_where(db: State, user: User, log: [(IncidentId, Incident)], is_wanted: fn(Incident) -> Bool) -> List<IncidentRow> {
+  var rows = List<IncidentRow>()
+  for (id, incident) in log {
+    if is_wanted(incident) { rows.push(incident_row(db, user, id, incident)) }
+  }
+
+  rows.sort_by(row => row.began)
+  rows.reversed()
 }
 
 pub type Standing = open | came_back | answered | holding | dropped
@@ -82,33 +107,21 @@ spec fn FixRow.shows(
     }
 }
 
-// One user's look at the log. It reads the incidents and the standing answers once, since every
-// fix's row needs them all.
+// One user's look at the log. It reads the incidents, the fixes and the standing answers once, since
+// scores and comebacks need them all.
 pub type Listing {
   pub readonly db: read State,
   user: read User,
   pub readonly log: List<(IncidentId, Incident)>,
+  pub readonly fixes: List<(FixId, Fix)>,
   pub readonly answered: Cover,
 }
   claim identical(@log, @db.saved_incidents())
+  claim identical(@fixes, @db.saved_fixes())
   claim identical(@answered.answers, @db.saved_standing_answers())
 
 pub fn Listing.new(db: State, user: User) -> Listing {
-  Listing { db, user, log: db.all_incidents(user), answered: Cover(db.standing_answers(user)) }
-}
-
-pub fn Listing.cause_tag(self, id: CauseId) -> CauseTag { CauseTag(id, @db.cause(@user, id)) }
-
-pub fn Listing.incident_row(self, id: IncidentId, incident: Incident) -> IncidentRow {
-  report = incident.report
-  IncidentRow {
-    id,
-    title: report.title,
-    began: report.began,
-    minutes: report.minutes,
-    causes: report.cause_ids.map(cause_id => @cause_tag(cause_id)),
-    is_withdrawn: incident.is_withdrawn,
-  }
+  Listing { db, user, log: db.all_incidents(user), fixes: db.all_fixes(user), answered: Cover(db.standing_answers(user)) }
 }
 
 pub fn Listing.incident_rows(self, incidents: [(IncidentId, Incident)]) -> List<IncidentRow> {
@@ -121,18 +134,11 @@ pub fn Listing.incident_rows(self, incidents: [(IncidentId, Incident)]) -> List<
     every row in result { row.is_true_to(@db) }
   }
 
-  incidents.map(((id, incident)) => @incident_row(id, incident))
+  incidents.map(((id, incident)) => incident_row(@db, @user, id, incident))
 }
 
-// The latest to begin comes first.
-pub fn Listing.incidents_where(self, is_wanted: fn(Incident) -> Bool) -> List<IncidentRow> {
-  var rows = List<IncidentRow>()
-  for (id, incident) in @log {
-    if is_wanted(incident) { rows.push(@incident_row(id, incident)) }
-  }
-
-  rows.sort_by(row => row.began)
-  rows.reversed()
+pub fn Listing.incidents_of(self, cause_id: CauseId) -> List<IncidentRow> {
+  incidents_where(@db, @user, @log, incident => scoring.has_cause(incident, cause_id))
 }
 
 pub spec fn unanswered_in(db: State, cause_id: CauseId) -> [(IncidentId, Incident)] {
@@ -151,17 +157,16 @@ pub fn Listing.unanswered(self, cause_id: CauseId) -> List<(IncidentId, Incident
   claim identical(result, unanswered_in(@db, cause_id))
 
   ids = Set.of(
-    scoring.unanswered_toll(cause_id, @db.all_fixes(@user), @log, @answered).incident_ids
+    scoring.unanswered_toll(cause_id, @fixes, @log, @answered).incident_ids
   )
-  spec fixes = @db.saved_fixes()
   prove every (id, incident) in @log {
-    ids.has(id) == scoring.is_unanswered(id, incident, cause_id, fixes, @answered.answers)
+    ids.has(id) == scoring.is_unanswered(id, incident, cause_id, @fixes, @answered.answers)
   }
 
   proof filter_same(
     @log,
     ((id, _)) => ids.has(id),
-    ((id, incident)) => scoring.is_unanswered(id, incident, cause_id, fixes, @answered.answers),
+    ((id, incident)) => scoring.is_unanswered(id, incident, cause_id, @fixes, @answered.answers),
   )
   @log.filter(((id, _)) => ids.has(id))
 }
@@ -176,7 +181,7 @@ pub fn Listing.fix_row(self, id: FixId, fix: Fix) -> FixRow {
     id,
     work: fix.work,
     owner_name: account.name_of(@db, fix.work.owner_id),
-    cause: @cause_tag(fix.promise.cause_id),
+    cause: cause_tag(@db, @user, fix.promise.cause_id),
     promised_at: fix.promise.at,
     done_at: fix.done_at(),
     standing: standing_of(
