@@ -1,16 +1,15 @@
 // What the forms that give an answer are drawn from. answer_listing.stet has past answers.
 import server/backend { User }
 import ./account
-import ./listing { CauseTag, Listing }
+import ./listing { CauseTag, Listing, is_unanswered_in }
 import ./model { CauseId, Comeback, FixId, Incident, IncidentId }
-import ./scoring
 import ./state { State }
 
 pub data ComebackRow { comeback: Comeback, title: Text, began: Moment }
 
 fn comeback_row(incident_id: IncidentId, incident: Incident) -> ComebackRow {
   ComebackRow {
-    comeback: Comeback { incident_id, minutes: incident.report.minutes },
+    comeback: Comeback(incident_id, incident),
     title: incident.report.title,
     began: incident.report.began,
   }
@@ -58,7 +57,7 @@ pub data Answerable { row: ComebackRow, cause_ids: List<CauseId> }
 export query answerable(user: User, db: State, incident_id: IncidentId) -> List<Answerable> {
   claim if succeeds {
     db.saved_incident(incident_id) is some(saved) and every cause_id: CauseId {
-      if is_waiting(incident_id, saved, cause_id, db) {
+      if is_unanswered_in(db, cause_id, incident_id, saved) {
         listing.are_the_unanswered(listed_for(cause_id, result), cause_id, db)
       } else {
         listed_for(cause_id, result).size == 0
@@ -67,25 +66,20 @@ export query answerable(user: User, db: State, incident_id: IncidentId) -> List<
   }
 
   (reviewed, rows) = (db.incident(user, incident_id), Listing(db, user))
-  var waiting = List<(CauseId, Set<IncidentId>)>()
+  var unanswered = List<(CauseId, Set<IncidentId>)>()
   for at, cause_id in reviewed.report.cause_ids {
-    invariant are_true_sets(waiting, db)
+    invariant are_true_sets(unanswered, db)
     invariant every key: CauseId {
-      waiting.any(it => it.0 == key)
-        == (reviewed.report.cause_ids[..at].has(key) and is_waiting(incident_id, reviewed, key, db))
+      unanswered.any(it => it.0 == key)
+        == (reviewed.report.cause_ids[..at].has(key) and is_unanswered_in(db, key, incident_id, reviewed))
     }
 
-    ids = Set.of(scoring.unanswered_toll(cause_id, rows.fixes, rows.log, rows.answered).incident_ids)
-    prove every (id, incident) in rows.log { ids.has(id) == is_waiting(id, incident, cause_id, db) }
-    prove ids.has(incident_id) == is_waiting(incident_id, reviewed, cause_id, db)
-    if ids.has(incident_id) { waiting.push((cause_id, ids)) }
+    ids = rows.unanswered_ids(cause_id)
+    prove ids.has(incident_id) == is_unanswered_in(db, cause_id, incident_id, reviewed)
+    if ids.has(incident_id) { unanswered.push((cause_id, ids)) }
   }
 
-  by_incident(rows, waiting)
-}
-
-spec fn is_waiting(id: IncidentId, incident: Incident, cause_id: CauseId, db: State) -> Bool {
-  scoring.is_unanswered(id, incident, cause_id, db.saved_fixes(), db.saved_standing_answers())
+  by_incident(rows, unanswered)
 }
 
 spec fn listed_for(cause_id: CauseId, sent: [Answerable]) -> [Comeback] {
@@ -93,18 +87,14 @@ spec fn listed_for(cause_id: CauseId, sent: [Answerable]) -> [Comeback] {
 }
 
 // Whether each cause's set has just its unanswered comebacks.
-spec fn are_true_sets(waiting: [(CauseId, Set<IncidentId>)], db: State) -> Bool {
-  every (cause_id, ids) in waiting {
-    every (id, incident) in db.saved_incidents() {
-      ids.has(id) == is_waiting(id, incident, cause_id, db)
-    }
-  }
+spec fn are_true_sets(unanswered: [(CauseId, Set<IncidentId>)], db: State) -> Bool {
+  every (cause_id, ids) in unanswered { listing.are_unanswered_ids(ids, cause_id, db) }
 }
 
-fn by_incident(rows: Listing, waiting: [(CauseId, Set<IncidentId>)]) -> List<Answerable> {
-  proved require are_true_sets(waiting, rows.db)
+fn by_incident(rows: Listing, unanswered: [(CauseId, Set<IncidentId>)]) -> List<Answerable> {
+  proved require are_true_sets(unanswered, rows.db)
   claim every key: CauseId {
-    if waiting.any(it => it.0 == key) {
+    if unanswered.any(it => it.0 == key) {
       listing.are_the_unanswered(listed_for(key, result), key, rows.db)
     } else {
       listed_for(key, result).size == 0
@@ -114,10 +104,10 @@ fn by_incident(rows: Listing, waiting: [(CauseId, Set<IncidentId>)]) -> List<Ans
   var found = List<Answerable>()
   for at, (id, incident) in rows.log {
     invariant every key: CauseId {
-      if waiting.any(it => it.0 == key) {
+      if unanswered.any(it => it.0 == key) {
         listed_for(key, found).map(it => (it.incident_id, it.minutes))
           == rows.log[..at]
-            .filter(it => is_waiting(it.0, it.1, key, rows.db))
+            .filter(it => is_unanswered_in(rows.db, key, it.0, it.1))
             .map(it => (it.0, it.1.report.minutes))
       } else {
         listed_for(key, found).size == 0
@@ -125,10 +115,10 @@ fn by_incident(rows: Listing, waiting: [(CauseId, Set<IncidentId>)]) -> List<Ans
     }
 
     cause_ids =
-      waiting.filter_map(((cause_id, ids)) => if ids.has(id) { some(cause_id) } else { none })
+      unanswered.filter_map(((cause_id, ids)) => if ids.has(id) { some(cause_id) } else { none })
     prove every key: CauseId {
       cause_ids.has(key)
-        == (waiting.any(it => it.0 == key) and is_waiting(id, incident, key, rows.db))
+        == (unanswered.any(it => it.0 == key) and is_unanswered_in(rows.db, key, id, incident))
     }
 
     if not cause_ids.is_empty() {

@@ -126,21 +126,20 @@ fn check_seen(
   }
 
   _ = db.cause(user, cause_id)
-  waiting = Listing(db, user)
-    .unanswered(cause_id)
-    .map(((incident_id, incident)) => Comeback { incident_id, minutes: incident.report.minutes })
-  if reviewed_id is some(id) and not waiting.any(it => it.incident_id == id) {
+  unanswered =
+    Listing(db, user).unanswered(cause_id).map(((id, incident)) => Comeback(id, incident))
+  if reviewed_id is some(id) and not unanswered.any(it => it.incident_id == id) {
     fail calls.invalid("INC-{id} no longer needs an answer for this cause, so nothing was saved.")
       .with_code("changed_elsewhere")
   }
 
-  if waiting.is_empty() {
+  if unanswered.is_empty() {
     fail calls.invalid("This cause has no comebacks left to answer, so nothing was saved.")
       .with_code("changed_elsewhere")
   }
 
   seen.check_unchanged(
-    waiting,
+    unanswered,
     message: "The comebacks have changed, so nothing was saved. Check the new list, and save again.",
   )
 }

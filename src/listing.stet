@@ -141,10 +141,12 @@ pub fn Listing.incidents_of(self, cause_id: CauseId) -> List<IncidentRow> {
   incidents_where(@db, @user, @log, incident => scoring.has_cause(incident, cause_id))
 }
 
+pub spec fn is_unanswered_in(db: State, cause_id: CauseId, id: IncidentId, incident: Incident) -> Bool {
+  scoring.is_unanswered(id, incident, cause_id, db.saved_fixes(), db.saved_standing_answers())
+}
+
 pub spec fn unanswered_in(db: State, cause_id: CauseId) -> [(IncidentId, Incident)] {
-  db.saved_incidents().filter(((id, incident)) => {
-    scoring.is_unanswered(id, incident, cause_id, db.saved_fixes(), db.saved_standing_answers())
-  })
+  db.saved_incidents().filter(((id, incident)) => is_unanswered_in(db, cause_id, id, incident))
 }
 
 pub spec fn are_the_unanswered(listed: [model.Comeback], cause_id: CauseId, db: State) -> Bool {
@@ -152,21 +154,28 @@ pub spec fn are_the_unanswered(listed: [model.Comeback], cause_id: CauseId, db: 
     == unanswered_in(db, cause_id).map(((id, incident)) => (id, incident.report.minutes))
 }
 
+// Whether `ids` has each saved incident that's an unanswered comeback of this cause, and no other.
+pub spec fn are_unanswered_ids(ids: Set<IncidentId>, cause_id: CauseId, db: State) -> Bool {
+  every (id, incident) in db.saved_incidents() {
+    ids.has(id) == is_unanswered_in(db, cause_id, id, incident)
+  }
+}
+
+pub fn Listing.unanswered_ids(self, cause_id: CauseId) -> Set<IncidentId> {
+  claim are_unanswered_ids(result, cause_id, @db)
+
+  Set.of(scoring.unanswered_toll(cause_id, @fixes, @log, @answered).incident_ids)
+}
+
 // A cause's comebacks that still need an answer, by number.
 pub fn Listing.unanswered(self, cause_id: CauseId) -> List<(IncidentId, Incident)> {
   claim identical(result, unanswered_in(@db, cause_id))
 
-  ids = Set.of(
-    scoring.unanswered_toll(cause_id, @fixes, @log, @answered).incident_ids
-  )
-  prove every (id, incident) in @log {
-    ids.has(id) == scoring.is_unanswered(id, incident, cause_id, @fixes, @answered.answers)
-  }
-
+  ids = @unanswered_ids(cause_id)
   proof filter_same(
     @log,
     ((id, _)) => ids.has(id),
-    ((id, incident)) => scoring.is_unanswered(id, incident, cause_id, @fixes, @answered.answers),
+    ((id, incident)) => is_unanswered_in(@db, cause_id, id, incident),
   )
   @log.filter(((id, _)) => ids.has(id))
 }

@@ -81,6 +81,11 @@ pub type AnswerId = Int
 // that's the length that the author was shown.
 pub data Comeback { key incident_id: IncidentId, minutes: Minutes }
 
+// A form is sent these, and its answer is compared with them.
+pub fn Comeback.new(incident_id: IncidentId, incident: Incident) -> Comeback {
+  Comeback { incident_id, minutes: incident.report.minutes }
+}
+
 pub type Decision = follow_up(FixId) | acceptance(Reason)
 
 // What the team decided about a cause's comebacks. It never changes, so taking it back is saved
