@@ -1,7 +1,9 @@
-// The names of people and causes: which are the same, and which can't be given.
+// The names of people and causes: which are the same, which can't be given, and how they sort.
+import text_search
 import unicode
 
-// Names have the same key if they differ only in case, in spacing or in what can't be seen.
+// Names have the same key if they differ only in case, in spacing or in what can't be seen. This isn't
+// `unicode.name_key`, which leaves invisible characters and runs of spaces in.
 pub fn name_key(name: Str) -> Text {
   visible = unicode.split_where(with_plain_blanks(name), is_invisible).join("")
   unicode.name_key(unicode.words(visible).join(" "))
@@ -33,3 +35,13 @@ pub fn has_direction_control(name: Str) -> Bool {
 
   false
 }
+
+// ## The two orders
+
+// The key for a list of causes or of owners to pick from. It ignores case, but "Échec" comes after
+// "zone down".
+pub fn order_in_choices(name: Str) -> Text { unicode.name_key(name) }
+
+// The key for causes that tie on the front page. It ignores accents too, and all that `name_key`
+// does, so "Échec" comes before "zone down".
+pub fn order_on_board(name: Str) -> Text { text_search.fold(name_key(name)) }

@@ -8,10 +8,6 @@ pub fn is_lead(user: User) -> Bool { user.role >= Role.lead.rank() }
 
 pub fn State.all_causes(self, _reader: User) -> List<(CauseId, Cause)> { @causes.all().to_list() }
 
-pub fn State.count_causes_named(self, _reader: User, name: Str) -> Int {
-  @causes.count_by(it => it.name, name_key(name))
-}
-
 pub fn State.cause(self, _reader: User, id: CauseId) -> Cause {
   @causes.get(id) else fail calls.not_found("There's no such cause.")
 }

@@ -1,12 +1,11 @@
 // Signing in, and a user's own account.
 import calls { Edit }
-import unicode
 import server/backend { Password, Session, User }
+import ../share/naming { order_in_choices }
+import ./model { UserName }
 import ./people
 import ./roles { Role }
 import ./state { database, State }
-
-pub type UserName = state.UserName
 
 pub fn name_of(db: State, user_id: Str) -> Text { db.names.get(user_id) else "" }
 
@@ -29,7 +28,7 @@ export query teammates(_user: User) -> List<Teammate> {
     .list().items
     .filter(member => people.is_active(member))
     .map(member => Teammate { id: member.id, name: name_of(database.state(), member.id) })
-    .sorted_by(teammate => unicode.name_key(teammate.name))
+    .sorted_by(teammate => order_in_choices(teammate.name))
 }
 
 // Nobody can be invited until there's an admin, so a new server's sign-in form says how to add one.

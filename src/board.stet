@@ -1,8 +1,7 @@
 // The front page: the ranking, the comebacks that need an answer, and the causes that nobody is
 // working on.
-import text_search
 import server/backend { User }
-import ../share/naming { name_key }
+import ../share/naming { order_on_board }
 import ./cover { Cover }
 import ./listing { CauseTag, FixRow, IncidentRow, Listing }
 import ./model { Cause, CauseId, Incident, IncidentId }
@@ -90,7 +89,7 @@ spec fn are_the_unanswered_causes(shown: [UnansweredCause], db: State) -> Bool {
       (above, below) = (shown[i - 1], shown[i])
       above.toll.minutes > below.toll.minutes
         or (above.toll.minutes == below.toll.minutes
-          and alphabetical(above.cause) <= alphabetical(below.cause))
+          and order_on_board(above.cause.name) <= order_on_board(below.cause.name))
     }
 }
 
@@ -134,7 +133,7 @@ fn unanswered_causes(rows: Listing, causes: [(CauseId, Cause)]) -> List<Unanswer
   }
 
   spec unsorted = found
-  shown = found.sorted_by(it => (-it.toll.minutes, alphabetical(it.cause)))
+  shown = found.sorted_by(it => (-it.toll.minutes, order_on_board(it.cause.name)))
   proof permutation_map(shown, unsorted, it => it.cause.id)
   shown
 }
@@ -150,9 +149,6 @@ fn defeated_rows(rows: Listing, cause_id: CauseId) -> List<FixRow> {
 }
 
 fn finish_of(row: FixRow) -> Moment { row.done_at else panic("only a finished fix is defeated") }
-
-// This ignores case and accents.
-fn alphabetical(cause: CauseTag) -> Text { text_search.fold(name_key(cause.name)) }
 
 // ## The repeats
 

@@ -1,8 +1,7 @@
 // The list of causes, which review leads maintain.
 import calls { Edit }
-import unicode
 import server/backend { Staff, User }
-import ../share/naming { name_key, new_name_refusal }
+import ../share/naming { order_in_choices }
 import ./listing { CauseTag }
 import ./model { Cause, CauseId, CauseWording }
 import ./state { State }
@@ -10,11 +9,10 @@ import ./state { State }
 export query list(user: User, db: State) -> List<CauseTag> {
   db.all_causes(user)
     .map(((id, cause)) => CauseTag(id, cause))
-    .sorted_by(cause => unicode.name_key(cause.name))
+    .sorted_by(cause => order_in_choices(cause.name))
 }
 
-export mutation add(lead: Staff, edit db: State, wording: CauseWording) -> CauseId {
-  check_name(db, User.of_staff(lead), wording.name, own_name: none)
+export mutation add(_: Staff, edit db: State, wording: CauseWording) -> CauseId {
   db.add_cause(Cause { wording })
 }
 
@@ -24,13 +22,8 @@ export mutation reword(
   id: CauseId,
   change: Edit<CauseWording>,
 ) -> CauseWording {
-  user = User.of_staff(lead)
-  saved = db.cause(user, id)
+  saved = db.cause(User.of_staff(lead), id)
   wording = change.over(saved.wording)
-  if wording.name != saved.wording.name {
-    check_name(db, user, wording.name, own_name: saved.wording.name)
-  }
-
   db.save_cause(id, Cause { ..saved, wording })
   wording
 }
@@ -43,13 +36,4 @@ export mutation set_retired(lead: Staff, edit db: State, id: CauseId, is_retired
   }
 
   db.save_cause(id, Cause { ..saved, is_retired })
-}
-
-fn check_name(db: State, user: User, name: Str, own_name: Str?) {
-  if new_name_refusal(name) is some(reason) { fail calls.invalid(reason, field: "name") }
-
-  is_own = own_name is some(own) and name_key(own) == name_key(name)
-  if db.count_causes_named(user, name) > (if is_own { 1 } else { 0 }) {
-    fail calls.invalid("There's already a cause with that name.", field: "name")
-  }
 }

@@ -1,5 +1,10 @@
 // What the log is made of. A form shows the message that follows each `where`.
 
+// ## People
+
+pub type UserName = Text
+  where not it.is_blank() and it.char_count() <= 100, "Enter a name of up to 100 characters."
+
 // ## Causes
 
 pub type CauseId = Int

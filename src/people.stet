@@ -9,8 +9,8 @@ import server/backend { After, Staff, Tx }
 import server/members
 import server/password_reset
 import ./account
-import ./account { UserName }
 import ./account_mail
+import ./model { UserName }
 import ./roles
 import ./roles { Role }
 import ./state { database, Sender, State }

@@ -11,13 +11,9 @@ import server/store
 import ../share/naming { has_direction_control, name_key, new_name_refusal }
 import ./model {
   Answer, AnswerId, Cause, CauseId, Entry, Fix, FixEvent, FixId, Incident, IncidentEvent,
-  IncidentId, Reason,
+  IncidentId, Reason, UserName,
 }
 import ./roles { Role }
-
-// A form shows the message that follows each `where`.
-pub type UserName = Text
-  where not it.is_blank() and it.char_count() <= 100, "Enter a name of up to 100 characters."
 
 // The indexes of names aren't unique, since a log that already has two people or two causes with
 // one name couldn't be opened then. Rules keep any more from being added.
@@ -104,18 +100,40 @@ pub spec fn State.saved_standing_answers(self) -> [(AnswerId, Answer)] {
 }
 
 // ## Names
+// The log knows people and causes by their names, so each is checked as it's saved.
 
-pub fn State.is_name_taken(self, name: Str) -> Bool {
-  @names.count_by(it => it.name, name_key(name)) > 0
+type Named = person | cause
+
+fn State.count_named(self, named: Named, name: Str) -> Int {
+  match named {
+    :person => @names.count_by(it => it.name, name_key(name))
+    :cause => @causes.count_by(it => it.name, name_key(name))
+  }
 }
 
-// The log knows people by their names, so nobody may take a teammate's.
-pub fn State.save_name(edit self, member_id: Text, name: UserName) {
-  is_new = @names.get(member_id) != name
-  if is_new and new_name_refusal(name) is some(reason) { fail calls.invalid(reason) }
+// Returns why a person or a cause can't have `name`, or none. `was` is its saved name, if any.
+fn State.name_refusal(self, named: Named, name: Str, was: Str?) -> Str? {
+  if was == name { return none }
+  if new_name_refusal(name) is some(reason) { return reason }
 
-  is_own = @names.get(member_id) is some(own) and name_key(own) == name_key(name)
-  if not is_own and @is_name_taken(name) { fail calls.invalid("Someone else goes by that name.") }
+  is_respelled = was is some(own) and name_key(own) == name_key(name)
+  others = @count_named(named, name) - (if is_respelled { 1 } else { 0 })
+  if others > 0 { clash_refusal(named, is_respelled) } else { none }
+}
+
+// A respelling only clashes if the name was already shared, as it may be in an old log.
+table clash_refusal(named: Named, is_respelled: Bool) -> Str? {
+  :person | true  => none
+  :person | false => "Someone else goes by that name."
+  :cause  | _     => "There's already a cause with that name."
+}
+
+pub fn State.is_name_taken(self, name: Str) -> Bool { @count_named(:person, name) > 0 }
+
+pub fn State.save_name(edit self, member_id: Text, name: UserName) {
+  if @name_refusal(:person, name, @names.get(member_id)) is some(reason) {
+    fail calls.invalid(reason)
+  }
 
   @names.put(member_id, name)
 }
@@ -125,11 +143,17 @@ pub fn State.save_name(edit self, member_id: Text, name: UserName) {
 
 pub fn State.add_cause(edit self, take cause: Cause) -> CauseId {
   id = @causes.size() + 1
-  @causes.insert(id, cause)
+  @save_cause(id, cause)
   id
 }
 
-pub fn State.save_cause(edit self, id: CauseId, take cause: Cause) { @causes.put(id, cause) }
+pub fn State.save_cause(edit self, id: CauseId, take cause: Cause) {
+  if @name_refusal(:cause, cause.wording.name, @causes.get(id)?.wording.name) is some(reason) {
+    fail calls.invalid(reason, field: "name")
+  }
+
+  @causes.put(id, cause)
+}
 
 pub fn State.add_incident(
   edit self,

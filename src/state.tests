@@ -113,6 +113,13 @@ test "two people who already share a name can keep it or change it" {
   expect broken_by("sam", it => it.names.put("sam", name)) is none
 }
 
+test "two causes that already share a name can keep it or change it, but not respell it" {
+  var db = sample_state()
+  expect db.save_cause(twin, cause_called("TAPE DRIVE")) fails e
+    and e.message == "There's already a cause with that name."
+  expect db.save_cause(twin, cause_called(each("Tape  drive", "Tape robot"))) succeeds
+}
+
 test "no new name has a direction control, but an old one can stay" {
   rule = "no new name of a person or a cause has a direction control"
   expect broken_by("lee", db => db.names.put(each("ann", "cy"), "\u{202e}eeL")) == rule

@@ -2,6 +2,7 @@
 import editing { Draft }
 import widgets/toasts
 import ../../src/account
+import ../../src/model { UserName }
 import ./forms { Field }
 import ./layout { Shell }
 
@@ -14,7 +15,7 @@ view AccountScreen() at "/account" in Shell {
   <PasswordForm/>
 }
 
-view NameForm(name: account.UserName) {
+view NameForm(name: UserName) {
   var draft = Draft.of(name)
 
   <form
