@@ -13,7 +13,7 @@ import ./account_mail
 import ./model { UserName }
 import ./roles
 import ./roles { Role }
-import ./state { database, Sender, State }
+import ./state { database, State }
 
 // If the role went to whoever joined first, a stranger could take over a new server. If no admin
 // can sign in, a new ADMIN_EMAIL adds another, who can then disable the old ones.
@@ -84,8 +84,7 @@ Invitation is backend.Change {
     if @role is not :engineer { roles.check_at_least(staff.role, :admin) }
     member = password_reset.invite(edit tx, @email, members.as_staff(staff), database)
     members.set_role(edit tx, member.id, @role.rank(), members.as_staff(staff), database)
-    db.save_name(member.id, @name)
-    db.senders.put(member.id, Sender { id: staff.id, rank: staff.role })
+    db.record_invitation(member.id, @name, staff)
   }
 }
 
@@ -96,15 +95,12 @@ export mutation withdraw(staff: Staff, edit db: State, edit tx: Tx, id: Text) {
 // Removes someone who hasn't accepted, which ends their link and frees their name and address.
 fn remove_invitee(staff: Staff, edit db: State, edit tx: Tx, id: Text) {
   members.withdraw_invitation(edit tx, id, members.as_staff(staff), database)
-  db.names.remove(id)
-  db.senders.remove(id)
+  db.mark_invitation_withdrawn(id)
 }
 
 // Otherwise someone who is disabled or demoted could come back by inviting a spare address.
 fn withdraw_sent_by(staff: Staff, edit db: State, edit tx: Tx, sender_id: Str) {
-  for (id, sender) in db.senders.all().to_list() {
-    if sender.id == sender_id { remove_invitee(staff, edit db, edit tx, id) }
-  }
+  for id in db.invitees_of(sender_id) { remove_invitee(staff, edit db, edit tx, id) }
 }
 
 export mutation set_role(staff: Staff, edit db: State, edit tx: Tx, id: Text, role: Role) {

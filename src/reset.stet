@@ -10,9 +10,10 @@ export mutation send_link(edit session: Session, email: Text) by anyone {
   backend_password_reset.request(session, email, database)
 }
 
-// A link works once. This signs the member out everywhere, and doesn't sign them in.
+// A link works once. This signs the member out everywhere, and doesn't sign them in. For someone
+// who is invited, choosing a password is how they accept.
 export mutation set_password(edit session: Session, code: Text, password: Password) by anyone {
   backend_password_reset.finish(session, code, password, database, (draft, member) => {
-    draft.state.senders.remove(member.id)
+    draft.state.mark_invitation_accepted(member.id)
   })
 }

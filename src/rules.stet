@@ -24,6 +24,8 @@ pub State is saved_state.Stored {
 
     by_lead = tx.role >= Role.lead.rank()
 
+    // ## People's names
+
     only_own_name = names.all_changes(before.names, (member_id, _, _) => member_id == tx.user_id)
     leads_name_others =
       tx.keeps_rule("only a review lead sets someone else's name", only_own_name or by_lead)
@@ -39,6 +41,20 @@ pub State is saved_state.Stored {
     )
     proved require names_differ
 
+    // ## Causes' names
+
+    cause_names_differ = tx.keeps_rule(
+      "no cause gets a name that another has",
+      causes.all_new_values(
+        before.causes,
+        cause => cause.wording.name,
+        name => causes.count_by(it => it.name, name_key(name)) == 1,
+      ),
+    )
+    proved require cause_names_differ
+
+    // ## Both kinds of name
+
     names_read_as_saved = tx.keeps_rule(
       "no new name of a person or a cause has a direction control",
       names.all_new_values(before.names, name => name, name => not has_direction_control(name))
@@ -49,6 +65,8 @@ pub State is saved_state.Stored {
         ),
     )
     proved require names_read_as_saved
+
+    // ## Invitations
 
     // This one isn't proved, since a proof can't see into the accounts.
     senders_stand = senders.all().values().all(sender => {
@@ -72,16 +90,6 @@ pub State is saved_state.Stored {
       causes.all_changes(before.causes, (_, _, cause) => cause is not none),
     )
     proved require causes_stay
-
-    cause_names_differ = tx.keeps_rule(
-      "no cause gets a name that another has",
-      causes.all_new_values(
-        before.causes,
-        cause => cause.wording.name,
-        name => causes.count_by(it => it.name, name_key(name)) == 1,
-      ),
-    )
-    proved require cause_names_differ
 
     none_frozen = tx.keeps_rule(
       "an open fix's cause is never retired",

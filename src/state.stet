@@ -4,7 +4,7 @@ part access
 part rules
 
 import calls
-import server/backend { User }
+import server/backend { Staff, User }
 import server/members
 import server/saved_state
 import server/store
@@ -38,7 +38,7 @@ pub FixIndexes is store.Indexes<FixId, Fix> {
 }
 
 // Who last sent an invitation, and the rank that they had then.
-pub data Sender { id: Text, rank: Int }
+data Sender { id: Text, rank: Int }
 
 // The log's tables are private to this module, so an export has to ask access.stet for their rows.
 pub type State {
@@ -46,7 +46,7 @@ pub type State {
   pub names: store.Table<Text, UserName, store.InMemory, NameIndexes> = store.Table(),
 
   // By the id of whoever is invited, until they accept. An earlier release's invitations have none.
-  pub senders: store.Table<Text, Sender> = store.Table(),
+  senders: store.Table<Text, Sender> = store.Table(),
 
   causes: store.Table<CauseId, Cause, store.InMemory, CauseIndexes> = store.Table(),
   incidents: store.Table<IncidentId, Incident> = store.Table(),
@@ -70,7 +70,7 @@ pub const store_options: saved_state.Options = saved_state.Options {
     token_transport: :cookie,
     names: :confirmed_emails,
     // So that an admin who leaves can be removed by another. Any admin can then demote or disable
-    // the rest, so say that in your README.
+    // the rest.
     top_role: Role.admin.rank(),
   },
 }
@@ -136,6 +136,28 @@ pub fn State.save_name(edit self, member_id: Text, name: UserName) {
   }
 
   @names.put(member_id, name)
+}
+
+// ## Invitations
+// An invitation has a sender until it's accepted or withdrawn.
+
+pub fn State.record_invitation(edit self, invitee_id: Text, name: UserName, sender: Staff) {
+  @save_name(invitee_id, name)
+  @senders.put(invitee_id, Sender { id: sender.id, rank: sender.role })
+}
+
+// From here on, their account doesn't depend on whoever invited them.
+pub fn State.mark_invitation_accepted(edit self, invitee_id: Text) { @senders.remove(invitee_id) }
+
+// This frees their name too.
+pub fn State.mark_invitation_withdrawn(edit self, invitee_id: Text) {
+  @names.remove(invitee_id)
+  @senders.remove(invitee_id)
+}
+
+// The ids of those whom this person was the last to invite, and who haven't accepted.
+pub fn State.invitees_of(self, sender_id: Str) -> List<Text> {
+  @senders.all().to_list().filter(((_, sender)) => sender.id == sender_id).map(((id, _)) => id)
 }
 
 // ## Saving rows

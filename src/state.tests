@@ -95,6 +95,8 @@ fn broken_by(user_id: Str, make_edit: fn(edit State)) -> Text? {
   tx.broken_rule.map(rule => "{rule.text()}")
 }
 
+// ## People's names
+
 test "only a review lead sets someone else's name" {
   expect broken_by(each("ann", "lee"), db => db.names.put("ann", "Ann")) is none
   expect broken_by("bo", db => db.names.put("ann", "Ann"))
@@ -113,12 +115,26 @@ test "two people who already share a name can keep it or change it" {
   expect broken_by("sam", it => it.names.put("sam", name)) is none
 }
 
+// ## Causes' names
+
+test "no cause gets a name that another has, but one that already has it can keep it" {
+  for id in [unused, twin, 9] {
+    expect broken_by("lee", db => db.causes.put(id, cause_called("tape drive")))
+      == "no cause gets a name that another has"
+  }
+
+  kept = cause_called("Tape  drive", is_retired: true)
+  expect broken_by("lee", db => db.causes.put(twin, kept)) is none
+}
+
 test "two causes that already share a name can keep it or change it, but not respell it" {
   var db = sample_state()
   expect db.save_cause(twin, cause_called("TAPE DRIVE")) fails e
     and e.message == "There's already a cause with that name."
   expect db.save_cause(twin, cause_called(each("Tape  drive", "Tape robot"))) succeeds
 }
+
+// ## Both kinds of name
 
 test "no new name has a direction control, but an old one can stay" {
   rule = "no new name of a person or a cause has a direction control"
@@ -164,16 +180,6 @@ test "only a review lead changes the list of causes" {
   expect broken_by("lee", db => db.causes.put(id, cause_called("DNS"))) is none
   expect broken_by("ann", db => db.causes.put(id, cause_called("DNS")))
     == "only a review lead changes the list of causes"
-}
-
-test "no cause gets a name that another has, but one that already has it can keep it" {
-  for id in [unused, twin, 9] {
-    expect broken_by("lee", db => db.causes.put(id, cause_called("tape drive")))
-      == "no cause gets a name that another has"
-  }
-
-  kept = cause_called("Tape  drive", is_retired: true)
-  expect broken_by("lee", db => db.causes.put(twin, kept)) is none
 }
 
 test "a cause is never deleted" {
