@@ -2,8 +2,8 @@
 import text_search
 import unicode
 
-// Names have the same key if they differ only in case, in spacing or in what can't be seen. This isn't
-// `unicode.name_key`, which leaves invisible characters and runs of spaces in.
+// Names have the same key if they differ only in case, in spacing or in what can't be seen. This
+// isn't `unicode.name_key`, which leaves invisible characters and runs of spaces in.
 pub fn name_key(name: Str) -> Text {
   visible = unicode.split_where(with_plain_blanks(name), is_invisible).join("")
   unicode.name_key(unicode.words(visible).join(" "))

@@ -71,7 +71,8 @@ export query answerable(user: User, db: State, incident_id: IncidentId) -> List<
     invariant are_true_sets(unanswered, db)
     invariant every key: CauseId {
       unanswered.any(it => it.0 == key)
-        == (reviewed.report.cause_ids[..at].has(key) and is_unanswered_in(db, key, incident_id, reviewed))
+        == (reviewed.report.cause_ids[..at].has(key)
+          and is_unanswered_in(db, key, incident_id, reviewed))
     }
 
     ids = rows.unanswered_ids(cause_id)

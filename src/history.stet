@@ -51,7 +51,9 @@ fn corrected_parts(db: State, user: User, correction: Correction) -> List<Detail
 
   if was.cause_ids != now.cause_ids {
     found.push(
-      :text("Causes: {cause_names(db, user, was.cause_ids)} → {cause_names(db, user, now.cause_ids)}")
+      :text(
+        "Causes: {cause_names(db, user, was.cause_ids)} → {cause_names(db, user, now.cause_ids)}"
+      )
     )
   }
 

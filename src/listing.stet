@@ -18,7 +18,9 @@ pub fn CauseTag.new(id: CauseId, cause: Cause) -> CauseTag {
   }
 }
 
-pub fn cause_tag(db: State, user: User, id: CauseId) -> CauseTag { CauseTag(id, db.cause(user, id)) }
+pub fn cause_tag(db: State, user: User, id: CauseId) -> CauseTag {
+  CauseTag(id, db.cause(user, id))
+}
 
 pub data IncidentRow {
   key id: IncidentId,
@@ -49,7 +51,12 @@ pub fn incident_row(db: State, user: User, id: IncidentId, incident: Incident) -
 }
 
 // The latest to begin comes first. This takes no Listing, so the Incidents screen reads no fixes.
-pub fn incidents_where(db: State, user: User, log: [(IncidentId, Incident)], is_wanted: fn(Incident) -> Bool) -> List<IncidentRow> {
+pub fn incidents_where(
+  db: State,
+  user: User,
+  log: [(IncidentId, Incident)],
+  is_wanted: fn(Incident) -> Bool,
+) -> List<IncidentRow> {
   var rows = List<IncidentRow>()
   for (id, incident) in log {
     if is_wanted(incident) { rows.push(incident_row(db, user, id, incident)) }
@@ -61,8 +68,8 @@ pub fn incidents_where(db: State, user: User, log: [(IncidentId, Incident)], is_
 
 pub type Standing = open | came_back | answered | holding | dropped
 
-// `comeback` isn't one Comeback, but adds up all that began after this fix was finished, if there are
-// any. Its name is part of the replies that open pages and scripts read.
+// `comeback` isn't one Comeback, but adds up all that began after this fix was finished, if there
+// are any. Its name is part of the replies that open pages and scripts read.
 pub data FixRow {
   key id: FixId,
   work: Work,
@@ -107,8 +114,8 @@ spec fn FixRow.shows(
     }
 }
 
-// One user's look at the log. It reads the incidents, the fixes and the standing answers once, since
-// scores and comebacks need them all.
+// One user's look at the log. It reads the incidents, the fixes and the standing answers once,
+// since scores and comebacks need them all.
 pub type Listing {
   pub readonly db: read State,
   user: read User,
@@ -121,7 +128,13 @@ pub type Listing {
   claim identical(@answered.answers, @db.saved_standing_answers())
 
 pub fn Listing.new(db: State, user: User) -> Listing {
-  Listing { db, user, log: db.all_incidents(user), fixes: db.all_fixes(user), answered: Cover(db.standing_answers(user)) }
+  Listing {
+    db,
+    user,
+    log: db.all_incidents(user),
+    fixes: db.all_fixes(user),
+    answered: Cover(db.standing_answers(user)),
+  }
 }
 
 pub fn Listing.incident_rows(self, incidents: [(IncidentId, Incident)]) -> List<IncidentRow> {
@@ -141,7 +154,12 @@ pub fn Listing.incidents_of(self, cause_id: CauseId) -> List<IncidentRow> {
   incidents_where(@db, @user, @log, incident => scoring.has_cause(incident, cause_id))
 }
 
-pub spec fn is_unanswered_in(db: State, cause_id: CauseId, id: IncidentId, incident: Incident) -> Bool {
+pub spec fn is_unanswered_in(
+  db: State,
+  cause_id: CauseId,
+  id: IncidentId,
+  incident: Incident,
+) -> Bool {
   scoring.is_unanswered(id, incident, cause_id, db.saved_fixes(), db.saved_standing_answers())
 }
 

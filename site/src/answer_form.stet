@@ -3,13 +3,11 @@ import calls { Seen }
 import locale
 import widgets/dialog
 import widgets/toasts
-import ../../src/account
 import ../../src/answer_queries { ComebackRow, OpenFix, Question }
 import ../../src/answers
 import ../../src/listing { CauseTag }
-import ./forms { Field, FormButtons }
-import ./parts { incidents_text, minutes_text }
-import ./promise_form { OwnerField }
+import ./forms { Field, FormButtons, OwnerField }
+import ./parts { minutes_text, toll_text }
 
 type Choice = open_fix | new_fix | accept
 
@@ -96,7 +94,7 @@ view AnswerForm(question: Question, on.outdated, on.close) {
     <Fields is_chosen={@choice is :open_fix}><FixField fixes={question.open_fixes}/></Fields>
     <Fields is_chosen={@choice is :new_fix}>
       <Field label="What will be done" name="title" required autocomplete="off"/>
-      <OwnerField/>
+      <OwnerField name="owner_id" required/>
     </Fields>
     <Fields is_chosen={@choice is :accept}>
       <div>
@@ -139,7 +137,7 @@ pub view Unanswered(rows: [ComebackRow]) {
       </ul>
       <p class="muted">
         "Your answer covers just these: "
-        "{minutes_text(rows.sum(it => it.comeback.minutes))} in {incidents_text(rows.size)}."
+        "{toll_text(rows.sum(it => it.comeback.minutes), rows.size)}."
       </p>
     </div>
   }

@@ -9,7 +9,7 @@ import ../../src/listing { FixRow, IncidentRow }
 import ./answer_form { AnswerButton, AnswerDialog }
 import ./getting_started { GettingStarted }
 import ./layout { Shell }
-import ./parts { AgeStat, FixByline, RecordLink, Stat, incidents_text, minutes_text }
+import ./parts { AgeStat, FixByline, RecordLink, Stat, incidents_text, minutes_text, toll_text }
 import ./timeline { Axis, Legend, Scale, Timeline }
 
 table Whose | label: Str {
@@ -58,7 +58,11 @@ view Standings(shown: Board, me: Me, edit whose: Whose) {
       </tabs.Panel>
     </div>
     <aside class="stack">
-      <CameBackAnyway rows={shown.came_back} has_comebacks={shown.has_comebacks} is_lead={me.is_lead}/>
+      <CameBackAnyway
+        rows={shown.came_back}
+        has_comebacks={shown.has_comebacks}
+        is_lead={me.is_lead}
+      />
       if not shown.unpromised.is_empty() { <NothingPromised causes={shown.unpromised}/> }
     </aside>
   </div>
@@ -159,9 +163,7 @@ view UnansweredItem(row: UnansweredCause, is_lead: Bool, edit question: Question
   <li>
     <div>
       <a class="title" href="/causes/{row.cause.id}">{row.cause.name}</a>
-      <p class="outage">
-        "{minutes_text(row.toll.minutes)} in {incidents_text(row.toll.incident_ids.size)}"
-      </p>
+      <p class="outage">{toll_text(row.toll.minutes, row.toll.incident_ids.size)}</p>
       for fix in row.fixes[..min(@limit, row.fixes.size)] {
         <p class="defeated">
           <a href="/fixes/{fix.id}">{fix.work.title}</a>
@@ -195,9 +197,7 @@ view NothingPromised(causes: [UnpromisedCause]) {
         <li>
           <div>
             <a class="title" href="/causes/{it.cause.id}">{it.cause.name}</a>
-            <small>
-              "{minutes_text(it.toll.minutes)} in {incidents_text(it.toll.incident_ids.size)}"
-            </small>
+            <small>{toll_text(it.toll.minutes, it.toll.incident_ids.size)}</small>
           </div>
         </li>
       }

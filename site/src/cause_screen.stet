@@ -7,7 +7,7 @@ import ./answer_list { AnswerList }
 import ./cause_forms { CauseActions }
 import ./incident_table { IncidentTable }
 import ./layout { Shell }
-import ./parts { AgeStat, FixList, Stat, incidents_text, minutes_text }
+import ./parts { AgeStat, FixList, Stat, incidents_text, minutes_text, toll_text }
 import ./promise_form { PromiseButton }
 import ./timeline { Chart }
 
@@ -38,9 +38,7 @@ view CauseScreen(id: Int) at "/causes/{id}" in Shell {
       <div id="unanswered" class="card alarming row spread">
         <hgroup>
           <h2>"Came back anyway"</h2>
-          <p>
-            "{minutes_text(@unanswered.minutes)} in {incidents_text(@unanswered.incident_ids.size)}, with no answer"
-          </p>
+          <p>"{toll_text(@unanswered.minutes, @unanswered.incident_ids.size)}, with no answer"</p>
         </hgroup>
         <AnswerButton cause={@cause} is_lead={@me.is_lead} question={edit @question}/>
       </div>

@@ -3,12 +3,12 @@ import calls
 import editing { Draft }
 import icons { Icon }
 import widgets/dialog
-import ../../src/account
+import ../../src/account { Teammate }
 import ../../src/fixes
 import ../../src/listing { FixRow }
 import ../../src/model { Note }
 import ../../src/state { FixAction }
-import ./forms { Field, FormButtons, ReasonDialog, dismiss_refusal }
+import ./forms { Field, FormButtons, OwnerField, PromptDialog, ReasonDialog }
 import ./promise_form { PromiseButton }
 
 pub view FixActions(fix: FixRow) {
@@ -58,23 +58,23 @@ pub view FixActions(fix: FixRow) {
 data Finishing { note: Note }
 
 view FinishDialog(title: Str, on.accept: Finishing, on.close) {
-  <dialog.AlertDialog aria-label="Finish this fix" on.close={on.close()}>
-    <form
-      on.submit={
-        await on.accept(form)
-        on.close()
-      }
-    >
-      <h2>"Is “{title}” done?"</h2>
-      <p>"This can't be undone. If its cause strikes after now, it's shown as having come back."</p>
-      <div><label>"What changed (optional)" <textarea name="note"></textarea></label></div>
-      <FormButtons accept="It's done" on.cancel={on.close()}/>
-    </form>
-  </dialog.AlertDialog>
+  <PromptDialog
+    label="Finish this fix"
+    question="Is “{title}” done?"
+    detail="This can't be undone. If its cause strikes after now, it's shown as having come back."
+    accept="It's done"
+    on.submit={
+      // allow(unchecked-edit): The note starts blank, and replaces nothing.
+      await on.accept(form)
+      on.close()
+    }
+    on.close={on.close()}
+  >
+    <div><label>"What changed (optional)" <textarea name="note"></textarea></label></div>
+  </PromptDialog>
 }
 
 view ReviseDialog(fix: FixRow, on.close) {
-  live team = Server.account.teammates()
   var draft = Draft.of(fix.work)
 
   <dialog.AlertDialog aria-label="Change this fix" on.close={on.close()}>
@@ -88,18 +88,10 @@ view ReviseDialog(fix: FixRow, on.close) {
     >
       <h2>"Change FIX-{fix.id}"</h2>
       <Field label="What will be done" value={edit @draft.title} required/>
-      <div>
-        <label>
-          "Who owns it"
-          <select value={edit @draft.owner_id} on.change={dismiss_refusal(:owner)}>
-            // The owner comes first, since one who has left isn't among the teammates.
-            <option value={fix.work.owner_id}>{fix.owner_name}</option>
-            for teammate in (@team else []) if teammate.id != fix.work.owner_id {
-              <option value={teammate.id}>{teammate.name}</option>
-            }
-          </select>
-        </label>
-      </div>
+      <OwnerField
+        owner={Teammate { id: fix.work.owner_id, name: fix.owner_name }}
+        value={edit @draft.owner_id}
+      />
       <small class="muted">"Its cause and the date of its promise stay as they are."</small>
       <FormButtons accept="Save" on.cancel={on.close()}/>
     </form>

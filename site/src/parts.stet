@@ -19,6 +19,11 @@ pub fn minutes_text(minutes: Int) -> Text { "{minutes.with_commas()} min" }
 
 pub fn incidents_text(count: Int) -> Text { count.with_noun("incident", "incidents") }
 
+// As in "55 min in 1 incident".
+pub fn toll_text(minutes: Int, incident_count: Int) -> Text {
+  "{minutes_text(minutes)} in {incidents_text(incident_count)}"
+}
+
 // One figure in a `<dl class="stats">`.
 pub view Stat(label: Str, figure: Str, note: Str) {
   <div><dt>{label}</dt><dd>{figure}</dd><dd>{note}</dd></div>

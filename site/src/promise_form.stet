@@ -3,13 +3,12 @@ import calls { Seen }
 import icons { Icon }
 import widgets/dialog
 import widgets/toasts
-import ../../src/account
 import ../../src/answer_queries { Answerable }
 import ../../src/answers
 import ../../src/fixes
 import ../../src/listing { CauseTag }
 import ./answer_form { Unanswered }
-import ./forms { Field, FormButtons, dismiss_refusal }
+import ./forms { Field, FormButtons, OwnerField, dismiss_refusal }
 
 // Offers a fix for any of these causes that isn't retired. A form that's open outlasts the button,
 // so that it keeps its words and can say why it's refused.
@@ -103,7 +102,7 @@ view PromiseDialog(
           </select>
         </label>
       </div>
-      <OwnerField/>
+      <OwnerField name="owner_id" required/>
       if not @comebacks.is_empty() {
         <label><input type="checkbox" checked={edit @is_ticked}/>"This is the follow-up"</label>
         if @is_ticked { <Unanswered rows={@comebacks}/> }
@@ -114,18 +113,4 @@ view PromiseDialog(
       <FormButtons accept="Promise it" on.cancel={on.close()}/>
     </form>
   </dialog.AlertDialog>
-}
-
-pub view OwnerField() {
-  live team = Server.account.teammates()
-
-  <div>
-    <label>
-      "Who owns it"
-      <select name="owner_id" required on.change={dismiss_refusal(:owner)}>
-        <option value="">"Choose an owner"</option>
-        for teammate in (@team else []) { <option value={teammate.id}>{teammate.name}</option> }
-      </select>
-    </label>
-  </div>
 }
