@@ -1,2 +1,1 @@
 h2:focus { outline: none }
-.headline { font-weight: 600; overflow-wrap: anywhere }

@@ -1,13 +1,11 @@
 // Answering a cause's comebacks.
-import calls { Seen }
-import locale
 import widgets/dialog
 import widgets/toasts
-import ../../src/answer_queries { ComebackRow, OpenFix, Question }
+import ../../src/answer_queries { OpenFix, Question }
 import ../../src/answers
 import ../../src/listing { CauseTag }
+import ./answering { Unanswered, follow_up_news, seen_in, with_new_list }
 import ./forms { Field, FormButtons, OwnerField }
-import ./parts { minutes_text, toll_text }
 
 type Choice = open_fix | new_fix | accept
 
@@ -46,26 +44,21 @@ view AnswerForm(question: Question, on.outdated, on.close) {
 
   <form
     on.submit={
-      // allow(unchecked-edit): No refresh changes `question`, so it's the list that they've read.
-      (cause_id, seen) = (question.cause.id, Seen.of(question.unanswered.map(it => it.comeback)))
+      (cause_id, seen) = (question.cause.id, seen_in(question.unanswered))
       news = {
         match @choice {
           :open_fix => {
             await Server.answers.follow_up(cause_id, seen, form)
             "The follow-up is saved."
           }
-          :new_fix => {
-            id = await Server.answers.promise(none, cause_id, seen, form)
-            "FIX-{id} is promised as the follow-up. Its clock starts now."
-          }
+          :new_fix => follow_up_news(await Server.answers.promise(none, cause_id, seen, form))
           :accept => {
             await Server.answers.accept(cause_id, seen, form)
             "The acceptance is saved."
           }
         }
       } catch refusal {
-        if refusal.code == "changed_elsewhere" { await on.outdated() }
-        fail refusal
+        fail await with_new_list(refusal, () => await on.outdated())
       }
 
       toasts.show(news, kind: :success)
@@ -117,30 +110,6 @@ table label_of(choice: Choice) -> Str {
   :open_fix => "Follow up with an open fix"
   :new_fix  => "Promise a new fix"
   :accept   => "Accept it, and do nothing more"
-}
-
-pub view Unanswered(rows: [ComebackRow]) {
-  if rows.is_empty() {
-    <p class="muted">"Nothing is unanswered now."</p>
-  } else {
-    <div>
-      <ul class="list unanswered">
-        for row in rows key row.comeback.incident_id {
-          <li>
-            <div>
-              <span class="headline">{row.title}</span>
-              <small>"INC-{row.comeback.incident_id} · {locale.date_time(row.began)}"</small>
-            </div>
-            <span class="outcome outage">{minutes_text(row.comeback.minutes)}</span>
-          </li>
-        }
-      </ul>
-      <p class="muted">
-        "Your answer covers just these: "
-        "{toll_text(rows.sum(it => it.comeback.minutes), rows.size)}."
-      </p>
-    </div>
-  }
 }
 
 // The other choices' fields are only hidden, so that they keep what was typed.

@@ -1,5 +1,4 @@
 // Promising a fix.
-import calls { Seen }
 import icons { Icon }
 import widgets/dialog
 import widgets/toasts
@@ -7,7 +6,7 @@ import ../../src/answer_queries { Answerable }
 import ../../src/answers
 import ../../src/fixes
 import ../../src/listing { CauseTag }
-import ./answer_form { Unanswered }
+import ./answering { Unanswered, follow_up_news, seen_in, with_new_list }
 import ./forms { Field, FormButtons, OwnerField, dismiss_refusal }
 
 // Offers a fix for any of these causes that isn't retired. A form that's open outlasts the button,
@@ -71,17 +70,12 @@ view PromiseDialog(
     <form
       on.submit={
         if @is_ticked and not @comebacks.is_empty() and @chosen is some(cause_id) {
-          // allow(unchecked-edit): No refresh changes `answerable`, so it's what they've read.
-          seen = Seen.of(@comebacks.map(it => it.comeback))
+          seen = seen_in(@comebacks)
           id = await Server.answers.promise(incident_id, cause_id, seen, form) catch refusal {
-            if refusal.code == "changed_elsewhere" { await on.outdated() }
-            fail refusal
+            fail await with_new_list(refusal, () => await on.outdated())
           }
 
-          toasts.show(
-            "FIX-{id} is promised as the follow-up. Its clock starts now.",
-            kind: :success,
-          )
+          toasts.show(follow_up_news(id), kind: :success)
         } else {
           // allow(unchecked-edit): This form only adds a fix, so it replaces nothing.
           id = await Server.fixes.promise(incident_id, form)

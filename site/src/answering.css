@@ -1,0 +1,1 @@
+.headline { font-weight: 600; overflow-wrap: anywhere }
