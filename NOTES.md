@@ -97,5 +97,5 @@ README.md explains the words that these rules use, and lists the known limits.
 ### Forms
 - Withdrawing an incident, dropping a fix, accepting a comeback or taking an answer back takes a reason, of up to 500 characters. The note on a finished fix has the same limit, and may be blank.
 - If a fix's form is refused for its cause or its owner, the reason stays until that field is changed, or the form is sent again or closed. A choice that's no longer offered leaves its field blank.
-- If a demotion takes away a form that's open, the page's notices have the refusal and quote what was typed.
+- If a demotion takes away a form that's open, the page's notices have the refusal and quote what was typed. They quote it too when "Promise another fix" closes because the finished fix no longer has a comeback.
 - A late press is accepted if others have changed things and put them back meanwhile. That goes for "Bring it back", and for an answer whose list is the same again.

@@ -3,11 +3,12 @@ import server/scenarios { TestClient, becomes_true, wait }
 import ./account { joined, signed_in }
 import ./causes { add_cause }
 import ./fix_queries
-import ./incidents { outage, record_as }
+import ./incidents { correct_as, outage, record_as }
 import ./main { play }
 import ./march { live_through_march }
+import ./model { Report }
 import ./people { id_of, invited }
-import ./screens { fill_in_work, messages, status_of, texts_at }
+import ./screens { fill_in_work, messages, status_of, texts_at, work_form }
 
 with scenarios
 
@@ -275,6 +276,20 @@ test "a promise doesn't go to another cause when its review is corrected meanwhi
     tab.click("Promise it")
     expect lead.send(Server.fix_queries.all()).map(it => it.cause.name) == []
     expect tab.value("What will be done") == "Buy disks"
+  })
+}
+
+test "the form for another fix closes if the first no longer came back, and its words are quoted"
+    with test_tabs {
+  play(() => {
+    bo = live_through_march().bo
+    tab = work_form(bo, "/fixes/2", "Promise another fix", "Renew earlier")
+    correct_as(bo, 7, it => Report { ..it, cause_ids: [march.dns] })
+    wait(15s)
+    expect tab.count(css("dialog")) == 0 and tab.has_text(css("#notices"), "“Renew earlier”")
+    correct_as(bo, 7, it => Report { ..it, cause_ids: [march.certificate] })
+    wait(15s)
+    expect tab.count(css("dialog")) == 0 and tab.is_visible("Promise another fix")
   })
 }
 

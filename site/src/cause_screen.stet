@@ -8,7 +8,7 @@ import ./cause_forms { CauseActions }
 import ./incident_table { IncidentTable }
 import ./layout { Shell }
 import ./parts { AgeStat, FixList, Stat, incidents_text, minutes_text, toll_text }
-import ./promise_form { PromiseButton }
+import ./promise_form { PromiseButton, PromiseDialog, Promising }
 import ./timeline { Chart }
 
 view CauseScreen(id: Int) at "/causes/{id}" in Shell {
@@ -17,6 +17,7 @@ view CauseScreen(id: Int) at "/causes/{id}" in Shell {
   live cause = @details.totals.cause
   live unanswered = @details.unanswered
   var question: Question? = none
+  var promising: Promising? = none
 
   <title>{@cause.name}</title>
   <header>
@@ -26,7 +27,8 @@ view CauseScreen(id: Int) at "/causes/{id}" in Shell {
     </hgroup>
     <div class="row">
       if @me.is_lead { <CauseActions cause={@cause}/> }
-      <PromiseButton causes={[@cause]}/>
+      <PromiseButton causes={[@cause]} promising={edit @promising}/>
+      <PromiseDialog causes={[@cause]} promising={edit @promising}/>
     </div>
   </header>
   if @cause.is_retired {

@@ -5,11 +5,11 @@ import icons { Icon }
 import widgets/dialog
 import ../../src/account { Teammate }
 import ../../src/fixes
-import ../../src/listing { FixRow }
+import ../../src/listing { CauseTag, FixRow }
 import ../../src/model { Note }
 import ../../src/state { FixAction }
 import ./forms { Field, FormButtons, OwnerField, PromptDialog, ReasonDialog }
-import ./promise_form { PromiseButton }
+import ./promise_form { PromiseButton, PromiseDialog, Promising }
 
 pub view FixActions(fix: FixRow) {
   live decision = calls.deciding_on(fix.work)
@@ -34,7 +34,7 @@ pub view FixActions(fix: FixRow) {
       <button on.click={await Server.fixes.revive(fix.id, @decision.seen)}>"Bring it back"</button>
     }
     if fix.standing is :came_back | :answered {
-      <PromiseButton causes={[fix.cause]} label="Promise another fix"/>
+      <AnotherFix cause={fix.cause}/>
     }
   </div>
   match @asking {
@@ -53,6 +53,14 @@ pub view FixActions(fix: FixRow) {
     />
     some(:revive) | none => {}
   }
+}
+
+// This is only drawn for a fix that has come back, so its form closes if that stops being so.
+view AnotherFix(cause: CauseTag) {
+  var promising: Promising? = none
+
+  <PromiseButton causes={[cause]} label="Promise another fix" promising={edit @promising}/>
+  <PromiseDialog causes={[cause]} promising={edit @promising}/>
 }
 
 data Finishing { note: Note }

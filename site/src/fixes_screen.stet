@@ -7,7 +7,7 @@ import ../../src/fix_queries
 import ../../src/listing { FixRow }
 import ./layout { Shell }
 import ./parts { CauseLink, Owner, StandingBadge, minutes_text, standing_label }
-import ./promise_form { PromiseButton }
+import ./promise_form { PromiseButton, PromiseDialog, Promising }
 
 // The table sorts, searches and filters by these fields.
 data Row { number: Text, standing: Text, fix: FixRow }
@@ -50,13 +50,16 @@ view FixesScreen(
     on.query: (@search, @filter, @sort, @page, @page_size) = value.parts(),
   )
 
+  var promising: Promising? = none
+
   <title>"Fixes"</title>
   <header>
     <hgroup>
       <h1>"Fixes"</h1>
       <p>"Every promise, and what became of it."</p>
     </hgroup>
-    <PromiseButton causes={@causes}/>
+    <PromiseButton causes={@causes} promising={edit @promising}/>
+    <PromiseDialog causes={@causes} promising={edit @promising}/>
   </header>
   <DataTable table={@table} label="Promised fixes" empty="Nothing has been promised.">
     view cell(row, field) { <Cell fix={row.fix} field={field}/> }

@@ -6,7 +6,7 @@ import ./history_list { HistoryList }
 import ./incident_actions { IncidentActions }
 import ./layout { Shell }
 import ./parts { CauseLink, FixList, minutes_text }
-import ./promise_form { PromiseButton }
+import ./promise_form { PromiseButton, PromiseDialog, Promising }
 
 view IncidentScreen(id: Int) at "/incidents/{id}" in Shell {
   live review = await Server.incident_queries.review(id)
@@ -64,14 +64,20 @@ view EarlierPromises(review: Review) {
 }
 
 view NewPromises(review: Review) {
+  live incident = review.incident
+  var promising: Promising? = none
+
   <section id="promised">
     <div class="row spread">
       <h2>"Promised in this review"</h2>
-      <PromiseButton
-        causes={review.incident.causes}
-        incident_id={review.incident.id}
-        has_button={not review.incident.is_withdrawn}
-      />
+      if not @incident.is_withdrawn {
+        <PromiseButton
+          causes={@incident.causes}
+          incident_id={@incident.id}
+          promising={edit @promising}
+        />
+      }
+      <PromiseDialog causes={@incident.causes} promising={edit @promising}/>
     </div>
     <FixList fixes={review.promised}/>
   </section>

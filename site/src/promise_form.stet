@@ -9,47 +9,51 @@ import ../../src/listing { CauseTag }
 import ./answering { Unanswered, follow_up_news, seen_in, with_new_list }
 import ./forms { Field, FormButtons, OwnerField, dismiss_refusal }
 
-// Offers a fix for any of these causes that isn't retired. A form that's open outlasts the button,
-// so that it keeps its words and can say why it's refused.
+// What an open form is drawn from. `incident_id` is the incident that's being reviewed, if any.
+pub data Promising { incident_id: Int?, answerable: List<Answerable> }
+
+fn fetch_promising(incident_id: Int?) -> Promising {
+  id = incident_id else return Promising { incident_id, answerable: [] }
+  Promising { incident_id, answerable: await Server.answer_queries.answerable(id) }
+}
+
+// Fills in `promising`, which opens the screen's PromiseDialog. There's no button if all these
+// causes are retired.
 pub view PromiseButton(
   causes: [CauseTag],
+  edit promising: Promising?,
   incident_id: Int? = none,
   label: Str = "Promise a fix",
-  has_button: Bool = true,
 ) {
-  live offered = causes.filter(cause => not cause.is_retired)
-  var is_open = false
-  var answerable = List<Answerable>()
-
-  fn fetch_answerable() {
-    if incident_id is some(id) { @answerable = await Server.answer_queries.answerable(id) }
-  }
-
-  if has_button and not @offered.is_empty() {
-    <button
-      class="primary"
-      on.click={
-        await fetch_answerable()
-        @is_open = true
-      }
-    >
+  if causes.any(cause => not cause.is_retired) {
+    <button class="primary" on.click={@promising = await fetch_promising(incident_id)}>
       <Icon name={icons.plus}/>{label}
     </button>
   }
-  if @is_open {
-    <PromiseDialog
-      causes={@offered}
-      incident_id={incident_id}
-      answerable={@answerable}
-      on.outdated={await fetch_answerable()}
-      on.close={@is_open = false}
-    />
+}
+
+// Offers a fix for any of these causes that isn't retired. Draw this where it outlasts the button,
+// so that it keeps its words and can say why it's refused.
+pub view PromiseDialog(causes: [CauseTag], edit promising: Promising?) {
+  if @promising is some(opened) {
+    <dialog.AlertDialog aria-label="New promise" on.close={@promising = none}>
+      <PromiseForm
+        causes={causes.filter(cause => not cause.is_retired)}
+        incident_id={opened.incident_id}
+        answerable={opened.answerable}
+        on.outdated={
+          fresh = await fetch_promising(opened.incident_id)
+          if @promising is not none { @promising = fresh }  // They may have closed it meanwhile.
+        }
+        on.close={@promising = none}
+      />
+    </dialog.AlertDialog>
   }
 }
 
 // `answerable` doesn't follow other people's changes, so neither a ticked box nor another comeback
 // arrives unnoticed. It's only fetched again when the server says that it's out of date.
-view PromiseDialog(
+view PromiseForm(
   causes: [CauseTag],
   incident_id: Int?,
   answerable: [Answerable],
@@ -66,45 +70,43 @@ view PromiseDialog(
     none => []
   }
 
-  <dialog.AlertDialog aria-label="New promise" on.close={on.close()}>
-    <form
-      on.submit={
-        if @is_ticked and not @comebacks.is_empty() and @chosen is some(cause_id) {
-          seen = seen_in(@comebacks)
-          id = await Server.answers.promise(incident_id, cause_id, seen, form) catch refusal {
-            fail await with_new_list(refusal, () => await on.outdated())
-          }
-
-          toasts.show(follow_up_news(id), kind: :success)
-        } else {
-          // allow(unchecked-edit): This form only adds a fix, so it replaces nothing.
-          id = await Server.fixes.promise(incident_id, form)
-          toasts.show("FIX-{id} is promised. Its clock starts now.", kind: :success)
+  <form
+    on.submit={
+      if @is_ticked and not @comebacks.is_empty() and @chosen is some(cause_id) {
+        seen = seen_in(@comebacks)
+        id = await Server.answers.promise(incident_id, cause_id, seen, form) catch refusal {
+          fail await with_new_list(refusal, () => await on.outdated())
         }
 
-        on.close()
+        toasts.show(follow_up_news(id), kind: :success)
+      } else {
+        // allow(unchecked-edit): This form only adds a fix, so it replaces nothing.
+        id = await Server.fixes.promise(incident_id, form)
+        toasts.show("FIX-{id} is promised. Its clock starts now.", kind: :success)
       }
-    >
-      <h2>"Promise a fix"</h2>
-      <Field label="What will be done" name="title" required autocomplete="off"/>
-      <div>
-        <label>
-          "The cause it fixes"
-          <select name="cause_id" value={edit @chosen} required on.change={dismiss_refusal(:cause)}>
-            <option value="">"Choose a cause"</option>
-            for cause in causes { <option value="{cause.id}">{cause.name}</option> }
-          </select>
-        </label>
-      </div>
-      <OwnerField name="owner_id" required/>
-      if not @comebacks.is_empty() {
-        <label><input type="checkbox" checked={edit @is_ticked}/>"This is the follow-up"</label>
-        if @is_ticked { <Unanswered rows={@comebacks}/> }
-      }
-      <small class="muted">
-        "The promise is dated now. Nobody can change its date or its cause later."
-      </small>
-      <FormButtons accept="Promise it" on.cancel={on.close()}/>
-    </form>
-  </dialog.AlertDialog>
+
+      on.close()
+    }
+  >
+    <h2>"Promise a fix"</h2>
+    <Field label="What will be done" name="title" required autocomplete="off"/>
+    <div>
+      <label>
+        "The cause it fixes"
+        <select name="cause_id" value={edit @chosen} required on.change={dismiss_refusal(:cause)}>
+          <option value="">"Choose a cause"</option>
+          for cause in causes { <option value="{cause.id}">{cause.name}</option> }
+        </select>
+      </label>
+    </div>
+    <OwnerField name="owner_id" required/>
+    if not @comebacks.is_empty() {
+      <label><input type="checkbox" checked={edit @is_ticked}/>"This is the follow-up"</label>
+      if @is_ticked { <Unanswered rows={@comebacks}/> }
+    }
+    <small class="muted">
+      "The promise is dated now. Nobody can change its date or its cause later."
+    </small>
+    <FormButtons accept="Promise it" on.cancel={on.close()}/>
+  </form>
 }
