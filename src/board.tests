@@ -9,7 +9,8 @@ import ./march { live_through_march }
 import ./incident_queries
 import ./model { Report }
 import ./people
-import ./account { joined, signed_in }
+import ./account { joined, sign_in_by_form, signed_in }
+import ./screens { fill_in_report, fill_in_work, scores }
 
 with scenarios
 
@@ -129,6 +130,40 @@ test "a new team is told where to start, and every empty list says so" with test
       tab.click(link)
       expect tab.has_text(css("main"), words)
     }
+  })
+}
+
+test "README.md's example goes from an empty log to a ranked fix" with test_tabs {
+  is_too_soon = each(false, true)
+  play(() => {
+    tab = test_tabs.open_tab("/")
+    sign_in_by_form(tab, "admin", "a-password")
+    tab.click("Causes")
+    tab.click("Add a cause")
+    tab.type("Name", "Full disk")
+    tab.click("Add it")
+    tab.click("Fixes")
+    fill_in_work(tab, "Promise a fix", "Alert at 80% full", cause: "Full disk", owner: "Admin")
+    tab.click("Promise it")
+    wait(1m)
+
+    tab.click("Ranking")
+    tab.click("Record an incident")
+    began = if is_too_soon { "2027-03-01T09:00" } else { "2027-03-01T09:01" }
+    fill_in_report(tab, began, "40", ["Full disk"])
+    tab.click("Record it")
+    if is_too_soon {
+      expect scores(tab) == ["0 min"]
+      tab.click("Incidents")
+      tab.click("Checkout was down")
+      tab.click("Make a correction")
+      tab.type("When it began", "2027-03-01T09:01")
+      tab.click("Save")
+    }
+
+    tab.click("Ranking")
+    expect tab.texts(css(".ranking :is(.place, .title, .toll > *)"))
+      == ["1", "Alert at 80% full", "40 min", "1 incident"]
   })
 }
 
