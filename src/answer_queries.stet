@@ -32,9 +32,9 @@ export query question(user: User, db: State, cause_id: CauseId) -> Question {
       and listing.are_the_unanswered(result.unanswered.map(it => it.comeback), cause_id, db)
   }
 
-  rows = Listing(db, user)
+  (cause, rows) = (listing.cause_tag(db, user, cause_id), Listing(db, user))
   Question {
-    cause: listing.cause_tag(db, user, cause_id),
+    cause,
     unanswered: rows.unanswered(cause_id).map(((id, incident)) => comeback_row(id, incident)),
     open_fixes: rows.fixes
       .filter(((_, fix)) => fix.promise.cause_id == cause_id and fix.status is :open)
@@ -113,6 +113,10 @@ fn by_incident(rows: Listing, unanswered: [(CauseId, Set<IncidentId>)]) -> List<
       } else {
         listed_for(key, found).size == 0
       }
+    }
+
+    prove every (cause_id, ids) in unanswered {
+      ids.has(id) == is_unanswered_in(rows.db, cause_id, id, incident)
     }
 
     cause_ids =
