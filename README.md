@@ -70,7 +70,7 @@ An invitation from before senders were recorded has no known sender, so its link
 ## Reading the code
 Start with src/model.stet, src/rules.stet and src/scoring.stet. The log's tables are private to src/state.stet, and src/access.stet gives their rows only to someone who is signed in. src/listing.stet turns those into what the screens show. Answers are given in src/answers.stet, src/cover.stet says what they cover, and src/answer_listing.stet lists them. The page starts at site/src/app.stet, and share/ has what both sides use.
 
-Each .tests file in src/ is named for its subject, which is a module or a part of the page, and src/main.tests has races and crashes. Most tests start from a month that's worked out by hand in src/march.tests. A shared helper that reads a screen or fills in a form is in src/screens.tests. One that calls the server is in the tests of the module that it calls.
+Each .tests file in src/ is named for its subject, which is a module or a part of the page, and src/main.tests has races and crashes. Most tests start from a month that's worked out by hand in src/march.tests. A shared helper that reads a screen or fills in a form is in src/screens.tests. One that calls the server is with the tests of its subject, as `record_as` is in src/incidents.tests.
 
 The page uses Stet's look, data table, MultiSelect, dialogs, menus, tabs, toasts, tooltips and diff view. The ranking, and the short lists of fixes beside an incident or a cause, aren't data tables, since their order is fixed, and the Fixes screen has the same rows to sort and filter. Nor are the lists of answers and of comebacks to answer, whose order is fixed too. A fix's owner and cause, and a follow-up's fix, are plain selects and not comboboxes, since one team's lists are short. There are no keyboard shortcuts, since nothing here is done many times a day. Stet has no part for charts, so the timelines are drawn by hand.
 

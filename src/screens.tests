@@ -1,5 +1,5 @@
-// The helpers that read a screen or fill in a form. One that calls the server directly is in the
-// tests of the module that it calls, as `record_as` is in incidents.tests.
+// The helpers that read a screen or fill in a form. One that calls the server directly is with the
+// tests of its subject, as `record_as` is in incidents.tests.
 import test_tabs { BrowserTab, css }
 import server/scenarios { TestClient }
 
